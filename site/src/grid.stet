@@ -1,0 +1,94 @@
+// The excavation grid, and which square and layer a position belongs to.
+import ./space { Coordinate, Meters, Position }
+
+// The width of a square or the thickness of a layer.
+pub type Step = Meters where 0.001 <= it <= 100
+
+// How many columns, rows or layers there are. More couldn't be told apart in a drawing.
+pub type Count = Int where 1 <= it <= 200
+
+// Columns run east from `west`, rows run north from `south`, and layers run down from `datum`.
+pub data Grid {
+  west: Coordinate = 0,
+  south: Coordinate = 0,
+  datum: Coordinate = 0,
+  square_size: Step = 1,
+  layer_thickness: Step = 0.1,
+  columns: Count = 5,
+  rows: Count = 4,
+  layers: Count = 10,
+}
+
+// One layer of one square. Each part counts from 0.
+pub data Cell { column: Size, row: Size, layer: Size }
+
+// A cell owns its west side, its south side and its top, and not the three faces opposite them.
+pub spec fn Grid.holds(self, cell: Cell, at: Position) -> Bool {
+  west = @west + @square_size * cell.column
+  south = @south + @square_size * cell.row
+  top = @datum - @layer_thickness * cell.layer
+  cell.column < @columns
+    and cell.row < @rows
+    and cell.layer < @layers
+    and west <= at.east < west + @square_size
+    and south <= at.north < south + @square_size
+    and top - @layer_thickness < at.height <= top
+}
+
+// Returns none for a position that's outside the grid.
+pub fn Grid.locate(self, at: Position) -> Cell? {
+  // The cell that's returned holds the position, and no other does.
+  claim every cell: Cell { (result == cell) == @holds(cell, at) }
+
+  Cell {
+    column: try band(at.east - @west, @square_size, @columns),
+    row: try band(at.north - @south, @square_size, @rows),
+    layer: try band(@depth_of(at), @layer_thickness, @layers),
+  }
+}
+
+// No position falls through a gap between cells.
+pub proof fn leaves_no_gaps(grid: Grid, at: Position) {
+  claim (grid.locate(at) is not none)
+    == (grid.west <= at.east < grid.west + grid.square_size * grid.columns
+      and grid.south <= at.north < grid.south + grid.square_size * grid.rows
+      and grid.datum - grid.layer_thickness * grid.layers < at.height <= grid.datum)
+}
+
+fn band(offset: Meters, step: Step, count: Count) -> Size? {
+  claim every index: Size {
+    (result == index) == (index < count and step * index <= offset < step * index + step)
+  }
+
+  if offset < 0 or offset >= step * count { return none }
+  offset.units / step.units
+}
+
+pub fn Grid.depth_of(self, at: Position) -> Meters { @datum - at.height }
+
+pub fn Grid.east(self) -> Meters { @west + @square_size * @columns }
+
+pub fn Grid.north(self) -> Meters { @south + @square_size * @rows }
+
+pub fn Grid.floor(self) -> Meters { @datum - @layer_thickness * @layers }
+
+// Returns how far a position is from the nearest face of its cell.
+pub fn Grid.clearance(self, at: Position) -> Meters {
+  in_plan = min(to_edge(at.east - @west, @square_size), to_edge(at.north - @south, @square_size))
+  min(in_plan, to_edge(@depth_of(at), @layer_thickness))
+}
+
+fn to_edge(offset: Meters, step: Step) -> Meters {
+  within = offset.units.floor_mod(step.units)
+  Meters.units(min(within, step.units - within))
+}
+
+// Columns are lettered as in a spreadsheet, so AA follows Z.
+pub fn column_name(column: Size) -> Text {
+  letter = Char(u8('A') + u8(column % 26))
+  if column < 26 { "{letter}" } else { "{column_name(column / 26 - 1)}{letter}" }
+}
+
+pub fn Cell.square_name(self) -> Text { "{column_name(@column)}{@row + 1}" }
+
+pub fn Cell.layer_number(self) -> Int { @layer + 1 }

@@ -1,0 +1,53 @@
+// Lengths and positions on the site. East, north and up are positive.
+
+// An exact length, to the millimeter, so that a boundary is never decided by a float.
+pub type Meters = Decimal(3)
+
+// The size of an error, to a tenth of a millimeter.
+pub type Millimeters = Decimal(1)
+
+// A coordinate that someone gives. The range has room for any national grid.
+pub type Coordinate = Meters where -100_000_000 <= it <= 100_000_000
+
+// A position as the register records it.
+pub data Position { east: Meters, north: Meters, height: Meters }
+
+// A position or a displacement in meters, while it's being worked out.
+pub data Vector { east: F64 = 0.0, north: F64 = 0.0, height: F64 = 0.0 }
+
+pub fn Vector.plus(self, other: Vector) -> Vector {
+  Vector { east: @east + other.east, north: @north + other.north, height: @height + other.height }
+}
+
+pub fn Vector.minus(self, other: Vector) -> Vector {
+  Vector { east: @east - other.east, north: @north - other.north, height: @height - other.height }
+}
+
+pub fn Vector.length(self) -> F64 { @plan_length().hypot(@height) }
+
+pub fn Vector.plan_length(self) -> F64 { @east.hypot(@north) }
+
+// Turns it clockwise as seen from above, which is how bearings run.
+pub fn Vector.turned(self, radians: F64) -> Vector {
+  (sin, cos) = (radians.sin(), radians.cos())
+  Vector { east: @east * cos + @north * sin, north: @north * cos - @east * sin, height: @height }
+}
+
+pub fn Vector.rounded(self) -> Position {
+  Position { east: to_meters(@east), north: to_meters(@north), height: to_meters(@height) }
+}
+
+// Rounds to the nearest millimeter. A half goes up, on both sides of zero.
+pub fn to_meters(meters: F64) -> Meters {
+  Meters.units((micrometers(meters) + 500).floor_div(1000))
+}
+
+pub fn to_millimeters(meters: F64) -> Millimeters {
+  Millimeters.units((micrometers(meters) + 50).floor_div(100))
+}
+
+// Rounding to this first removes the noise in a float's last digits, which would otherwise decide
+// an exact half one way from one setup, and the other way from the next.
+fn micrometers(meters: F64) -> Int {
+  (meters * 1_000_000.0).round().to_int() else panic("lengths are limited as they are read")
+}
