@@ -1,0 +1,57 @@
+// Splits pasted lines into columns, whether they come from a spreadsheet, a CSV file or a notebook.
+import csv
+import unicode
+
+// Something on a line that couldn't be read. Lines count from 1.
+pub data Problem { key line: Size, message: Text }
+
+// The failure of every function that reads a line.
+pub data Unreadable { message: Text }
+
+const header_words: List<Text> = ["point", "point id", "pt", "id", "name", "marker", "target"]
+
+// Returns the line's columns, trimmed. An empty one keeps its place, so that the numbers after it
+// don't shift. A comment has no columns.
+pub fn split(line: Str) -> List<Text> {
+  if is_comment(line) { return [] }
+  separator = separator_of(line) else return unicode.words(line).list().map(word => Text(word))
+
+  // A stray quote, as in `2" flake`, isn't valid CSV, but is harmless in a note.
+  rows = csv.rows(line, separator) catch _ {
+    return line.split(separator).list().map(cell => Text(unicode.trim(cell)))
+  }
+
+  rows.flat_map(row => row.map(cell => Text(unicode.trim(cell))))
+}
+
+// "#12" is how some digs number their finds, so it mustn't vanish as a comment.
+fn is_comment(line: Str) -> Bool {
+  rest = line.trim().strip_prefix("#") else return false
+  rest.is_empty() or not rest[0].is_digit()
+}
+
+// A separator that first appears after four words is just punctuation in a note.
+fn separator_of(line: Str) -> csv.Separator? {
+  at = try line.bytes.find_where(byte => byte is '\t' | ';' | ',')
+  if line[..at].words().list().size >= 4 { return none }
+  csv.Separator.of(line[at])
+}
+
+// Whether the line is blank, a comment or a row of column titles.
+pub fn is_ignored(cells: [Text]) -> Bool {
+  if cells.all(cell => cell.is_empty()) { return true }
+  header_words.has(cells[0].lower_ascii()) and not cells.join("").bytes.any(byte => byte.is_digit())
+}
+
+// Reads a column as a number, with a decimal point or a decimal comma.
+pub fn number(cells: [Text], index: Size, title: Str) -> F64 {
+  cell = cells.get(index) else ""
+  if cell.is_empty() { fail Unreadable { message: "The {title} is missing." } }
+  cell.replace(",", ".").replace("−", "-").to_float()
+    else fail Unreadable { message: "The {title} has to be a number, not “{cell}”." }
+}
+
+// Joins the columns from `index` on, which are free text.
+pub fn note(cells: [Text], index: Size) -> Text {
+  cells[min(index, cells.size)..].filter(cell => not cell.is_empty()).join(" ")
+}

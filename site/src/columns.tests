@@ -1,0 +1,27 @@
+test "spaces, tabs, commas and semicolons all separate" {
+  expect split(each("F1  2.5 3", "F1\t2.5\t3", "F1, 2.5 ,3", "F1;2.5;3")) == ["F1", "2.5", "3"]
+}
+
+test "an empty column keeps its place" {
+  expect split("F1\t\t3") == ["F1", "", "3"] and split("\t2\t3") == ["", "2", "3"]
+}
+
+test "a name can have spaces when something else separates" {
+  expect split("UW 101-377,1,2") == ["UW 101-377", "1", "2"]
+}
+
+test "a note can have punctuation" {
+  expect note(split("F1 1 2 3 0 molar, worn; left"), 5) == "molar, worn; left"
+  expect note(split(`F1,1,2,3,0,"molar, worn",,`), 5) == "molar, worn"
+  expect note(split(`F1,1,2,3,0,2" flake`), 5) == `2" flake`
+}
+
+test "a number can have a decimal comma" {
+  expect number(split("F1;-2,5;3"), 1, "angle") == -2.5
+  expect number(["F1", each("", "2.5m", "nan", "1e999")], 1, "angle") fails Unreadable { .. }
+}
+
+test "only blanks, comments and titles are ignored" {
+  expect is_ignored(split(each("", " \t ", ",,,", "  # 1 2 3", "Point,Hz,V,SD")))
+  expect not is_ignored(split(each("point 1 2 3", "STEUP morning", "#12 1 2 3")))
+}

@@ -1,0 +1,56 @@
+// Reads the list of permanent wall markers.
+import unicode
+import ./columns { Problem, Unreadable }
+import ./space { Vector }
+
+pub data Marker { key name: Text, at: Vector }
+
+pub data Markers {
+  // The key is a name's `name_key`. A marker whose line is wrong is kept as none, so that the shots
+  // to it aren't taken for finds.
+  by_name: Map<Text, Marker?> = Map(),
+  problems: List<Problem> = [],
+}
+
+pub fn read(text: Str) -> Markers {
+  var markers = Markers {}
+  for index, line in text.lines() {
+    cells = columns.split(line)
+    if columns.is_ignored(cells) { continue }
+    markers.add(cells) catch e {
+      markers.problems.push(Problem { line: index + 1, message: e.message })
+    }
+  }
+
+  markers
+}
+
+fn Markers.add(edit self, cells: [Text]) {
+  name = cells[0]
+  if name.is_empty() { fail Unreadable { message: "The marker has no name." } }
+  is_repeated = @has(name)
+  @by_name[unicode.name_key(name)] = none
+  if is_repeated {
+    fail Unreadable { message: "{name} is listed twice, so it isn't used." }
+  }
+
+  at = Vector {
+    east: coordinate(cells, 1, "easting"),
+    north: coordinate(cells, 2, "northing"),
+    height: coordinate(cells, 3, "height"),
+  }
+
+  @by_name[unicode.name_key(name)] = Marker { name, at }
+}
+
+fn coordinate(cells: [Text], index: Size, title: Str) -> F64 {
+  meters = columns.number(cells, index, title)
+  if meters.abs() > 100_000_000.0 { fail Unreadable { message: "The {title} is too large." } }
+  meters
+}
+
+pub fn Markers.has(self, name: Str) -> Bool { @by_name.has(unicode.name_key(name)) }
+
+pub fn Markers.get(self, name: Str) -> Marker? { try @by_name.get(unicode.name_key(name)) }
+
+pub fn Markers.usable(self) -> List<Marker> { @by_name.values().filter_map(marker => marker) }
