@@ -1,0 +1,134 @@
+// The first stage, which divides the instrument's log into setups.
+import ./angles { AngleUnit }
+import ./columns { Problem, Unreadable }
+import ./space { Vector }
+
+const heading_words: List<Text> = ["setup", "station", "stn"]
+const word_breaks = ascii_set(" \t,;:\"")
+
+// No total station reaches this many meters.
+const longest_sight = 10_000.0
+
+// `sight` runs from the instrument to the point, with north wherever the circle read zero.
+pub data Shot { key line: Size, point: Text, sight: Vector, note: Text = "" }
+
+// Crews reuse names, so `repeat` counts the earlier setups that had this one.
+pub data SetupId { name: Text, repeat: Int = 0 }
+
+pub fn SetupId.label(self) -> Text {
+  if @repeat == 0 { @name } else { "{@name} ({@repeat + 1})" }
+}
+
+// All that was logged from one position of the instrument, beginning at `line`.
+pub data Setup {
+  id: SetupId,
+  line: Size,
+  note: Text = "",
+  shots: List<Shot> = [],
+  problems: List<Problem> = [],
+}
+
+data Heading { name: Text = "Unnamed", note: Text = "" }
+
+type Entry = ignored | heading(Heading) | shot(Shot) | unreadable(Problem)
+
+pub fn read(text: Str, unit: AngleUnit) -> List<Setup> {
+  claim have_distinct_ids(result)
+
+  var entries = List<Entry>()
+  for index, line in text.lines() { entries.push(read_entry(line, index + 1, unit)) }
+
+  divide(entries)
+}
+
+pub spec fn have_distinct_ids(setups: [Setup]) -> Bool {
+  every later in 0..setups.size {
+    every earlier in 0..later { setups[earlier].id != setups[later].id }
+  }
+}
+
+fn divide(entries: [Entry]) -> List<Setup> {
+  claim have_distinct_ids(result)
+
+  var setups = List<Setup>()
+  for index, entry in entries {
+    if setups.is_empty() and entry is :shot(_) | :unreadable(_) {
+      begin_setup(edit setups, Heading {}, index + 1)
+    }
+
+    match entry {
+      :ignored => continue
+      :heading(heading) => begin_setup(edit setups, heading, index + 1)
+      :shot(shot) => setups[setups.size - 1].shots.push(shot)
+      :unreadable(problem) => setups[setups.size - 1].problems.push(problem)
+    }
+  }
+
+  setups
+}
+
+fn begin_setup(edit setups: List<Setup>, heading: Heading, line: Size) {
+  var id = SetupId { name: heading.name }
+  while setups.any(setup => setup.id == id) { id.repeat += 1 }
+  setups.push(Setup { id, line, note: heading.note })
+}
+
+fn read_entry(text: Str, line: Size, unit: AngleUnit) -> Entry {
+  if read_heading(text) is some(heading) { return :heading(heading) }
+  cells = columns.split(text)
+  if columns.is_ignored(cells) { return :ignored }
+  shot = read_shot(cells, line, unit) catch e {
+    return :unreadable(Problem { line, message: e.message })
+  }
+
+  :shot(shot)
+}
+
+fn read_heading(text: Str) -> Heading? {
+  (keyword, rest) = first_word(text)
+  if not heading_words.has(keyword.lower_ascii()) { return none }
+  (name, note) = first_word(rest)
+  if name.is_empty() { Heading {} } else { Heading { name, note: without_breaks(note) } }
+}
+
+// Returns the word, and what follows it.
+fn first_word(text: Str) -> (Str, Str) {
+  rest = text[text.bytes.skip(0, word_breaks)..]
+  end = rest.bytes.find_in(word_breaks) else rest.size
+  (rest[..end], rest[end..])
+}
+
+// A spreadsheet pads a short row with separators.
+fn without_breaks(text: Str) -> Str {
+  last = text.bytes.find_last_where(byte => not word_breaks.has(byte)) else return ""
+  text[text.bytes.skip(0, word_breaks)..last + 1]
+}
+
+fn read_shot(cells: [Text], line: Size, unit: AngleUnit) -> Shot {
+  if cells[0].is_empty() { fail Unreadable { message: "The point has no name." } }
+  horizontal = angle(cells, 1, "horizontal angle", unit)
+  zenith = angle(cells, 2, "zenith angle", unit)
+  distance = length(cells, 3, "distance")
+  if distance <= 0.0 {
+    fail Unreadable { message: "The distance has to be more than zero." }
+  }
+
+  rod = if (cells.get(4) else "").is_empty() { 0.0 } else { length(cells, 4, "rod height") }
+
+  ahead = Vector { north: distance * zenith.sin(), height: distance * zenith.cos() - rod }
+  Shot { line, point: cells[0], sight: ahead.turned(horizontal), note: columns.note(cells, 5) }
+}
+
+fn angle(cells: [Text], index: Size, title: Str, unit: AngleUnit) -> F64 {
+  unit.to_radians(columns.number(cells, index, title))
+    else fail Unreadable { message: "The {title} has to be {unit.range}." }
+}
+
+fn length(cells: [Text], index: Size, title: Str) -> F64 {
+  meters = columns.number(cells, index, title)
+  if meters.abs() > longest_sight {
+    fail Unreadable { message: "The {title} is over 10 km. It has to be in meters." }
+  }
+
+  meters
+}

@@ -1,0 +1,58 @@
+fn outline(log: Str) -> List<Text> {
+  read(log, :degrees).map(setup => {
+    points = setup.shots.map(shot => "{shot.point}@{shot.line}").join(" ")
+    "{setup.id.label()}@{setup.line}: {points}"
+  })
+}
+
+fn sight_of(line: Str, unit: AngleUnit = :degrees) -> Text {
+  setup = read(line, unit)[0]
+  if setup.problems.first() is some(problem) { return problem.message }
+  at = setup.shots[0].sight.rounded()
+  "{at.east} {at.north} {at.height}"
+}
+
+test "each shot goes to the setup above it" {
+  log = "SETUP A\nM1 0 90 1\n\n# lunch\nF1 0 90 1\nstation,B,,,\nStn: C\nF2 0 90 1"
+  expect outline(log) == ["A@1: M1@2 F1@5", "B@6: ", "C@7: F2@8"]
+  expect outline("").is_empty()
+}
+
+test "setups that share a name, or have none, stay apart" {
+  log = "F1 0 90 1\nSETUP\nSETUP A\nSETUP A"
+  expect outline(log) == ["Unnamed@1: F1@1", "Unnamed (2)@2: ", "A@3: ", "A (2)@4: "]
+}
+
+test "the rest of a heading is its note" {
+  heading = each("SETUP A 3 May, café", "SETUP,A,\"3 May, café\",,")
+  expect read(heading, :degrees)[0].note == "3 May, café"
+}
+
+test "a line that can't be read stays with its setup" {
+  setups = read("SETUP A\nSETUP B\nSTEUP C\nF1 0 90 1", :degrees)
+  expect setups[0].problems.is_empty() and setups[1].problems.map(it => it.line) == [3]
+}
+
+test "angles and a distance become a displacement" {
+  expect sight_of("F1 90 90 2") == "2.000 0.000 0.000"
+  expect sight_of("F1 30 120 2") == "0.866 1.500 -1.000"
+  expect sight_of("F1 30 120 2 0.25 a rib") == "0.866 1.500 -1.250"
+  expect sight_of("F1 200 100 2", unit: :gon) == "0.000 -2.000 0.000"
+}
+
+test "a shot on the instrument's second face gives the same point" {
+  expect sight_of("F1 210 240 2") == "0.866 1.500 -1.000"
+}
+
+test "a bad shot says what's wrong with it" {
+  expect sight_of("F1 30 120") == "The distance is missing."
+  expect sight_of("F1 30 120 0") == "The distance has to be more than zero."
+  expect sight_of("F1 30 120 1e300") == "The distance is over 10 km. It has to be in meters."
+  expect sight_of("F1 380 120 2") == "The horizontal angle has to be from 0 to 360 degrees."
+  expect sight_of("F1 30 120 2 rib") == "The rod height has to be a number, not “rib”."
+  expect sight_of(",30,120,2") == "The point has no name."
+}
+
+test "any text can be read" (text: Text, unit: AngleUnit) {
+  expect read("SETUP {text}\n{text}", unit).size >= 1
+}
