@@ -1,0 +1,10 @@
+// A chamber that's simple enough to work out by hand. The instrument stands at east 2, north 2 and
+// height 1, with its zero facing east.
+
+pub const wall_markers = "N 2 5 1\nE 5 2 1\nS 2 -1 1\nW -1 2 1\n"
+
+pub const good_shots = "E 0 90 3\nS 90 90 3\nW 180 90 3\n"
+
+// It's 80 mm too long. A fit to all four moves the station 20 mm south, which leaves this shot
+// 60 mm out and the others 20 mm.
+pub const bad_shot = "N 270 90 3.08\n"

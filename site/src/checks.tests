@@ -1,0 +1,59 @@
+import ./chamber { bad_shot, good_shots, wall_markers }
+
+fn checked(
+  log: Str,
+  limits: Limits = Limits {},
+  excluded: [ShotId] = [],
+  list: Str = wall_markers,
+) -> Check {
+  check_setup(field_log.read(log, :degrees)[0], markers.read(list), limits, excluded)
+}
+
+test "three good markers place the instrument" {
+  check = checked(good_shots)
+  expect check.verdict == :accepted and check.worst_miss() == 0.0
+  expect check.pose?.station.rounded() == Position { east: 2, north: 2, height: 1 }
+}
+
+test "a marker counts once, however often it's shot" {
+  log = "E 0 90 3\ne 0 90 3\nS 90 90 3"
+  expect checked(log).verdict == :too_few_markers
+  expect checked(log, limits: Limits { least_markers: 2 }).verdict == :accepted
+  expect checked("F1 0 90 4").verdict == :too_few_markers
+}
+
+test "markers above one another fit perfectly, but fix no direction" {
+  log = "A 0 90 1\nB 0 45 1.41421\nC 0 135 1.41421"
+  expect checked(log, list: "A 0 1 0\nB 0 1 1\nC 0 1 -1").verdict == :markers_too_close
+}
+
+test "a miss may equal the tolerance, but not pass it" {
+  log = good_shots + bad_shot
+  expect checked(log).worst_miss() == 60.0
+  expect checked(log, limits: Limits { tolerance: 60.0 }).verdict == :accepted
+  expect checked(log, limits: Limits { tolerance: 59.9 }).verdict == :too_much_error
+}
+
+test "a miss in height alone counts" {
+  check = checked(good_shots + "N 270 90 3 0.04")
+  expect check.verdict == :too_much_error and check.worst_miss() == 30.0
+}
+
+test "an excluded shot is neither fitted nor counted" {
+  log = good_shots + bad_shot
+  ids = checked(log).shots.map(shot => shot.id)
+  expect checked(log, excluded: [ids[3]]).verdict == :accepted
+  expect checked(log, excluded: [ids[3]]).worst_miss() == 0.0
+  expect checked(log, excluded: [ids[3], ids[0]]).verdict == :too_few_markers
+}
+
+test "an exclusion follows its shot through edits, until the reading itself changes" {
+  excluded = [checked(good_shots + bad_shot).shots[3].id]
+  moved = checked("# a note\n" + bad_shot + good_shots + bad_shot, excluded: excluded)
+  expect moved.shots.map(shot => shot.is_used) == [false, true, true, true, true]
+  expect checked(good_shots + "N 270 90 3", excluded: excluded).used().size == 4
+}
+
+test "a line that can't be read holds back a setup that otherwise fits" {
+  expect checked(good_shots + "STEUP B").verdict == :unreadable_lines
+}
