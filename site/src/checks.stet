@@ -56,6 +56,10 @@ pub spec fn Check.meets(self, limits: Limits) -> Bool {
 }
 
 pub fn check_setup(setup: Setup, markers: Markers, limits: Limits, excluded: [ShotId]) -> Check {
+  claim every shot in result.shots {
+    shot.id.setup == setup.id and shot.is_used == not excluded.has(shot.id)
+  }
+
   shots = marker_shots(setup, markers)
   judge(setup, shots.map(shot => MarkerShot { ..shot, is_used: not excluded.has(shot.id) }), limits)
 }

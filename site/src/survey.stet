@@ -1,0 +1,136 @@
+// The third stage, which decides for every find whether it's released, and where it belongs.
+import unicode
+import ./checks { Check, Limits, ShotId }
+import ./field_log { Setup, SetupId, Shot }
+import ./grid { Cell, Grid }
+import ./markers { Markers }
+import ./space { Position, Vector }
+
+// A find that's this near to a marker is taken for that marker under a mistyped name.
+const on_marker_meters = 0.02
+
+// All that has been read and chosen, apart from the exclusions.
+pub data Survey { setups: List<Setup>, markers: Markers, limits: Limits, grid: Grid }
+
+pub type Fate =
+  | released(at: Position, cell: Cell)
+  | setup_held
+  | repeated_name
+  | on_marker(name: Text)
+  | outside_grid(at: Position)
+
+pub data Find { shot: Shot, setup: SetupId, fate: Fate }
+
+pub fn Find.is_released(self) -> Bool { @fate is :released(_, _) }
+
+// What came of one setup.
+pub data Outcome { check: Check, finds: List<Find> }
+
+pub fn Survey.convert(self, excluded: [ShotId]) -> List<Outcome> {
+  claim identical(result.map(outcome => outcome.check.setup), @setups)
+
+  // A setup with too few markers or too much error releases no finds, and no other is held.
+  claim every outcome in result {
+    every find in outcome.finds {
+      (find.fate is :setup_held) == not outcome.check.meets(@limits)
+    }
+  }
+
+  // A released find lies in its own square and layer, and in no other.
+  claim every outcome in result {
+    every find in outcome.finds {
+      if find.fate is :released(at, own) {
+        every cell: Cell { @grid.holds(cell, at) == (cell == own) }
+      }
+    }
+  }
+
+  // Every shot that isn't to a marker is accounted for, once.
+  claim every outcome in result {
+    identical(
+      outcome.finds.map(find => find.shot),
+      outcome.check.setup.shots.filter(shot => not @markers.has(shot.point)),
+    )
+  }
+
+  // No find is released under a number that another shot has too.
+  claim every outcome in result {
+    every find in outcome.finds {
+      not find.is_released()
+        or @point_names().count(name => name == unicode.name_key(find.shot.point)) <= 1
+    }
+  }
+
+  repeated = repeats_in(@point_names())
+  @setups.map(setup => @convert_setup(setup, repeated, excluded))
+}
+
+fn Survey.convert_setup(self, setup: Setup, repeated: Set<Text>, excluded: [ShotId]) -> Outcome {
+  claim every find in result.finds {
+    not find.is_released() or not repeated.has(unicode.name_key(find.shot.point))
+  }
+
+  check = checks.check_setup(setup, @markers, @limits, excluded)
+  shots = setup.shots.filter(shot => not @markers.has(shot.point))
+  finds = shots.map(shot => Find { shot, setup: setup.id, fate: @fate_of(shot, check, repeated) })
+  Outcome { check, finds }
+}
+
+fn Survey.fate_of(self, shot: Shot, check: Check, repeated: Set<Text>) -> Fate {
+  (:accepted, some(pose)) = (check.verdict, check.pose) else return :setup_held
+  exact = pose.place(shot.sight)
+  if @marker_near(exact) is some(name) { return :on_marker(name) }
+  if repeated.has(unicode.name_key(shot.point)) { return :repeated_name }
+
+  // The cell comes from the rounded position, so that it agrees with the register's figures.
+  at = exact.rounded()
+  if @grid.locate(at) is some(cell) { :released(at, cell) } else { :outside_grid(at) }
+}
+
+fn Survey.marker_near(self, point: Vector) -> Text? {
+  @markers.usable().first_where(marker => marker.at.minus(point).length() <= on_marker_meters)?.name
+}
+
+// One number in two places would put a find in two squares. Held setups are searched too, or
+// excluding a shot in one setup could hold back a find in another.
+fn Survey.point_names(self) -> List<Text> {
+  @setups.flat_map(setup => setup.shots.map(shot => unicode.name_key(shot.point)))
+}
+
+fn repeats_in(names: [Text]) -> Set<Text> {
+  claim every wanted: Text {
+    result.has(wanted) == (names.count(name => name == wanted) > 1)
+  }
+
+  var seen = Set<Text>(), repeated = Set<Text>()
+  for index, name in names {
+    invariant every wanted: Text {
+      times = names[..index].count(other => other == wanted)
+      seen.has(wanted) == (times > 0) and repeated.has(wanted) == (times > 1)
+    }
+
+    if not seen.add(name) { repeated.add(name) }
+  }
+
+  repeated
+}
+
+// Excluding a marker shot, or putting it back, changes nothing about any other setup in the log.
+pub proof fn exclusion_stays_in_its_setup(
+  survey: Survey,
+  excluded: List<ShotId>,
+  changed: List<ShotId>,
+  own: Size,
+  shot: ShotId,
+) {
+  require field_log.have_distinct_ids(survey.setups)
+  require own < survey.setups.size and shot.setup == survey.setups[own].id
+  require every id: ShotId { id == shot or changed.has(id) == excluded.has(id) }
+  claim if survey.convert(excluded) returns before {
+    if survey.convert(changed) returns after {
+      every other in 0..survey.setups.size {
+        other == own or identical(after[other], before[other])
+      }
+    }
+  }
+}

@@ -1,0 +1,56 @@
+import ./chamber { bad_shot, good_shots, wall_markers }
+
+fn survey_of(log: Str) -> Survey {
+  setups = field_log.read(log, :degrees)
+  Survey { setups, markers: markers.read(wall_markers), limits: Limits {}, grid: Grid {} }
+}
+
+fn fates(log: Str, excluded: [ShotId] = []) -> List<Text> {
+  survey_of(log).convert(excluded).flat_map(outcome => outcome.finds).map(find => {
+    fate = match find.fate {
+      :released(_, cell) => "{cell.square_name()}/{cell.layer_number()}"
+      :setup_held => "held"
+      :repeated_name => "repeated"
+      :on_marker(name) => "on {name}"
+      :outside_grid(_) => "outside"
+    }
+
+    "{find.shot.point} {fate}"
+  })
+}
+
+test "a find is placed from its setup" {
+  find = survey_of(good_shots + "F1 30 120 2.5").convert([])[0].finds[0]
+  at = Position { east: 3.875, north: 0.917, height: -0.25 }
+  expect find.fate == :released(at, Cell { column: 3, row: 0, layer: 2 })
+}
+
+test "only the setups that pass release their finds" {
+  log = "SETUP A\n{good_shots}F1 30 120 2.5\nSETUP B\n{good_shots}{bad_shot}F2 30 120 2.5\n"
+  expect fates(log + "SETUP C\nE 0 90 3\nS 90 90 3\nF3 30 120 2.5")
+    == ["F1 D1/3", "F2 held", "F3 held"]
+}
+
+test "a corner goes to the same square and layer from either side" {
+  from_west = "SETUP A\n{good_shots}F1 0 90 1 1.3\n"
+
+  // This one stands at east 5, north 5, and its zero faces south.
+  from_north = "SETUP B\nE 0 90 3\nN 90 90 3\nW 63.434949 90 6.708204\nF2 33.690068 90 3.605551 1.3"
+  expect fates(from_west + from_north) == ["F1 D3/4", "F2 D3/4"]
+}
+
+test "a find outside the grid, or on a marker, is held back" {
+  expect fates(good_shots + "F1 0 90 1\nNN 270 90 3.01") == ["F1 outside", "NN on N"]
+}
+
+test "a number that's used twice is never released, even if one use is in a held setup" {
+  expect fates(good_shots + "F1 30 120 2.5\nf1 0 120 2.5") == ["F1 repeated", "f1 repeated"]
+  expect fates(good_shots + "F1 30 120 2.5\nSETUP B\nF1 0 120 2.5") == ["F1 repeated", "F1 held"]
+}
+
+test "excluding a shot leaves alone a twin setup with the same name and readings" {
+  setup = "SETUP A\n{good_shots}{bad_shot}"
+  log = "{setup}F1 30 120 2.5\n{setup}F2 30 120 2.5"
+  second_bad_shot = survey_of(log).convert([])[1].check.shots[3].id
+  expect fates(log, excluded: [second_bad_shot]) == ["F1 held", "F2 D1/3"]
+}
