@@ -1,0 +1,112 @@
+// The last stage, which lists the finds that are released and those that are held back.
+import csv
+import fields
+import ./checks { Check }
+import ./grid { Grid }
+import ./space { Meters, Millimeters, Position }
+import ./survey { Find, Outcome }
+
+pub data Entry {
+  key line: Size,
+  find: Text,
+  square: Text,
+  layer: Int,
+  at: Position,
+  depth: Meters,
+  setup: Text,
+  setup_miss: Millimeters,
+  // The setup's error is enough to carry the find into a neighboring square or layer.
+  is_near_edge: Bool,
+  note: Text,
+}
+
+pub Entry is fields.Fields
+
+pub data Held { key line: Size, find: Text, setup: Text, reason: Text }
+
+pub Held is fields.Fields
+
+pub fn entries(outcomes: [Outcome], grid: Grid) -> List<Entry> {
+  outcomes.flat_map(
+    outcome => outcome.finds.filter_map(find => entry_for(find, outcome.check, grid))
+  )
+}
+
+pub fn held(outcomes: [Outcome], grid: Grid) -> List<Held> {
+  outcomes.flat_map(
+    outcome => outcome.finds.filter_map(find => held_for(find, outcome.check, grid))
+  )
+}
+
+fn entry_for(find: Find, check: Check, grid: Grid) -> Entry? {
+  claim (result is not none) == find.is_released()
+  claim if (result, find.fate) is (some(entry), :released(at, cell)) {
+    entry.at == at and entry.layer == cell.layer + 1 and entry.find == find.shot.point
+  }
+
+  :released(at, cell) = find.fate else return none
+  setup_miss = check.worst_miss() else panic("an accepted setup has been fitted")
+  Entry {
+    line: find.shot.line,
+    find: find.shot.point,
+    square: cell.square_name(),
+    layer: cell.layer_number(),
+    at,
+    depth: grid.depth_of(at),
+    setup: find.setup.label(),
+    setup_miss,
+    is_near_edge: Millimeters(grid.clearance(at).units) <= setup_miss,
+    note: find.shot.note,
+  }
+}
+
+fn held_for(find: Find, check: Check, grid: Grid) -> Held? {
+  claim (result is none) == find.is_released()
+
+  reason = match find.fate {
+    :released(_, _) => return none
+    :setup_held => "Its setup has {check.verdict.label.lower_ascii()}"
+    :repeated_name => "Its number is in the log more than once"
+    :on_marker(name) => "It lands on marker {name}, so its name may be mistyped"
+    :outside_grid(at) => "It's {side_of(grid, at)}, at E {at.east}, N {at.north}, H {at.height}"
+  }
+
+  Held { line: find.shot.line, find: find.shot.point, setup: find.setup.label(), reason }
+}
+
+fn side_of(grid: Grid, at: Position) -> Str {
+  if at.east < grid.west { return "west of the grid" }
+  if at.east >= grid.east() { return "east of the grid" }
+  if at.north < grid.south { return "south of the grid" }
+  if at.north >= grid.north() { return "north of the grid" }
+  if at.height > grid.datum { "above the datum" } else { "below the last layer" }
+}
+
+const csv_header: List<Text> = [
+  "find", "square", "layer", "east_m", "north_m", "height_m", "depth_m", "setup",
+  "setup_worst_miss_mm", "near_edge", "log_line", "note",
+]
+
+pub fn to_csv(register: [Entry]) -> Text {
+  var sheet = csv.Writer.for_people(',')
+  sheet.write_row(csv_header)
+  for entry in register {
+    sheet.write_row([
+      entry.find,
+      entry.square,
+      "{entry.layer}",
+      "{entry.at.east}",
+      "{entry.at.north}",
+      "{entry.at.height}",
+      "{entry.depth}",
+      entry.setup,
+      "{entry.setup_miss}",
+      if entry.is_near_edge { "yes" } else { "no" },
+      "{entry.line}",
+      entry.note,
+    ])
+  }
+
+  // Without this mark, Excel misreads accented letters.
+  "\u{feff}{sheet.take_text()}"
+}
