@@ -1,0 +1,37 @@
+import ./register
+
+// The example's shots were worked out from these positions by a separate program, which added a
+// millimeter or two of noise to the marker shots.
+const true_positions: List<(Text, F64, F64, F64)> = [
+  ("F101", 102.451, 202.109, 49.697),
+  ("F119", 102.400, 201.389, 49.722),
+  ("F120", 103.633, 202.105, 49.494),
+  ("F141", 101.609, 202.078, 49.794),
+  ("F142", 103.490, 201.898, 49.587),
+  ("F165", 103.398, 203.073, 49.576),
+  ("F166", 104.830, 202.412, 49.499),
+  ("F178", 105.430, 201.965, 49.454),
+]
+
+test "without the bad shot, finds come out within 3 mm of where they were buried" {
+  survey = bear_cave.survey()
+  bad_shot = survey.convert([])[2].check.shots[3].id
+  entries = register.entries(survey.convert([bad_shot]), survey.grid)
+  for (name, east, north, height) in true_positions {
+    at = entries.first_where(entry => entry.find == name)?.at else panic("it's released")
+    expect F64(at.east).is_near(east, 0.003) and F64(at.north).is_near(north, 0.003)
+    expect F64(at.height).is_near(height, 0.003)
+  }
+}
+
+test "each marker shot's exclusion changes its own setup and no other" {
+  survey = bear_cave.survey()
+  before = survey.convert([])
+  for own, outcome in before {
+    for shot in outcome.check.shots {
+      for index, after in survey.convert([shot.id]) {
+        expect (after != before[index]) == (index == own)
+      }
+    }
+  }
+}
