@@ -1,0 +1,58 @@
+// The stage where the markers and the log are pasted.
+import ./angles { AngleUnit }
+import ./dig
+import ./paste_box { PasteBox }
+
+pub view NotesStage() {
+  <MarkerList/>
+  <ShotLog/>
+}
+
+view MarkerList() {
+  <section class="stack marker-list">
+    <header class="row">
+      <h2>"Wall markers"</h2>
+      <span class="badge">{dig.markers.usable().size.with_noun("marker", "markers")}</span>
+    </header>
+    <p class="muted">"One to a line: name, east, north and height, in meters."</p>
+    <PasteBox
+      label="Wall markers"
+      text={dig.current.markers}
+      hint="M1  99.412  200.655  50.912"
+      problems={dig.markers.problems}
+      on.edit={dig.set_markers(value)}
+    />
+  </section>
+}
+
+view ShotLog() {
+  live shot_count = dig.setups.sum(setup => setup.shots.size)
+
+  <section class="stack shot-log">
+    <header class="row">
+      <h2>"Shot log"</h2>
+      <span class="badge">
+        "{@shot_count.with_noun("shot", "shots")} in {dig.setups.size.with_noun("setup", "setups")}"
+      </span>
+    </header>
+    <p class="muted">
+      "Write "
+      <code>"SETUP"</code>
+      " and a name wherever the instrument moved. Each shot has its point, "
+      "horizontal angle, zenith angle and slope distance in meters, and may go on with a rod height and then a note."
+    </p>
+    <PasteBox
+      label="Shot log"
+      text={dig.current.log}
+      hint="SETUP S1 14 July\nM1    166.7396   86.0986  2.988\nF101   87.5648  107.7335  2.340  0.30  antler"
+      problems={dig.setups.flat_map(setup => setup.problems)}
+      on.edit={dig.set_log(value)}
+    />
+    <label class="inline">
+      "Angles are in"
+      <select value={dig.current.angle_unit} on.change={dig.set_angle_unit(value)}>
+        for unit in AngleUnit.all { <option value={unit.name}>{unit.label}</option> }
+      </select>
+    </label>
+  </section>
+}

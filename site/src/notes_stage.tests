@@ -1,0 +1,32 @@
+import test_tabs { css }
+import ./chamber { good_shots }
+import ./screen { open_chamber, totals }
+
+with test_tabs
+
+test "a paste is counted as it's read" {
+  tab = open_chamber("SETUP A\n{good_shots}F1 30 120 2.5\nSETUP B\nF2 30 120 2.5")
+  expect tab.texts(css(".stage .badge")) == ["4 markers", "5 shots in 2 setups"]
+  expect totals(tab) == ["1 of 2", "1", "1"]
+}
+
+test "a bad line is pointed out, and holds its setup until it's mended" {
+  tab = open_chamber("{good_shots}F1 30 120 2.5\nF2 3O 120 2.5")
+  expect tab.texts(css(".problems li"))
+    == ["Line 5. The horizontal angle has to be a number, not “3O”."]
+  expect totals(tab) == ["0 of 1", "0", "1"]
+  tab.type("Shot log", "{good_shots}F1 30 120 2.5\nF2 30 120 2.5")
+  expect tab.count(css(".problems")) == 0 and totals(tab) == ["1 of 1", "2", "0"]
+}
+
+test "only the first few problems are listed" {
+  problems = open_chamber("nonsense\n".repeat(8)).texts(css(".problems li"))
+  expect problems.size == 6 and problems[5] == "And 3 more."
+}
+
+test "a log in gon fits only when it's read as gon" {
+  tab = open_chamber("E 0 100 3\nS 100 100 3\nW 200 100 3")
+  expect totals(tab)[0] == "0 of 1"
+  tab.type("Angles are in", "gon")
+  expect totals(tab)[0] == "1 of 1"
+}

@@ -1,0 +1,15 @@
+// Steps that the page tests share.
+import test_tabs { BrowserTab, css, open_tab }
+import ./chamber { wall_markers }
+
+// Opens the page, and pastes the simple chamber's markers and this log.
+pub fn open_chamber(log: Str) -> BrowserTab {
+  tab = open_tab("/")
+  tab.click("Start a new dig")
+  tab.type("Wall markers", wall_markers)
+  tab.type("Shot log", log)
+  tab
+}
+
+// The setups that are accepted, the finds that are released, and those that are held back.
+pub fn totals(tab: BrowserTab) -> List<Text> { tab.texts(css(".totals dd")) }
