@@ -1,15 +1,38 @@
 import icons { Icon }
 import widgets/dialog
+import widgets/tabs
+import ./attention { Stage }
 import ./dig
 import ./example
 import ./notes_stage { NotesStage }
 import ./project { Project }
+import ./setups_stage { SetupsStage }
 
 view Page() {
   <div class="app">
     <Masthead/>
-    <main><div class="stage"><NotesStage/></div></main>
+    <main><Stages/></main>
     <dialog.ConfirmDialog/>
+  </div>
+}
+
+view Stages() {
+  <div class="stages">
+    <tabs.Tabs
+      id="stages"
+      aria-label="Stages"
+      items={Stage.all}
+      selected={attention.stage}
+      on.select={attention.go_to(value)}
+    >
+      view label(stage) { {stage.label} }
+    </tabs.Tabs>
+    <tabs.Panel id="stages" class="stage" key={attention.stage.name}>
+      match attention.stage {
+        :notes => <NotesStage/>
+        :setups => <SetupsStage/>
+      }
+    </tabs.Panel>
   </div>
 }
 
@@ -63,4 +86,5 @@ fn replace_project(other: Project) {
   }
 
   dig.open(other)
+  attention.go_to(:notes)
 }

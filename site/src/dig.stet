@@ -1,6 +1,7 @@
 // The project that's open, what follows from it, and the ways to change it.
 import storage
 import ./angles { AngleUnit }
+import ./checks { MarkerCount, ShotId, Tolerance }
 import ./example
 import ./project { Project }
 import ./register
@@ -29,3 +30,13 @@ pub fn set_markers(text: Str) { @saved.change(it => it.markers = text) }
 pub fn set_log(text: Str) { @saved.change(it => it.log = text) }
 
 pub fn set_angle_unit(unit: AngleUnit) { @saved.change(it => it.angle_unit = unit) }
+
+pub fn set_least_markers(count: MarkerCount) {
+  @saved.change(it => it.limits.least_markers = count)
+}
+
+pub fn set_tolerance(tolerance: Tolerance) { @saved.change(it => it.limits.tolerance = tolerance) }
+
+pub fn use_shot(shot: ShotId, is_used: Bool) {
+  @saved.change(it => it.excluded = checks.with_shot_used(it.excluded, shot, is_used))
+}

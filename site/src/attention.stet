@@ -1,0 +1,24 @@
+// What the person is looking at. None of it is saved.
+import ./dig
+import ./field_log { SetupId }
+
+pub table Stage | label: Str {
+  notes         | "Field notes"
+  setups        | "Setups"
+}
+
+pub var stage = Stage.notes
+var setup_id: SetupId? = none
+
+pub live setup = dig.outcomes.first_where(outcome => outcome.check.setup.id == @setup_id)?.check
+
+// The setups open at the first one that needs work.
+pub fn go_to(next: Stage) {
+  @stage = next
+  held = dig.outcomes.first_where(outcome => outcome.check.verdict != :accepted)
+  @setup_id = if next == :setups { held?.check.setup.id } else { none }
+}
+
+pub fn toggle_setup(id: SetupId) {
+  @setup_id = if @setup_id == id { none } else { id }
+}

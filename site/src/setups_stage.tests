@@ -1,0 +1,70 @@
+import test_tabs { BrowserTab, css }
+import ./chamber { bad_shot, good_shots }
+import ./screen { open_chamber, totals }
+
+with test_tabs
+
+fn open_setups(log: Str) -> BrowserTab {
+  tab = open_chamber(log)
+  tab.click("Setups")
+  tab
+}
+
+fn verdicts(tab: BrowserTab) -> List<Text> { tab.texts(css(".setup .badge")) }
+
+test "the first held setup opens, with each shot's miss" {
+  tab = open_setups("SETUP A\n{good_shots}SETUP B\n{good_shots}{bad_shot}F1 30 120 2.5")
+  expect tab.texts(css(".setup small"))
+    == ["0 finds · 3 markers · worst miss 0.0 mm", "1 find · 4 markers · worst miss 60.0 mm"]
+  expect tab.texts(css(".shots tr:has(input)")) == [
+    "E 6 0.0 -20.0 0.0 20.0",
+    "S 7 0.0 -20.0 0.0 20.0",
+    "W 8 0.0 -20.0 0.0 20.0",
+    "N 9 0.0 60.0 0.0 60.0",
+  ]
+  expect tab.is_visible("Without N on line 9, the other shots agree within 0.0 mm.")
+}
+
+test "an exclusion releases only its own setup, is saved, and can be undone" {
+  setup = "SETUP A\n{good_shots}{bad_shot}"
+  tab = open_setups("{setup}F1 30 120 2.5\n{setup}F2 30 120 2.5")
+  tab.click("Exclude that shot")
+  expect verdicts(tab) == ["Accepted", "Too much error"] and not tab.is_checked("Use N on line 5")
+  expect tab.has_text(
+    css(".station-note"),
+    "E 2.000, N 2.000, H 1.000, with its zero on a bearing of 90.00°",
+  )
+  tab.reload()
+  expect totals(tab) == ["1 of 2", "1", "1"]
+  tab.click("Setups")
+  tab.click(css(".setup:first-child > button"))
+  tab.click("Use N on line 5")
+  expect totals(tab) == ["0 of 2", "0", "2"]
+}
+
+test "excluding too many shots holds a setup, unless fewer markers are needed" {
+  tab = open_setups(good_shots + bad_shot)
+  tab.click("Use N on line 4")
+  tab.click("Use E on line 1")
+  expect tab.has_text(css(".diagnosis"), "It uses 2 different markers, and needs 3.")
+  tab.type("Markers needed", "2")
+  expect verdicts(tab) == ["Accepted"]
+}
+
+test "a limit that isn't allowed leaves the last one in force, and says so" {
+  tab = open_setups(good_shots + bad_shot)
+  tab.type("Largest miss allowed", "60")
+  expect verdicts(tab) == ["Accepted"] and tab.value("Largest miss allowed") == "60"
+  tab.type("Largest miss allowed", "")
+  tab.type("Markers needed", "1")
+  expect tab.texts(css(".number-field small")) == [
+    "Enter a whole number, 2 or more. Still using 3.",
+    "Enter 0.1 or more, to one decimal. Still using 60.0.",
+  ]
+}
+
+test "no exclusion is offered when the instrument may have moved" {
+  tab = open_setups(good_shots + "F1 30 120 2.5\nE 1 90 3")
+  expect tab.has_text(css(".diagnosis"), "between lines 3 and 5")
+  expect not tab.is_visible("Exclude that shot")
+}

@@ -1,0 +1,71 @@
+// One setup's marker shots, with how far each misses, and a box to exclude it by.
+import fields
+import extra/data_table { column }
+import ./checks { Check, MarkerShot, ShotId }
+import ./dig
+import ./fit { Pose }
+import ./space { Millimeters }
+
+data ShotRow {
+  id: ShotId,
+  line: Size,
+  marker: Text,
+  is_used: Bool,
+  east: Millimeters?,
+  north: Millimeters?,
+  height: Millimeters?,
+  miss: Millimeters?,
+}
+
+ShotRow is fields.Fields
+
+pub view ShotTable(check: Check) {
+  live columns = [
+    column("marker", "Use"),
+    column("line", "Line"),
+    column("east", "ΔE"),
+    column("north", "ΔN"),
+    column("height", "ΔH"),
+    column("miss", "Miss, mm"),
+  ]
+  live rows = check.shots.map(shot => row_for(shot, check.pose))
+  live table = data_table.table(@rows, row => "{row.line}", @columns, is_paged: false)
+
+  <data_table.Table table={@table} label="Marker shots" cards={false} class="shots">
+    view cell(row, field) {
+      match field {
+        "marker" => <UseBox row={row}/>
+        "miss" => if row.miss is some(miss) {
+          <strong class.danger={miss > dig.current.limits.tolerance}>"{miss}"</strong>
+        }
+        else => "{@table.cell_text(row, field)}"
+      }
+    }
+  </data_table.Table>
+}
+
+view UseBox(row: ShotRow) {
+  <label class.excluded={not row.is_used}>
+    <input
+      type="checkbox"
+      aria-label="Use {row.marker} on line {row.line}"
+      checked={row.is_used}
+      on.change={dig.use_shot(row.id, checked)}
+    />
+    {row.marker}
+  </label>
+}
+
+fn row_for(shot: MarkerShot, fitted: Pose?) -> ShotRow {
+  residual = fitted.map(pose => pose.residual(shot.tie()))
+  ShotRow {
+    id: shot.id,
+    line: shot.line,
+    marker: shot.marker.name,
+    is_used: shot.is_used,
+    east: residual.map(it => space.to_millimeters(it.east)),
+    north: residual.map(it => space.to_millimeters(it.north)),
+    height: residual.map(it => space.to_millimeters(it.height)),
+    miss: fitted.map(pose => pose.miss(shot.tie())),
+  }
+}
