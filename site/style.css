@@ -101,3 +101,76 @@ label.inline { display: flex; align-items: center; gap: 0.75rem; white-space: no
 
 .shots { max-height: 24rem }
 .shots tr:has(.excluded) { color: var(--muted-foreground); text-decoration: line-through }
+
+@media screen and (min-width: 60rem) {
+  .app { height: 100dvh }
+  .app > main { flex: 1; min-height: 0 }
+  .stage { flex: 1; overflow-y: auto }
+  .preview { height: 100%; overflow-y: auto }
+}
+
+/* The drawings */
+
+.preview {
+  --marker: #7fd6c2;
+  --station: #8fc1f5;
+  --missed: #ff7a6b;
+  display: flex;
+  flex-direction: column;
+  gap: 0.6rem;
+  padding: 0.8rem 1.25rem;
+  color: var(--foreground);
+  background: #17120f;
+}
+
+.key {
+  display: flex;
+  flex-wrap: wrap;
+  gap: 0.2rem 1rem;
+  margin-block: 0;
+  padding: 0;
+  font-size: 0.78rem;
+  color: var(--muted-foreground);
+
+  li { display: flex; align-items: center; gap: 0.35rem; margin: 0 }
+  i { width: 0.7rem; height: 0.7rem; border-radius: 50% }
+  .key-marker { border-radius: 0; background: var(--marker); clip-path: polygon(50% 0, 100% 90%, 0 90%) }
+  .key-station { border: 2px solid var(--station) }
+  .key-find { background: linear-gradient(hsl(50 90% 70%), hsl(325 90% 70%), hsl(240 90% 70%)) }
+  .key-stray { border: 1.5px dotted #e8dccd }
+}
+
+.chosen-find {
+  display: flex;
+  flex-wrap: wrap;
+  justify-content: center;
+  gap: 0 1rem;
+  margin: 0;
+  padding: 0.35rem 0.75rem;
+  border-radius: var(--radius);
+  background: #251d17;
+}
+
+.drawing {
+  display: block;
+  width: 100%;
+  font-size: 13px;
+  stroke-width: calc(1px * var(--size));
+
+  text { fill: #b5a695; text-anchor: middle; dominant-baseline: central }
+  .ground { fill: #2b2119; stroke: #7d6650 }
+  .rule { stroke: #54432f }
+  .compass path { fill: #b5a695 }
+  .find { stroke: #17120f; cursor: pointer; transition: opacity 0.2s }
+  .find:hover { stroke: white }
+  .faded { opacity: 0.3 }
+  .stray { fill: transparent; stroke: #e8dccd; stroke-dasharray: calc(2px * var(--size)) }
+  .chosen { fill: none; stroke: white; stroke-width: calc(2px * var(--size)) }
+  .marker, .station, .sight, .chosen { pointer-events: none }
+  .marker * { fill: var(--marker) }
+  .station :is(circle, path) { fill: none; stroke: var(--station); stroke-width: 1.5px }
+  .station text { fill: var(--station) }
+  .sight { stroke: var(--station) }
+  .missed { --station: var(--missed) }
+  .sight.excluded { stroke: #8b7d6e; stroke-dasharray: calc(5px * var(--size)) }
+}

@@ -1,19 +1,55 @@
 import icons { Icon }
+import extra/panes { Pane, Panes }
 import widgets/dialog
 import widgets/tabs
+import widgets/tooltips
 import ./attention { Stage }
 import ./dig
 import ./example
 import ./notes_stage { NotesStage }
+import ./preview { Preview }
 import ./project { Project }
 import ./setups_stage { SetupsStage }
+
+const wide_window = "(min-width: 60rem)"
+
+const layout = [
+  Pane { label: "Stages", size: 600, least: 420 },
+  Pane { label: "Drawings", least: 340 },
+]
 
 view Page() {
   <div class="app">
     <Masthead/>
-    <main><Stages/></main>
+    <Workspace/>
+    <tooltips.Tooltips/>
     <dialog.ConfirmDialog/>
   </div>
+}
+
+// The stages and the drawings are side by side if there's room, and otherwise in one column.
+view Workspace() {
+  var is_wide = Window.matches_media(wide_window)
+
+  task follow_window {
+    loop {
+      await Window.wait_for(["resize"])
+      @is_wide = Window.matches_media(wide_window)
+    }
+  }
+
+  <main>
+    if @is_wide {
+      <Panes panes={layout}>
+        view pane(index) {
+          if index == 0 { <Stages/> } else { <Preview/> }
+        }
+      </Panes>
+    } else {
+      <Stages/>
+      <Preview/>
+    }
+  </main>
 }
 
 view Stages() {

@@ -9,8 +9,11 @@ pub table Stage | label: Str {
 
 pub var stage = Stage.notes
 var setup_id: SetupId? = none
+var find_name: Text? = none
 
 pub live setup = dig.outcomes.first_where(outcome => outcome.check.setup.id == @setup_id)?.check
+pub live setup_label = @setup?.setup.id.label()
+pub live find = dig.entries.first_where(entry => entry.find == @find_name)
 
 // The setups open at the first one that needs work.
 pub fn go_to(next: Stage) {
@@ -21,4 +24,8 @@ pub fn go_to(next: Stage) {
 
 pub fn toggle_setup(id: SetupId) {
   @setup_id = if @setup_id == id { none } else { id }
+}
+
+pub fn toggle_find(name: Text) {
+  @find_name = if @find_name == name { none } else { name }
 }

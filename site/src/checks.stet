@@ -45,6 +45,11 @@ pub fn Check.worst_miss(self) -> Millimeters? {
   @used().map(shot => pose.miss(shot.tie())).max()
 }
 
+// Where the instrument stood, if the fit can be trusted.
+pub fn Check.station(self) -> Vector? {
+  if @verdict == :accepted { @pose?.station } else { none }
+}
+
 // What it takes for a setup to release its finds.
 pub spec fn Check.meets(self, limits: Limits) -> Bool {
   pose = @pose else return false

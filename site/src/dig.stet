@@ -22,6 +22,7 @@ pub live setups = @survey.setups
 pub live outcomes = @survey.convert(@current.excluded)
 pub live entries = register.entries(@outcomes, @current.grid)
 pub live held = register.held(@outcomes, @current.grid)
+pub live strays = register.strays(@outcomes)
 
 pub fn open(other: Project) { @saved.set(other) }
 

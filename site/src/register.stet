@@ -26,6 +26,9 @@ pub data Held { key line: Size, find: Text, setup: Text, reason: Text }
 
 pub Held is fields.Fields
 
+// A find that's well measured, but lies outside the grid.
+pub data Stray { key line: Size, find: Text, at: Position }
+
 pub fn entries(outcomes: [Outcome], grid: Grid) -> List<Entry> {
   outcomes.flat_map(
     outcome => outcome.finds.filter_map(find => entry_for(find, outcome.check, grid))
@@ -36,6 +39,15 @@ pub fn held(outcomes: [Outcome], grid: Grid) -> List<Held> {
   outcomes.flat_map(
     outcome => outcome.finds.filter_map(find => held_for(find, outcome.check, grid))
   )
+}
+
+pub fn strays(outcomes: [Outcome]) -> List<Stray> {
+  outcomes.flat_map(outcome => outcome.finds.filter_map(stray_for))
+}
+
+fn stray_for(find: Find) -> Stray? {
+  :outside_grid(at) = find.fate else return none
+  Stray { line: find.shot.line, find: find.shot.point, at }
 }
 
 fn entry_for(find: Find, check: Check, grid: Grid) -> Entry? {

@@ -13,3 +13,7 @@ pub fn open_chamber(log: Str) -> BrowserTab {
 
 // The setups that are accepted, the finds that are released, and those that are held back.
 pub fn totals(tab: BrowserTab) -> List<Text> { tab.texts(css(".totals dd")) }
+
+pub fn center_of(tab: BrowserTab, circle: Str) -> Text {
+  ["cx", "cy"].map(name => tab.attribute(css(circle), name) else "none").join(" ")
+}

@@ -1,0 +1,43 @@
+// The drawings, with their key and the find that's chosen.
+import ./attention
+import ./dig
+import ./plan_view { PlanView }
+
+pub view Preview() {
+  <div class="preview dark">
+    <section>
+      <header class="row">
+        <h2>"Plan"</h2>
+        <span class="muted">"{F64(dig.current.grid.square_size)} m squares"</span>
+        <Key/>
+      </header>
+      <PlanView/>
+    </section>
+    <ChosenFind/>
+  </div>
+}
+
+view Key() {
+  <ul class="key end" aria-label="Key">
+    <li><i class="key-marker"></i>"Wall marker"</li>
+    <li><i class="key-station"></i>"Instrument"</li>
+    <li><i class="key-find"></i>"Find, by layer"</li>
+    <li><i class="key-stray"></i>"Outside the grid"</li>
+  </ul>
+}
+
+view ChosenFind() {
+  <p class="chosen-find" role="status">
+    if attention.find is some(entry) {
+      <strong>"{entry.find} {entry.note}"</strong>
+      <span>"Square {entry.square}, layer {entry.layer}"</span>
+      <span class="muted">
+        "E {entry.at.east}, N {entry.at.north}, H {entry.at.height}, from {entry.setup}"
+      </span>
+    } else if dig.entries.is_empty() {
+      <span class="muted">"Finds appear here once they're released."</span>
+    } else {
+      <span class="muted">"Choose a find to see its square, layer and position."</span>
+    }
+  </p>
+}
