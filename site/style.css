@@ -107,6 +107,9 @@ label.inline { display: flex; align-items: center; gap: 0.75rem; white-space: no
   .app > main { flex: 1; min-height: 0 }
   .stage { flex: 1; overflow-y: auto }
   .preview { height: 100%; overflow-y: auto }
+
+  /* Both drawings fit in the window's height. */
+  .preview > * { align-self: center; width: min(100%, max(38rem, (100dvh - 12rem) * 8 / 7)) }
 }
 
 /* The drawings */
@@ -121,6 +124,12 @@ label.inline { display: flex; align-items: center; gap: 0.75rem; white-space: no
   padding: 0.8rem 1.25rem;
   color: var(--foreground);
   background: #17120f;
+
+  select { width: auto }
+
+  /* The zoom buttons stand in a strip of their own, so that they cover no find. */
+  .zoomable { padding-right: 2.4rem }
+  .zoomable-buttons { flex-direction: column; inset: auto 0 0.25rem auto }
 }
 
 .key {

@@ -2,6 +2,7 @@
 import ./attention
 import ./dig
 import ./plan_view { PlanView }
+import ./side_view { SideView }
 
 pub view Preview() {
   <div class="preview dark">
@@ -13,6 +14,7 @@ pub view Preview() {
       </header>
       <PlanView/>
     </section>
+    <SideView/>
     <ChosenFind/>
   </div>
 }
