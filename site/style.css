@@ -99,7 +99,7 @@ label.inline { display: flex; align-items: center; gap: 0.75rem; white-space: no
   p { flex: 1 1 14rem; margin: 0 }
 }
 
-.shots { max-height: 24rem }
+.shots { --row-background: var(--card); max-height: 24rem }
 .shots tr:has(.excluded) { color: var(--muted-foreground); text-decoration: line-through }
 
 @media screen and (min-width: 60rem) {

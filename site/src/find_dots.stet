@@ -8,7 +8,7 @@ import ./register { Entry }
 pub view FindDot(entry: Entry, x: F64, y: F64, size: F64) {
   <circle
     class="find"
-    class.faded={attention.setup_label is some(label) and label != entry.setup}
+    class.faded={attention.setup?.verdict == :accepted and attention.setup_label != entry.setup}
     cx={x}
     cy={y}
     r={4.5 * size}

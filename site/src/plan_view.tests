@@ -36,3 +36,13 @@ test "the open setup shows its lines of sight" {
   expect tab.count(css(".sight.missed")) == 1
     and tab.attribute(css(".sight.excluded"), "y2") == "30"
 }
+
+test "the open setup's finds stand out from the others" {
+  tab = open_chamber(
+    "SETUP A\n{good_shots}F1 30 120 2.5\nSETUP B\n{good_shots}{bad_shot}F2 0 120 2.5"
+  )
+  tab.click("Setups")
+  expect tab.count(css(".faded")) == 0
+  tab.click("Exclude that shot")
+  expect tab.attribute(css(".plan .faded"), "data-tip") == "F1 · D1 · layer 3"
+}
