@@ -102,6 +102,15 @@ label.inline { display: flex; align-items: center; gap: 0.75rem; white-space: no
 .shots { --row-background: var(--card); max-height: 24rem }
 .shots tr:has(.excluded) { color: var(--muted-foreground); text-decoration: line-through }
 
+.tally {
+  margin: 0;
+  padding: 0;
+
+  li { display: grid; grid-template-columns: 4.2rem 9.5rem 1fr; align-items: center; margin: 0.25rem 0 }
+  .bar { display: flex; align-items: center; gap: 0.4rem }
+  i { height: 0.9rem; border-radius: 2px; transition: width 0.2s }
+}
+
 @media screen and (min-width: 60rem) {
   .app { height: 100dvh }
   .app > main { flex: 1; min-height: 0 }

@@ -6,6 +6,7 @@ import widgets/tooltips
 import ./attention { Stage }
 import ./dig
 import ./example
+import ./grid_stage { GridStage }
 import ./notes_stage { NotesStage }
 import ./preview { Preview }
 import ./project { Project }
@@ -67,6 +68,7 @@ view Stages() {
       match attention.stage {
         :notes => <NotesStage/>
         :setups => <SetupsStage/>
+        :grid => <GridStage/>
       }
     </tabs.Panel>
   </div>

@@ -5,6 +5,7 @@ import ./field_log { SetupId }
 pub table Stage | label: Str {
   notes         | "Field notes"
   setups        | "Setups"
+  grid | "Grid"
 }
 
 pub var stage = Stage.notes

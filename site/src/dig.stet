@@ -3,6 +3,7 @@ import storage
 import ./angles { AngleUnit }
 import ./checks { MarkerCount, ShotId, Tolerance }
 import ./example
+import ./grid { Grid }
 import ./project { Project }
 import ./register
 
@@ -41,3 +42,5 @@ pub fn set_tolerance(tolerance: Tolerance) { @saved.change(it => it.limits.toler
 pub fn use_shot(shot: ShotId, is_used: Bool) {
   @saved.change(it => it.excluded = checks.with_shot_used(it.excluded, shot, is_used))
 }
+
+pub fn set_grid(grid: Grid) { @saved.change(it => it.grid = grid) }

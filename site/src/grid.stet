@@ -92,3 +92,26 @@ pub fn column_name(column: Size) -> Text {
 pub fn Cell.square_name(self) -> Text { "{column_name(@column)}{@row + 1}" }
 
 pub fn Cell.layer_number(self) -> Int { @layer + 1 }
+
+// Returns the smallest grid on the same lines that has all the positions, unless it'd be too large.
+pub fn Grid.moved_around(self, positions: [Position]) -> Grid? {
+  (first_column, columns) = try span(positions.map(at => at.east - @west), @square_size)
+  (first_row, rows) = try span(positions.map(at => at.north - @south), @square_size)
+  (first_layer, layers) = try span(positions.map(at => @depth_of(at)), @layer_thickness)
+  Grid {
+    ..self,
+    west: try Coordinate.of(@west + @square_size * first_column),
+    south: try Coordinate.of(@south + @square_size * first_row),
+    datum: try Coordinate.of(@datum - @layer_thickness * first_layer),
+    columns,
+    rows,
+    layers,
+  }
+}
+
+// Returns the first band that has one of the offsets, and how many it takes to reach the last.
+fn span(offsets: [Meters], step: Step) -> (Int, Count)? {
+  bands = offsets.map(offset => offset.units.floor_div(step.units))
+  first = try bands.min()
+  (first, try Count.of((try bands.max()) - first + 1))
+}

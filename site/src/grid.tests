@@ -39,3 +39,13 @@ test "every column has a name of its own" {
   expect [0, 25, 26, 27, 199].map(n => column_name(n)) == ["A", "Z", "AA", "AB", "GR"]
   expect Set.of(List.filled_by(200, n => column_name(n))).size == 200
 }
+
+test "a grid moves around positions by whole squares and layers" {
+  positions = [
+    Position { east: -3.2, north: 20, height: 7 },
+    Position { east: -2, north: 20.4, height: 6.75 },
+  ]
+  expect trench.moved_around(positions)
+    == Grid { ..trench, west: -3.5, south: 20, datum: 7, columns: 4, rows: 1, layers: 3 }
+  expect trench.moved_around([positions[0], Position { east: 500, north: 0, height: 0 }]) is none
+}
