@@ -102,6 +102,10 @@ label.inline { display: flex; align-items: center; gap: 0.75rem; white-space: no
 .shots { --row-background: var(--card); max-height: 24rem }
 .shots tr:has(.excluded) { color: var(--muted-foreground); text-decoration: line-through }
 
+.stage input[type=search] { width: 12rem }
+.stage :has(> input[type=search]) { flex: none; width: 12rem }
+.released tr:has([aria-pressed=true]) { --row-background: var(--muted) }
+
 .tally {
   margin: 0;
   padding: 0;

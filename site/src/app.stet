@@ -10,6 +10,7 @@ import ./grid_stage { GridStage }
 import ./notes_stage { NotesStage }
 import ./preview { Preview }
 import ./project { Project }
+import ./register_stage { RegisterStage }
 import ./setups_stage { SetupsStage }
 
 const wide_window = "(min-width: 60rem)"
@@ -69,6 +70,7 @@ view Stages() {
         :notes => <NotesStage/>
         :setups => <SetupsStage/>
         :grid => <GridStage/>
+        :register => <RegisterStage/>
       }
     </tabs.Panel>
   </div>

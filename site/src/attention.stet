@@ -6,6 +6,7 @@ pub table Stage | label: Str {
   notes         | "Field notes"
   setups        | "Setups"
   grid | "Grid"
+  register | "Register"
 }
 
 pub var stage = Stage.notes

@@ -1,0 +1,84 @@
+// The stage where the register is read through and exported.
+import icons { Icon }
+import extra/data_table { DataTable, column }
+import ./attention
+import ./dig
+import ./register { Entry }
+
+pub view RegisterStage() {
+  <section class="stack">
+    <header class="row">
+      <h2>"Find register"</h2>
+      <button class="primary end" disabled={dig.entries.is_empty()} on.click={download()}>
+        <Icon name={icons.download}/>
+        "Export {dig.entries.size.with_noun("find", "finds")} as CSV"
+      </button>
+    </header>
+    if not dig.held.is_empty() {
+      <div class="diagnosis">
+        <p>"{dig.held.size.with_noun("find is", "finds are")} held back, and won't be exported."</p>
+        <button class="small" on.click={Window.scroll_to("held")}>"See why"</button>
+      </div>
+    }
+    <ReleasedTable/>
+    <p class="muted">
+      "A find is marked “edge” if an error as large as its setup's worst miss would take it to a boundary of its square or layer."
+    </p>
+  </section>
+  if not dig.held.is_empty() {
+    <section class="stack" id="held"><h2>"Held back"</h2><HeldTable/></section>
+  }
+}
+
+fn download() {
+  Files.download(Files.from_bytes("find-register.csv", "text/csv", register.to_csv(dig.entries)))
+}
+
+view ReleasedTable() {
+  live columns = [
+    column("find", "Find", cell_class: "wrap", also_shows: ["note"]),
+    column("square", "Square", filter: true),
+    column("layer", "Layer"),
+    column("at.east", "East"),
+    column("at.north", "North"),
+    column("at.height", "Height"),
+    column("depth", "Depth", hidden: true),
+    column("setup", "Setup", filter: true, hidden: true),
+  ]
+  live table = data_table.table(dig.entries, entry => entry.find, @columns)
+
+  <DataTable
+    table={@table}
+    label="Released finds"
+    empty="No finds have been released yet."
+    class="released"
+  >
+    view cell(entry, field) {
+      if field == "find" { <FindName entry={entry}/> } else { "{@table.cell_text(entry, field)}" }
+    }
+  </DataTable>
+}
+
+view FindName(entry: Entry) {
+  <button
+    class="link"
+    aria-pressed={attention.find?.line == entry.line}
+    on.click={attention.toggle_find(entry.find)}
+  >
+    {entry.find}
+  </button>
+  if entry.is_near_edge { " " <span class="badge warning">"edge"</span> }
+  <small class="muted">" {entry.note}"</small>
+}
+
+view HeldTable() {
+  live columns = [
+    column("find", "Find"),
+    column("setup", "Setup", filter: true),
+    column("reason", "Why", cell_class: "wrap"),
+    column("line", "Line"),
+  ]
+  live table = data_table.table(dig.held, held => "{held.line}", @columns)
+
+  <DataTable table={@table} label="Held finds" class="held"/>
+}
