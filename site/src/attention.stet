@@ -1,4 +1,5 @@
 // What the person is looking at. None of it is saved.
+import ./caret
 import ./dig
 import ./field_log { SetupId }
 
@@ -30,4 +31,9 @@ pub fn toggle_setup(id: SetupId) {
 
 pub fn toggle_find(name: Text) {
   @find_name = if @find_name == name { none } else { name }
+}
+
+pub fn go_to_line(line: Size) {
+  go_to(:notes)
+  caret.move_to_line("log", dig.current.log, line)
 }

@@ -2,6 +2,7 @@
 import ./advice
 import ./checks { Check }
 import ./dig
+import ./line_link { LineLink }
 
 pub view Diagnosis(check: Check) {
   if check.verdict == :accepted { return }
@@ -10,7 +11,8 @@ pub view Diagnosis(check: Check) {
       :unreadable_lines => {
         problem = check.setup.problems.first() else return
         <p>
-          "Line {problem.line} can't be read. {problem.message} Mend it, or begin it with # and a space to leave it out."
+          "Line " <LineLink line={problem.line}/>
+          " can't be read. {problem.message} Mend it, or begin it with # and a space to leave it out."
         </p>
       }
       :too_few_markers => {

@@ -16,6 +16,7 @@ view MarkerList() {
     </header>
     <p class="muted">"One to a line: name, east, north and height, in meters."</p>
     <PasteBox
+      id="markers"
       label="Wall markers"
       text={dig.current.markers}
       hint="M1  99.412  200.655  50.912"
@@ -42,6 +43,7 @@ view ShotLog() {
       "horizontal angle, zenith angle and slope distance in meters, and may go on with a rod height and then a note."
     </p>
     <PasteBox
+      id="log"
       label="Shot log"
       text={dig.current.log}
       hint="SETUP S1 14 July\nM1    166.7396   86.0986  2.988\nF101   87.5648  107.7335  2.340  0.30  antler"

@@ -30,3 +30,16 @@ test "a log in gon fits only when it's read as gon" {
   tab.type("Angles are in", "gon")
   expect totals(tab)[0] == "1 of 1"
 }
+
+test "a line's number leads to that line" {
+  tab = open_chamber(good_shots + "#\n".repeat(80) + "F1 0 90 1" + "\n#".repeat(83))
+  tab.click("Register")
+  tab.click("Go to line 84")
+  expect tab.is_focused("Shot log")
+
+  // It's the middle line, so the middle of the text has to be in the window.
+  (text, frame) = (tab.bounding_box(css("#log")), tab.bounding_box(css(".shot-log")))
+  expect frame.y < text.y + text.height / 2.0 < frame.y + frame.height
+  tab.press("x")
+  expect tab.value("Shot log").contains("#\nxF1 0 90 1")
+}

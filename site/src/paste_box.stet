@@ -1,11 +1,12 @@
 // A box to paste lines into, which points out those that can't be read.
 import extra/code_view { CodeField, Mark }
+import ./caret
 import ./columns { Problem }
 
 // A paste in the wrong format has a problem on every line, and a few are enough to show why.
 const most_problems_listed = 5
 
-pub view PasteBox(label: Str, text: Str, hint: Str, problems: [Problem], on.edit: Text) {
+pub view PasteBox(id: HtmlName, label: Str, text: Str, hint: Str, problems: [Problem], on.edit: Text) {
   // The field needs a var of its own, which follows the project when something else changes that.
   var draft = Text(text)
 
@@ -16,6 +17,7 @@ pub view PasteBox(label: Str, text: Str, hint: Str, problems: [Problem], on.edit
   }
 
   <CodeField
+    id={id}
     aria-label={label}
     placeholder={hint}
     value={edit @draft}
@@ -25,7 +27,7 @@ pub view PasteBox(label: Str, text: Str, hint: Str, problems: [Problem], on.edit
   if not problems.is_empty() {
     <ul class="alert danger problems" aria-label="Problems in {label}">
       for problem in problems[..min(problems.size, most_problems_listed)] {
-        <li><strong>"Line {problem.line}. "</strong>{problem.message}</li>
+        <li><button class="link" on.click={caret.move_to_line("{id}", text, problem.line)}>"Line {problem.line}"</button>". {problem.message}"</li>
       }
       if problems.size > most_problems_listed {
         <li>"And {problems.size - most_problems_listed} more."</li>

@@ -3,6 +3,7 @@ import icons { Icon }
 import extra/data_table { DataTable, column }
 import ./attention
 import ./dig
+import ./line_link { LineLink }
 import ./register { Entry }
 
 pub view RegisterStage() {
@@ -80,5 +81,9 @@ view HeldTable() {
   ]
   live table = data_table.table(dig.held, held => "{held.line}", @columns)
 
-  <DataTable table={@table} label="Held finds" class="held"/>
+  <DataTable table={@table} label="Held finds" class="held">
+    view cell(held, field) {
+      if field == "line" { <LineLink line={held.line}/> } else { "{@table.cell_text(held, field)}" }
+    }
+  </DataTable>
 }

@@ -4,6 +4,7 @@ import extra/data_table { column }
 import ./checks { Check, MarkerShot, ShotId }
 import ./dig
 import ./fit { Pose }
+import ./line_link { LineLink }
 import ./space { Millimeters }
 
 data ShotRow {
@@ -35,6 +36,7 @@ pub view ShotTable(check: Check) {
     view cell(row, field) {
       match field {
         "marker" => <UseBox row={row}/>
+        "line" => <LineLink line={row.line}/>
         "miss" => if row.miss is some(miss) {
           <strong class.danger={miss > dig.current.limits.tolerance}>"{miss}"</strong>
         }
