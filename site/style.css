@@ -45,6 +45,9 @@ h2 { font-size: 1.2rem }
 }
 
 label.inline { display: flex; align-items: center; gap: 0.75rem; white-space: nowrap }
+.stage .drop-zone { padding: 0; border: 0 }
+.stage .drop-zone.dropping { outline: 2px dashed var(--primary); outline-offset: 0.5rem }
+.onward { flex: none; align-self: end }
 .marker-list { --code-min-height: 5rem; --code-max-height: 10rem }
 .shot-log { --code-min-height: 10rem; --code-max-height: max(14rem, 100dvh - 41rem) }
 .problems { display: block; list-style: none; overflow-wrap: anywhere }

@@ -2,6 +2,7 @@ import icons { Icon }
 import extra/panes { Pane, Panes }
 import widgets/dialog
 import widgets/tabs
+import widgets/toasts
 import widgets/tooltips
 import ./attention { Stage }
 import ./dig
@@ -24,6 +25,7 @@ view Page() {
   <div class="app">
     <Masthead/>
     <Workspace/>
+    <toasts.ToastList/>
     <tooltips.Tooltips/>
     <dialog.ConfirmDialog/>
   </div>

@@ -55,3 +55,8 @@ pub fn number(cells: [Text], index: Size, title: Str) -> F64 {
 pub fn note(cells: [Text], index: Size) -> Text {
   cells[min(index, cells.size)..].filter(cell => not cell.is_empty()).join(" ")
 }
+
+// Returns the text with more lines after it.
+pub fn append(text: Str, more: Str) -> Text {
+  if text.is_empty() or text.ends_with("\n") { "{text}{more}" } else { "{text}\n{more}" }
+}

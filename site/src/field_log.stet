@@ -132,3 +132,13 @@ fn length(cells: [Text], index: Size, title: Str) -> F64 {
 
   meters
 }
+
+// Returns the log with a file's lines after it. If those don't begin with a heading, they get one,
+// or they'd be taken for more of the last setup.
+pub fn with_file(log: Str, file_name: Str, contents: Str) -> Text {
+  first_line =
+    contents.lines().first_where(line => not columns.is_ignored(columns.split(line))) else ""
+  if read_heading(first_line) is not none { return columns.append(log, contents) }
+  name = file_name.cut_last('.').0.words().list().join("-")
+  columns.append(log, "SETUP {name}\n{contents}")
+}

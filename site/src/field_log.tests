@@ -56,3 +56,8 @@ test "a bad shot says what's wrong with it" {
 test "any text can be read" (text: Text, unit: AngleUnit) {
   expect read("SETUP {text}\n{text}", unit).size >= 1
 }
+
+test "a file always starts a setup of its own" {
+  expect with_file("SETUP A", "day 2.csv", "F1 0 90 1") == "SETUP A\nSETUP day-2\nF1 0 90 1"
+  expect with_file("SETUP A\n", "b.txt", "# wet\nSETUP B") == "SETUP A\n# wet\nSETUP B"
+}

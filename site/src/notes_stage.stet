@@ -1,18 +1,35 @@
 // The stage where the markers and the log are pasted.
+import icons { Icon }
+import uploads { DropZone, FileButton }
 import ./angles { AngleUnit }
+import ./attention
 import ./dig
+import ./importing { Destination }
 import ./paste_box { PasteBox }
 
 pub view NotesStage() {
+  live held = dig.outcomes.count(outcome => outcome.check.verdict != :accepted)
+
   <MarkerList/>
   <ShotLog/>
+  if not dig.outcomes.is_empty() {
+    <button class="primary onward" on.click={attention.go_to(:setups)}>
+      if @held == 0 {
+        "Review the setups"
+      } else {
+        "Review {@held.with_noun("held setup", "held setups")}"
+      }
+      <Icon name={icons.arrow_right}/>
+    </button>
+  }
 }
 
 view MarkerList() {
-  <section class="stack marker-list">
+  <DropZone class="stack marker-list" on.files={importing.add_files(value, :markers)}>
     <header class="row">
       <h2>"Wall markers"</h2>
       <span class="badge">{dig.markers.usable().size.with_noun("marker", "markers")}</span>
+      <AddFileButton destination={:markers}/>
     </header>
     <p class="muted">"One to a line: name, east, north and height, in meters."</p>
     <PasteBox
@@ -23,18 +40,19 @@ view MarkerList() {
       problems={dig.markers.problems}
       on.edit={dig.set_markers(value)}
     />
-  </section>
+  </DropZone>
 }
 
 view ShotLog() {
   live shot_count = dig.setups.sum(setup => setup.shots.size)
 
-  <section class="stack shot-log">
+  <DropZone class="stack shot-log" on.files={importing.add_files(value, :log)}>
     <header class="row">
       <h2>"Shot log"</h2>
       <span class="badge">
         "{@shot_count.with_noun("shot", "shots")} in {dig.setups.size.with_noun("setup", "setups")}"
       </span>
+      <AddFileButton destination={:log}/>
     </header>
     <p class="muted">
       "Write "
@@ -56,5 +74,16 @@ view ShotLog() {
         for unit in AngleUnit.all { <option value={unit.name}>{unit.label}</option> }
       </select>
     </label>
-  </section>
+  </DropZone>
+}
+
+view AddFileButton(destination: Destination) {
+  <FileButton
+    class="ghost small end"
+    accept=".txt,.csv,.tsv"
+    on.files={importing.add_files(value, destination)}
+  >
+    <Icon name={icons.file_plus}/>
+    "Add a file"
+  </FileButton>
 }

@@ -1,5 +1,5 @@
-import test_tabs { css }
-import ./chamber { good_shots }
+import test_tabs { css, open_tab }
+import ./chamber { good_shots, wall_markers }
 import ./screen { open_chamber, totals }
 
 with test_tabs
@@ -42,4 +42,22 @@ test "a line's number leads to that line" {
   expect frame.y < text.y + text.height / 2.0 < frame.y + frame.height
   tab.press("x")
   expect tab.value("Shot log").contains("#\nxF1 0 90 1")
+}
+
+test "files replace the example, and then add to the dig, each once" {
+  tab = open_tab("/")
+  tab.add_file("markers.csv", "text/csv", wall_markers.replace(" ", ",").replace("\n", "\r\n"))
+  tab.add_file("monday.txt", "text/plain", good_shots + "F1 30 120 2.5")
+  tab.add_file("tuesday.txt", "text/plain", "F2 30 120 2.5")
+  tab.add_file("photo.jpg", "image/jpeg", [0xff, 0xd8])
+  tab.drop_files(css(".marker-list"), ["markers.csv"])
+  tab.drop_files(css(".shot-log"), ["monday.txt", "tuesday.txt", "monday.txt", "photo.jpg"])
+  expect totals(tab) == ["1 of 2", "1", "1"]
+  expect tab.is_visible("photo.jpg is empty, or isn't UTF-8 text.")
+}
+
+test "the first screen leads on to the setups that need work" {
+  tab = open_tab("/")
+  tab.click("Review 2 held setups")
+  expect tab.has_text(css(".setup.open"), "Without M6 on line 60")
 }

@@ -1,0 +1,39 @@
+// Adds the files that are chosen or dropped to the markers or the log.
+import widgets/toasts
+import ./columns
+import ./dig
+import ./field_log
+import ./project { Project }
+
+pub type Destination = markers | log
+
+pub action add_files(files: List<File>, destination: Destination) {
+  queue if running
+
+  for file in files {
+    name = Files.name(file)
+    text = (await Files.read_text(file)) else ""
+    if text.is_blank() {
+      toasts.show("{name} is empty, or isn't UTF-8 text.", kind: :error)
+    } else {
+      add_text(name, text.lines().join("\n"), destination)
+    }
+  }
+}
+
+fn add_text(name: Str, text: Str, destination: Destination) {
+  // Real shots mustn't be mixed with the invented ones.
+  if dig.is_example { dig.open(Project {}) }
+  existing = if destination == :log { dig.current.log } else { dig.current.markers }
+  if existing.contains(text) {
+    toasts.show("{name} has already been added.")
+    return
+  }
+
+  match destination {
+    :markers => dig.set_markers(columns.append(existing, text))
+    :log => dig.set_log(field_log.with_file(existing, name, text))
+  }
+
+  toasts.show("Added {name}.", kind: :success)
+}
