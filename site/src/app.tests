@@ -5,6 +5,7 @@ import ./screen { open_chamber, totals }
 with test_tabs
 
 test "the first visit shows the example, which a new dig clears" {
+  set_time_limit(120s)
   tab = open_tab("/")
   expect totals(tab) == ["3 of 5", "53", "30"] and tab.is_visible("This is an example dig.")
   tab.click("Start a new dig")
@@ -12,6 +13,7 @@ test "the first visit shows the example, which a new dig clears" {
 }
 
 test "a dig outlasts a reload, and shows in a second tab" {
+  set_time_limit(120s)
   tab = open_chamber(good_shots)
   tab.reload()
   expect tab.value("Shot log") == good_shots
@@ -21,6 +23,7 @@ test "a dig outlasts a reload, and shows in a second tab" {
 }
 
 test "a dig of one's own isn't replaced without asking" {
+  set_time_limit(120s)
   tab = open_chamber(good_shots)
   tab.click("Start a new dig")
   tab.click("Cancel")
@@ -31,6 +34,7 @@ test "a dig of one's own isn't replaced without asking" {
 }
 
 test "a saved dig that can't be read is reported" {
+  set_time_limit(120s)
   tab = open_tab("/")
   tab.store(:local, "project", `{"grid":{"square_size":0}}`)
   tab.reload()

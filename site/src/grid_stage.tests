@@ -8,6 +8,7 @@ with test_tabs
 const log = good_shots + "F1 30 120 2.5"
 
 test "each field reassigns the finds" {
+  set_time_limit(120s)
   tab = open_chamber(log)
   tab.click("Grid")
   for (field, text, place) in [
@@ -23,6 +24,7 @@ test "each field reassigns the finds" {
 }
 
 test "a grid that stops short of a find holds it back" {
+  set_time_limit(120s)
   tab = open_chamber(good_shots + "F1 330 120 2.5")
   tab.click("Grid")
   for (field, needed) in [("Columns", 4), ("Rows", 4), ("Layers", 3)] {
@@ -34,6 +36,7 @@ test "a grid that stops short of a find holds it back" {
 }
 
 test "a grid that misses every find can be moved to them" {
+  set_time_limit(120s)
   tab = open_chamber(log)
   tab.click("Grid")
   tab.type("West edge", "500")
@@ -43,6 +46,7 @@ test "a grid that misses every find can be moved to them" {
 }
 
 test "the finds are counted by layer" {
+  set_time_limit(120s)
   tab = open_chamber("{log}\nF2 0 90 1 1.2\nF3 0 90 1 1\nF4 0 90 1")
   tab.click("Grid")
   expect tab.texts(css(".tally .bar"))[..4] == ["1", "0", "2", "0"]

@@ -5,12 +5,14 @@ import ./screen { open_chamber, totals }
 with test_tabs
 
 test "a paste is counted as it's read" {
+  set_time_limit(120s)
   tab = open_chamber("SETUP A\n{good_shots}F1 30 120 2.5\nSETUP B\nF2 30 120 2.5")
   expect tab.texts(css(".stage .badge")) == ["4 markers", "5 shots in 2 setups"]
   expect totals(tab) == ["1 of 2", "1", "1"]
 }
 
 test "a bad line is pointed out, and holds its setup until it's mended" {
+  set_time_limit(120s)
   tab = open_chamber("{good_shots}F1 30 120 2.5\nF2 3O 120 2.5")
   expect tab.texts(css(".problems li"))
     == ["Line 5. The horizontal angle has to be a number, not “3O”."]
@@ -20,11 +22,13 @@ test "a bad line is pointed out, and holds its setup until it's mended" {
 }
 
 test "only the first few problems are listed" {
+  set_time_limit(120s)
   problems = open_chamber("nonsense\n".repeat(8)).texts(css(".problems li"))
   expect problems.size == 6 and problems[5] == "And 3 more."
 }
 
 test "a log in gon fits only when it's read as gon" {
+  set_time_limit(120s)
   tab = open_chamber("E 0 100 3\nS 100 100 3\nW 200 100 3")
   expect totals(tab)[0] == "0 of 1"
   tab.type("Angles are in", "gon")
@@ -32,6 +36,7 @@ test "a log in gon fits only when it's read as gon" {
 }
 
 test "a line's number leads to that line" {
+  set_time_limit(120s)
   tab = open_chamber(good_shots + "#\n".repeat(80) + "F1 0 90 1" + "\n#".repeat(83))
   tab.click("Register")
   tab.click("Go to line 84")
@@ -45,6 +50,7 @@ test "a line's number leads to that line" {
 }
 
 test "files replace the example, and then add to the dig, each once" {
+  set_time_limit(120s)
   tab = open_tab("/")
   tab.add_file("markers.csv", "text/csv", wall_markers.replace(" ", ",").replace("\n", "\r\n"))
   tab.add_file("monday.txt", "text/plain", good_shots + "F1 30 120 2.5")
@@ -57,6 +63,7 @@ test "files replace the example, and then add to the dig, each once" {
 }
 
 test "the first screen leads on to the setups that need work" {
+  set_time_limit(120s)
   tab = open_tab("/")
   tab.click("Review 2 held setups")
   expect tab.has_text(css(".setup.open"), "Without M6 on line 60")

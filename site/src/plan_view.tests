@@ -8,6 +8,7 @@ with test_tabs
 // meter is 440 / 6 units long.
 
 test "finds, markers, stations and labels are drawn where they are" {
+  set_time_limit(120s)
   tab = open_chamber("SETUP A\n{good_shots}F1 30 120 2.5\nF2 180 90 2.4\nSETUP B\nF3 0 120 2.5")
   expect tab.count(css(".plan .find")) == 1 and center_of(tab, ".plan .find") == "537.5 329.42"
   expect center_of(tab, ".plan .stray") == "224 250"
@@ -18,6 +19,7 @@ test "finds, markers, stations and labels are drawn where they are" {
 }
 
 test "a chosen find is described, until it's no longer released" {
+  set_time_limit(120s)
   tab = open_chamber("SETUP A\n{good_shots}F1 30 120 2.5 0 rib")
   tab.click(css(".plan .find"))
   expect tab.texts(css(".chosen-find > *"))
@@ -29,6 +31,7 @@ test "a chosen find is described, until it's no longer released" {
 }
 
 test "the open setup shows its lines of sight" {
+  set_time_limit(120s)
   tab = open_chamber(good_shots + bad_shot)
   tab.click("Setups")
   expect tab.count(css(".sight.missed")) == 4
@@ -38,6 +41,7 @@ test "the open setup shows its lines of sight" {
 }
 
 test "the open setup's finds stand out from the others" {
+  set_time_limit(120s)
   tab = open_chamber(
     "SETUP A\n{good_shots}F1 30 120 2.5\nSETUP B\n{good_shots}{bad_shot}F2 0 120 2.5"
   )

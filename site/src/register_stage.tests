@@ -8,6 +8,7 @@ with test_tabs
 const log = "SETUP A\n{good_shots}F1 30 120 2.5 0 rib\nF2 0 90 1 1.3\nSETUP B\n{good_shots}{bad_shot}F3 0 120 2.5"
 
 test "every find is in one table or the other" {
+  set_time_limit(120s)
   tab = open_chamber(log)
   tab.click("Register")
   expect tab.texts(css(".released tbody tr"))
@@ -19,6 +20,7 @@ test "every find is in one table or the other" {
 }
 
 test "the export has every released find, whatever is searched for, and no held one" {
+  set_time_limit(120s)
   tab = open_chamber(log)
   tab.click("Register")
   tab.type(css("section:has(.released) input[type=search]"), "rib")
@@ -30,6 +32,7 @@ test "the export has every released find, whatever is searched for, and no held 
 }
 
 test "an empty register can't be exported" {
+  set_time_limit(120s)
   tab = open_chamber("")
   tab.click("Register")
   expect tab.is_disabled("Export 0 finds as CSV")

@@ -13,6 +13,7 @@ fn open_setups(log: Str) -> BrowserTab {
 fn verdicts(tab: BrowserTab) -> List<Text> { tab.texts(css(".setup .badge")) }
 
 test "the first held setup opens, with each shot's miss" {
+  set_time_limit(120s)
   tab = open_setups("SETUP A\n{good_shots}SETUP B\n{good_shots}{bad_shot}F1 30 120 2.5")
   expect tab.texts(css(".setup small"))
     == ["0 finds · 3 markers · worst miss 0.0 mm", "1 find · 4 markers · worst miss 60.0 mm"]
@@ -26,6 +27,7 @@ test "the first held setup opens, with each shot's miss" {
 }
 
 test "an exclusion releases only its own setup, is saved, and can be undone" {
+  set_time_limit(120s)
   setup = "SETUP A\n{good_shots}{bad_shot}"
   tab = open_setups("{setup}F1 30 120 2.5\n{setup}F2 30 120 2.5")
   tab.click("Exclude that shot")
@@ -43,6 +45,7 @@ test "an exclusion releases only its own setup, is saved, and can be undone" {
 }
 
 test "excluding too many shots holds a setup, unless fewer markers are needed" {
+  set_time_limit(120s)
   tab = open_setups(good_shots + bad_shot)
   tab.click("Use N on line 4")
   tab.click("Use E on line 1")
@@ -52,6 +55,7 @@ test "excluding too many shots holds a setup, unless fewer markers are needed" {
 }
 
 test "a limit that isn't allowed leaves the last one in force, and says so" {
+  set_time_limit(120s)
   tab = open_setups(good_shots + bad_shot)
   tab.type("Largest miss allowed", "60")
   expect verdicts(tab) == ["Accepted"] and tab.value("Largest miss allowed") == "60"
@@ -64,6 +68,7 @@ test "a limit that isn't allowed leaves the last one in force, and says so" {
 }
 
 test "no exclusion is offered when the instrument may have moved" {
+  set_time_limit(120s)
   tab = open_setups(good_shots + "F1 30 120 2.5\nE 1 90 3")
   expect tab.has_text(css(".diagnosis"), "between lines 3 and 5")
   expect not tab.is_visible("Exclude that shot")

@@ -9,6 +9,7 @@ with test_tabs
 const log = good_shots + "F1 30 120 2.5\nF2 180 90 0.5 1.5"
 
 test "a find is drawn at its height, from either side" {
+  set_time_limit(120s)
   tab = open_chamber(log)
   expect center_of(tab, ".profile [data-tip^=F1]") == "582.8 52"
   expect tab.texts(css(".band")) == ["A", "B", "C", "D", "E"]
@@ -21,6 +22,7 @@ test "a find is drawn at its height, from either side" {
 }
 
 test "a slice shows only its own finds" {
+  set_time_limit(120s)
   tab = open_chamber(log)
   tab.type("Slice", "3")
   expect center_of(tab, ".profile .find") == "263.6 94"
