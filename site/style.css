@@ -40,6 +40,7 @@ h2 { font-size: 1.2rem }
   flex-direction: column;
   gap: 1.5rem;
   padding: 1.25rem;
+  scroll-padding: 1.25rem;
 
   .stack { --gap: 0.6rem }
 }
@@ -49,7 +50,7 @@ label.inline { display: flex; align-items: center; gap: 0.75rem; white-space: no
 .stage .drop-zone.dropping { outline: 2px dashed var(--primary); outline-offset: 0.5rem }
 .onward { flex: none; align-self: end }
 .marker-list { --code-min-height: 5rem; --code-max-height: 10rem }
-.shot-log { --code-min-height: 10rem; --code-max-height: max(14rem, 100dvh - 41rem) }
+.shot-log { --code-min-height: 10rem; --code-max-height: max(14rem, 100dvh - 38.5rem) }
 .problems { display: block; list-style: none; overflow-wrap: anywhere }
 
 .stages {
@@ -105,8 +106,7 @@ label.inline { display: flex; align-items: center; gap: 0.75rem; white-space: no
 .shots { --row-background: var(--card); max-height: 24rem }
 .shots tr:has(.excluded) { color: var(--muted-foreground); text-decoration: line-through }
 
-.stage input[type=search] { width: 12rem }
-.stage :has(> input[type=search]) { flex: none; width: 12rem }
+.stage input[type=search] { flex: 0 1 12rem; width: 12rem }
 .released tr:has([aria-pressed=true]) { --row-background: var(--muted) }
 
 .tally {
@@ -118,14 +118,18 @@ label.inline { display: flex; align-items: center; gap: 0.75rem; white-space: no
   i { height: 0.9rem; border-radius: 2px; transition: width 0.2s }
 }
 
-@media screen and (min-width: 60rem) {
+@media screen and (min-width: 1040px) {
   .app { height: 100dvh }
   .app > main { flex: 1; min-height: 0 }
   .stage { flex: 1; overflow-y: auto }
   .preview { height: 100%; overflow-y: auto }
 
   /* Both drawings fit in the window's height. */
-  .preview > * { align-self: center; width: min(100%, max(38rem, (100dvh - 12rem) * 8 / 7)) }
+  .preview > * { align-self: center; width: min(100%, max(36rem, (100dvh - 12rem) * 8 / 7)) }
+}
+
+@media (max-width: 30rem) {
+  .stages [role=tab]::before { display: none }
 }
 
 /* The drawings */
@@ -144,7 +148,7 @@ label.inline { display: flex; align-items: center; gap: 0.75rem; white-space: no
   select { width: auto }
 
   /* The zoom buttons stand in a strip of their own, so that they cover no find. */
-  .zoomable { padding-right: 2.4rem }
+  .zoomable { margin-top: 0.4rem; padding-right: 2.4rem }
   .zoomable-buttons { flex-direction: column; inset: auto 0 0.25rem auto }
 }
 
@@ -161,7 +165,7 @@ label.inline { display: flex; align-items: center; gap: 0.75rem; white-space: no
   i { width: 0.7rem; height: 0.7rem; border-radius: 50% }
   .key-marker { border-radius: 0; background: var(--marker); clip-path: polygon(50% 0, 100% 90%, 0 90%) }
   .key-station { border: 2px solid var(--station) }
-  .key-find { background: linear-gradient(hsl(50 90% 70%), hsl(325 90% 70%), hsl(240 90% 70%)) }
+  .key-find { background: linear-gradient(hsl(58 75% 68%), hsl(343 75% 68%), hsl(268 75% 68%)) }
   .key-stray { border: 1.5px dotted #e8dccd }
 }
 

@@ -14,10 +14,12 @@ import ./project { Project }
 import ./register_stage { RegisterStage }
 import ./setups_stage { SetupsStage }
 
-const wide_window = "(min-width: 60rem)"
+// These are in pixels. style.css changes its layout at the same width.
+const wide_window = 1040
+const stages_width = 600
 
 const layout = [
-  Pane { label: "Stages", size: 600, least: 420 },
+  Pane { label: "Stages", size: stages_width, least: 420 },
   Pane { label: "Drawings", least: 340 },
 ]
 
@@ -33,25 +35,25 @@ view Page() {
 
 // The stages and the drawings are side by side if there's room, and otherwise in one column.
 view Workspace() {
-  var is_wide = Window.matches_media(wide_window)
+  var width = Window.size().0
 
   task follow_window {
     loop {
       await Window.wait_for(["resize"])
-      @is_wide = Window.matches_media(wide_window)
+      @width = Window.size().0
     }
   }
 
   <main>
-    if @is_wide {
+    if @width >= wide_window {
       <Panes panes={layout}>
         view pane(index) {
-          if index == 0 { <Stages/> } else { <Preview/> }
+          if index == 0 { <Stages/> } else { <Preview room={@width - stages_width}/> }
         }
       </Panes>
     } else {
       <Stages/>
-      <Preview/>
+      <Preview room={@width}/>
     }
   </main>
 }

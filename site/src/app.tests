@@ -40,3 +40,18 @@ test "a saved dig that can't be read is reported" {
   tab.reload()
   expect tab.has_text(css(".alert.danger"), "couldn't be read")
 }
+
+test "every stage fits a phone" {
+  set_time_limit(120s)
+  tab = open_tab("/")
+  tab.resize(390, 800)
+  for stage in Stage.all {
+    tab.click(stage.label)
+    expect not tab.overflows_horizontally(css("html"))
+  }
+}
+
+test "random use breaks nothing" {
+  set_time_limit(240s)
+  open_tab("/").run_random_steps(40)
+}

@@ -6,8 +6,8 @@ import ./field_log { SetupId }
 pub table Stage | label: Str {
   notes         | "Field notes"
   setups        | "Setups"
-  grid | "Grid"
-  register | "Register"
+  grid          | "Grid"
+  register      | "Register"
 }
 
 pub var stage = Stage.notes

@@ -12,7 +12,7 @@ pub view FindDot(entry: Entry, x: F64, y: F64, size: F64) {
     cx={x}
     cy={y}
     r={4.5 * size}
-    fill="hsl({frame.layer_hue(entry.layer, dig.current.grid)} 90% 70%)"
+    fill="hsl({frame.layer_hue(entry.layer, dig.current.grid)} 75% 68%)"
     data-tip="{entry.find} · {entry.square} · layer {entry.layer}"
     on.click={attention.toggle_find(entry.find)}
   />

@@ -2,8 +2,7 @@
 import ./grid { Grid }
 import ./space { Meters, Vector }
 
-pub const width = 800.0
-pub const plan_height = 500.0
+const shortest_plan = 330.0
 const plan_margin = 30.0
 
 // Maps one of the site's axes to one of a drawing's, on which `origin` is drawn at `start`.
@@ -15,10 +14,10 @@ pub fn Scale.exactly_at(self, meters: F64) -> F64 {
   (@start + (meters - @origin) * @per_meter).round_to(2)
 }
 
-pub data Frame { x: Scale, y: Scale }
+pub data Frame { width: F64, height: F64, x: Scale, y: Scale }
 
 // Centers the grid and the landmarks, with north up and the same scale each way.
-pub fn plan(grid: Grid, landmarks: [Vector]) -> Frame {
+pub fn plan(grid: Grid, landmarks: [Vector], width: F64) -> Frame {
   var west = F64(grid.west), east = F64(grid.east())
   var south = F64(grid.south), north = F64(grid.north())
   for point in landmarks {
@@ -26,13 +25,14 @@ pub fn plan(grid: Grid, landmarks: [Vector]) -> Frame {
     (south, north) = (min(south, point.north), max(north, point.north))
   }
 
-  per_meter = min(
-    (width - 2.0 * plan_margin) / (east - west),
-    (plan_height - 2.0 * plan_margin) / (north - south),
-  )
+  height = max(width * 5.0 / 8.0, shortest_plan)
+  per_meter =
+    min((width - 2.0 * plan_margin) / (east - west), (height - 2.0 * plan_margin) / (north - south))
   Frame {
+    width,
+    height,
     x: Scale { origin: (west + east) / 2.0, start: width / 2.0, per_meter },
-    y: Scale { origin: (south + north) / 2.0, start: plan_height / 2.0, per_meter: -per_meter },
+    y: Scale { origin: (south + north) / 2.0, start: height / 2.0, per_meter: -per_meter },
   }
 }
 
@@ -43,5 +43,5 @@ pub fn Scale.label_stride(self, band: Meters, room: F64) -> Int {
 
 // Runs from pale yellow at the top, through red, to violet at the bottom.
 pub fn layer_hue(layer_number: Int, grid: Grid) -> Int {
-  410 - 170 * (layer_number - 1) / max(grid.layers - 1, 1)
+  418 - 150 * (layer_number - 1) / max(grid.layers - 1, 1)
 }

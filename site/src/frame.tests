@@ -1,5 +1,5 @@
 test "the plan makes room for a landmark beyond the grid" {
-  frame = plan(Grid {}, [Vector { east: -5.0, north: 2.0 }])
+  frame = plan(Grid {}, [Vector { east: -5.0, north: 2.0 }], 800.0)
   expect frame.x.at(-5) == 30.0 and frame.x.at(5) == 770.0
   expect frame.y.at(4) == 102.0 and frame.y.at(0) == 398.0
 }

@@ -125,7 +125,7 @@ view LayerTally(layout: Grid) {
           <span class="bar">
             <i
               style.width="{count * 85 / @most}%"
-              style.background-color="hsl({frame.layer_hue(index + 1, layout)} 75% 62%)"
+              style.background-color="hsl({frame.layer_hue(index + 1, layout)} 62% 62%)"
             ></i>
             "{count}"
           </span>

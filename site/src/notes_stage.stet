@@ -36,7 +36,7 @@ view MarkerList() {
       id="markers"
       label="Wall markers"
       text={dig.current.markers}
-      hint="M1  99.412  200.655  50.912"
+      hint="Paste your markers here, like this:\nM1  99.412  200.655  50.912"
       problems={dig.markers.problems}
       on.edit={dig.set_markers(value)}
     />
@@ -64,7 +64,7 @@ view ShotLog() {
       id="log"
       label="Shot log"
       text={dig.current.log}
-      hint="SETUP S1 14 July\nM1    166.7396   86.0986  2.988\nF101   87.5648  107.7335  2.340  0.30  antler"
+      hint="Paste your log here, like this:\nSETUP S1 14 July\nM1    166.7396   86.0986  2.988\nF101   87.5648  107.7335  2.340  0.30  antler"
       problems={dig.setups.flat_map(setup => setup.problems)}
       on.edit={dig.set_log(value)}
     />

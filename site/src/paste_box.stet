@@ -6,7 +6,14 @@ import ./columns { Problem }
 // A paste in the wrong format has a problem on every line, and a few are enough to show why.
 const most_problems_listed = 5
 
-pub view PasteBox(id: HtmlName, label: Str, text: Str, hint: Str, problems: [Problem], on.edit: Text) {
+pub view PasteBox(
+  id: HtmlName,
+  label: Str,
+  text: Str,
+  hint: Str,
+  problems: [Problem],
+  on.edit: Text,
+) {
   // The field needs a var of its own, which follows the project when something else changes that.
   var draft = Text(text)
 
@@ -27,7 +34,12 @@ pub view PasteBox(id: HtmlName, label: Str, text: Str, hint: Str, problems: [Pro
   if not problems.is_empty() {
     <ul class="alert danger problems" aria-label="Problems in {label}">
       for problem in problems[..min(problems.size, most_problems_listed)] {
-        <li><button class="link" on.click={caret.move_to_line("{id}", text, problem.line)}>"Line {problem.line}"</button>". {problem.message}"</li>
+        <li>
+          <button class="link" on.click={caret.move_to_line("{id}", text, problem.line)}>
+            "Line {problem.line}"
+          </button>
+          ". {problem.message}"
+        </li>
       }
       if problems.size > most_problems_listed {
         <li>"And {problems.size - most_problems_listed} more."</li>

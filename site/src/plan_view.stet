@@ -8,17 +8,17 @@ import ./frame { Frame }
 import ./grid { Grid, column_name }
 import ./space { Vector }
 
-pub view PlanView() {
+pub view PlanView(width: F64) {
   var zoom = Zoom.new()
   live size = 1.0 / @zoom.scale
   live stations = dig.outcomes.filter_map(outcome => outcome.check.station())
   live plan =
-    frame.plan(dig.current.grid, dig.markers.usable().map(marker => marker.at) + @stations)
+    frame.plan(dig.current.grid, dig.markers.usable().map(marker => marker.at) + @stations, width)
 
   <Zoomable label="Plan" zoom={edit @zoom} most={16.0}>
     <svg
       class="drawing plan"
-      viewBox="0 0 {frame.width} {frame.plan_height}"
+      viewBox="0 0 {width} {@plan.height}"
       role="img"
       aria-label="The released finds, from above"
       style.--size="{@size}"
@@ -38,7 +38,7 @@ pub view PlanView() {
       if attention.find is some(entry) {
         <ChosenRing x={@plan.x.at(entry.at.east)} y={@plan.y.at(entry.at.north)} size={@size}/>
       }
-      <g class="compass" transform="translate(776 18)">
+      <g class="compass" transform="translate({width - 10.0} 18)">
         <path d="M0 0 L6 20 L0 16 L-6 20 Z"/>
         <text y="32">"N"</text>
       </g>

@@ -4,7 +4,11 @@ import ./dig
 import ./plan_view { PlanView }
 import ./side_view { SideView }
 
-pub view Preview() {
+// A drawing is laid out for about as many pixels as it has, so that its labels can be read on a
+// phone.
+pub view Preview(room: Int) {
+  live width = F64(room - 40).clamp(380.0, 800.0)
+
   <div class="preview dark">
     <section>
       <header class="row">
@@ -12,9 +16,9 @@ pub view Preview() {
         <span class="muted">"{F64(dig.current.grid.square_size)} m squares"</span>
         <Key/>
       </header>
-      <PlanView/>
+      <PlanView width={@width}/>
     </section>
-    <SideView/>
+    <SideView width={@width}/>
     <ChosenFind/>
   </div>
 }

@@ -5,6 +5,7 @@ import ./chamber { wall_markers }
 // Opens the page, and pastes the simple chamber's markers and this log.
 pub fn open_chamber(log: Str) -> BrowserTab {
   tab = open_tab("/")
+  tab.resize(1440, 900)
   tab.click("Start a new dig")
   tab.type("Wall markers", wall_markers)
   tab.type("Shot log", log)

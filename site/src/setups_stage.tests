@@ -18,10 +18,10 @@ test "the first held setup opens, with each shot's miss" {
   expect tab.texts(css(".setup small"))
     == ["0 finds · 3 markers · worst miss 0.0 mm", "1 find · 4 markers · worst miss 60.0 mm"]
   expect tab.texts(css(".shots tr:has(input)")) == [
-    "E 6 0.0 -20.0 0.0 20.0",
-    "S 7 0.0 -20.0 0.0 20.0",
-    "W 8 0.0 -20.0 0.0 20.0",
-    "N 9 0.0 60.0 0.0 60.0",
+    "E 6 20.0 0.0 -20.0 0.0",
+    "S 7 20.0 0.0 -20.0 0.0",
+    "W 8 20.0 0.0 -20.0 0.0",
+    "N 9 60.0 0.0 60.0 0.0",
   ]
   expect tab.is_visible("Without N on line 9, the other shots agree within 0.0 mm.")
 }

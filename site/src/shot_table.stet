@@ -24,10 +24,10 @@ pub view ShotTable(check: Check) {
   live columns = [
     column("marker", "Use", width: 96),
     column("line", "Line", width: 68),
+    column("miss", "Miss, mm", width: 100),
     column("east", "ΔE", width: 80),
     column("north", "ΔN", width: 80),
     column("height", "ΔH", width: 80),
-    column("miss", "Miss, mm", width: 100),
   ]
   live rows = check.shots.map(shot => row_for(shot, check.pose))
   live table = data_table.table(@rows, row => "{row.line}", @columns, is_paged: false)

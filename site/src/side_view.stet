@@ -7,14 +7,14 @@ import ./frame { Frame }
 import ./grid { Grid }
 import ./side { Facing }
 
-pub view SideView() {
+pub view SideView(width: F64) {
   var facing = Facing.north
   var wanted_slice = ""
 
   // It's "" for the whole grid, which also stands in for a slice that the grid no longer has.
   live slices = @facing.slices(dig.current.grid)
   live slice = if @slices.has(@wanted_slice) { @wanted_slice } else { "" }
-  live scales = @facing.frame(dig.current.grid)
+  live scales = @facing.frame(dig.current.grid, width)
   live stretch = -@scales.y.per_meter / @scales.x.per_meter
 
   <section>
@@ -49,13 +49,13 @@ view Profile(grid: Grid, scales: Frame, facing: Facing, slice: Str) {
   <Zoomable label="Side view" zoom={edit @zoom}>
     <svg
       class="drawing profile"
-      viewBox="0 0 {frame.width} {side.height}"
+      viewBox="0 0 {scales.width} {scales.height}"
       role="img"
       aria-label="The released finds, from the side"
       style.--size="{@size}"
     >
       <Layers grid={grid} scales={scales}/>
-      <Bands names={facing.bands(grid)} stride={scales.x.label_stride(grid.square_size, 26.0)}/>
+      <Bands names={facing.bands(grid)} grid={grid} scales={scales}/>
       for entry in @shown {
         <FindDot
           entry={entry}
@@ -84,21 +84,22 @@ view Layers(grid: Grid, scales: Frame) {
       class="rule"
       x={side.left}
       y={y}
-      width={side.right - side.left}
+      width={side.right(scales.width) - side.left}
       height={thickness}
       fill="hsl({frame.layer_hue(layer + 1, grid)} 24% 14%)"
     />
     if layer % scales.y.label_stride(grid.layer_thickness, 15.0) == 0 {
       <text class="layer" x={side.left / 2.0} y={y + thickness / 2.0}>"Layer {layer + 1}"</text>
-      <text class="level" x={(side.right + frame.width) / 2.0} y={y}>
+      <text class="level" x={(side.right(scales.width) + scales.width) / 2.0} y={y}>
         "{grid.datum - grid.layer_thickness * layer}"
       </text>
     }
   }
 }
 
-view Bands(names: [Text], stride: Int) {
-  width = (side.right - side.left) / F64(names.size)
+view Bands(names: [Text], grid: Grid, scales: Frame) {
+  stride = scales.x.label_stride(grid.square_size, 26.0)
+  width = (side.right(scales.width) - side.left) / F64(names.size)
 
   for index, name in names key index {
     x = side.left + width * F64(index)
