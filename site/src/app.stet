@@ -81,7 +81,7 @@ view Stages() {
 }
 
 view Masthead() {
-  live accepted = dig.outcomes.count(outcome => outcome.check.verdict == :accepted)
+  live accepted = dig.outcomes.size - dig.held_setups.size
 
   <header class="masthead dark">
     <hgroup>

@@ -21,8 +21,7 @@ pub live find = dig.entries.first_where(entry => entry.find == @find_name)
 // The setups open at the first one that needs work.
 pub fn go_to(next: Stage) {
   @stage = next
-  held = dig.outcomes.first_where(outcome => outcome.check.verdict != :accepted)
-  @setup_id = if next == :setups { held?.check.setup.id } else { none }
+  @setup_id = if next == :setups { dig.held_setups.first() } else { none }
 }
 
 pub fn toggle_setup(id: SetupId) {

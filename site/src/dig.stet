@@ -21,6 +21,13 @@ live survey = @current.survey()
 pub live markers = @survey.markers
 pub live setups = @survey.setups
 pub live outcomes = @survey.convert(@current.excluded)
+
+pub live held_setups = @outcomes.filter_map(it => if it.check.verdict == :accepted {
+  none
+} else {
+  some(it.check.setup.id)
+})
+
 pub live entries = register.entries(@outcomes, @current.grid)
 pub live held = register.held(@outcomes, @current.grid)
 pub live strays = register.strays(@outcomes)

@@ -4,10 +4,12 @@ import ./dig
 import ./frame
 import ./register { Entry }
 
-// `size` shrinks as the drawing is enlarged, so that zooming pulls a cluster apart.
+// `size` shrinks as the drawing is enlarged, so that zooming pulls a cluster apart. A dot takes
+// no focus, since there may be thousands. With a keyboard, a find is chosen in the register.
 pub view FindDot(entry: Entry, x: F64, y: F64, size: F64) {
   <circle
     class="find"
+    role="presentation"
     class.faded={attention.setup?.verdict == :accepted and attention.setup_label != entry.setup}
     cx={x}
     cy={y}

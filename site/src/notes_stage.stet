@@ -8,7 +8,7 @@ import ./importing { Destination }
 import ./paste_box { PasteBox }
 
 pub view NotesStage() {
-  live held = dig.outcomes.count(outcome => outcome.check.verdict != :accepted)
+  live held = dig.held_setups.size
 
   <MarkerList/>
   <ShotLog/>
