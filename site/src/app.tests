@@ -1,5 +1,6 @@
+import json
 import test_tabs { css, open_tab }
-import ./chamber { good_shots }
+import ./chamber { good_shots, wall_markers }
 import ./screen { open_chamber, totals }
 
 with test_tabs
@@ -54,4 +55,22 @@ test "every stage fits a phone" {
 test "random use breaks nothing" {
   set_time_limit(240s)
   open_tab("/").run_random_steps(40)
+}
+
+test "a season of 60 setups and 4,800 finds is converted and exported" {
+  set_time_limit(240s)
+  var log = ""
+  for day in 0..60 {
+    log.add("SETUP S{day}\n{good_shots}")
+    for find in 0..80 {
+      log.add("F{day}-{find} {day * 6} 90 1.{find} 1.{find} bone\n")
+    }
+  }
+
+  tab = open_tab("/")
+  tab.store(:local, "project", json.encode(Project { markers: wall_markers, log }))
+  expect totals(tab) == ["60 of 60", "4,800", "0"]
+  tab.click("Register")
+  tab.click(css("button.primary"))
+  expect tab.downloads()[0].text().lines().size == 4801
 }
