@@ -30,6 +30,8 @@ pub Held is fields.Fields
 pub data Stray { key line: Size, find: Text, at: Position }
 
 pub fn entries(outcomes: [Outcome], grid: Grid) -> List<Entry> {
+  claim result.size == outcomes.sum(outcome => outcome.finds.count(find => find.is_released()))
+
   outcomes.flat_map(
     outcome => outcome.finds.filter_map(find => entry_for(find, outcome.check, grid))
   )

@@ -77,6 +77,11 @@ fn Survey.convert_setup(self, setup: Setup, repeated: Set<Text>, excluded: [Shot
 }
 
 fn Survey.fate_of(self, shot: Shot, check: Check, repeated: Set<Text>) -> Fate {
+  claim if result is :released(at, _) { check.pose?.place(shot.sight).rounded() == at }
+  claim if result is :outside_grid(at) {
+    every cell: Cell { not @grid.holds(cell, at) }
+  }
+
   (:accepted, some(pose)) = (check.verdict, check.pose) else return :setup_held
   exact = pose.place(shot.sight)
   if @marker_near(exact) is some(name) { return :on_marker(name) }
@@ -116,6 +121,8 @@ fn repeats_in(names: [Text]) -> Set<Text> {
 }
 
 // Excluding a marker shot, or putting it back, changes nothing about any other setup in the log.
+// The page meets these conditions by the claims of `Project.survey`, `checks.check_setup` and
+// `checks.with_shot_used`.
 pub proof fn exclusion_stays_in_its_setup(
   survey: Survey,
   excluded: List<ShotId>,
