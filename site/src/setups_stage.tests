@@ -73,3 +73,15 @@ test "no exclusion is offered when the instrument may have moved" {
   expect tab.has_text(css(".diagnosis"), "between lines 3 and 5")
   expect not tab.is_visible("Exclude that shot")
 }
+
+test "east, north and height aren't mixed up" {
+  set_time_limit(120s)
+
+  // The instrument is at east 5, north -1. The last shot lands 80 mm west of S, and 20 mm below.
+  tab = open_setups("E 0 90 3\nS 270 90 3\nW 296.565051 90 6.708204\nS 270 90 3.08 0.02")
+  tab.click("Exclude that shot")
+  expect tab.texts(css(".shots tr:has(.excluded)")) == ["S 4 82.5 -80.0 0.0 -20.0"]
+  expect tab.has_text(css(".station-note"), "E 5.000, N -1.000, H 1.000")
+  ends = ["x1", "y1", "x2", "y2"].map(end => tab.attribute(css(".sight.excluded"), end) else "")
+  expect ends == ["620", "470", "400", "470"]
+}
