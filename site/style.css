@@ -125,7 +125,7 @@ label.inline { display: flex; align-items: center; gap: 0.75rem; white-space: no
   .preview { height: 100%; overflow-y: auto }
 
   /* Both drawings fit in the window's height. */
-  .preview > * { align-self: center; width: min(100%, max(36rem, (100dvh - 12rem) * 8 / 7)) }
+  .preview > * { align-self: center; width: min(100%, max(36rem, (100dvh - 13.5rem) * 8 / 7)) }
 }
 
 @media (max-width: 30rem) {

@@ -127,6 +127,9 @@ view Landmark(name: Str, at: Vector, plan: Frame, size: F64, children: view(), .
     ...
   >
     children()
-    <text y="-18">{name}</text>
+    // The name goes on the side away from the middle, clear of the squares' letters.
+    <text y={if at.north < plan.y.origin { 18 } else { -18 }}>
+      {name}
+    </text>
   </g>
 }
