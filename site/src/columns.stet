@@ -26,7 +26,7 @@ pub fn split(line: Str) -> List<Text> {
 
 // "#12" is how some digs number their finds, so it mustn't vanish as a comment.
 fn is_comment(line: Str) -> Bool {
-  rest = line.trim().strip_prefix("#") else return false
+  rest = unicode.trim(line).strip_prefix("#") else return false
   rest.is_empty() or not rest[0].is_digit()
 }
 

@@ -23,5 +23,6 @@ test "a number can have a decimal comma" {
 
 test "only blanks, comments and titles are ignored" {
   expect is_ignored(split(each("", " \t ", ",,,", "  # 1 2 3", "Point,Hz,V,SD")))
+  expect is_ignored(split(each("\u{feff}# 14 7 26", "\u{a0}# 30 120 2.5")))
   expect not is_ignored(split(each("point 1 2 3", "STEUP morning", "#12 1 2 3")))
 }

@@ -1,4 +1,5 @@
 // The first stage, which divides the instrument's log into setups.
+import unicode
 import ./angles { AngleUnit }
 import ./columns { Problem, Unreadable }
 import ./space { Vector }
@@ -85,7 +86,9 @@ fn read_entry(text: Str, line: Size, unit: AngleUnit) -> Entry {
 }
 
 fn read_heading(text: Str) -> Heading? {
-  (keyword, rest) = first_word(text)
+  // A no-break space or a byte order mark can't be seen, so it mustn't hide a heading.
+  plain = unicode.words(text).join(" ")
+  (keyword, rest) = first_word(plain)
   if not heading_words.has(keyword.lower_ascii()) { return none }
   (name, note) = first_word(rest)
   if name.is_empty() { Heading {} } else { Heading { name, note: without_breaks(note) } }

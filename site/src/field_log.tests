@@ -28,6 +28,12 @@ test "the rest of a heading is its note" {
   expect read(heading, :degrees)[0].note == "3 May, café"
 }
 
+// Joining two exported files leaves a byte order mark, and a word processor leaves no-break spaces.
+test "an invisible character doesn't turn a heading into a find" {
+  heading = each("\u{feff}SETUP 2 14 7 26", "SETUP\u{a0}2 14 7 26", "\u{a0}SETUP 2\u{a0}14 7 26")
+  expect outline("SETUP 1\n{heading}\nF1 0 90 1") == ["1@1: ", "2@2: F1@3"]
+}
+
 test "a line that can't be read stays with its setup" {
   setups = read("SETUP A\nSETUP B\nSTEUP C\nF1 0 90 1", :degrees)
   expect setups[0].problems.is_empty() and setups[1].problems.map(it => it.line) == [3]
