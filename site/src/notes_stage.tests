@@ -1,5 +1,5 @@
 import test_tabs { css, open_tab }
-import ./chamber { good_shots, wall_markers }
+import ./chamber { bad_shot, good_shots, wall_markers }
 import ./screen { open_chamber, totals }
 
 with test_tabs
@@ -60,6 +60,14 @@ test "files replace the example, and then add to the dig, each once" {
   tab.drop_files(css(".shot-log"), ["monday.txt", "tuesday.txt", "monday.txt", "photo.jpg"])
   expect totals(tab) == ["1 of 2", "1", "1"]
   expect tab.is_visible("photo.jpg is empty, or isn't UTF-8 text.")
+}
+
+test "no shot of a file is lost, however its lines end" {
+  set_time_limit(120s)
+  tab = open_chamber("")
+  tab.add_file("monday.txt", "text/plain", "{good_shots}F1 30 120 2.5 0\r{bad_shot}F2 0 120 2\r\n")
+  tab.drop_files(css(".shot-log"), ["monday.txt"])
+  expect totals(tab) == ["0 of 1", "0", "2"]
 }
 
 test "the first screen leads on to the setups that need work" {
