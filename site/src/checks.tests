@@ -6,7 +6,8 @@ fn checked(
   excluded: [ShotId] = [],
   list: Str = wall_markers,
 ) -> Check {
-  check_setup(field_log.read(log, :degrees)[0], markers.read(list), limits, excluded)
+  known = markers.read(list)
+  check_setup(field_log.read(log, :degrees, known)[0], known, limits, excluded)
 }
 
 test "three good markers place the instrument" {

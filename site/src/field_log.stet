@@ -2,6 +2,7 @@
 import unicode
 import ./angles { AngleUnit }
 import ./columns { Problem, Unreadable }
+import ./markers { Markers }
 import ./space { Vector }
 
 const heading_words: List<Text> = ["setup", "station", "stn"]
@@ -33,11 +34,11 @@ data Heading { name: Text = "Unnamed", note: Text = "" }
 
 type Entry = ignored | heading(Heading) | shot(Shot) | unreadable(Problem)
 
-pub fn read(text: Str, unit: AngleUnit) -> List<Setup> {
+pub fn read(text: Str, unit: AngleUnit, markers: Markers) -> List<Setup> {
   claim have_distinct_ids(result)
 
   var entries = List<Entry>()
-  for index, line in text.lines() { entries.push(read_entry(line, index + 1, unit)) }
+  for index, line in text.lines() { entries.push(read_entry(line, index + 1, unit, markers)) }
 
   divide(entries)
 }
@@ -74,8 +75,8 @@ fn begin_setup(edit setups: List<Setup>, heading: Heading, line: Size) {
   setups.push(Setup { id, line, note: heading.note })
 }
 
-fn read_entry(text: Str, line: Size, unit: AngleUnit) -> Entry {
-  if read_heading(text) is some(heading) { return :heading(heading) }
+fn read_entry(text: Str, line: Size, unit: AngleUnit, markers: Markers) -> Entry {
+  if read_heading(text, markers) is some(heading) { return :heading(heading) }
   cells = columns.split(text)
   if columns.is_ignored(cells) { return :ignored }
   shot = read_shot(cells, line, unit) catch e {
@@ -85,13 +86,20 @@ fn read_entry(text: Str, line: Size, unit: AngleUnit) -> Entry {
   :shot(shot)
 }
 
-fn read_heading(text: Str) -> Heading? {
+fn read_heading(text: Str, markers: Markers) -> Heading? {
   // A no-break space or a byte order mark can't be seen, so it mustn't hide a heading.
   plain = unicode.words(text).join(" ")
   (keyword, rest) = first_word(plain)
   if not heading_words.has(keyword.lower_ascii()) { return none }
+  if is_aimed_at_marker(columns.split(text), markers) { return none }
   (name, note) = first_word(rest)
   if name.is_empty() { Heading {} } else { Heading { name, note: without_breaks(note) } }
+}
+
+// Cave surveyors call their markers stations, so a shot to "STN 4" begins just as a heading does.
+fn is_aimed_at_marker(cells: [Text], markers: Markers) -> Bool {
+  [point, reading, ..] = cells else return false
+  markers.has(point) and not reading.is_empty()
 }
 
 // Returns the word, and what follows it.
@@ -138,10 +146,10 @@ fn length(cells: [Text], index: Size, title: Str) -> F64 {
 
 // Returns the log with a file's lines after it. If those don't begin with a heading, they get one,
 // or they'd be taken for more of the last setup.
-pub fn with_file(log: Str, file_name: Str, contents: Str) -> Text {
+pub fn with_file(log: Str, file_name: Str, contents: Str, markers: Markers) -> Text {
   first_line =
     contents.lines().first_where(line => not columns.is_ignored(columns.split(line))) else ""
-  if read_heading(first_line) is not none { return columns.append(log, contents) }
+  if read_heading(first_line, markers) is not none { return columns.append(log, contents) }
   name = file_name.cut_last('.').0.words().list().join("-")
   columns.append(log, "SETUP {name}\n{contents}")
 }

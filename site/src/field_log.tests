@@ -1,12 +1,14 @@
+const stations = markers.read("STN 4,2,5,1")
+
 fn outline(log: Str) -> List<Text> {
-  read(log, :degrees).map(setup => {
+  read(log, :degrees, stations).map(setup => {
     points = setup.shots.map(shot => "{shot.point}@{shot.line}").join(" ")
     "{setup.id.label()}@{setup.line}: {points}"
   })
 }
 
 fn sight_of(line: Str, unit: AngleUnit = :degrees) -> Text {
-  setup = read(line, unit)[0]
+  setup = read(line, unit, stations)[0]
   if setup.problems.first() is some(problem) { return problem.message }
   at = setup.shots[0].sight.rounded()
   "{at.east} {at.north} {at.height}"
@@ -25,7 +27,7 @@ test "setups that share a name, or have none, stay apart" {
 
 test "the rest of a heading is its note" {
   heading = each("SETUP A 3 May, café", "SETUP,A,\"3 May, café\",,")
-  expect read(heading, :degrees)[0].note == "3 May, café"
+  expect read(heading, :degrees, stations)[0].note == "3 May, café"
 }
 
 // Joining two exported files leaves a byte order mark, and a word processor leaves no-break spaces.
@@ -34,8 +36,13 @@ test "an invisible character doesn't turn a heading into a find" {
   expect outline("SETUP 1\n{heading}\nF1 0 90 1") == ["1@1: ", "2@2: F1@3"]
 }
 
+test "a marker's name begins a shot if a reading follows it, and otherwise may be a heading" {
+  log = "STN 4,,,\nSTN 4,0,90,1\nSTN 4 wet\nSTN 5,0,90,1"
+  expect outline(log) == ["4@1: STN 4@2", "4 (2)@3: ", "5@4: "]
+}
+
 test "a line that can't be read stays with its setup" {
-  setups = read("SETUP A\nSETUP B\nSTEUP C\nF1 0 90 1", :degrees)
+  setups = read("SETUP A\nSETUP B\nSTEUP C\nF1 0 90 1", :degrees, stations)
   expect setups[0].problems.is_empty() and setups[1].problems.map(it => it.line) == [3]
 }
 
@@ -60,10 +67,12 @@ test "a bad shot says what's wrong with it" {
 }
 
 test "any text can be read" (text: Text, unit: AngleUnit) {
-  expect read("SETUP {text}\n{text}", unit).size >= 1
+  expect read("SETUP {text}\n{text}", unit, stations).size >= 1
 }
 
 test "a file always starts a setup of its own" {
-  expect with_file("SETUP A", "day 2.csv", "F1 0 90 1") == "SETUP A\nSETUP day-2\nF1 0 90 1"
-  expect with_file("SETUP A\n", "b.txt", "# wet\nSETUP B") == "SETUP A\n# wet\nSETUP B"
+  expect with_file("SETUP A", "day 2.csv", "F1 0 90 1", stations)
+    == "SETUP A\nSETUP day-2\nF1 0 90 1"
+  expect with_file("SETUP A\n", "b.txt", "# wet\nSETUP B", stations) == "SETUP A\n# wet\nSETUP B"
+  expect with_file("", "c.csv", "STN 4,0,90,1", stations) == "SETUP c\nSTN 4,0,90,1"
 }

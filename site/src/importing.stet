@@ -33,7 +33,7 @@ fn add_text(name: Str, text: Str, destination: Destination) {
 
   match destination {
     :markers => dig.set_markers(columns.append(existing, text))
-    :log => dig.set_log(field_log.with_file(existing, name, text))
+    :log => dig.set_log(field_log.with_file(existing, name, text, dig.markers))
   }
 
   toasts.show("Added {name}.", kind: :success)

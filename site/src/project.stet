@@ -21,6 +21,7 @@ pub Project is Json
 pub fn Project.survey(self) -> Survey {
   claim field_log.have_distinct_ids(result.setups)
 
-  setups = field_log.read(@log, @angle_unit)
-  Survey { setups, markers: markers.read(@markers), limits: @limits, grid: @grid }
+  wall_markers = markers.read(@markers)
+  setups = field_log.read(@log, @angle_unit, wall_markers)
+  Survey { setups, markers: wall_markers, limits: @limits, grid: @grid }
 }

@@ -1,8 +1,8 @@
 import ./chamber { bad_shot, good_shots, wall_markers }
+import ./project { Project }
 
-fn survey_of(log: Str) -> Survey {
-  setups = field_log.read(log, :degrees)
-  Survey { setups, markers: markers.read(wall_markers), limits: Limits {}, grid: Grid {} }
+fn survey_of(log: Str, list: Str = wall_markers) -> Survey {
+  Project { markers: list, log }.survey()
 }
 
 fn fates(log: Str, excluded: [ShotId] = []) -> List<Text> {
@@ -53,4 +53,11 @@ test "excluding a shot leaves alone a twin setup with the same name and readings
   log = "{setup}F1 30 120 2.5\n{setup}F2 30 120 2.5"
   second_bad_shot = survey_of(log).convert([])[1].check.shots[3].id
   expect fates(log, excluded: [second_bad_shot]) == ["F1 held", "F2 D1/3"]
+}
+
+test "a bad shot holds its setup, even if its marker is named like a heading" {
+  name = each("STN 4", "Station:4", "stn")
+  log = "SETUP A\n{good_shots}F1 30 120 2.5\n{name},270,90,3.08"
+  outcomes = survey_of(log, list: "{wall_markers}{name},2,5,1").convert([])
+  expect outcomes.map(outcome => outcome.check.verdict) == [:too_much_error]
 }
