@@ -36,11 +36,22 @@ type Entry = ignored | heading(Heading) | shot(Shot) | unreadable(Problem)
 
 pub fn read(text: Str, unit: AngleUnit, markers: Markers) -> List<Setup> {
   claim have_distinct_ids(result)
+  claim is_division_of(result, read_entries(text, unit, markers))
+
+  divide(read_entries(text, unit, markers))
+}
+
+fn read_entries(text: Str, unit: AngleUnit, markers: Markers) -> List<Entry> {
+  // Every line is read, and under its own number.
+  claim result.size == text.lines().size
+  claim every index, line in text.lines() {
+    identical(result[index], read_entry(line, index + 1, unit, markers))
+  }
 
   var entries = List<Entry>()
   for index, line in text.lines() { entries.push(read_entry(line, index + 1, unit, markers)) }
 
-  divide(entries)
+  entries
 }
 
 pub spec fn have_distinct_ids(setups: [Setup]) -> Bool {
@@ -49,11 +60,46 @@ pub spec fn have_distinct_ids(setups: [Setup]) -> Bool {
   }
 }
 
+// Each shot and each unreadable line goes, once, to the setup above it. That is, the setups' first
+// lines cut the log into pieces, and nothing above the first cut counts.
+spec fn is_division_of(setups: [Setup], entries: [Entry]) -> Bool {
+  top = start_of(setups, 0, entries.size)
+  0 <= top <= entries.size
+    and (every entry in entries[..top] { entry is :ignored })
+    and every index, setup in setups {
+      (start, end) = (setup.line - 1, start_of(setups, index + 1, entries.size))
+      0 <= start < end <= entries.size
+        and (index == 0 or entries[start] is :heading(_))
+        and setup.is_made_of(entries[start..end])
+    }
+}
+
+// How many lines are above a setup. Past the last setup, that's all of them.
+spec fn start_of(setups: [Setup], index: Int, line_count: Int) -> Int {
+  if 0 <= index < setups.size { setups[index].line - 1 } else { line_count }
+}
+
+// The setup has just this piece's shots and problems, in order. A heading can only be at its top.
+spec fn Setup.is_made_of(self, piece: [Entry]) -> Bool {
+  identical(@shots, piece.filter_map(entry => if entry is :shot(shot) { some(shot) } else { none }))
+    and identical(@problems, piece.filter_map(entry => if entry is :unreadable(problem) {
+      some(problem)
+    } else {
+      none
+    }))
+    and every at, entry in piece {
+      if entry is :heading(heading) { at == 0 and @id.name == heading.name }
+    }
+}
+
 fn divide(entries: [Entry]) -> List<Setup> {
   claim have_distinct_ids(result)
+  claim is_division_of(result, entries)
 
   var setups = List<Setup>()
   for index, entry in entries {
+    invariant is_division_of(setups, entries[..index])
+
     if setups.is_empty() and entry is :shot(_) | :unreadable(_) {
       begin_setup(edit setups, Heading {}, index + 1)
     }
@@ -76,6 +122,13 @@ fn begin_setup(edit setups: List<Setup>, heading: Heading, line: Size) {
 }
 
 fn read_entry(text: Str, line: Size, unit: AngleUnit, markers: Markers) -> Entry {
+  claim if result is :shot(shot) { shot.line == line }
+  claim if result is :unreadable(problem) { problem.line == line }
+
+  // A reading to a marker is never lost as a heading.
+  claim if result is :heading(_) { not is_aimed_at_marker(columns.split(text), markers) }
+  claim if result is :ignored { columns.is_ignored(columns.split(text)) }
+
   if read_heading(text, markers) is some(heading) { return :heading(heading) }
   cells = columns.split(text)
   if columns.is_ignored(cells) { return :ignored }
