@@ -1,5 +1,5 @@
 // The second stage, which checks each setup against the wall markers.
-import ./field_log { Setup, SetupId }
+import ./field_log { Setup, SetupId, Shot }
 import ./fit { Pose, Tie }
 import ./markers { Marker, Markers }
 import ./space { Millimeters, Position, Vector }
@@ -41,6 +41,11 @@ pub data Check { setup: Setup, shots: List<MarkerShot>, pose: Pose?, verdict: Ve
 pub fn Check.used(self) -> List<MarkerShot> { @shots.filter(shot => shot.is_used) }
 
 pub fn Check.worst_miss(self) -> Millimeters? {
+  claim if (@pose, result) is (some(pose), some(worst)) {
+    (every shot in @shots { not shot.is_used or pose.miss(shot.tie()) <= worst })
+      and any shot in @shots { shot.is_used and pose.miss(shot.tie()) == worst }
+  }
+
   pose = try @pose
   @used().map(shot => pose.miss(shot.tie())).max()
 }
@@ -60,9 +65,40 @@ pub spec fn Check.meets(self, limits: Limits) -> Bool {
     }
 }
 
+// `found` is all of the logged shots to usable markers, in order, and nothing else.
+pub spec fn are_marker_shots_of(found: [MarkerShot], logged: [Shot], markers: Markers) -> Bool {
+  aimed = logged.filter(shot => markers.get(shot.point) is not none)
+  found.size == aimed.size and every index, shot in found {
+    shot.line == aimed[index].line
+      and identical(shot.sight, aimed[index].sight)
+      and identical(some(shot.marker), markers.get(aimed[index].point))
+  }
+}
+
 pub fn check_setup(setup: Setup, markers: Markers, limits: Limits, excluded: [ShotId]) -> Check {
+  // It's judged on all of its shots to usable markers, each with its own reading and marker.
+  claim identical(result, judge(setup, result.shots, limits))
+  claim are_marker_shots_of(result.shots, setup.shots, markers)
+
   claim every shot in result.shots {
     shot.id.setup == setup.id and shot.is_used == not excluded.has(shot.id)
+  }
+
+  // No two shots have one id, so excluding one never excludes another.
+  claim every later, shot in result.shots {
+    every earlier in 0..later { result.shots[earlier].id != shot.id }
+  }
+
+  // A setup never passes with a bad shot in its log, unless someone excluded that very reading.
+  claim if (result.verdict, result.pose) is (:accepted, some(pose)) {
+    every shot in setup.shots {
+      if markers.get(shot.point) is some(marker) {
+        pose.miss(Tie { sight: shot.sight, target: marker.at }) <= limits.tolerance
+          or any id in excluded {
+            id.setup == setup.id and id.marker == marker.name and id.sight == shot.sight.rounded()
+          }
+      }
+    }
   }
 
   shots = marker_shots(setup, markers)
@@ -70,10 +106,33 @@ pub fn check_setup(setup: Setup, markers: Markers, limits: Limits, excluded: [Sh
 }
 
 fn marker_shots(setup: Setup, markers: Markers) -> List<MarkerShot> {
+  claim are_marker_shots_of(result, setup.shots, markers)
+  claim every shot in setup.shots {
+    if markers.get(shot.point) is some(marker) {
+      any found in result {
+        identical(found.sight, shot.sight) and identical(found.marker, marker)
+      }
+    }
+  }
+
   claim every shot in result { shot.id.setup == setup.id }
+  claim every shot in result {
+    shot.id.marker == shot.marker.name and shot.id.sight == shot.sight.rounded()
+  }
+
+  claim every later, shot in result {
+    every earlier in 0..later { result[earlier].id != shot.id }
+  }
 
   var found = List<MarkerShot>()
-  for shot in setup.shots {
+  for index, shot in setup.shots {
+    invariant are_marker_shots_of(found, setup.shots[..index], markers)
+    invariant every earlier in found {
+      earlier.id.repeat < found.count(
+        other => other.id.marker == earlier.id.marker and other.id.sight == earlier.id.sight
+      )
+    }
+
     marker = markers.get(shot.point) else continue
     sight = shot.sight.rounded()
     repeat = found.count(other => other.id.marker == marker.name and other.id.sight == sight)
@@ -85,7 +144,26 @@ fn marker_shots(setup: Setup, markers: Markers) -> List<MarkerShot> {
 }
 
 pub fn judge(setup: Setup, shots: [MarkerShot], limits: Limits) -> Check {
+  claim identical(result.setup, setup) and identical(result.shots, shots)
   claim (result.verdict == :accepted) == result.meets(limits)
+
+  // There's a fit whenever two of the markers that are used are half a meter apart in plan.
+  claim (result.pose is not none) == any a in shots {
+    any b in shots {
+      a.is_used
+        and b.is_used
+        and a.marker.name != b.marker.name
+        and a.marker.at.minus(b.marker.at).plan_length() >= 0.5
+    }
+  }
+
+  // It's fitted to all the shots that are used, and to no other.
+  claim if result.pose is some(pose) {
+    ties = shots
+      .filter(shot => shot.is_used)
+      .map(shot => Tie { sight: shot.sight, target: shot.marker.at })
+    identical(pose, fit.best_pose(ties))
+  }
 
   // However the limits are set, no number of shots at a single marker can pass.
   claim if result.verdict == :accepted {
@@ -105,6 +183,21 @@ pub fn judge(setup: Setup, shots: [MarkerShot], limits: Limits) -> Check {
   }
 
   Check { setup, shots, pose, verdict }
+}
+
+// An excluded shot has no part in the fit or the verdict. It could say anything, or not be there.
+pub proof fn excluded_shots_have_no_part(
+  setup: Setup,
+  shots: List<MarkerShot>,
+  others: List<MarkerShot>,
+  limits: Limits,
+) {
+  require identical(shots.filter(shot => shot.is_used), others.filter(shot => shot.is_used))
+  claim if judge(setup, shots, limits) returns one {
+    if judge(setup, others, limits) returns other {
+      identical(one.pose, other.pose) and one.verdict == other.verdict
+    }
+  }
 }
 
 fn pose_from(used: [MarkerShot]) -> Pose? {

@@ -58,3 +58,17 @@ test "an exclusion follows its shot through edits, until the reading itself chan
 test "a line that can't be read holds back a setup that otherwise fits" {
   expect checked(good_shots + "STEUP B").verdict == :unreadable_lines
 }
+
+test "markers have to be half a meter apart in plan" {
+  two = Limits { least_markers: 2 }
+  expect checked("A 0 90 1\nB 0 90 1.5", limits: two, list: "A 0 1 0\nB 0 1.5 0").verdict
+    == :accepted
+  expect checked("A 0 90 1\nB 0 90 1.499", limits: two, list: "A 0 1 0\nB 0 1.499 0").verdict
+    == :markers_too_close
+}
+
+test "a shot to a marker that has no position is neither judged nor counted" {
+  list = wall_markers + "N 2 6 1"
+  expect checked(good_shots + bad_shot, list: list).shots.map(shot => shot.line) == [1, 2, 3]
+  expect checked("E 0 90 3\nS 90 90 3\nN 270 90 3", list: list).verdict == :too_few_markers
+}

@@ -5,12 +5,15 @@ import ./space { Vector }
 
 pub data Marker { key name: Text, at: Vector }
 
-pub data Markers {
+pub type Markers {
   // The key is a name's `name_key`. A marker whose line is wrong is kept as none, so that the shots
   // to it aren't taken for finds.
   by_name: Map<Text, Marker?> = Map(),
-  problems: List<Problem> = [],
+  pub readonly problems: List<Problem> = [],
 }
+  claim every name, listed in @by_name {
+    if listed is some(marker) { name == unicode.name_key(marker.name) }
+  }
 
 pub fn read(text: Str) -> Markers {
   var markers = Markers {}
@@ -49,8 +52,23 @@ fn coordinate(cells: [Text], index: Size, title: Str) -> F64 {
   meters
 }
 
-pub fn Markers.has(self, name: Str) -> Bool { @by_name.has(unicode.name_key(name)) }
+pub fn Markers.has(self, name: Str) -> Bool {
+  claim result == any listed, _ in @by_name { listed == unicode.name_key(name) }
 
-pub fn Markers.get(self, name: Str) -> Marker? { try @by_name.get(unicode.name_key(name)) }
+  @by_name.has(unicode.name_key(name))
+}
+
+pub fn Markers.get(self, name: Str) -> Marker? {
+  // A name leads to the usable marker that has it, and to no other.
+  claim if result is some(marker) {
+    @has(name) and unicode.name_key(marker.name) == unicode.name_key(name)
+  }
+
+  claim every marker in @usable() {
+    if unicode.name_key(marker.name) == unicode.name_key(name) { identical(result, some(marker)) }
+  }
+
+  try @by_name.get(unicode.name_key(name))
+}
 
 pub fn Markers.usable(self) -> List<Marker> { @by_name.values().filter_map(marker => marker) }
