@@ -71,4 +71,10 @@ pub fn Markers.get(self, name: Str) -> Marker? {
   try @by_name.get(unicode.name_key(name))
 }
 
-pub fn Markers.usable(self) -> List<Marker> { @by_name.values().filter_map(marker => marker) }
+pub fn Markers.usable(self) -> List<Marker> {
+  claim every _, listed in @by_name {
+    listed is none or any marker in result { identical(listed, some(marker)) }
+  }
+
+  @by_name.values().filter_map(marker => marker)
+}

@@ -3,7 +3,7 @@ import unicode
 import ./checks { Check, Limits, ShotId }
 import ./field_log { Setup, SetupId, Shot }
 import ./grid { Cell, Grid }
-import ./markers { Markers }
+import ./markers { Marker, Markers }
 import ./space { Position, Vector }
 
 // A find that's this near to a marker is taken for that marker under a mistyped name.
@@ -28,6 +28,13 @@ pub data Outcome { check: Check, finds: List<Find> }
 
 pub fn Survey.convert(self, excluded: [ShotId]) -> List<Outcome> {
   claim identical(result.map(outcome => outcome.check.setup), @setups)
+
+  // Each setup is checked on its own shots, and its finds are put down to it.
+  claim every outcome in result {
+    setup = outcome.check.setup
+    identical(outcome.check, checks.check_setup(setup, @markers, @limits, excluded))
+      and every find in outcome.finds { find.setup == setup.id }
+  }
 
   // A setup with too few markers or too much error releases no finds, and no other is held.
   claim every outcome in result {
@@ -56,16 +63,54 @@ pub fn Survey.convert(self, excluded: [ShotId]) -> List<Outcome> {
   // No find is released under a number that another shot has too.
   claim every outcome in result {
     every find in outcome.finds {
-      not find.is_released()
-        or @point_names().count(name => name == unicode.name_key(find.shot.point)) <= 1
+      not find.is_released() or @times_logged(unicode.name_key(find.shot.point)) <= 1
     }
+  }
+
+  // A good find is released, at its fitted position. Any other is held for a reason that's true.
+  claim every outcome in result {
+    every find in outcome.finds { @is_deserved(find.fate, find.shot, outcome.check) }
   }
 
   repeated = repeats_in(@point_names())
   @setups.map(setup => @convert_setup(setup, repeated, excluded))
 }
 
+pub spec fn Survey.is_deserved(self, fate: Fate, shot: Shot, check: Check) -> Bool {
+  if not check.meets(@limits) { return fate is :setup_held }
+  exact = check.pose?.place(shot.sight) else return false
+  match fate {
+    :released(at, cell) => at == exact.rounded()
+      and @grid.holds(cell, at)
+      and @times_logged(unicode.name_key(shot.point)) <= 1
+      and every marker in @markers.usable() { not is_on(marker, exact) }
+    :setup_held => false
+    :repeated_name => @times_logged(unicode.name_key(shot.point)) > 1
+    :on_marker(name) => any marker in @markers.usable() {
+      marker.name == name and is_on(marker, exact)
+    }
+    :outside_grid(at) => at == exact.rounded() and every cell: Cell { not @grid.holds(cell, at) }
+  }
+}
+
+pub spec fn Survey.times_logged(self, name_key: Text) -> Int {
+  @setups.sum(setup => setup.shots.count(shot => unicode.name_key(shot.point) == name_key))
+}
+
+spec fn Survey.repeats_just(self, names: Set<Text>) -> Bool {
+  every name: Text { names.has(name) == (@times_logged(name) > 1) }
+}
+
+spec fn is_on(marker: Marker, point: Vector) -> Bool { marker.at.minus(point).length() <= 0.02 }
+
 fn Survey.convert_setup(self, setup: Setup, repeated: Set<Text>, excluded: [ShotId]) -> Outcome {
+  claim identical(result.check, checks.check_setup(setup, @markers, @limits, excluded))
+  claim identical(result.check.setup, setup)
+    and every find in result.finds { find.setup == setup.id }
+  claim if @repeats_just(repeated) {
+    every find in result.finds { @is_deserved(find.fate, find.shot, result.check) }
+  }
+
   claim every find in result.finds {
     not find.is_released() or not repeated.has(unicode.name_key(find.shot.point))
   }
@@ -77,6 +122,10 @@ fn Survey.convert_setup(self, setup: Setup, repeated: Set<Text>, excluded: [Shot
 }
 
 fn Survey.fate_of(self, shot: Shot, check: Check, repeated: Set<Text>) -> Fate {
+  claim if @repeats_just(repeated) and (check.verdict == :accepted) == check.meets(@limits) {
+    @is_deserved(result, shot, check)
+  }
+
   claim if result is :released(at, _) { check.pose?.place(shot.sight).rounded() == at }
   claim if result is :outside_grid(at) {
     every cell: Cell { not @grid.holds(cell, at) }
@@ -99,6 +148,10 @@ fn Survey.marker_near(self, point: Vector) -> Text? {
 // One number in two places would put a find in two squares. Held setups are searched too, or
 // excluding a shot in one setup could hold back a find in another.
 fn Survey.point_names(self) -> List<Text> {
+  claim every wanted: Text {
+    result.count(name => name == wanted) == @times_logged(wanted)
+  }
+
   @setups.flat_map(setup => setup.shots.map(shot => unicode.name_key(shot.point)))
 }
 

@@ -61,3 +61,17 @@ test "a bad shot holds its setup, even if its marker is named like a heading" {
   outcomes = survey_of(log, list: "{wall_markers}{name},2,5,1").convert([])
   expect outcomes.map(outcome => outcome.check.verdict) == [:too_much_error]
 }
+
+test "a find is released once it's over 2 cm from a marker" {
+  list = wall_markers + "Pin 3 2 -0.5"
+  finds = survey_of(
+    good_shots + "F1 0 90 1.019 1.5\nF2 0 90 1.021 1.5\nF3 0 90 1 1.521",
+    list: list,
+  ).convert([])[0].finds
+  expect finds.map(find => find.is_released()) == [false, true, true]
+}
+
+test "numbers that are only alike aren't repeats" {
+  log = ["F1", "F1a", "F10", "F01"].map(name => "{name} 30 120 2.5\n").join("")
+  expect fates(good_shots + log) == ["F1 D1/3", "F1a D1/3", "F10 D1/3", "F01 D1/3"]
+}
