@@ -85,11 +85,31 @@ fn to_edge(offset: Meters, step: Step) -> Meters {
 
 // Columns are lettered as in a spreadsheet, so AA follows Z.
 pub fn column_name(column: Size) -> Text {
+  claim every letter in result.bytes { 'A' <= letter <= 'Z' }
+  claim column_number(result.bytes) == column + 1
+
   letter = Char(u8('A') + u8(column % 26))
   if column < 26 { "{letter}" } else { "{column_name(column / 26 - 1)}{letter}" }
 }
 
-pub fn Cell.square_name(self) -> Text { "{column_name(@column)}{@row + 1}" }
+// Reads a column's letters back, with A as 1.
+pub spec fn column_number(letters: [u8]) -> Int {
+  last = letters.last() else return 0
+  column_number(letters[..letters.size - 1]) * 26 + Int(last) - Int(u8('A')) + 1
+}
+
+pub fn Cell.square_name(self) -> Text {
+  // Its letters give the column, and its digits give the row.
+  claim column_number(result.bytes.filter(byte => byte >= 'A')) == @column + 1
+  claim result.bytes.filter(byte => byte <= '9') == signed_decimal(@row + 1)
+
+  "{column_name(@column)}{@row + 1}"
+}
+
+// Two squares never share a name, and a square has the same name in every layer.
+pub proof fn each_square_has_its_own_name(a: Cell, b: Cell) {
+  claim (a.square_name() == b.square_name()) == (a.column == b.column and a.row == b.row)
+}
 
 pub fn Cell.layer_number(self) -> Int { @layer + 1 }
 
