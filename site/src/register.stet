@@ -32,12 +32,54 @@ pub data Stray { key line: Size, find: Text, at: Position }
 pub fn entries(outcomes: [Outcome], grid: Grid) -> List<Entry> {
   claim result.size == outcomes.sum(outcome => outcome.finds.count(find => find.is_released()))
 
-  outcomes.flat_map(
-    outcome => outcome.finds.filter_map(find => entry_for(find, outcome.check, grid))
-  )
+  // The rows are the released finds, each once and in the log's order.
+  claim are_rows_for(result, released_finds(outcomes), grid)
+
+  var rows = List<Entry>()
+  for index, outcome in outcomes {
+    invariant are_rows_for(rows, released_finds(outcomes[..index]), grid)
+
+    rows.append(entries_from(outcome, grid))
+  }
+
+  rows
+}
+
+fn entries_from(outcome: Outcome, grid: Grid) -> List<Entry> {
+  claim are_rows_for(result, outcome.finds.filter(find => find.is_released()), grid)
+
+  outcome.finds.filter_map(find => entry_for(find, outcome.check, grid))
+}
+
+pub spec fn released_finds(outcomes: [Outcome]) -> [Find] {
+  outcomes.flat_map(outcome => outcome.finds.filter(find => find.is_released()))
+}
+
+pub spec fn are_rows_for(rows: [Entry], finds: [Find], grid: Grid) -> Bool {
+  rows.size == finds.size and every index, row in rows { row.records(finds[index], grid) }
+}
+
+pub spec fn Entry.records(self, find: Find, grid: Grid) -> Bool {
+  :released(at, cell) = find.fate else return false
+  (@find, @line, @note) == (find.shot.point, find.shot.line, find.shot.note)
+    and @square == cell.square_name()
+    and @layer == cell.layer + 1
+    and @at == at
+    and @depth == grid.datum - at.height
+    and @setup == find.setup.label()
 }
 
 pub fn held(outcomes: [Outcome], grid: Grid) -> List<Held> {
+  // Every other find is listed here, so none goes missing.
+  claim identical(
+    result.map(row => (row.line, row.find)),
+    outcomes.flat_map(
+      outcome => outcome.finds
+        .filter(find => find.fate is not :released(_, _))
+        .map(find => (find.shot.line, find.shot.point))
+    ),
+  )
+
   outcomes.flat_map(
     outcome => outcome.finds.filter_map(find => held_for(find, outcome.check, grid))
   )
@@ -54,8 +96,8 @@ fn stray_for(find: Find) -> Stray? {
 
 fn entry_for(find: Find, check: Check, grid: Grid) -> Entry? {
   claim (result is not none) == find.is_released()
-  claim if (result, find.fate) is (some(entry), :released(at, cell)) {
-    entry.at == at and entry.layer == cell.layer + 1 and entry.find == find.shot.point
+  claim if result is some(entry) {
+    entry.records(find, grid) and check.worst_miss() == entry.setup_miss
   }
 
   :released(at, cell) = find.fate else return none
