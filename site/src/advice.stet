@@ -13,6 +13,16 @@ pub type Advice =
   | no_single_cause
 
 pub fn advise(check: Check, markers: Markers, limits: Limits) -> Advice {
+  // The shot that it blames is one that this setup uses, and the setup passes without it.
+  claim if result is :bad_shot(shot, _, _) {
+    (any own in check.shots { own.is_used and identical(own, shot) })
+      and checks.judge(
+        check.setup,
+        check.used().filter(other => other.line != shot.line),
+        limits,
+      ).verdict == :accepted
+  }
+
   // A move comes first, since excluding the shot that reveals it would release misplaced finds.
   find_move(check, limits) else find_bad_shot(check, markers, limits) else :no_single_cause
 }

@@ -4,7 +4,9 @@ import widgets/dialog
 import widgets/tabs
 import widgets/toasts
 import widgets/tooltips
+import ./advice
 import ./attention { Stage }
+import ./checks
 import ./dig
 import ./example
 import ./grid_stage { GridStage }
@@ -13,6 +15,18 @@ import ./preview { Preview }
 import ./project { Project }
 import ./register_stage { RegisterStage }
 import ./setups_stage { SetupsStage }
+import ./shot_table
+
+// The only shot that's ever excluded or put back is the one whose box was clicked, or the one that
+// the advice blamed.
+claim before dig.use_shot(shot, is_used) {
+  (any shot_table.choice(row, is_ticked) returned _ { shot == row.id and is_used == is_ticked })
+    or any advice.advise(_, _, _) returned given {
+      given is :bad_shot(blamed, _, _) and shot == blamed.id and not is_used
+    }
+}
+
+claim never uses checks.with_shot_used except [dig.use_shot]
 
 // These are in pixels. style.css changes its layout at the same width.
 const wide_window = 1040

@@ -30,6 +30,8 @@ pub view Diagnosis(check: Check) {
 }
 
 view ErrorAdvice(check: Check) {
+  claim never uses Storage.set except [dig.use_shot]
+
   match advice.advise(check, dig.markers, dig.current.limits) {
     :moved(from, to) => <p>
       "The marker shots stop agreeing between lines {from} and {to}, so the instrument may have moved. If it did, add a SETUP line where that happened. Excluding shots would only hide it."

@@ -17,10 +17,9 @@ pub live is_example =
 
 pub live is_blank = @current == Project {}
 
-live survey = @current.survey()
-pub live markers = @survey.markers
-pub live setups = @survey.setups
-pub live outcomes = @survey.convert(@current.excluded)
+pub live markers = @current.wall_markers()
+pub live outcomes = @current.outcomes()
+pub live setups = @outcomes.map(outcome => outcome.check.setup)
 
 pub live held_setups = @outcomes.filter_map(it => if it.check.verdict == :accepted {
   none
@@ -47,7 +46,18 @@ pub fn set_least_markers(count: MarkerCount) {
 pub fn set_tolerance(tolerance: Tolerance) { @saved.change(it => it.limits.tolerance = tolerance) }
 
 pub fn use_shot(shot: ShotId, is_used: Bool) {
-  @saved.change(it => it.excluded = checks.with_shot_used(it.excluded, shot, is_used))
+  claim never uses Storage.set except [revise]
+
+  // `was` is the newest saved project, which another tab may have changed.
+  revise(was => {
+    claim project.changes_one_shot(was, result, shot, is_used)
+    claim project.spares_other_setups(was, result, shot)
+
+    was.with_shot_used(shot, is_used)
+  })
 }
+
+// A closure that edits the saved project can't have claims about it, but one that returns it can.
+fn revise(revised: pure fn(Project) -> Project) { @saved.change(it => it = revised(it)) }
 
 pub fn set_grid(grid: Grid) { @saved.change(it => it.grid = grid) }

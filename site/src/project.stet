@@ -4,8 +4,8 @@ import ./angles { AngleUnit }
 import ./checks { Limits, ShotId }
 import ./field_log
 import ./grid { Grid }
-import ./markers
-import ./survey { Survey }
+import ./markers { Markers }
+import ./survey { Outcome, Survey }
 
 pub data Project {
   markers: Text = "",
@@ -18,10 +18,64 @@ pub data Project {
 
 pub Project is Json
 
+pub fn Project.wall_markers(self) -> Markers { markers.read(@markers) }
+
 pub fn Project.survey(self) -> Survey {
   claim field_log.have_distinct_ids(result.setups)
+  claim identical(result.markers, markers.read(@markers))
+  claim identical(result.setups, field_log.read(@log, @angle_unit, result.markers))
+  claim result.limits == @limits and result.grid == @grid
 
-  wall_markers = markers.read(@markers)
+  wall_markers = @wall_markers()
   setups = field_log.read(@log, @angle_unit, wall_markers)
   Survey { setups, markers: wall_markers, limits: @limits, grid: @grid }
+}
+
+pub fn Project.outcomes(self) -> List<Outcome> { @survey().convert(@excluded) }
+
+pub fn Project.with_shot_used(self, shot: ShotId, is_used: Bool) -> Project {
+  claim changes_one_shot(self, result, shot, is_used)
+  claim spares_other_setups(self, result, shot)
+
+  now = Project { ..self, excluded: checks.with_shot_used(@excluded, shot, is_used) }
+  proof one_shot_spares_other_setups(self, now, shot, is_used)
+  now
+}
+
+// That shot is now used or excluded, and all else that was entered is as it was.
+pub spec fn changes_one_shot(was: Project, now: Project, shot: ShotId, is_used: Bool) -> Bool {
+  identical(now, Project { ..was, excluded: now.excluded }) and every id: ShotId {
+    now.excluded.has(id) == if id == shot { not is_used } else { was.excluded.has(id) }
+  }
+}
+
+// Every setup has the same fit, verdict and finds as before, apart from the one that has the shot.
+pub spec fn spares_other_setups(was: Project, now: Project, shot: ShotId) -> Bool {
+  if was.outcomes() returns before {
+    if now.outcomes() returns after {
+      after.size == before.size and every own, outcome in before {
+        if any listed in outcome.check.shots { listed.id == shot } {
+          every other in 0..before.size { other == own or identical(after[other], before[other]) }
+        }
+      }
+    }
+  }
+}
+
+proof fn one_shot_spares_other_setups(was: Project, now: Project, shot: ShotId, is_used: Bool) {
+  require changes_one_shot(was, now, shot, is_used)
+  claim spares_other_setups(was, now, shot)
+
+  if was.outcomes() returns before {
+    if now.outcomes() returns after {
+      prove identical(now.survey(), was.survey())
+      prove every own, outcome in before {
+        if any listed in outcome.check.shots { listed.id == shot } {
+          every other in 0..before.size { other == own or identical(after[other], before[other]) }
+        }
+      } by {
+        survey.exclusion_stays_in_its_setup(was.survey(), was.excluded, now.excluded, own, shot)
+      }
+    }
+  }
 }

@@ -1,4 +1,4 @@
-import test_tabs { BrowserTab, css }
+import test_tabs { BrowserTab, css, open_tab }
 import ./chamber { bad_shot, good_shots }
 import ./screen { open_chamber, totals }
 
@@ -42,6 +42,31 @@ test "an exclusion releases only its own setup, is saved, and can be undone" {
   tab.click(css(".setup:first-child > button"))
   tab.click("Use N on line 5")
   expect totals(tab) == ["0 of 2", "0", "2"]
+}
+
+test "a box excludes its own shot, and not an identical one in this setup or its twin" {
+  set_time_limit(120s)
+  setup = "SETUP A\n{good_shots}{bad_shot}{bad_shot}"
+  tab = open_setups("{setup}F1 30 120 2.5\n{setup}F2 30 120 2.5")
+  tab.click(css(".setup:last-child > button"))
+  tab.click("Use N on line 13")
+  expect tab.is_checked("Use N on line 12") and not tab.is_checked("Use N on line 13")
+  expect verdicts(tab) == ["Too much error", "Too much error"]
+  tab.click("Use N on line 12")
+  expect verdicts(tab) == ["Too much error", "Accepted"]
+}
+
+test "two tabs that work on different setups keep each other's exclusions" {
+  set_time_limit(120s)
+  first = open_setups("SETUP A\n{good_shots}{bad_shot}SETUP B\n{good_shots}{bad_shot}")
+  second = open_tab("/")
+  second.click("Setups")
+  second.click(css(".setup:last-child > button"))
+  first.click("Exclude that shot")
+  second.click("Use N on line 10")
+  expect verdicts(first) == ["Accepted", "Accepted"]
+  first.click("Use N on line 5")
+  expect verdicts(second) == ["Too much error", "Accepted"]
 }
 
 test "excluding too many shots holds a setup, unless fewer markers are needed" {

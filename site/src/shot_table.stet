@@ -47,18 +47,32 @@ pub view ShotTable(check: Check) {
 }
 
 view UseBox(row: ShotRow) {
+  claim never uses Storage.set except [dig.use_shot]
+
+  fn tick(is_ticked: Bool) {
+    (shot, is_used) = choice(row, is_ticked)
+    dig.use_shot(shot, is_used)
+  }
+
   <label class.excluded={not row.is_used}>
     <input
       type="checkbox"
       aria-label="Use {row.marker} on line {row.line}"
       checked={row.is_used}
-      on.change={dig.use_shot(row.id, checked)}
+      on.change={tick(checked)}
     />
     {row.marker}
   </label>
 }
 
+// What a click on a row's box asks for. The claim in app.stet looks back at this call.
+fn choice(row: ShotRow, is_ticked: Bool) -> (ShotId, Bool) { (row.id, is_ticked) }
+
 fn row_for(shot: MarkerShot, fitted: Pose?) -> ShotRow {
+  // A row's box belongs to the shot that the row shows.
+  claim result.id == shot.id and result.is_used == shot.is_used
+  claim result.line == shot.line and result.marker == shot.marker.name
+
   residual = fitted.map(pose => pose.residual(shot.tie()))
   ShotRow {
     id: shot.id,

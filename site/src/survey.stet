@@ -174,8 +174,6 @@ fn repeats_in(names: [Text]) -> Set<Text> {
 }
 
 // Excluding a marker shot, or putting it back, changes nothing about any other setup in the log.
-// The page meets these conditions by the claims of `Project.survey`, `checks.check_setup` and
-// `checks.with_shot_used`.
 pub proof fn exclusion_stays_in_its_setup(
   survey: Survey,
   excluded: List<ShotId>,
