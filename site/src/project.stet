@@ -31,7 +31,11 @@ pub fn Project.survey(self) -> Survey {
   Survey { setups, markers: wall_markers, limits: @limits, grid: @grid }
 }
 
-pub fn Project.outcomes(self) -> List<Outcome> { @survey().convert(@excluded) }
+pub fn Project.outcomes(self) -> List<Outcome> {
+  claim identical(result, @survey().convert(@excluded))
+
+  @survey().convert(@excluded)
+}
 
 pub fn Project.with_shot_used(self, shot: ShotId, is_used: Bool) -> Project {
   claim changes_one_shot(self, result, shot, is_used)
@@ -56,6 +60,9 @@ pub spec fn spares_other_setups(was: Project, now: Project, shot: ShotId) -> Boo
       after.size == before.size and every own, outcome in before {
         if any listed in outcome.check.shots { listed.id == shot } {
           every other in 0..before.size { other == own or identical(after[other], before[other]) }
+        } else {
+          // This also covers a shot that another tab has just taken out of the log.
+          outcome.check.setup.id == shot.setup or identical(after[own], outcome)
         }
       }
     }
