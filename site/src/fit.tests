@@ -24,6 +24,15 @@ test "distances that are too long show as misses, and aren't scaled away" {
   expect ties.map(tie => best_pose(ties).miss(tie)) == [20.0, 20.0]
 }
 
+// The claims on a setup take its misses from `Pose.miss`, just as the code does.
+test "a miss is the straight distance from where a shot lands to its marker" {
+  pose = Pose { station: in_meters((1000, 2000, 500)), turn: 90.0.to_radians() }
+
+  // It lands at east 12, north 19 and height 5.5, and 2² + 3² + 6² = 7².
+  target = in_meters((each(1198, 1202), each(1897, 1903), each(544, 556)))
+  expect pose.miss(Tie { sight: in_meters((100, 200, 50)), target }) == 70.0
+}
+
 test "any pose is recovered, even on a national grid" (station: (i16, i16, i16), degrees: i16) {
   truth = Pose {
     station: in_meters(station).plus(Vector { east: 573_000.0, north: 7_123_000.0 }),

@@ -34,6 +34,10 @@ pub fn Vector.turned(self, radians: F64) -> Vector {
 }
 
 pub fn Vector.rounded(self) -> Position {
+  claim is_nearest(result.east.units, 1000, @east)
+  claim is_nearest(result.north.units, 1000, @north)
+  claim is_nearest(result.height.units, 1000, @height)
+
   Position { east: to_meters(@east), north: to_meters(@north), height: to_meters(@height) }
 }
 
@@ -43,11 +47,20 @@ pub fn to_meters(meters: F64) -> Meters {
 }
 
 pub fn to_millimeters(meters: F64) -> Millimeters {
+  claim is_nearest(result.units, 100, meters)
+
   Millimeters.units((micrometers(meters) + 50).floor_div(100))
+}
+
+// The length is `count` steps of `step` micrometers, to the nearest, and with a half going up.
+pub spec fn is_nearest(count: Int, step: Int, meters: F64) -> Bool {
+  -step <= 2 * (micrometers(meters) - count * step) < step
 }
 
 // Rounding to this first removes the noise in a float's last digits, which would otherwise decide
 // an exact half one way from one setup, and the other way from the next.
 fn micrometers(meters: F64) -> Int {
+  claim if meters.abs() <= 1e8 { (F64(result) - meters * 1e6).abs() <= 0.6 }
+
   (meters * 1_000_000.0).round().to_int() else panic("lengths are limited as they are read")
 }
