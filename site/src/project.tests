@@ -1,5 +1,7 @@
+import csv
 import ./chamber { wall_markers }
 import ./register
+import ./space
 
 // Positions are in tenths of a meter, so that every find is on a layer's boundary, and many are on
 // a square's.
@@ -34,4 +36,152 @@ test "a find's square and layer don't depend on where the instrument stood" (day
   project = Project { markers: wall_markers, log, grid: Grid { layers: 40 } }
   entries = register.entries(project.survey().convert([]), project.grid)
   expect entries.map(entry => "{entry.square}/{entry.layer}") == expected
+}
+
+// What follows compares untidy digs with a plain model of the README's rules.
+
+table Wall | east: Int | north: Int {
+  n        | 20        | 50
+  e        | 50        | 20
+  s        | 20        | -10
+  w        | -10       | 20
+}
+
+// A bad shot is a tenth of a meter low. So the shots agree if none is bad, and also if all are.
+data Sighting { wall: Wall, is_bad: Bool = false, is_excluded: Bool = false }
+
+// A find that has no number gets one of its own.
+type Number = Int where 0 <= it < 4
+type Line = marker(Sighting) | find(Number?, Spot) | comment | garbled
+type Lines = List<Line> where it.size <= 6
+data UntidyDay { station: Spot, bearing: u8, skips_markers: Bool, lines: Lines }
+type UntidyDays = List<UntidyDay> where it.size <= 5
+
+fn UntidyDay.all_lines(self) -> List<Line> {
+  if @skips_markers { return @lines }
+  [Wall.n, :e, :s].map(wall => Line.marker(Sighting { wall })) + @lines
+}
+
+fn find_name(number: Number?, line: Int) -> Text {
+  if number is some(given) { "F{given}" } else { "L{line}" }
+}
+
+// Writes the log, in which every setup has the same name, and excludes shots as the page does.
+fn entered(days: [UntidyDay]) -> Project {
+  var log = List<Text>(), unticked = List<Int>()
+  for untidy in days {
+    day = Day { station: untidy.station, bearing: untidy.bearing, finds: [] }
+    separator = [" ", "\t", ",", ";"][day.bearing % 4]
+    log.push("SETUP{separator}daily\n")
+    for line in untidy.all_lines() {
+      text: Text = match line {
+        :marker(shot) => logged(
+          shot.wall.name,
+          day,
+          shot.wall.east,
+          shot.wall.north,
+          if shot.is_bad { -9 } else { -10 },
+        )
+        :find(number, spot) =>
+          logged(find_name(number, log.size + 1), day, spot.east, spot.north, spot.down)
+        :comment => "# N 1 2 3\n"
+        :garbled => "N 1 2\n"
+      }
+
+      log.push(text.replace(" ", separator))
+      if line is :marker(shot) and shot.is_excluded { unticked.push(log.size) }
+    }
+  }
+
+  var project = Project {
+    markers: wall_markers,
+    log: log.join(""),
+    grid: Grid { columns: 3, layers: 30 },
+  }
+
+  for shot in project.outcomes().flat_map(outcome => outcome.check.shots) {
+    project = project.with_shot_used(shot.id, false)
+    if not unticked.has(shot.line) { project = project.with_shot_used(shot.id, true) }
+  }
+
+  project
+}
+
+// Returns how many tenths too high the day's finds come out, or none if they're held.
+fn modeled_rise(day: UntidyDay) -> Int? {
+  var used = List<Sighting>()
+  for line in day.all_lines() {
+    if line is :garbled { return none }
+    if line is :marker(shot) and not shot.is_excluded { used.push(shot) }
+  }
+
+  if Wall.all.count(wall => used.any(shot => shot.wall == wall)) < 3 { return none }
+  if used.all(shot => shot.is_bad) { return 1 }
+  if used.any(shot => shot.is_bad) { none } else { 0 }
+}
+
+data ModeledFind { name: Text, line: Int, place: Text? }
+
+fn modeled_finds(days: [UntidyDay]) -> List<ModeledFind> {
+  var finds = List<ModeledFind>(), line = 0
+  for day in days {
+    line += 1
+    for written in day.all_lines() {
+      line += 1
+      :find(number, spot) = written else continue
+      finds.push(ModeledFind {
+        name: find_name(number, line),
+        line,
+        place: modeled_place(day, spot),
+      })
+    }
+  }
+
+  finds.map(find => if finds.count(other => other.name == find.name) > 1 {
+    ModeledFind { ..find, place: none }
+  } else {
+    find
+  })
+}
+
+fn modeled_place(day: UntidyDay, spot: Spot) -> Text? {
+  down = spot.down - try modeled_rise(day)
+  if spot.east >= 30 or not (0 <= down < 30) { return none }
+  "{["A", "B", "C"][spot.east / 10]}{spot.north / 10 + 1} {down + 1}"
+}
+
+test "an untidy dig, once saved and loaded, exports and holds what the model does" (
+  days: UntidyDays,
+) {
+  project = json.decode<Project>(json.encode(entered(days)))
+  (outcomes, expected) = (project.outcomes(), modeled_finds(days))
+  rows = csv.rows(register.to_csv(register.entries(outcomes, project.grid)), ',')
+  expect rows[1..].map(row => "{row[..3].join(" ")} {row[10]}")
+    == expected.filter_map(find => some("{find.name} {try find.place} {find.line}"))
+  expect register.held(outcomes, project.grid).map(row => "{row.find} {row.line}")
+    == expected.filter(find => find.place is none).map(find => "{find.name} {find.line}")
+}
+
+// The claims say nothing of a call that panics.
+test "the largest numbers that can be entered are converted without a panic" {
+  far = each("1e8", "-1e8")
+  list = each("A {far} {far} {far}\nB 0 0 0\nC 0 {far} 0", "A {far} 1e4 {far}\nB {far} -1e4 {far}")
+  log = "A 0 90 1e4 1e4\nB 180 90 1e4 1e4\nF1 360 360 1e4 -1e4\nF2 0 0 5e-324"
+  corner: space.Coordinate = each(-100_000_000, 100_000_000)
+  step: grid.Step = each(0.001, 100)
+  layout = Grid {
+    west: corner,
+    south: corner,
+    datum: corner,
+    square_size: step,
+    layer_thickness: step,
+    columns: 200,
+    rows: 200,
+    layers: 200,
+  }
+
+  limits = Limits { least_markers: 2, tolerance: 1_000_000_000_000 }
+  outcomes = Project { markers: list, log, limits, grid: layout }.outcomes()
+  expect outcomes[0].check.verdict == :accepted
+  expect register.entries(outcomes, layout).size + register.held(outcomes, layout).size == 2
 }
