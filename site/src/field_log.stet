@@ -141,7 +141,7 @@ fn read_entry(text: Str, line: Size, unit: AngleUnit, markers: Markers) -> Entry
 
 fn read_heading(text: Str, markers: Markers) -> Heading? {
   // A no-break space or a byte order mark can't be seen, so it mustn't hide a heading.
-  plain = unicode.words(text).join(" ")
+  plain: Text = if text.is_ascii() { text } else { unicode.words(text).join(" ") }
   (keyword, rest) = first_word(plain)
   if not heading_words.has(keyword.lower_ascii()) { return none }
   if is_aimed_at_marker(columns.split(text), markers) { return none }
