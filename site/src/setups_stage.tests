@@ -1,5 +1,5 @@
 import test_tabs { BrowserTab, css, open_tab }
-import ./chamber { bad_shot, good_shots }
+import ./chamber { bad_shot, good_shots, wall_markers }
 import ./screen { open_chamber, totals }
 
 with test_tabs
@@ -97,6 +97,23 @@ test "no exclusion is offered when the instrument may have moved" {
   tab = open_setups(good_shots + "F1 30 120 2.5\nE 1 90 3")
   expect tab.has_text(css(".diagnosis"), "between lines 3 and 5")
   expect not tab.is_visible("Exclude that shot")
+}
+
+test "each other kind of held setup says why, and releases nothing" {
+  set_time_limit(120s)
+  tab = open_chamber("")
+  tab.type("Wall markers", wall_markers + "Above 5 2 4\nBelow 5 2 -2")
+  for (shots, why) in [
+    (good_shots + "N 270 90\n", "can't be read. The distance is missing."),
+    ("E 0 90 3\nAbove 0 90 3 -3\nBelow 0 90 3 3\n", "all within 0.5 m of each other"),
+    (good_shots + "S 270 90 3\n", "It lands on N, so it may just have the wrong name."),
+    ("E 0 90 3\nS 90 90 3\n" + bad_shot, "No single exclusion would make it pass."),
+  ] {
+    tab.click("Field notes")
+    tab.type("Shot log", shots + "F1 30 120 2.5")
+    tab.click("Setups")
+    expect tab.has_text(css(".diagnosis"), why) and totals(tab) == ["0 of 1", "0", "1"]
+  }
 }
 
 test "east, north and height aren't mixed up" {
