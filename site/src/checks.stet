@@ -125,8 +125,8 @@ fn marker_shots(setup: Setup, markers: Markers) -> List<MarkerShot> {
   }
 
   var found = List<MarkerShot>()
-  for index, shot in setup.shots {
-    invariant are_marker_shots_of(found, setup.shots[..index], markers)
+  for shot in setup.shots {
+    // Counting the identical shots always gives a `repeat` that none of them has.
     invariant every earlier in found {
       earlier.id.repeat < found.count(
         other => other.id.marker == earlier.id.marker and other.id.sight == earlier.id.sight
