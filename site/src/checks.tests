@@ -35,6 +35,12 @@ test "a miss may equal the tolerance, but not pass it" {
   expect checked(log, limits: Limits { tolerance: 59.9 }).verdict == :too_much_error
 }
 
+test "the tolerance is 10 mm until it's changed" {
+  // The fit takes up a quarter of the error, which leaves 10.0 mm and 10.1 mm.
+  expect checked(good_shots + "N 270 90 3 0.0133").verdict == :accepted
+  expect checked(good_shots + "N 270 90 3 0.0135").verdict == :too_much_error
+}
+
 test "a miss in height alone counts" {
   check = checked(good_shots + "N 270 90 3 0.04")
   expect check.verdict == :too_much_error and check.worst_miss() == 30.0
