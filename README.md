@@ -11,6 +11,13 @@ in Chromium.
     stet test           # runs the tests, for which it needs Chromium
     stet release        # writes the site to site/dist
 
+## An open question
+
+Should a shot to an unusable marker hold its setup? A marker is unusable if its line can't be read,
+or if its name is listed twice. Today the page points out that line, and judges each setup on its
+other markers. So a slip in the marker list can release a setup whose only bad shot was to that
+marker.
+
 ## Using it
 
 It opens on an invented dig that has a few things wrong with it. **Start a new dig** clears that.
@@ -37,6 +44,8 @@ column of squares.
 - Lengths are in meters. Horizontal angles run clockwise, and a zenith angle is 0 straight up. The
   rod height is taken off the point's height, so a rod that hangs from the roof has a negative one.
 - A shot that has a marker's name, in upper or lower case, is a marker shot. Any other is a find.
+- A marker may have a name such as `STN 4`. A line whose first column is that name, with something in
+  the next, is a shot to it and not a heading.
 
 ## The rules that it keeps
 
@@ -51,30 +60,73 @@ outer edges follow the same rule. A find is held back if it's outside the grid, 
 the log twice, or if it lands within 2 cm of a marker, which suggests a mistyped name.
 
 **Excluding a marker shot affects only its own setup.** An exclusion stays with its shot as lines
-are added around it. It lapses if the reading or the setup's name is changed.
+are added around it. It lapses if the reading is changed enough to show in its millimeters, or if its
+marker or its setup is renamed. Setups that share a name are told apart by their order, and so are
+identical shots in a setup. So adding or removing such a twin above an excluded shot ends the
+exclusion, or passes it to an identical shot that takes its place.
 
 The brief left some things open. Here, layers are level and equally thick, the grid runs along the
 markers' axes, and a find is one point, so a long bone's ends need two numbers, such as F12a and F12b.
 
 ## What's proved, and what's tested
 
-These are proved, for every call that returns:
+The proofs cover every call that returns. That nothing panics is only tested, up to the largest
+coordinates and distances that can be entered.
 
-- A setup's finds are held back on its account exactly when it has an unreadable line, too few
-  different markers, no fit, or a miss over the limit. Working out the fit and the misses is only
-  tested.
-- A released find's rounded position is inside its own square and layer, and no other. There are no
-  gaps between them. The rounding and the squares' names are only tested.
-- Changing whether one shot is excluded leaves every other setup's fit, verdict and finds identical,
+**Dividing the log** (`field_log`)
+
+- Proved: each shot and each unreadable line goes, once and in order, to the setup above it. Each
+  heading begins a setup of its own.
+- Only tested: reading one line, of the log or of the markers. That's whether it's a heading, a
+  comment or a shot, and its columns, numbers and angles.
+
+**Judging a setup** (`markers`, `checks`)
+
+- Proved: it's judged on all of its shots to usable markers, each with its own reading and the marker
+  of that name. The fit is given just those that aren't excluded, and an excluded shot has no part in
+  the verdict either.
+- Proved: its finds are held on its account exactly when it has an unreadable line, too few different
+  markers, no two of them 0.5 m apart, or a miss over the limit. It never passes with a shot that
+  misses a usable marker by more than that, unless that reading was excluded.
+- Only tested: the least-squares fit, working out a miss or a distance, and which of those four
+  reasons is named.
+
+**Releasing a find** (`survey`, `space`, `grid`)
+
+- Proved: each shot that isn't to a marker becomes one find. It's released exactly when its setup
+  passes, its number is in the log once, it's over 2 cm from every usable marker, and it's inside the
+  grid. Otherwise it's held for one of those reasons, and that reason is true.
+- Proved: its position is where its own setup's fit puts it, rounded to the micrometer and then to
+  the nearest millimeter, with a half going up. That's inside its own square and layer, and no other.
+  There are no gaps between them, and no two squares share a name.
+- Only tested: the trigonometry that places it.
+
+**The register** (`register`)
+
+- Proved: its rows are the released finds, each once and in order, with that find's number, square,
+  layer, position, depth, line and note. The held list has the number and line of every other find.
+- Only tested: how a setup's name is written, the "edge" mark, the wording of the reasons, and the
+  CSV file.
+
+**Excluding a shot** (`project`, `dig`, `advice`, `app`)
+
+- Proved: the tick box and **Exclude that shot** can save only through `dig.use_shot`. The change
+  that it makes is to that one shot, and leaves every other setup's fit, verdict and finds identical,
   even if setups share a name.
-- Each shot of a setup that isn't to a marker becomes one find, and the register has as many rows as
-  there are released finds. No find is released under a number that's repeated.
+- Proved: it's only ever given a table row's shot, or the shot that the advice blamed. A blamed shot
+  is one that the setup uses, and the setup passes without it. The claims about controls rest on
+  Stet's experimental model of a page.
+- Only tested: that each control is drawn with the right row or setup and acts once when it's
+  clicked, and that the changed dig is what gets saved and shown.
 
-These are only tested: reading the text and dividing it into setups, the trigonometry, that a good
-find isn't held back as a repeat or a mistyped marker, the advice, the CSV file, saving, and all that
-the page shows. The geometry is checked against answers worked out by hand, the example's true
-positions, and generated digs whose finds lie on boundaries. A season of 4,800 finds is tested too,
-and at that size each key typed in the log took about a sixth of a second.
+The rest of the advice, adding files, saving, and all that the page shows are only tested. The
+geometry is checked against answers worked out by hand, the example's true positions, and generated
+digs whose finds lie on boundaries. Other generated digs have bad shots, exclusions, unreadable lines
+and repeated numbers, and their exports are compared with a plain model of the rules. A season of
+4,800 finds is tested too, and at that size each key typed in the log takes up to a fifth of a second.
+
+The ranges of the limits and of the grid's settings are checked at run time, as they're typed or
+loaded.
 
 No check can notice an instrument that moved after a setup's last marker shot, so close each setup
 with one.
