@@ -77,8 +77,8 @@ coordinates and distances that can be entered.
 
 - Proved: each shot and each unreadable line goes, once and in order, to the setup above it. Each
   heading begins a setup of its own.
-- Only tested: reading one line, of the log or of the markers. That's whether it's a heading, a
-  comment or a shot, and its columns, numbers and angles.
+- Only tested: reading the marker list, and reading one line of the log. That's whether it's a
+  heading, a comment or a shot, and its columns, numbers and angles.
 
 **Judging a setup** (`markers`, `checks`)
 
