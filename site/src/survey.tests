@@ -82,3 +82,9 @@ test "an exclusion outlasts a new setup above its own, but lapses if that has th
   expect fates("SETUP B\n{log}", excluded: excluded) == ["F1 D1/3"]
   expect fates("SETUP A\n{log}", excluded: excluded) == ["F1 held"]
 }
+
+test "a slip in the marker list doesn't release a setup that has a bad shot" {
+  list = wall_markers.replace("N 2 5 1", each("N 2 5 1\nN 2 5 1", "N 2 5 l", "N 2,0 5 1"))
+  outcome = survey_of("{good_shots}F1 30 120 2.5\n{bad_shot}", list: list).convert([])[0]
+  expect outcome.finds.map(find => (find.shot.point, find.fate)) == [("F1", :setup_held)]
+}
