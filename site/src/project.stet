@@ -34,6 +34,13 @@ pub fn Project.survey(self) -> Survey {
 pub fn Project.outcomes(self) -> List<Outcome> {
   claim identical(result, @survey().convert(@excluded))
 
+  // A setup never passes with a shot that's neither a find nor checked against its marker.
+  claim every outcome in result {
+    outcome.check.verdict != :accepted or every shot in outcome.check.setup.shots {
+      @wall_markers().has(shot.point) == (@wall_markers().get(shot.point) is not none)
+    }
+  }
+
   @survey().convert(@excluded)
 }
 

@@ -88,3 +88,13 @@ test "a slip in the marker list doesn't release a setup that has a bad shot" {
   outcome = survey_of("{good_shots}F1 30 120 2.5\n{bad_shot}", list: list).convert([])[0]
   expect outcome.finds.map(find => (find.shot.point, find.fate)) == [("F1", :setup_held)]
 }
+
+test "a slip after a marker's name holds the setups that use that marker, and no other" {
+  line = ["N", "2.0", "5.0", "1.0"].join(each(" ", ",", ";", "\t"))
+  at = each(2..line.size)
+  slipped =
+    "{line[..at]}{each("", "x", " ", ",", ";", "\t", "\"", "\nN ")}{line[at + each(0, 1)..]}"
+  log = "SETUP A\n{good_shots}F1 30 120 2.5\n{bad_shot}SETUP B\n{good_shots}F2 30 120 2.5"
+  outcomes = survey_of(log, list: wall_markers.replace("N 2 5 1", slipped)).convert([])
+  expect outcomes.map(outcome => outcome.finds.map(find => find.is_released())) == [[false], [true]]
+}
