@@ -11,13 +11,6 @@ in Chromium.
     stet test           # runs the tests, for which it needs Chromium
     stet release        # writes the site to site/dist
 
-## An open question
-
-Should a shot to an unusable marker hold its setup? A marker is unusable if its line can't be read,
-or if its name is listed twice. Today the page points out that line, and judges each setup on its
-other markers. So a slip in the marker list can release a setup whose only bad shot was to that
-marker.
-
 ## Using it
 
 It opens on an invented dig that has a few things wrong with it. **Start a new dig** clears that.
@@ -52,7 +45,8 @@ column of squares.
 **A setup with too few markers or too much error releases no finds.** Its shots are turned and
 shifted onto the markers by least squares, and never scaled or tilted. By default it needs 3
 different markers, and no shot that's used may miss by over 10 mm in three dimensions, judged to
-0.1 mm. Two of its markers have to be 0.5 m apart in plan. A line that can't be read holds it too.
+0.1 mm. Two of its markers have to be 0.5 m apart in plan. A line that can't be read holds it too,
+and so does a shot to an unusable marker, which is one whose line can't be read or is listed twice.
 
 **Each released find belongs to exactly one square and layer.** Its position is rounded to the
 millimeter, with a half going up. If it's then on a line, it goes east, north and down. The grid's
@@ -87,7 +81,8 @@ coordinates and distances that can be entered.
   the verdict either.
 - Proved: its finds are held on its account exactly when it has an unreadable line, too few different
   markers, no two of them 0.5 m apart, or a miss over the limit. It never passes with a shot that
-  misses a usable marker by more than that, unless that reading was excluded.
+  misses its marker by more than that, unless that reading was excluded, or with a shot to an
+  unusable marker.
 - Only tested: the least-squares fit, working out a miss or a distance, and which of those four
   reasons is named.
 

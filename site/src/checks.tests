@@ -73,8 +73,9 @@ test "markers have to be half a meter apart in plan" {
     == :markers_too_close
 }
 
-test "a shot to a marker that has no position is neither judged nor counted" {
+test "a shot to a marker that has no position holds its setup" {
   list = wall_markers + "N 2 6 1"
   expect checked(good_shots + bad_shot, list: list).shots.map(shot => shot.line) == [1, 2, 3]
-  expect checked("E 0 90 3\nS 90 90 3\nN 270 90 3", list: list).verdict == :too_few_markers
+  expect checked(good_shots + "N 270 90 3", list: list).verdict == :unreadable_lines
+  expect checked("E 0 90 3\nS 90 90 3\nN 270 90 3", list: list).verdict == :unreadable_lines
 }

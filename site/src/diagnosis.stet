@@ -12,7 +12,7 @@ pub view Diagnosis(check: Check) {
         problem = check.setup.problems.first() else return
         <p>
           "Line " <LineLink line={problem.line}/>
-          " can't be read. {problem.message} Mend it, or begin it with # and a space to leave it out."
+          " can't be read. {problem.message} Mend that, or begin line {problem.line} of the log with # and a space to leave it out."
         </p>
       }
       :too_few_markers => {

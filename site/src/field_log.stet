@@ -136,6 +136,12 @@ fn read_entry(text: Str, line: Size, unit: AngleUnit, markers: Markers) -> Entry
     return :unreadable(Problem { line, message: e.message })
   }
 
+  // It can't be checked, and may be the very shot that would fail the setup.
+  if markers.is_in_doubt(shot.point) {
+    message = "The marker list has a mistake in the line for {shot.point}."
+    return :unreadable(Problem { line, message })
+  }
+
   :shot(shot)
 }
 

@@ -7,7 +7,7 @@ pub data Marker { key name: Text, at: Vector }
 
 pub type Markers {
   // The key is a name's `name_key`. A marker whose line is wrong is kept as none, so that the shots
-  // to it aren't taken for finds.
+  // to it can be pointed out.
   by_name: Map<Text, Marker?> = Map(),
   pub readonly problems: List<Problem> = [],
 }
@@ -69,6 +69,17 @@ pub fn Markers.get(self, name: Str) -> Marker? {
   }
 
   try @by_name.get(unicode.name_key(name))
+}
+
+// Whether the name may be that of a marker whose line is wrong. A stray comma, as in `M1 99,4 200`,
+// makes the name seem to be "M1 99", so its first words count too.
+pub fn Markers.is_in_doubt(self, name: Str) -> Bool {
+  claim if @has(name) { result == (@get(name) is none) }
+
+  key = unicode.name_key(name)
+  if @by_name.get(key) is some(listed) { return listed is none }
+  start = "{key} "
+  @by_name.any((other, listed) => listed is none and other.starts_with(start))
 }
 
 pub fn Markers.usable(self) -> List<Marker> {

@@ -102,9 +102,10 @@ test "no exclusion is offered when the instrument may have moved" {
 test "each other kind of held setup says why, and releases nothing" {
   set_time_limit(120s)
   tab = open_chamber("")
-  tab.type("Wall markers", wall_markers + "Above 5 2 4\nBelow 5 2 -2")
+  tab.type("Wall markers", wall_markers + "Above 5 2 4\nBelow 5 2 -2\nPin 1 2")
   for (shots, why) in [
     (good_shots + "N 270 90\n", "can't be read. The distance is missing."),
+    (good_shots + "Pin 180 90 1\n", "The marker list has a mistake in the line for Pin."),
     ("E 0 90 3\nAbove 0 90 3 -3\nBelow 0 90 3 3\n", "all within 0.5 m of each other"),
     (good_shots + "S 270 90 3\n", "It lands on N, so it may just have the wrong name."),
     ("E 0 90 3\nS 90 90 3\n" + bad_shot, "No single exclusion would make it pass."),
