@@ -98,3 +98,10 @@ test "a slip after a marker's name holds the setups that use that marker, and no
   outcomes = survey_of(log, list: wall_markers.replace("N 2 5 1", slipped)).convert([])
   expect outcomes.map(outcome => outcome.finds.map(find => find.is_released())) == [[false], [true]]
 }
+
+test "a bad shot holds its setup, even if there's a space in its marker's name" {
+  shot = each("STN 4 270 90 3.08", "WM 4 270 90 3.08", "STN 4,,90,3.08")
+  list = "{wall_markers}STN 4,2,5,1\nWM 4,2,5,1"
+  outcomes = survey_of("{good_shots}F1 30 120 2.5\n{shot}", list: list).convert([])
+  expect outcomes.map(outcome => outcome.finds.map(find => find.fate)) == [[:setup_held]]
+}
