@@ -76,3 +76,16 @@ test "a file always starts a setup of its own" {
   expect with_file("SETUP A\n", "b.txt", "# wet\nSETUP B", stations) == "SETUP A\n# wet\nSETUP B"
   expect with_file("", "c.csv", "STN 4,0,90,1", stations) == "SETUP c\nSTN 4,0,90,1"
 }
+
+test "a line that's aimed at a marker is its shot or a problem, however it's written" {
+  name = each("M4", "WM 4", "STN 4", "Station:4", "stn", "setup bolt A", "Point 4")
+  separator = each(" ", "   ", "\t", ",", ", ", ";")
+  list = markers.read("{name},2,5,1")
+  whole = read("SETUP A\n{[name, "270", "90", "3.08"].join(separator)}", :degrees, list)
+  expect whole.map(setup => setup.shots.map(shot => (shot.point, shot.sight.rounded())))
+    == [[(name, space.Position { east: -3.08, north: 0, height: 0 })]]
+
+  damaged = each(["", "90", "3.08"], ["27O", "90", "3.08"], ["270", "90", ""], ["", "", "3.08"])
+  setups = read("SETUP A\n{name}{separator}{damaged.join(separator)}", :degrees, list)
+  expect setups.map(setup => (setup.shots.size, setup.problems.size)) == [(0, 1)]
+}
