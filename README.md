@@ -37,8 +37,9 @@ column of squares.
 - Lengths are in meters. Horizontal angles run clockwise, and a zenith angle is 0 straight up. The
   rod height is taken off the point's height, so a rod that hangs from the roof has a negative one.
 - A shot that has a marker's name, in upper or lower case, is a marker shot. Any other is a find.
-- A marker may have a name such as `STN 4`. A line whose first column is that name, with something in
-  the next, is a shot to it and not a heading.
+- A name can have up to three words, as `STN 4` has, if a tab, comma or semicolon follows it. In the
+  log, a marker's name doesn't need one. A line with figures after that name is always a shot to it,
+  so use `SETUP` for a heading that would look the same.
 
 ## The rules that it keeps
 

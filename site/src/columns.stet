@@ -8,6 +8,8 @@ pub data Problem { key line: Size, message: Text }
 // The failure of every function that reads a line.
 pub data Unreadable { message: Text }
 
+pub const most_words_in_name = 3
+
 const header_words: List<Text> = ["point", "point id", "pt", "id", "name", "marker", "target"]
 
 // Returns the line's columns, trimmed. An empty one keeps its place, so that the numbers after it
@@ -30,17 +32,22 @@ fn is_comment(line: Str) -> Bool {
   rest.is_empty() or not rest[0].is_digit()
 }
 
-// A separator that first appears after four words is just punctuation in a note.
-fn separator_of(line: Str) -> csv.Separator? {
+// Returns none if spaces separate the columns. A separator that first appears after more words than
+// a name can have is just punctuation in a note.
+pub fn separator_of(line: Str) -> csv.Separator? {
   at = try line.bytes.find_where(byte => byte is '\t' | ';' | ',')
-  if line[..at].words().list().size >= 4 { return none }
+  if line[..at].words().list().size > most_words_in_name { return none }
   csv.Separator.of(line[at])
 }
 
 // Whether the line is blank, a comment or a row of column titles.
 pub fn is_ignored(cells: [Text]) -> Bool {
   if cells.all(cell => cell.is_empty()) { return true }
-  header_words.has(cells[0].lower_ascii()) and not cells.join("").bytes.any(byte => byte.is_digit())
+  header_words.has(cells[0].lower_ascii()) and not have_digits(cells)
+}
+
+pub fn have_digits(cells: [Text]) -> Bool {
+  cells.any(cell => cell.bytes.any(byte => byte.is_digit()))
 }
 
 // Reads a column as a number, with a decimal point or a decimal comma.

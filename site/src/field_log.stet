@@ -126,11 +126,11 @@ fn read_entry(text: Str, line: Size, unit: AngleUnit, markers: Markers) -> Entry
   claim if result is :unreadable(problem) { problem.line == line }
 
   // A reading to a marker is never lost as a heading.
-  claim if result is :heading(_) { not is_aimed_at_marker(columns.split(text), markers) }
-  claim if result is :ignored { columns.is_ignored(columns.split(text)) }
+  claim if result is :heading(_) { not is_aimed_at_marker(cells_of(text, markers), markers) }
+  claim if result is :ignored { columns.is_ignored(cells_of(text, markers)) }
 
   if read_heading(text, markers) is some(heading) { return :heading(heading) }
-  cells = columns.split(text)
+  cells = cells_of(text, markers)
   if columns.is_ignored(cells) { return :ignored }
   shot = read_shot(cells, line, unit) catch e {
     return :unreadable(Problem { line, message: e.message })
@@ -150,15 +150,28 @@ fn read_heading(text: Str, markers: Markers) -> Heading? {
   plain: Text = if text.is_ascii() { text } else { unicode.words(text).join(" ") }
   (keyword, rest) = first_word(plain)
   if not heading_words.has(keyword.lower_ascii()) { return none }
-  if is_aimed_at_marker(columns.split(text), markers) { return none }
+  if is_aimed_at_marker(cells_of(text, markers), markers) { return none }
   (name, note) = first_word(rest)
   if name.is_empty() { Heading {} } else { Heading { name, note: without_breaks(note) } }
 }
 
 // Cave surveyors call their markers stations, so a shot to "STN 4" begins just as a heading does.
 fn is_aimed_at_marker(cells: [Text], markers: Markers) -> Bool {
-  [point, reading, ..] = cells else return false
-  markers.has(point) and not reading.is_empty()
+  point = cells.first() else return false
+  (markers.has(point) or markers.is_in_doubt(point)) and cells[1..].any(cell => not cell.is_empty())
+}
+
+// Returns a line's columns. If spaces separate them, and figures follow a marker's name that has
+// spaces too, the name is kept in one piece.
+fn cells_of(text: Str, markers: Markers) -> List<Text> {
+  cells = columns.split(text)
+  if columns.separator_of(text) is not none { return cells }
+  for count in reverse 2..=min(columns.most_words_in_name, cells.size) {
+    name = cells[..count].join(" ")
+    if markers.has(name) and columns.have_digits(cells[count..]) { return [name] + cells[count..] }
+  }
+
+  cells
 }
 
 // Returns the word, and what follows it.

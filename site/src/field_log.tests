@@ -41,6 +41,12 @@ test "a marker's name begins a shot if a reading follows it, and otherwise may b
   expect outline(log) == ["4@1: STN 4@2", "4 (2)@3: ", "5@4: "]
 }
 
+test "a shot isn't taken for a heading while its marker's line is wrong" {
+  list = markers.read(each("STN 4,2,5", "STN 4 2,5,1"))
+  setups = read("SETUP A\n{each("STN 4,0,90,1", "STN 4 0 90 1")}", :degrees, list)
+  expect setups.map(setup => setup.problems.size) == [1]
+}
+
 test "a line that can't be read stays with its setup" {
   setups = read("SETUP A\nSETUP B\nSTEUP C\nF1 0 90 1", :degrees, stations)
   expect setups[0].problems.is_empty() and setups[1].problems.map(it => it.line) == [3]
