@@ -86,3 +86,11 @@ test "Enter and Tab are saved, as any other key is" {
   tab.reload()
   expect typed.has('\n') and tab.value("Shot log") == typed
 }
+
+// Shift+Return gives this break in Apple's Notes and Pages.
+test "a pasted shot isn't lost after a line separator" {
+  set_time_limit(120s)
+  tab = open_chamber("")
+  tab.paste("Shot log", "{good_shots}F1 30 120 2.5 0 rib\u{2028}{bad_shot}")
+  expect totals(tab) == ["0 of 1", "0", "1"]
+}
