@@ -1,5 +1,7 @@
+import json
 import test_tabs { css, open_tab }
 import ./chamber { bad_shot, good_shots, wall_markers }
+import ./project { Project }
 import ./screen { open_chamber, totals }
 
 with test_tabs
@@ -93,4 +95,34 @@ test "a pasted shot isn't lost after a line separator" {
   tab = open_chamber("")
   tab.paste("Shot log", "{good_shots}F1 30 120 2.5 0 rib\u{2028}{bad_shot}")
   expect totals(tab) == ["0 of 1", "0", "1"]
+}
+
+// These are all of Unicode's line breaks.
+const breaks: List<Text> = ["\r\n", "\r", "\u{b}", "\u{c}", "\u{85}", "\u{2028}", "\u{2029}", "\n"]
+
+test "every kind of break ends a line, whether it's saved, pasted or in a file" {
+  set_time_limit(120s)
+  var markers = "", log = ""
+  for index, ending in breaks {
+    markers.add("M{index} 1 2 3{ending}")
+    log.add("F{index} 30 120 2.5 0{ending}")
+  }
+
+  way = each("saved", "pasted", "file")
+  tab = open_tab("/")
+  tab.click("Start a new dig")
+  if way == "saved" {
+    tab.store(:local, "project", json.encode(Project { markers, log }))
+  } else if way == "pasted" {
+    tab.paste("Wall markers", markers)
+    tab.paste("Shot log", log)
+  } else {
+    tab.add_file("markers.txt", "text/plain", markers)
+    tab.add_file("log.txt", "text/plain", "SETUP A\n{log}")
+    tab.drop_files(css(".marker-list"), ["markers.txt"])
+    tab.drop_files(css(".shot-log"), ["log.txt"])
+  }
+
+  expect tab.texts(css(".stage .badge")) == ["8 markers", "8 shots in 1 setup"]
+  expect tab.value("Wall markers").lines().size == 8
 }
