@@ -10,6 +10,9 @@ pub data Unreadable { message: Text }
 
 pub const most_words_in_name = 3
 
+// Some instruments and word processors end a line with one of these.
+const other_breaks: List<Text> = ["\r\n", "\r", "\u{b}", "\u{c}", "\u{85}", "\u{2028}", "\u{2029}"]
+
 const header_words: List<Text> = ["point", "point id", "pt", "id", "name", "marker", "target"]
 
 // Returns the line's columns, trimmed. An empty one keeps its place, so that the numbers after it
@@ -61,6 +64,16 @@ pub fn number(cells: [Text], index: Size, title: Str) -> F64 {
 // Joins the columns from `index` on, which are free text.
 pub fn note(cells: [Text], index: Size) -> Text {
   cells[min(index, cells.size)..].filter(cell => not cell.is_empty()).join(" ")
+}
+
+// Ends every line with a newline. Any other break would hide the line after it in a note.
+pub fn with_newlines(text: Str) -> Text {
+  var plain = Text(text)
+  for other in other_breaks {
+    if plain.contains(other) { plain = plain.replace(other, "\n") }
+  }
+
+  plain
 }
 
 // Returns the text with more lines after it.

@@ -1,13 +1,15 @@
 // The project that's open, what follows from it, and the ways to change it.
+import json
 import storage
 import ./angles { AngleUnit }
 import ./checks { MarkerCount, ShotId, Tolerance }
+import ./columns
 import ./example
 import ./grid { Grid }
 import ./project { Project }
 import ./register
 
-live saved = storage.slot("project", example.bear_cave)
+live saved = storage.slot("project", example.bear_cave, from_text: load)
 
 pub live current = @saved.value
 pub live was_unreadable = @saved.is_unreadable
@@ -31,11 +33,17 @@ pub live entries = register.entries(@outcomes, @current.grid)
 pub live held = register.held(@outcomes, @current.grid)
 pub live strays = register.strays(@outcomes)
 
+// An earlier version of the page saved line breaks just as they came.
+fn load(text: Str) -> Project? {
+  was = try json.try_decode<Project>(text)
+  Project { ..was, markers: columns.with_newlines(was.markers), log: columns.with_newlines(was.log) }
+}
+
 pub fn open(other: Project) { @saved.set(other) }
 
-pub fn set_markers(text: Str) { @saved.change(it => it.markers = text) }
+pub fn set_markers(text: Str) { @saved.change(it => it.markers = columns.with_newlines(text)) }
 
-pub fn set_log(text: Str) { @saved.change(it => it.log = text) }
+pub fn set_log(text: Str) { @saved.change(it => it.log = columns.with_newlines(text)) }
 
 pub fn set_angle_unit(unit: AngleUnit) { @saved.change(it => it.angle_unit = unit) }
 

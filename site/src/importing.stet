@@ -16,8 +16,7 @@ pub action add_files(files: List<File>, destination: Destination) {
     if text.is_blank() {
       toasts.show("{name} is empty, or isn't UTF-8 text.", kind: :error)
     } else {
-      // Some instruments end a line with a bare CR. Left in, it would hide the shot after it.
-      add_text(name, text.lines().join("\n").replace("\r", "\n"), destination)
+      add_text(name, columns.with_newlines(text).lines().join("\n"), destination)
     }
   }
 }
