@@ -126,3 +126,21 @@ test "every kind of break ends a line, whether it's saved, pasted or in a file" 
   expect tab.texts(css(".stage .badge")) == ["8 markers", "8 shots in 1 setup"]
   expect tab.value("Wall markers").lines().size == 8
 }
+
+test "the angle unit that was chosen outlasts the first file" {
+  set_time_limit(120s)
+  tab = open_tab("/")
+  tab.type("Angles are in", "gon")
+  tab.add_file("markers.txt", "text/plain", wall_markers)
+  tab.drop_files(css(".marker-list"), ["markers.txt"])
+  expect tab.value("Angles are in") == "gon"
+}
+
+test "a file isn't mixed with the example's log, even after markers were pasted" {
+  set_time_limit(120s)
+  tab = open_tab("/")
+  tab.type("Wall markers", wall_markers)
+  tab.add_file("monday.txt", "text/plain", good_shots + "F101 30 120 2.5")
+  tab.drop_files(css(".shot-log"), ["monday.txt"])
+  expect tab.texts(css(".stage .badge")) == ["4 markers", "4 shots in 1 setup"]
+}
