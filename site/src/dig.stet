@@ -14,9 +14,7 @@ live saved = storage.slot("project", example.bear_cave, from_text: load)
 pub live current = @saved.value
 pub live was_unreadable = @saved.is_unreadable
 
-pub live is_example =
-  @current.log == example.bear_cave.log and @current.markers == example.bear_cave.markers
-
+pub live is_example = example.is_in(@current)
 pub live is_blank = @current == Project {}
 
 pub live markers = @current.wall_markers()
@@ -36,12 +34,20 @@ pub live strays = register.strays(@outcomes)
 // An earlier version of the page saved line breaks just as they came.
 fn load(text: Str) -> Project? {
   was = try json.try_decode<Project>(text)
-  Project { ..was, markers: columns.with_newlines(was.markers), log: columns.with_newlines(was.log) }
+  Project {
+    ..was,
+    markers: columns.with_newlines(was.markers),
+    log: columns.with_newlines(was.log),
+  }
 }
 
 pub fn open(other: Project) { @saved.set(other) }
 
-pub fn set_markers(text: Str) { @saved.change(it => it.markers = columns.with_newlines(text)) }
+pub fn clear_example() { revise(example.cleared_from) }
+
+pub fn set_markers(text: Str) {
+  @saved.change(it => it.markers = columns.with_newlines(text))
+}
 
 pub fn set_log(text: Str) { @saved.change(it => it.log = columns.with_newlines(text)) }
 

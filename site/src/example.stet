@@ -11,3 +11,21 @@ pub const bear_cave = Project {
   log,
   grid: Grid { west: 100, south: 200, datum: 50, columns: 6, rows: 4, layers: 8 },
 }
+
+pub fn is_in(project: Project) -> Bool {
+  project.log == bear_cave.log and project.markers == bear_cave.markers
+}
+
+// Makes way for a file, since real shots mustn't be mixed with the invented ones.
+pub fn cleared_from(was: Project) -> Project {
+  claim result.markers != bear_cave.markers and result.log != bear_cave.log
+
+  // Nothing that she entered is lost.
+  claim result.angle_unit == was.angle_unit and result.limits == was.limits
+  claim result.markers == was.markers or (was.markers == bear_cave.markers and result.markers == "")
+  claim (result.log == was.log and result.excluded == was.excluded)
+    or (was.log == bear_cave.log and result.log == "")
+  claim result.grid == was.grid or (is_in(was) and was.grid == bear_cave.grid)
+
+  if is_in(was) { Project {} } else { was }
+}

@@ -3,7 +3,6 @@ import widgets/toasts
 import ./columns
 import ./dig
 import ./field_log
-import ./project { Project }
 
 pub type Destination = markers | log
 
@@ -22,8 +21,7 @@ pub action add_files(files: List<File>, destination: Destination) {
 }
 
 fn add_text(name: Str, text: Str, destination: Destination) {
-  // Real shots mustn't be mixed with the invented ones.
-  if dig.is_example { dig.open(Project {}) }
+  dig.clear_example()
   existing = if destination == :log { dig.current.log } else { dig.current.markers }
   if existing.contains(text) {
     toasts.show("{name} has already been added.")
