@@ -13,7 +13,9 @@ in Chromium.
 
 ## Using it
 
-It opens on an invented dig that has a few things wrong with it. **Start a new dig** clears that.
+It opens on an invented dig that has a few things wrong with it. **Start a new dig** clears that. Adding
+a file clears the example's markers and its log too, unless you've edited them, and keeps any setting
+that you've changed.
 
 1. **Field notes.** Paste the markers and the log, or add them as files, and choose the angle unit.
 2. **Setups.** See how far each marker shot misses. If a setup fails, the page looks for one bad

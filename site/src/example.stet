@@ -19,6 +19,7 @@ pub fn is_in(project: Project) -> Bool {
 // Makes way for a file, since real shots mustn't be mixed with the invented ones.
 pub fn cleared_from(was: Project) -> Project {
   claim result.markers != bear_cave.markers and result.log != bear_cave.log
+  claim if is_in(was) and was.grid == bear_cave.grid { result.grid == Grid {} }
 
   // Nothing that she entered is lost.
   claim result.angle_unit == was.angle_unit and result.limits == was.limits
@@ -27,5 +28,9 @@ pub fn cleared_from(was: Project) -> Project {
     or (was.log == bear_cave.log and result.log == "")
   claim result.grid == was.grid or (is_in(was) and was.grid == bear_cave.grid)
 
-  if is_in(was) { Project {} } else { was }
+  var now = was
+  if was.markers == bear_cave.markers { now.markers = "" }
+  if was.log == bear_cave.log { (now.log, now.excluded) = ("", []) }
+  if is_in(was) and was.grid == bear_cave.grid { now.grid = Grid {} }
+  now
 }
