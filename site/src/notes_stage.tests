@@ -144,3 +144,11 @@ test "a file isn't mixed with the example's log, even after markers were pasted"
   tab.drop_files(css(".shot-log"), ["monday.txt"])
   expect tab.texts(css(".stage .badge")) == ["4 markers", "4 shots in 1 setup"]
 }
+
+test "a file isn't refused for resembling part of a line" {
+  set_time_limit(120s)
+  tab = open_chamber(good_shots + "112 30 120 2.55")
+  tab.add_file("monday.txt", "text/plain", "12 30 120 2.5")
+  tab.drop_files(css(".shot-log"), ["monday.txt"])
+  expect tab.texts(css(".stage .badge"))[1] == "5 shots in 2 setups"
+}
