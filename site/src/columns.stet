@@ -76,6 +76,9 @@ pub fn with_newlines(text: Str) -> Text {
   plain
 }
 
+// Whether the text already has these lines, one after another.
+pub fn has_lines(text: Str, lines: Str) -> Bool { text.contains(lines) }
+
 // Returns the text with more lines after it.
 pub fn append(text: Str, more: Str) -> Text {
   if text.is_empty() or text.ends_with("\n") { "{text}{more}" } else { "{text}\n{more}" }

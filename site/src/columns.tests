@@ -26,3 +26,10 @@ test "only blanks, comments and titles are ignored" {
   expect is_ignored(split(each("\u{feff}# 14 7 26", "\u{a0}# 30 120 2.5")))
   expect not is_ignored(split(each("point 1 2 3", "STEUP morning", "#12 1 2 3")))
 }
+
+test "a piece of a text counts as its lines only if it's whole lines" {
+  text = "a 1\nb 22\nc 3"
+  start = each(0..text.size)
+  end = each(start + 1..=text.size)
+  expect has_lines(text, text[start..end]) == ([0, 4, 9].has(start) and [3, 8, 12].has(end))
+}

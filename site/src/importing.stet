@@ -23,7 +23,7 @@ pub action add_files(files: List<File>, destination: Destination) {
 fn add_text(name: Str, text: Str, destination: Destination) {
   dig.clear_example()
   existing = if destination == :log { dig.current.log } else { dig.current.markers }
-  if existing.contains(text) {
+  if columns.has_lines(existing, text) {
     toasts.show("{name} has already been added.")
     return
   }
