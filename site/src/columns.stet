@@ -77,7 +77,7 @@ pub fn with_newlines(text: Str) -> Text {
 }
 
 // Whether the text already has these lines, one after another.
-pub fn has_lines(text: Str, lines: Str) -> Bool { text.contains(lines) }
+pub fn has_lines(text: Str, lines: Str) -> Bool { "\n{text}\n".contains("\n{lines}\n") }
 
 // Returns the text with more lines after it.
 pub fn append(text: Str, more: Str) -> Text {
