@@ -95,3 +95,9 @@ test "a line that's aimed at a marker is its shot or a problem, however it's wri
   setups = read("SETUP A\n{name}{separator}{damaged.join(separator)}", :degrees, list)
   expect setups.map(setup => (setup.shots.size, setup.problems.size)) == [(0, 1)]
 }
+
+// Some instruments put the station in the first column, which makes every line a heading.
+test "a season of headings with one name is read in good time" {
+  setups = read("STN 1,F1,30,120,2.5\n".repeat(4800), :degrees, stations)
+  expect setups.size == 4800 and setups[4799].id.label() == "1 (4800)"
+}
