@@ -1,5 +1,5 @@
 import csv
-import ./chamber { wall_markers }
+import ./chamber { good_shots, wall_markers }
 import ./register
 import ./space
 
@@ -184,4 +184,20 @@ test "the largest numbers that can be entered are converted without a panic" {
   outcomes = Project { markers: list, log, limits, grid: layout }.outcomes()
   expect outcomes[0].check.verdict == :accepted
   expect register.entries(outcomes, layout).size + register.held(outcomes, layout).size == 2
+}
+
+test "a season's worth of any one kind of line is converted in good time" {
+  (line, setups, released, held) = each(
+    ("SETUP A", 4801, 0, 0),
+    ("SETUP A?", 4801, 0, 0),
+    ("F? 30 120 2.5", 1, 4800, 0),
+    ("F1 30 120 2.5", 1, 0, 4800),
+    ("N 270 90 3", 1, 0, 0),
+    ("N 270 90", 1, 0, 0),
+  )
+
+  log = good_shots + List.filled_by(4800, index => line.replace("?", "{index}")).join("\n")
+  outcomes = Project { markers: wall_markers, log }.outcomes()
+  expect outcomes.size == setups and register.entries(outcomes, Grid {}).size == released
+  expect register.held(outcomes, Grid {}).size == held
 }
