@@ -96,17 +96,18 @@ fn divide(entries: [Entry]) -> List<Setup> {
   claim have_distinct_ids(result)
   claim is_division_of(result, entries)
 
-  var setups = List<Setup>()
+  var setups = List<Setup>(), times_named = Map<Text, Int>()
   for index, entry in entries {
     invariant is_division_of(setups, entries[..index])
+    invariant every setup in setups { setup.id.repeat < (times_named.get(setup.id.name) else 0) }
 
     if setups.is_empty() and entry is :shot(_) | :unreadable(_) {
-      begin_setup(edit setups, Heading {}, index + 1)
+      begin_setup(edit setups, edit times_named, Heading {}, index + 1)
     }
 
     match entry {
       :ignored => continue
-      :heading(heading) => begin_setup(edit setups, heading, index + 1)
+      :heading(heading) => begin_setup(edit setups, edit times_named, heading, index + 1)
       :shot(shot) => setups[setups.size - 1].shots.push(shot)
       :unreadable(problem) => setups[setups.size - 1].problems.push(problem)
     }
@@ -115,9 +116,14 @@ fn divide(entries: [Entry]) -> List<Setup> {
   setups
 }
 
-fn begin_setup(edit setups: List<Setup>, heading: Heading, line: Size) {
-  var id = SetupId { name: heading.name }
-  while setups.any(setup => setup.id == id) { id.repeat += 1 }
+fn begin_setup(
+  edit setups: List<Setup>,
+  edit times_named: Map<Text, Int>,
+  heading: Heading,
+  line: Size,
+) {
+  id = SetupId { name: heading.name, repeat: times_named.get(heading.name) else 0 }
+  times_named[heading.name] = id.repeat + 1
   setups.push(Setup { id, line, note: heading.note })
 }
 
