@@ -79,3 +79,9 @@ test "a shot to a marker that has no position holds its setup" {
   expect checked(good_shots + "N 270 90 3", list: list).verdict == :unreadable_lines
   expect checked("E 0 90 3\nS 90 90 3\nN 270 90 3", list: list).verdict == :unreadable_lines
 }
+
+test "markers at 0.2 and 0.7 are half a meter apart" {
+  two = Limits { least_markers: 2 }
+  expect checked("A 0 90 1\nB 0 90 1.5", limits: two, list: "A 0 0.2 0\nB 0 0.7 0").verdict
+    == :accepted
+}
