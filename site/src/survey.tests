@@ -105,3 +105,14 @@ test "a bad shot holds its setup, even if there's a space in its marker's name" 
   outcomes = survey_of("{good_shots}F1 30 120 2.5\n{shot}", list: list).convert([])
   expect outcomes.map(outcome => outcome.finds.map(find => find.fate)) == [[:setup_held]]
 }
+
+test "the limits on distances fall in the same place, wherever the site's origin is" {
+  origin = space.Meters.units(each(0, 4_500_000_000) + each(0..300) * 7)
+  apart: space.Meters = each(0.499, 0.5)
+  beyond: space.Meters = each(0.02, 0.021)
+  list = "A 0 {origin} 0\nB 0 {origin + apart} 0\nC 0 {origin} 1"
+  log = "A 0 90 1\nB 0 90 {apart + 1}\nC 0 90 1 -1\nF1 0 90 {beyond + 1}"
+  fate = survey_of(log, list: list).convert([])[0].finds[0].fate
+  expect (fate is :setup_held) == (apart < 0.5)
+  expect (fate is :on_marker(_)) == (apart == 0.5 and beyond == 0.02)
+}
