@@ -5,7 +5,7 @@ import ./markers { Marker, Markers }
 import ./space { Millimeters, Position, Vector }
 
 // Markers that are closer than this in plan can fit perfectly, and still leave the direction loose.
-pub const least_spread_meters = 0.5
+pub const least_spread: Millimeters = 500
 
 // It takes two markers to fix a direction.
 pub type MarkerCount = Int where it >= 2
@@ -153,7 +153,7 @@ pub fn judge(setup: Setup, shots: [MarkerShot], limits: Limits) -> Check {
       a.is_used
         and b.is_used
         and a.marker.name != b.marker.name
-        and a.marker.at.minus(b.marker.at).plan_length() >= 0.5
+        and space.to_millimeters(a.marker.at.minus(b.marker.at).plan_length()) >= 500
     }
   }
 
@@ -206,7 +206,7 @@ fn pose_from(used: [MarkerShot]) -> Pose? {
 }
 
 fn are_apart(a: Marker, b: Marker) -> Bool {
-  a.name != b.name and a.at.minus(b.at).plan_length() >= least_spread_meters
+  a.name != b.name and space.to_millimeters(a.at.minus(b.at).plan_length()) >= least_spread
 }
 
 fn verdict_on(used: [MarkerShot], fitted: Pose?, limits: Limits) -> Verdict {

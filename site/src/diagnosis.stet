@@ -22,7 +22,7 @@ pub view Diagnosis(check: Check) {
         </p>
       }
       :markers_too_close => <p>
-        "Seen from above, its markers are all within {checks.least_spread_meters} m of each other, so they can't show which way the instrument faced."
+        "Seen from above, its markers are all within {F64(checks.least_spread) / 1000.0} m of each other, so they can't show which way the instrument faced."
       </p>
       else => <ErrorAdvice check={check}/>
     }

@@ -37,6 +37,7 @@ type Entry = ignored | heading(Heading) | shot(Shot) | unreadable(Problem)
 pub fn read(text: Str, unit: AngleUnit, markers: Markers) -> List<Setup> {
   claim have_distinct_ids(result)
   claim is_division_of(result, read_entries(text, unit, markers))
+  claim every setup in result { setup.can_be_checked(markers) }
 
   divide(read_entries(text, unit, markers))
 }
@@ -52,6 +53,13 @@ fn read_entries(text: Str, unit: AngleUnit, markers: Markers) -> List<Entry> {
   for index, line in text.lines() { entries.push(read_entry(line, index + 1, unit, markers)) }
 
   entries
+}
+
+// Each of its shots is either a find, or to a marker that has a position.
+pub spec fn Setup.can_be_checked(self, markers: Markers) -> Bool {
+  every shot in @shots {
+    markers.has(shot.point) == (markers.get(shot.point) is not none)
+  }
 }
 
 pub spec fn have_distinct_ids(setups: [Setup]) -> Bool {
@@ -129,6 +137,10 @@ fn begin_setup(
 
 fn read_entry(text: Str, line: Size, unit: AngleUnit, markers: Markers) -> Entry {
   claim if result is :shot(shot) { shot.line == line }
+  claim if result is :shot(shot) {
+    markers.has(shot.point) == (markers.get(shot.point) is not none)
+  }
+
   claim if result is :unreadable(problem) { problem.line == line }
 
   // A reading to a marker is never lost as a heading.

@@ -24,6 +24,7 @@ pub fn Project.survey(self) -> Survey {
   claim field_log.have_distinct_ids(result.setups)
   claim identical(result.markers, markers.read(@markers))
   claim identical(result.setups, field_log.read(@log, @angle_unit, result.markers))
+  claim every setup in result.setups { setup.can_be_checked(result.markers) }
   claim result.limits == @limits and result.grid == @grid
 
   wall_markers = @wall_markers()
@@ -36,9 +37,7 @@ pub fn Project.outcomes(self) -> List<Outcome> {
 
   // A setup never passes with a shot that's neither a find nor checked against its marker.
   claim every outcome in result {
-    outcome.check.verdict != :accepted or every shot in outcome.check.setup.shots {
-      @wall_markers().has(shot.point) == (@wall_markers().get(shot.point) is not none)
-    }
+    outcome.check.verdict != :accepted or outcome.check.setup.can_be_checked(@wall_markers())
   }
 
   @survey().convert(@excluded)

@@ -4,10 +4,10 @@ import ./checks { Check, Limits, ShotId }
 import ./field_log { Setup, SetupId, Shot }
 import ./grid { Cell, Grid }
 import ./markers { Marker, Markers }
-import ./space { Position, Vector }
+import ./space { Millimeters, Position, Vector }
 
 // A find that's this near to a marker is taken for that marker under a mistyped name.
-const on_marker_meters = 0.02
+const on_marker_within: Millimeters = 20
 
 // All that has been read and chosen, apart from the exclusions.
 pub data Survey { setups: List<Setup>, markers: Markers, limits: Limits, grid: Grid }
@@ -101,7 +101,9 @@ spec fn Survey.repeats_just(self, names: Set<Text>) -> Bool {
   every name: Text { names.has(name) == (@times_logged(name) > 1) }
 }
 
-spec fn is_on(marker: Marker, point: Vector) -> Bool { marker.at.minus(point).length() <= 0.02 }
+spec fn is_on(marker: Marker, point: Vector) -> Bool {
+  space.to_millimeters(marker.at.minus(point).length()) <= 20
+}
 
 fn Survey.convert_setup(self, setup: Setup, repeated: Set<Text>, excluded: [ShotId]) -> Outcome {
   claim identical(result.check, checks.check_setup(setup, @markers, @limits, excluded))
@@ -142,7 +144,10 @@ fn Survey.fate_of(self, shot: Shot, check: Check, repeated: Set<Text>) -> Fate {
 }
 
 fn Survey.marker_near(self, point: Vector) -> Text? {
-  @markers.usable().first_where(marker => marker.at.minus(point).length() <= on_marker_meters)?.name
+  @markers.usable()
+    .first_where(
+      marker => space.to_millimeters(marker.at.minus(point).length()) <= on_marker_within
+    )?.name
 }
 
 // One number in two places would put a find in two squares. Held setups are searched too, or
