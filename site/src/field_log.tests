@@ -47,6 +47,11 @@ test "a shot isn't taken for a heading while its marker's line is wrong" {
   expect setups.map(setup => setup.problems.size) == [1]
 }
 
+test "a row of titles in the marker list casts no doubt on a heading" {
+  list = markers.read("Station name,East,North,Height")
+  expect read("STATION A\nSTATION B", :degrees, list).map(setup => setup.id.name) == ["A", "B"]
+}
+
 test "a line that can't be read stays with its setup" {
   setups = read("SETUP A\nSETUP B\nSTEUP C\nF1 0 90 1", :degrees, stations)
   expect setups[0].problems.is_empty() and setups[1].problems.map(it => it.line) == [3]

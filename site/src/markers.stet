@@ -72,14 +72,18 @@ pub fn Markers.get(self, name: Str) -> Marker? {
 }
 
 // Whether the name may be that of a marker whose line is wrong. A stray comma, as in `M1 99,4 200`,
-// makes the name seem to be "M1 99", so its first words count too.
+// makes the name seem to be "M1 99", so it also counts if figures have run on after it.
 pub fn Markers.is_in_doubt(self, name: Str) -> Bool {
   claim if @has(name) { result == (@get(name) is none) }
 
   key = unicode.name_key(name)
   if @by_name.get(key) is some(listed) { return listed is none }
   start = "{key} "
-  @by_name.any((other, listed) => listed is none and other.starts_with(start))
+  @by_name.any(
+    (other, listed) => listed is none
+      and other.starts_with(start)
+      and columns.have_digits([other[start.size..]])
+  )
 }
 
 pub fn Markers.usable(self) -> List<Marker> {
