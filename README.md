@@ -11,11 +11,32 @@ in Chromium.
     stet test           # runs the tests, for which it needs Chromium
     stet release        # writes the site to site/dist
 
+## Open questions
+
+The spec doesn't settle these. In the first four, a wrong find can be exported with no warning.
+
+1. **Should a setup need a closing marker shot?** Today it doesn't, and nothing can show that the
+   instrument moved after its last marker shot. So close each setup with one.
+2. **Should the markers have to be spread more widely?** Today two of them have to be 0.5 m apart.
+   At that spread, a 9 mm miss passes, and can move a find that's 4 m away by 14 cm. The "edge" mark
+   allows for only the 9 mm.
+3. **Should markers that are in one line, seen from above, hold a setup?** Today they don't, and they
+   can't show a mirror image. So with east and north swapped, the setup passes and its finds are
+   mirrored. Column titles such as `Point,Northing,Easting` are skipped, and don't change the order.
+4. **Should a shot that's near a marker be queried at more than 2 cm?** Today a marker shot that has
+   a wrong or unlisted name, and misses by more than that, is a find. Its setup passes without it.
+5. **Should an unreadable line count as a use of its find's number?** Today it doesn't, so a find
+   with that number in another setup is released until the line is mended.
+6. **Should setups have to have different names?** Today they needn't, so an exclusion can lapse or
+   move, as the rules below say. A name is one word, so `Day 3` and `Day 7` become `Day` and `Day (2)`.
+7. **Should the CSV protect find numbers from Excel?** Today they're written as they are, and Excel
+   may turn `007` into 7, or `3-4` into a date. A leading `'` would stop that, but would be in the data.
+
 ## Using it
 
-It opens on an invented dig that has a few things wrong with it. **Start a new dig** clears that. Adding
-a file clears the example's markers and its log too, unless you've edited them, and keeps any setting
-that you've changed.
+It opens on an invented dig that has a few things wrong with it. **Start a new dig** clears that.
+Adding a file clears the example's markers and its log too, unless you've edited them, and keeps any
+setting that you've changed.
 
 1. **Field notes.** Paste the markers and the log, or add them as files, and choose the angle unit.
 2. **Setups.** See how far each marker shot misses. If a setup fails, the page looks for one bad
@@ -41,7 +62,8 @@ column of squares.
 - A shot that has a marker's name, in upper or lower case, is a marker shot. Any other is a find.
 - A name can have up to three words, as `STN 4` has, if a tab, comma or semicolon follows it. In the
   log, a marker's name doesn't need one. A line with figures after that name is always a shot to it,
-  so use `SETUP` for a heading that would look the same.
+  so use `SETUP` for a heading that would look the same. Add such markers before the log's files, or a
+  file that begins with a shot to one is joined to the setup before it.
 
 ## The rules that it keeps
 
@@ -49,7 +71,7 @@ column of squares.
 shifted onto the markers by least squares, and never scaled or tilted. By default it needs 3
 different markers, and no shot that's used may miss by over 10 mm in three dimensions, judged to
 0.1 mm. Two of its markers have to be 0.5 m apart in plan. A line that can't be read holds it too,
-and so does a shot to an unusable marker, which is one whose line can't be read or is listed twice.
+and so does a shot to an unusable marker: one that's listed twice, or whose line can't be read.
 
 **Each released find belongs to exactly one square and layer.** Its position is rounded to the
 millimeter, with a half going up. If it's then on a line, it goes east, north and down. The grid's
@@ -74,8 +96,9 @@ coordinates and distances that can be entered.
 
 - Proved: each shot and each unreadable line goes, once and in order, to the setup above it. Each
   heading begins a setup of its own.
-- Only tested: reading the marker list, and reading one line of the log. That's whether it's a
-  heading, a comment or a shot, and its columns, numbers and angles.
+- Only tested: where a line ends, reading the marker list, and reading one line of the log. That's
+  whether it's a heading, a comment or a shot, and its name, numbers and angles. Everything below
+  relies on these being read correctly.
 
 **Judging a setup** (`markers`, `checks`)
 
@@ -84,16 +107,16 @@ coordinates and distances that can be entered.
   the verdict either.
 - Proved: its finds are held on its account exactly when it has an unreadable line, too few different
   markers, no two of them 0.5 m apart, or a miss over the limit. It never passes with a shot that
-  misses its marker by more than that, unless that reading was excluded, or with a shot to an
-  unusable marker.
-- Only tested: the least-squares fit, working out a miss or a distance, and which of those four
-  reasons is named.
+  misses its marker by more than that, unless that reading was excluded.
+- Proved: it never passes with a shot to an unusable marker. Such a shot counts as an unreadable line.
+- Only tested: the least-squares fit, working out a miss or a distance, which of those four reasons
+  is named, and recognizing a marker whose name a stray separator has garbled.
 
 **Releasing a find** (`survey`, `space`, `grid`)
 
 - Proved: each shot that isn't to a marker becomes one find. It's released exactly when its setup
-  passes, its number is in the log once, it's over 2 cm from every usable marker, and it's inside the
-  grid. Otherwise it's held for one of those reasons, and that reason is true.
+  passes, no other readable line has its number, it's over 2 cm from every usable marker, and it's
+  inside the grid. Otherwise it's held for one of those reasons, and that reason is true.
 - Proved: its position is where its own setup's fit puts it, rounded to the micrometer and then to
   the nearest millimeter, with a half going up. That's inside its own square and layer, and no other.
   There are no gaps between them, and no two squares share a name.
@@ -117,7 +140,11 @@ coordinates and distances that can be entered.
 - Only tested: that each control is drawn with the right row or setup and acts once when it's
   clicked, and that the changed dig is what gets saved and shown.
 
-The rest of the advice, adding files, saving, and all that the page shows are only tested. The
+**Clearing the example for a file** (`example`)
+
+- Proved: its markers and its log go if they're unedited. Your own text and settings stay.
+
+The rest of the advice and of adding files, saving, and all that the page shows are only tested. The
 geometry is checked against answers worked out by hand, the example's true positions, and generated
 digs whose finds lie on boundaries. Other generated digs have bad shots, exclusions, unreadable lines
 and repeated numbers, and their exports are compared with a plain model of the rules. A season of
@@ -125,9 +152,6 @@ and repeated numbers, and their exports are compared with a plain model of the r
 
 The ranges of the limits and of the grid's settings are checked at run time, as they're typed or
 loaded.
-
-No check can notice an instrument that moved after a setup's last marker shot, so close each setup
-with one.
 
 ## The code
 
