@@ -11,27 +11,6 @@ in Chromium.
     stet test           # runs the tests, for which it needs Chromium
     stet release        # writes the site to site/dist
 
-## Open questions
-
-The spec doesn't settle these. In the first four, a wrong find can be exported with no warning.
-
-1. **Should a setup need a closing marker shot?** Today it doesn't, and nothing can show that the
-   instrument moved after its last marker shot. So close each setup with one.
-2. **Should the markers have to be spread more widely?** Today two of them have to be 0.5 m apart.
-   At that spread, a 9 mm miss passes, and can move a find that's 4 m away by 14 cm. The "edge" mark
-   allows for only the 9 mm.
-3. **Should markers that are in one line, seen from above, hold a setup?** Today they don't, and they
-   can't show a mirror image. So with east and north swapped, the setup passes and its finds are
-   mirrored. Column titles such as `Point,Northing,Easting` are skipped, and don't change the order.
-4. **Should a shot that's near a marker be queried at more than 2 cm?** Today a marker shot that has
-   a wrong or unlisted name, and misses by more than that, is a find. Its setup passes without it.
-5. **Should an unreadable line count as a use of its find's number?** Today it doesn't, so a find
-   with that number in another setup is released until the line is mended.
-6. **Should setups have to have different names?** Today they needn't, so an exclusion can lapse or
-   move, as the rules below say. A name is one word, so `Day 3` and `Day 7` become `Day` and `Day (2)`.
-7. **Should the CSV protect find numbers from Excel?** Today they're written as they are, and Excel
-   may turn `007` into 7, or `3-4` into a date. A leading `'` would stop that, but would be in the data.
-
 ## Using it
 
 It opens on an invented dig that has a few things wrong with it. **Start a new dig** clears that.
@@ -42,7 +21,8 @@ setting that you've changed.
 2. **Setups.** See how far each marker shot misses. If a setup fails, the page looks for one bad
    shot, a shot with the wrong name, or an instrument that moved. Untick a shot to exclude it.
 3. **Grid.** Give the south-west corner, the datum, and the size of the squares and layers.
-4. **Register.** Read the released finds, see why the others are held back, and export a CSV.
+4. **Register.** Read the released finds, see why the others are held back, and export a CSV. It has
+   each find's number as it was logged, so import that column as text, or Excel may turn `007` into 7.
 
 The plan and the side view follow each change. Both zoom, and the side view can show a single row or
 column of squares.
@@ -57,6 +37,10 @@ column of squares.
 
 - Spaces, tabs, commas or semicolons separate the columns. `#` begins a comment line, unless a digit
   follows it. `STATION` and `STN` mean the same as `SETUP`.
+- A row of titles sets the order of the marker lines below it, until the next such row, even if they
+  come from another file. They're north first if the first title that's `N` or begins with `north` comes
+  before the first that's `E` or begins with `east`, in upper or lower case. Otherwise, or with no
+  titles, they're east first. Field notes says when any are read north first.
 - Lengths are in meters. Horizontal angles run clockwise, and a zenith angle is 0 straight up. The
   rod height is taken off the point's height, so a rod that hangs from the roof has a negative one.
 - A shot that has a marker's name, in upper or lower case, is a marker shot. Any other is a find.
@@ -72,17 +56,32 @@ shifted onto the markers by least squares, and never scaled or tilted. By defaul
 different markers, and no shot that's used may miss by over 10 mm in three dimensions, judged to
 0.1 mm. Two of its markers have to be 0.5 m apart in plan. A line that can't be read holds it too,
 and so does a shot to an unusable marker: one that's listed twice, or whose line can't be read.
+Markers that are in one line, seen from above, can pass a setup. But they can't show that east and
+north are swapped in a list that has no titles, and the finds then come out mirrored.
 
 **Each released find belongs to exactly one square and layer.** Its position is rounded to the
 millimeter, with a half going up. If it's then on a line, it goes east, north and down. The grid's
 outer edges follow the same rule. A find is held back if it's outside the grid, if its number is in
-the log twice, or if it lands within 2 cm of a marker, which suggests a mistyped name.
+the log twice, or if it lands within 2 cm of a marker, which suggests a mistyped name. A mistyped
+marker shot that's further out than that is taken for a find, and its setup is judged without it. The
+first column of an unreadable line counts as a use of that number.
+
+**No find is released beyond its setup's reach.** A setup's spread is the greatest distance in plan
+between two markers that it uses. A find is held back if its distance in plan from the nearest of
+those markers is over the spread times the reach, judged to 0.1 mm. The reach is a whole number from 1
+to 100, and 3 by default. Any other reason to hold the find is named first, and the setup's verdict and
+its other finds don't change.
+
+**A released find is marked "unclosed" unless a marker shot that's in use comes after it in its own
+setup.** A closing shot isn't required, but nothing else can show that the instrument was knocked. The
+register marks such finds, the CSV's last column is `unclosed`, and Setups counts them.
 
 **Excluding a marker shot affects only its own setup.** An exclusion stays with its shot as lines
 are added around it. It lapses if the reading is changed enough to show in its millimeters, or if its
-marker or its setup is renamed. Setups that share a name are told apart by their order, and so are
-identical shots in a setup. So adding or removing such a twin above an excluded shot ends the
-exclusion, or passes it to an identical shot that takes its place.
+marker or its setup is renamed. Setups may share a name, which is one word, so `Day 3` and `Day 7` are
+shown as `Day` and `Day (2)`. Order matters only among shots that have the same setup name, marker and
+reading. Adding or removing such a twin above an excluded shot ends the exclusion, or passes it to the
+twin that takes its place. A saved dig opens with the same shots excluded.
 
 The brief left some things open. Here, layers are level and equally thick, the grid runs along the
 markers' axes, and a find is one point, so a long bone's ends need two numbers, such as F12a and F12b.
