@@ -116,3 +116,27 @@ test "the limits on distances fall in the same place, wherever the site's origin
   expect (fate is :setup_held) == (apart < 0.5)
   expect (fate is :on_marker(_)) == (apart == 0.5 and beyond == 0.02)
 }
+
+const along_wall = "A,3,1,1\nB,3,2,1\nC,3,3,1\n"
+const wall_log = "SETUP A\nA 315 90 1.4142\nB 0 90 1\nC 45 90 1.4142\nF1 120 135 1.5\n"
+
+fn places(survey: Survey) -> List<Text> {
+  survey.convert([]).flat_map(outcome => outcome.finds).filter_map(find => {
+    :released(at, cell) = find.fate else return none
+    some("{cell.square_name()}/{cell.layer_number()} {at.east} {at.north} {at.height}")
+  })
+}
+
+test "markers along one wall don't mirror a find if they're titled north first" {
+  list = "{each("Point,Northing,Easting,Height", "Pt,n,e,z")}\n{along_wall}"
+  expect places(survey_of(wall_log, list: list)) == ["C2/1 2.919 1.470 -0.061"]
+
+  longer = "{list}Point,East,North,Height\nD,4,3,1"
+  expect places(survey_of("{wall_log}D 63.4349 90 2.2361", list: longer))
+    == ["C2/1 2.919 1.470 -0.061"]
+}
+
+test "markers are east first under other titles, or none" {
+  list = "{each("Point,X,Y,Z\n", "")}{along_wall}"
+  expect places(survey_of(wall_log, list: list)) == ["E3/1 4.530 2.919 -0.061"]
+}
