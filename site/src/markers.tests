@@ -21,3 +21,50 @@ test "a name that's listed twice is trusted neither time" {
   expect markers.problems.map(problem => problem.line) == [2]
   expect markers.has("M1") and markers.usable().is_empty()
 }
+
+table Titles  | cells: Str                               | is_north_first: Bool {
+  northing    | "Point,Northing,Easting,Height"          | true
+  letters     | "Pt,n,e,z"                               | true
+  capitals    | "\u{feff}NAME,NORTH (m),EAST (m),H"      | true
+  mixed       | "Point ID,N,easting,Elevation"           | true
+  other_name  | "P,N,E,Z,D"                              | true
+  no_name     | ",Northing,Easting,Height"               | true
+  with_digits | "Point,Northing OSGB36,Easting OSGB36,Z" | true
+  easting     | "Point,East,North,Height"                | false
+  other_east  | "Station,E,N,Z"                          | false
+  with_errors | "Point,E,N,Z,East error,North error"     | false
+  only_alike  | "Name,Next,Elevation,Note"               | false
+  north_alone | "Point,Northing,Elevation,Z"             | false
+  east_alone  | "Name,Easting,Y,Z"                       | false
+  axes        | "Point,X,Y,Z"                            | false
+}
+
+type ListLine = titles(Titles) | marker(east: i8, north: i8) | comment | blank
+
+test "every marker is where its titles say, whatever else is in the list" (
+  lines: List<ListLine>,
+  style: u8,
+) {
+  var list = "", expected = List<Vector>(), is_north_first = false
+  for line in lines {
+    match line {
+      :titles(titles) => {
+        list.add(titles.cells)
+        is_north_first = titles.is_north_first
+      }
+      :marker(east, north) => {
+        pair = if is_north_first { "{north},{east}" } else { "{east},{north}" }
+        list.add("M{expected.size},{pair},7,north,east")
+        expected.push(Vector { east: F64(east), north: F64(north), height: 7.0 })
+      }
+      :comment => list.add("# Point,N,E,Z")
+      :blank => list.add(",,,")
+    }
+
+    list.add("\n")
+  }
+
+  markers = read(list.replace(",", [",", ";", "\t", " ", " , "][style % 5]))
+  expect markers.usable().map(marker => marker.at) == expected
+  expect markers.problems.is_empty()
+}
