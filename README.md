@@ -41,6 +41,9 @@ column of squares.
   come from another file. They're north first if the first title that's `N` or begins with `north` comes
   before the first that's `E` or begins with `east`, in upper or lower case. Otherwise, or with no
   titles, they're east first. Field notes says when any are read north first.
+- A line is a row of titles if it begins with `Point`, `Point ID`, `Pt`, `ID`, `Name`, `Marker` or
+  `Target`, and has no figures. So is one that has both a north and an east title, as `P,N,E,Z` has, if
+  no column is a number and the first has no figures. A comment is never one.
 - Lengths are in meters. Horizontal angles run clockwise, and a zenith angle is 0 straight up. The
   rod height is taken off the point's height, so a rod that hangs from the roof has a negative one.
 - A shot that has a marker's name, in upper or lower case, is a marker shot. Any other is a find.

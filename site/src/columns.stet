@@ -45,9 +45,10 @@ pub fn separator_of(line: Str) -> csv.Separator? {
 
 // Whether the line is blank, a comment or a row of column titles.
 pub fn is_ignored(cells: [Text]) -> Bool {
-  if cells.all(cell => cell.is_empty()) { return true }
-  header_words.has(cells[0].lower_ascii()) and not have_digits(cells)
+  are_blank(cells) or (header_words.has(cells[0].lower_ascii()) and not have_digits(cells))
 }
+
+pub fn are_blank(cells: [Text]) -> Bool { cells.all(cell => cell.is_empty()) }
 
 pub fn have_digits(cells: [Text]) -> Bool {
   cells.any(cell => cell.bytes.any(byte => byte.is_digit()))
@@ -57,9 +58,10 @@ pub fn have_digits(cells: [Text]) -> Bool {
 pub fn number(cells: [Text], index: Size, title: Str) -> F64 {
   cell = cells.get(index) else ""
   if cell.is_empty() { fail Unreadable { message: "The {title} is missing." } }
-  cell.replace(",", ".").replace("−", "-").to_float()
-    else fail Unreadable { message: "The {title} has to be a number, not “{cell}”." }
+  to_number(cell) else fail Unreadable { message: "The {title} has to be a number, not “{cell}”." }
 }
+
+pub fn to_number(cell: Str) -> F64? { cell.replace(",", ".").replace("−", "-").to_float() }
 
 // Joins the columns from `index` on, which are free text.
 pub fn note(cells: [Text], index: Size) -> Text {

@@ -48,7 +48,7 @@ test "a shot isn't taken for a heading while its marker's line is wrong" {
 }
 
 test "a row of titles in the marker list casts no doubt on a heading" {
-  list = markers.read("Station name,East,North,Height")
+  list = markers.read(each("Station name,East,North,Height", "Station name,X,Y,Z"))
   expect read("STATION A\nSTATION B", :degrees, list).map(setup => setup.id.name) == ["A", "B"]
 }
 

@@ -5,22 +5,33 @@ import ./space { Vector }
 
 pub data Marker { key name: Text, at: Vector }
 
+// Which coordinate follows a marker's name.
+type Order = east_first | north_first
+
 pub type Markers {
   // The key is a name's `name_key`. A marker whose line is wrong is kept as none, so that the shots
   // to it can be pointed out.
   by_name: Map<Text, Marker?> = Map(),
   pub readonly problems: List<Problem> = [],
+  // How many of the lines were read north first.
+  pub readonly north_first_count: Int = 0,
 }
   claim every name, listed in @by_name {
     if listed is some(marker) { name == unicode.name_key(marker.name) }
   }
 
 pub fn read(text: Str) -> Markers {
-  var markers = Markers {}
+  var markers = Markers {}, order = Order.east_first
   for index, line in text.lines() {
     cells = columns.split(line)
-    if columns.is_ignored(cells) { continue }
-    markers.add(cells) catch e {
+    if columns.are_blank(cells) { continue }
+    if read_titles(cells) is some(titled) {
+      order = titled
+      continue
+    }
+
+    if order == :north_first { markers.north_first_count += 1 }
+    markers.add(cells, order) catch e {
       markers.problems.push(Problem { line: index + 1, message: e.message })
     }
   }
@@ -28,7 +39,30 @@ pub fn read(text: Str) -> Markers {
   markers
 }
 
-fn Markers.add(edit self, cells: [Text]) {
+// Returns the order that a row of titles sets, or none if the line is a marker's.
+fn read_titles(cells: [Text]) -> Order? {
+  (some(north), some(east)) = (find_title(cells, "north"), find_title(cells, "east")) else {
+    return if columns.is_ignored(cells) { :east_first } else { none }
+  }
+
+  // The names' column can have any title, as in P,N,E,Z. But a marker's note may name both axes
+  // too.
+  if columns.have_digits(cells[..1]) or cells.any(cell => columns.to_number(cell) is not none) {
+    return none
+  }
+
+  if north < east { :north_first } else { :east_first }
+}
+
+// Finds the first title that's the axis's initial, or begins with its name.
+fn find_title(cells: [Text], axis: Str) -> Size? {
+  cells.find_where(cell => {
+    title = cell.lower_ascii()
+    title == axis[..1] or title.starts_with(axis)
+  })
+}
+
+fn Markers.add(edit self, cells: [Text], order: Order) {
   name = cells[0]
   if name.is_empty() { fail Unreadable { message: "The marker has no name." } }
   is_repeated = @has(name)
@@ -38,8 +72,8 @@ fn Markers.add(edit self, cells: [Text]) {
   }
 
   at = Vector {
-    east: coordinate(cells, 1, "easting"),
-    north: coordinate(cells, 2, "northing"),
+    east: coordinate(cells, if order == :east_first { 1 } else { 2 }, "easting"),
+    north: coordinate(cells, if order == :north_first { 1 } else { 2 }, "northing"),
     height: coordinate(cells, 3, "height"),
   }
 

@@ -68,3 +68,14 @@ test "every marker is where its titles say, whatever else is in the list" (
   expect markers.usable().map(marker => marker.at) == expected
   expect markers.problems.is_empty()
 }
+
+test "a marker's bad line isn't taken for titles, even if it names both axes" {
+  line = each("M1 north east corner", "N e 5 1", "Pin,2,,1,north wall,east end", "Pin north wall")
+  markers = read("{line}\nM2 1 2 3")
+  expect markers.problems.map(problem => problem.line) == [1] and markers.north_first_count == 0
+}
+
+test "a bad coordinate is named by its title" {
+  expect read("Point,N,E,Z\nM1,x,2,3\nM2,1,,3").problems.map(problem => problem.message)
+    == ["The northing has to be a number, not “x”.", "The easting is missing."]
+}

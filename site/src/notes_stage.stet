@@ -31,7 +31,9 @@ view MarkerList() {
       <span class="badge">{dig.markers.usable().size.with_noun("marker", "markers")}</span>
       <AddFileButton destination={:markers}/>
     </header>
-    <p class="muted">"One to a line: name, east, north and height, in meters."</p>
+    <p class="muted">
+      "One to a line: name, east, north and height, in meters. Titles can put north first."
+    </p>
     <PasteBox
       id="markers"
       label="Wall markers"
@@ -40,6 +42,10 @@ view MarkerList() {
       problems={dig.markers.problems}
       on.edit={dig.set_markers(value)}
     />
+    if dig.markers.north_first_count > 0 {
+      count = dig.markers.north_first_count.with_noun("marker is", "markers are")
+      <p class="alert" role="status">"{count} read north first, as the titles say."</p>
+    }
   </DropZone>
 }
 

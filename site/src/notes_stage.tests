@@ -152,3 +152,15 @@ test "a file isn't refused for resembling part of a line" {
   tab.drop_files(css(".shot-log"), ["monday.txt"])
   expect tab.texts(css(".stage .badge"))[1] == "5 shots in 2 setups"
 }
+
+test "it says when any markers are read north first" {
+  set_time_limit(120s)
+  tab = open_chamber("")
+  notice = css(".marker-list p.alert")
+  tab.type("Wall markers", "Point,Northing,Easting,Height\nA,3,1,1\nB,3,2,1\nC,3,3,1")
+  expect tab.texts(notice) == ["3 markers are read north first, as the titles say."]
+  tab.type("Wall markers", "D,4,3,1\nPt,n,e,z\nA,3,1,1\nPt,e,n,z\nB,2,3,1")
+  expect tab.texts(notice) == ["1 marker is read north first, as the titles say."]
+  tab.type("Wall markers", "Point,X,Y,Z\nA,3,1,1\nPt,n,e,z")
+  expect tab.count(notice) == 0
+}
