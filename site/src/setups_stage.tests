@@ -128,3 +128,37 @@ test "east, north and height aren't mixed up" {
   ends = ["x1", "y1", "x2", "y2"].map(end => tab.attribute(css(".sight.excluded"), end) else "")
   expect ends == ["620", "470", "400", "470"]
 }
+
+const bad_day = "SETUP A\n{good_shots}{bad_shot}F1 30 120 2.5\n"
+const earlier_day = "SETUP A\n{good_shots}N 270 90 3\nF2 30 120 2.4\n"
+
+fn replace_log(tab: BrowserTab, log: Str) {
+  tab.click("Field notes")
+  tab.type("Shot log", log)
+  tab.click("Setups")
+}
+
+test "a shot stays excluded when a setup of the same name is pasted above it" {
+  set_time_limit(120s)
+  tab = open_setups(bad_day)
+  expect verdicts(tab) == ["Too much error"]
+  tab.click("Use N on line 5")
+  replace_log(tab, earlier_day + bad_day)
+  expect verdicts(tab) == ["Accepted", "Accepted"]
+  tab.click(css(".setup:first-child > button"))
+  expect tab.is_checked("Use N on line 5")
+  tab.click(css(".setup:last-child > button"))
+  expect not tab.is_checked("Use N on line 11")
+  tab.click("Register")
+  expect tab.texts(css(".released tbody tr"))
+    == ["F2 edge D1 3 3.800 0.961 -0.200", "F1 D1 3 3.875 0.917 -0.250"]
+}
+
+test "a shot stays excluded when a setup of the same name is deleted above it" {
+  set_time_limit(120s)
+  tab = open_setups(earlier_day + bad_day)
+  tab.click("Use N on line 11")
+  replace_log(tab, bad_day)
+  tab.click(css(".setup > button"))
+  expect totals(tab) == ["1 of 1", "1", "0"] and not tab.is_checked("Use N on line 5")
+}
