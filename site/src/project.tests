@@ -162,6 +162,51 @@ test "an untidy dig, once saved and loaded, exports and holds what the model doe
     == expected.filter(find => find.place is none).map(find => "{find.name} {find.line}")
 }
 
+// With so few names and readings, most logs have twins.
+type DayName = a | b
+data Aim { is_north: Bool, is_long: Bool, is_unticked: Bool }
+data NamedDay { name: DayName, aims: List<Aim> }
+
+fn log_of(days: [NamedDay]) -> Text {
+  days
+    .flat_map(
+      day => ["SETUP {day.name.name}"] + day.aims.map(aim => {
+        "{if aim.is_north { "N" } else { "E" }} 0 90 {if aim.is_long { 3.08 } else { 3.0 }}"
+      })
+    )
+    .join("\n")
+}
+
+// Each shot's setup name, marker and reading, and how many shots above it have all three.
+fn ranked(days: [NamedDay]) -> List<((DayName, Bool, Bool), Int)> {
+  kinds = days.flat_map(day => day.aims.map(aim => (day.name, aim.is_north, aim.is_long)))
+  List.filled_by(kinds.size, at => (kinds[at], kinds[..at].count(kind => kind == kinds[at])))
+}
+
+fn marker_shots_in(project: Project) -> List<checks.MarkerShot> {
+  project.outcomes().flat_map(outcome => outcome.check.shots)
+}
+
+test "however the log is edited, only a shot's twins can change whether it's excluded" (
+  days: List<NamedDay>,
+  above: List<NamedDay>,
+  deleted: u8,
+) {
+  var project = Project { markers: wall_markers, log: log_of(days) }
+  var unticked = List<((DayName, Bool, Bool), Int)>()
+  (shots, ranks) = (marker_shots_in(project), ranked(days))
+  for at, aim in days.flat_map(day => day.aims) {
+    if not aim.is_unticked { continue }
+    project = project.with_shot_used(shots[at].id, false)
+    unticked.push(ranks[at])
+  }
+
+  edited = above + days[Int(deleted) % (days.size + 1)..]
+  project.log = log_of(edited)
+  expect marker_shots_in(project).map(shot => shot.is_used)
+    == ranked(edited).map(rank => not unticked.has(rank))
+}
+
 // The claims say nothing of a call that panics.
 test "the largest numbers that can be entered are converted without a panic" {
   far = each("1e8", "-1e8")
