@@ -84,7 +84,9 @@ are added around it. It lapses if the reading is changed enough to show in its m
 marker or its setup is renamed. Setups may share a name, which is one word, so `Day 3` and `Day 7` are
 shown as `Day` and `Day (2)`. Order matters only among shots that have the same setup name, marker and
 reading. Adding or removing such a twin above an excluded shot ends the exclusion, or passes it to the
-twin that takes its place. A saved dig opens with the same shots excluded.
+twin that takes its place. A saved dig opens with the same shots excluded. If an earlier version of the
+page saved it while an excluded shot was missing, or its marker unusable, that exclusion comes back only
+in the first setup of its name.
 
 The brief left some things open. Here, layers are level and equally thick, the grid runs along the
 markers' axes, and a find is one point, so a long bone's ends need two numbers, such as F12a and F12b.

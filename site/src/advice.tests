@@ -3,7 +3,7 @@ import ./field_log
 
 fn advice_on(log: Str) -> Text {
   list = markers.read(wall_markers)
-  check = checks.check_setup(field_log.read(log, :degrees, list)[0], list, Limits {}, [])
+  check = checks.check_setups(field_log.read(log, :degrees, list), list, Limits {}, [])[0]
   expect check.verdict == :too_much_error
   match advise(check, list, Limits {}) {
     :moved(from, to) => "moved between {from} and {to}"

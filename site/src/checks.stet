@@ -1,5 +1,5 @@
 // The second stage, which checks each setup against the wall markers.
-import ./field_log { Setup, SetupId, Shot }
+import ./field_log { Setup, Shot }
 import ./fit { Pose, Tie }
 import ./markers { Marker, Markers }
 import ./space { Millimeters, Position, Vector }
@@ -13,9 +13,12 @@ pub type Tolerance = Millimeters where it > 0
 
 pub data Limits { least_markers: MarkerCount = 3, tolerance: Tolerance = 10 }
 
-// A shot is known by what it measured and not by its line, so that an exclusion stays with it as
-// the log is edited. `repeat` tells identical shots apart.
-pub data ShotId { setup: SetupId, marker: Text, sight: Position, repeat: Int }
+// What a shot measured, with the names of its setup and its marker.
+pub data Reading { setup: Text, marker: Text, sight: Position }
+
+// A shot is known by its reading and not by its line or its setup's place, so that an exclusion
+// stays with it as the log is edited. `repeat` counts the earlier shots that have the same reading.
+pub data ShotId { reading: Reading, repeat: Int }
 
 pub data MarkerShot {
   id: ShotId,
@@ -75,37 +78,84 @@ pub spec fn are_marker_shots_of(found: [MarkerShot], logged: [Shot], markers: Ma
   }
 }
 
-pub fn check_setup(setup: Setup, markers: Markers, limits: Limits, excluded: [ShotId]) -> Check {
-  // It's judged on all of its shots to usable markers, each with its own reading and marker.
-  claim identical(result, judge(setup, result.shots, limits))
-  claim are_marker_shots_of(result.shots, setup.shots, markers)
+// No two shots in the log have one id, so excluding one never excludes another.
+pub spec fn have_distinct_shots(all: [Check]) -> Bool {
+  every own, check in all {
+    every at, shot in check.shots {
+      every other, other_check in all {
+        every other_at, other_shot in other_check.shots {
+          shot.id != other_shot.id or (own == other and at == other_at)
+        }
+      }
+    }
+  }
+}
 
-  claim every shot in result.shots {
-    shot.id.setup == setup.id and shot.is_used == not excluded.has(shot.id)
+pub fn check_setups(
+  setups: [Setup],
+  markers: Markers,
+  limits: Limits,
+  excluded: [ShotId],
+) -> List<Check> {
+  claim identical(result.map(check => check.setup), setups)
+
+  // Each is judged on all of its shots to usable markers, each with its own reading and marker.
+  claim every check in result {
+    identical(check, judge(check.setup, check.shots, limits))
+      and are_marker_shots_of(check.shots, check.setup.shots, markers)
   }
 
-  // No two shots have one id, so excluding one never excludes another.
-  claim every later, shot in result.shots {
-    every earlier in 0..later { result.shots[earlier].id != shot.id }
+  claim every check in result {
+    every shot in check.shots {
+      shot.is_known_by_reading(check.setup) and shot.is_used == not excluded.has(shot.id)
+    }
   }
+
+  claim have_distinct_shots(result)
 
   // A setup never passes with a bad shot in its log, unless someone excluded that very reading.
-  claim if (result.verdict, result.pose) is (:accepted, some(pose)) {
-    every shot in setup.shots {
-      if markers.get(shot.point) is some(marker) {
-        pose.miss(Tie { sight: shot.sight, target: marker.at }) <= limits.tolerance
-          or any id in excluded {
-            id.setup == setup.id and id.marker == marker.name and id.sight == shot.sight.rounded()
-          }
+  claim every check in result {
+    if (check.verdict, check.pose) is (:accepted, some(pose)) {
+      every shot in check.setup.shots {
+        if markers.get(shot.point) is some(marker) {
+          pose.miss(Tie { sight: shot.sight, target: marker.at }) <= limits.tolerance
+            or any id in excluded {
+              id.reading == Reading {
+                setup: check.setup.id.name,
+                marker: marker.name,
+                sight: shot.sight.rounded(),
+              }
+            }
+        }
       }
     }
   }
 
-  shots = marker_shots(setup, markers)
+  shots = all_marker_shots(setups, markers)
+  List.filled_by(setups.size, index => check_setup(setups[index], shots[index], limits, excluded))
+}
+
+fn check_setup(setup: Setup, shots: [MarkerShot], limits: Limits, excluded: [ShotId]) -> Check {
   judge(setup, shots.map(shot => MarkerShot { ..shot, is_used: not excluded.has(shot.id) }), limits)
 }
 
-fn marker_shots(setup: Setup, markers: Markers) -> List<MarkerShot> {
+pub spec fn MarkerShot.is_known_by_reading(self, setup: Setup) -> Bool {
+  @id.reading == Reading { setup: setup.id.name, marker: @marker.name, sight: @sight.rounded() }
+}
+
+// Returns a list for each setup.
+fn all_marker_shots(setups: [Setup], markers: Markers) -> List<List<MarkerShot>> {
+  var all = List<List<MarkerShot>>(), times_read = Map<Reading, Int>()
+  for setup in setups { all.push(marker_shots(setup, markers, edit times_read)) }
+
+  all
+}
+
+fn marker_shots(
+  setup: Setup,
+  markers: Markers,
+  edit times_read: Map<Reading, Int>,
+) -> List<MarkerShot> {
   claim are_marker_shots_of(result, setup.shots, markers)
   claim every shot in setup.shots {
     if markers.get(shot.point) is some(marker) {
@@ -115,28 +165,17 @@ fn marker_shots(setup: Setup, markers: Markers) -> List<MarkerShot> {
     }
   }
 
-  claim every shot in result { shot.id.setup == setup.id }
-  claim every shot in result {
-    shot.id.marker == shot.marker.name and shot.id.sight == shot.sight.rounded()
-  }
-
+  claim every shot in result { shot.is_known_by_reading(setup) }
   claim every later, shot in result {
     every earlier in 0..later { result[earlier].id != shot.id }
   }
 
   var found = List<MarkerShot>()
   for shot in setup.shots {
-    // Counting the identical shots always gives a `repeat` that none of them has.
-    invariant every earlier in found {
-      earlier.id.repeat < found.count(
-        other => other.id.marker == earlier.id.marker and other.id.sight == earlier.id.sight
-      )
-    }
-
     marker = markers.get(shot.point) else continue
-    sight = shot.sight.rounded()
-    repeat = found.count(other => other.id.marker == marker.name and other.id.sight == sight)
-    id = ShotId { setup: setup.id, marker: marker.name, sight, repeat }
+    reading = Reading { setup: setup.id.name, marker: marker.name, sight: shot.sight.rounded() }
+    id = ShotId { reading, repeat: times_read.get(reading) else 0 }
+    times_read[reading] = id.repeat + 1
     found.push(MarkerShot { id, line: shot.line, marker, sight: shot.sight })
   }
 

@@ -7,7 +7,7 @@ fn checked(
   list: Str = wall_markers,
 ) -> Check {
   known = markers.read(list)
-  check_setup(field_log.read(log, :degrees, known)[0], known, limits, excluded)
+  check_setups(field_log.read(log, :degrees, known), known, limits, excluded)[0]
 }
 
 test "three good markers place the instrument" {

@@ -1,5 +1,4 @@
 // The project that's open, what follows from it, and the ways to change it.
-import json
 import storage
 import ./angles { AngleUnit }
 import ./checks { MarkerCount, ShotId, Tolerance }
@@ -9,7 +8,7 @@ import ./grid { Grid }
 import ./project { Project }
 import ./register
 
-live saved = storage.slot("project", example.bear_cave, from_text: load)
+live saved = storage.slot("project", example.bear_cave, from_text: project.from_saved)
 
 pub live current = @saved.value
 pub live was_unreadable = @saved.is_unreadable
@@ -30,16 +29,6 @@ pub live held_setups = @outcomes.filter_map(it => if it.check.verdict == :accept
 pub live entries = register.entries(@outcomes, @current.grid)
 pub live held = register.held(@outcomes, @current.grid)
 pub live strays = register.strays(@outcomes)
-
-// An earlier version of the page saved line breaks just as they came.
-fn load(text: Str) -> Project? {
-  was = try json.try_decode<Project>(text)
-  Project {
-    ..was,
-    markers: columns.with_newlines(was.markers),
-    log: columns.with_newlines(was.log),
-  }
-}
 
 pub fn open(other: Project) { @saved.set(other) }
 

@@ -24,13 +24,13 @@ pub fn cleared_from(was: Project) -> Project {
   // Nothing that she entered is lost.
   claim result.angle_unit == was.angle_unit and result.limits == was.limits
   claim result.markers == was.markers or (was.markers == bear_cave.markers and result.markers == "")
-  claim (result.log == was.log and result.excluded == was.excluded)
+  claim (result.log == was.log and result.excluded_shots == was.excluded_shots)
     or (was.log == bear_cave.log and result.log == "")
   claim result.grid == was.grid or (is_in(was) and was.grid == bear_cave.grid)
 
   var now = was
   if was.markers == bear_cave.markers { now.markers = "" }
-  if was.log == bear_cave.log { (now.log, now.excluded) = ("", []) }
+  if was.log == bear_cave.log { (now.log, now.excluded_shots) = ("", []) }
   if is_in(was) and was.grid == bear_cave.grid { now.grid = Grid {} }
   now
 }

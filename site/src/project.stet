@@ -2,9 +2,11 @@
 import json { Json }
 import ./angles { AngleUnit }
 import ./checks { Limits, ShotId }
+import ./columns
 import ./field_log
 import ./grid { Grid }
 import ./markers { Markers }
+import ./old_exclusions { OldShotId }
 import ./survey { Outcome, Survey }
 
 pub data Project {
@@ -13,10 +15,25 @@ pub data Project {
   angle_unit: AngleUnit = :degrees,
   limits: Limits = Limits {},
   grid: Grid = Grid {},
-  excluded: List<ShotId> = [],
+  excluded_shots: List<ShotId> = [],
+  // Only a dig that an earlier version saved has these, until `from_saved` converts them.
+  excluded: List<OldShotId> = [],
 }
 
 pub Project is Json
+
+pub fn from_saved(text: Str) -> Project? {
+  var project = try json.try_decode<Project>(text)
+
+  // An earlier version of the page saved line breaks just as they came.
+  project.markers = columns.with_newlines(project.markers)
+  project.log = columns.with_newlines(project.log)
+  if project.excluded.is_empty() { return project }
+
+  setups = project.outcomes().map(outcome => outcome.check)
+  converted = project.excluded.filter_map(id => id.to_new(setups))
+  Project { ..project, excluded_shots: project.excluded_shots + converted, excluded: [] }
+}
 
 pub fn Project.wall_markers(self) -> Markers { markers.read(@markers) }
 
@@ -33,29 +50,29 @@ pub fn Project.survey(self) -> Survey {
 }
 
 pub fn Project.outcomes(self) -> List<Outcome> {
-  claim identical(result, @survey().convert(@excluded))
+  claim identical(result, @survey().convert(@excluded_shots))
 
   // A setup never passes with a shot that's neither a find nor checked against its marker.
   claim every outcome in result {
     outcome.check.verdict != :accepted or outcome.check.setup.can_be_checked(@wall_markers())
   }
 
-  @survey().convert(@excluded)
+  @survey().convert(@excluded_shots)
 }
 
 pub fn Project.with_shot_used(self, shot: ShotId, is_used: Bool) -> Project {
   claim changes_one_shot(self, result, shot, is_used)
   claim spares_other_setups(self, result, shot)
 
-  now = Project { ..self, excluded: checks.with_shot_used(@excluded, shot, is_used) }
+  now = Project { ..self, excluded_shots: checks.with_shot_used(@excluded_shots, shot, is_used) }
   proof one_shot_spares_other_setups(self, now, shot, is_used)
   now
 }
 
 // That shot is now used or excluded, and all else that was entered is as it was.
 pub spec fn changes_one_shot(was: Project, now: Project, shot: ShotId, is_used: Bool) -> Bool {
-  identical(now, Project { ..was, excluded: now.excluded }) and every id: ShotId {
-    now.excluded.has(id) == if id == shot { not is_used } else { was.excluded.has(id) }
+  identical(now, Project { ..was, excluded_shots: now.excluded_shots }) and every id: ShotId {
+    now.excluded_shots.has(id) == if id == shot { not is_used } else { was.excluded_shots.has(id) }
   }
 }
 
@@ -68,7 +85,7 @@ pub spec fn spares_other_setups(was: Project, now: Project, shot: ShotId) -> Boo
           every other in 0..before.size { other == own or identical(after[other], before[other]) }
         } else {
           // This also covers a shot that another tab has just taken out of the log.
-          outcome.check.setup.id == shot.setup or identical(after[own], outcome)
+          identical(after[own], outcome)
         }
       }
     }
@@ -79,16 +96,15 @@ proof fn one_shot_spares_other_setups(was: Project, now: Project, shot: ShotId, 
   require changes_one_shot(was, now, shot, is_used)
   claim spares_other_setups(was, now, shot)
 
-  if was.outcomes() returns before {
-    if now.outcomes() returns after {
+  if was.outcomes() returns _ {
+    if now.outcomes() returns _ {
       prove identical(now.survey(), was.survey())
-      prove every own, outcome in before {
-        if any listed in outcome.check.shots { listed.id == shot } {
-          every other in 0..before.size { other == own or identical(after[other], before[other]) }
-        }
-      } by {
-        survey.exclusion_stays_in_its_setup(was.survey(), was.excluded, now.excluded, own, shot)
-      }
+      survey.exclusion_stays_in_its_setup(
+        was.survey(),
+        was.excluded_shots,
+        now.excluded_shots,
+        shot,
+      )
     }
   }
 }

@@ -153,7 +153,7 @@ fn modeled_place(day: UntidyDay, spot: Spot) -> Text? {
 test "an untidy dig, once saved and loaded, exports and holds what the model does" (
   days: UntidyDays,
 ) {
-  project = json.decode<Project>(json.encode(entered(days)))
+  project = from_saved(json.encode(entered(days))) else panic("it was just saved")
   (outcomes, expected) = (project.outcomes(), modeled_finds(days))
   rows = csv.rows(register.to_csv(register.entries(outcomes, project.grid)), ',')
   expect rows[1..].map(row => "{row[..3].join(" ")} {row[10]}")
@@ -205,6 +205,53 @@ test "however the log is edited, only a shot's twins can change whether it's exc
   project.log = log_of(edited)
   expect marker_shots_in(project).map(shot => shot.is_used)
     == ranked(edited).map(rank => not unticked.has(rank))
+}
+
+// Writes the exclusion as the earlier page did.
+fn old_exclusion(days: [NamedDay], own: Size, at: Size, aim: Aim) -> Text {
+  day = days[own]
+  setup =
+    json.fill(`{"name":?,"repeat":?}`, day.name.name, days[..own].count(it => it.name == day.name))
+  sight = json.fill(`{"east":0,"north":?,"height":0}`, if aim.is_long { 3.08 } else { 3.0 })
+  repeat = day.aims[..min(at, day.aims.size)].count(
+    it => (it.is_north, it.is_long) == (aim.is_north, aim.is_long)
+  )
+  marker = if aim.is_north { "N" } else { "E" }
+  "\{\"setup\":{setup},\"marker\":\"{marker}\",\"sight\":{sight},\"repeat\":{repeat}}"
+}
+
+fn opened(list: Str, days: [NamedDay], exclusions: [Text]) -> Project {
+  texts = "\"markers\":{json.quote(list)},\"log\":{json.quote(log_of(days))}"
+  from_saved("\{{texts},\"excluded\":[{exclusions.join(",")}]}") else panic("it can be read")
+}
+
+test "a dig that the earlier page saved opens with the same shots excluded" (
+  days: List<NamedDay>,
+  deleted: Aim,
+) {
+  var exclusions = List<Text>()
+  for own, day in days {
+    for at, aim in day.aims {
+      if aim.is_unticked { exclusions.push(old_exclusion(days, own, at, aim)) }
+    }
+
+    // This one's shot has gone from the end of the setup, and no twin may take its place.
+    exclusions.push(old_exclusion(days, own, day.aims.size, deleted))
+  }
+
+  project = opened(wall_markers, days, exclusions)
+  expect marker_shots_in(project).map(shot => shot.is_used)
+    == days.flat_map(day => day.aims.map(aim => not aim.is_unticked))
+  expect from_saved(json.encode(project)) == project
+}
+
+test "an earlier page's exclusion waits for its marker to be mended, but never passes to a twin" {
+  aim = Aim { is_north: true, is_long: true, is_unticked: true }
+  days = List.filled(2, NamedDay { name: :a, aims: [aim] })
+  own = each(0, 1)
+  var project = opened("N 2 5", days, [old_exclusion(days, own, 0, aim)])
+  project.markers = wall_markers
+  expect marker_shots_in(project).map(shot => shot.is_used) == [own == 1, true]
 }
 
 // The claims say nothing of a call that panics.

@@ -30,10 +30,13 @@ pub fn Survey.convert(self, excluded: [ShotId]) -> List<Outcome> {
   claim identical(result.map(outcome => outcome.check.setup), @setups)
 
   // Each setup is checked on its own shots, and its finds are put down to it.
+  claim identical(
+    result.map(outcome => outcome.check),
+    checks.check_setups(@setups, @markers, @limits, excluded),
+  )
+
   claim every outcome in result {
-    setup = outcome.check.setup
-    identical(outcome.check, checks.check_setup(setup, @markers, @limits, excluded))
-      and every find in outcome.finds { find.setup == setup.id }
+    every find in outcome.finds { find.setup == outcome.check.setup.id }
   }
 
   // A setup with too few markers or too much error releases no finds, and no other is held.
@@ -73,7 +76,8 @@ pub fn Survey.convert(self, excluded: [ShotId]) -> List<Outcome> {
   }
 
   repeated = repeats_in(@point_names())
-  @setups.map(setup => @convert_setup(setup, repeated, excluded))
+  checked = checks.check_setups(@setups, @markers, @limits, excluded)
+  checked.map(check => Outcome { check, finds: @finds_of(check, repeated) })
 }
 
 pub spec fn Survey.is_deserved(self, fate: Fate, shot: Shot, check: Check) -> Bool {
@@ -105,22 +109,18 @@ spec fn is_on(marker: Marker, point: Vector) -> Bool {
   space.to_millimeters(marker.at.minus(point).length()) <= 20
 }
 
-fn Survey.convert_setup(self, setup: Setup, repeated: Set<Text>, excluded: [ShotId]) -> Outcome {
-  claim identical(result.check, checks.check_setup(setup, @markers, @limits, excluded))
-  claim identical(result.check.setup, setup)
-    and every find in result.finds { find.setup == setup.id }
-  claim if @repeats_just(repeated) {
-    every find in result.finds { @is_deserved(find.fate, find.shot, result.check) }
+fn Survey.finds_of(self, check: Check, repeated: Set<Text>) -> List<Find> {
+  claim every find in result { find.setup == check.setup.id }
+  claim if @repeats_just(repeated) and (check.verdict == :accepted) == check.meets(@limits) {
+    every find in result { @is_deserved(find.fate, find.shot, check) }
   }
 
-  claim every find in result.finds {
+  claim every find in result {
     not find.is_released() or not repeated.has(unicode.name_key(find.shot.point))
   }
 
-  check = checks.check_setup(setup, @markers, @limits, excluded)
-  shots = setup.shots.filter(shot => not @markers.has(shot.point))
-  finds = shots.map(shot => Find { shot, setup: setup.id, fate: @fate_of(shot, check, repeated) })
-  Outcome { check, finds }
+  shots = check.setup.shots.filter(shot => not @markers.has(shot.point))
+  shots.map(shot => Find { shot, setup: check.setup.id, fate: @fate_of(shot, check, repeated) })
 }
 
 fn Survey.fate_of(self, shot: Shot, check: Check, repeated: Set<Text>) -> Fate {
@@ -183,16 +183,14 @@ pub proof fn exclusion_stays_in_its_setup(
   survey: Survey,
   excluded: List<ShotId>,
   changed: List<ShotId>,
-  own: Size,
   shot: ShotId,
 ) {
-  require field_log.have_distinct_ids(survey.setups)
-  require own < survey.setups.size and shot.setup == survey.setups[own].id
   require every id: ShotId { id == shot or changed.has(id) == excluded.has(id) }
   claim if survey.convert(excluded) returns before {
     if survey.convert(changed) returns after {
-      every other in 0..survey.setups.size {
-        other == own or identical(after[other], before[other])
+      every index, outcome in before {
+        (any listed in outcome.check.shots { listed.id == shot })
+          or identical(after[index], outcome)
       }
     }
   }

@@ -76,11 +76,11 @@ test "numbers that are only alike aren't repeats" {
   expect fates(good_shots + log) == ["F1 D1/3", "F1a D1/3", "F10 D1/3", "F01 D1/3"]
 }
 
-test "an exclusion outlasts a new setup above its own, but lapses if that has the same name" {
+test "an exclusion outlasts a new setup above its own, even one with the same name" {
   log = "SETUP A\n{good_shots}{bad_shot}F1 30 120 2.5"
   excluded = [survey_of(log).convert([])[0].check.shots[3].id]
   expect fates("SETUP B\n{log}", excluded: excluded) == ["F1 D1/3"]
-  expect fates("SETUP A\n{log}", excluded: excluded) == ["F1 held"]
+  expect fates("SETUP A\n{log}", excluded: excluded) == ["F1 D1/3"]
 }
 
 test "a slip in the marker list doesn't release a setup that has a bad shot" {
