@@ -140,3 +140,11 @@ test "markers are east first under other titles, or none" {
   list = "{each("Point,X,Y,Z\n", "")}{along_wall}"
   expect places(survey_of(wall_log, list: list)) == ["E3/1 4.530 2.919 -0.061"]
 }
+
+test "a number is held back if an unreadable line has it too" {
+  log = "SETUP A\n{good_shots}F1 30 120 2.5\nSETUP B\n{good_shots}f1 40 120 oops"
+  expect survey_of(log).convert([]).map(outcome => outcome.check.verdict)
+    == [:accepted, :unreadable_lines]
+  expect fates(log) == ["F1 repeated"]
+  expect fates(log.replace("f1", "F2")) == ["F1 D1/3"]
+}
