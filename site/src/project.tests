@@ -52,7 +52,7 @@ data Sighting { wall: Wall, is_bad: Bool = false, is_excluded: Bool = false }
 
 // A find that has no number gets one of its own.
 type Number = Int where 0 <= it < 4
-type Line = marker(Sighting) | find(Number?, Spot) | comment | garbled
+type Line = marker(Sighting) | find(Number?, Spot) | comment | garbled(Number?)
 type Lines = List<Line> where it.size <= 6
 data UntidyDay { station: Spot, bearing: u8, skips_markers: Bool, lines: Lines }
 type UntidyDays = List<UntidyDay> where it.size <= 5
@@ -85,7 +85,7 @@ fn entered(days: [UntidyDay]) -> Project {
         :find(number, spot) =>
           logged(find_name(number, log.size + 1), day, spot.east, spot.north, spot.down)
         :comment => "# N 1 2 3\n"
-        :garbled => "N 1 2\n"
+        :garbled(number) => "{number.map(given => "f{given}") else "N"} 1 2\n"
       }
 
       log.push(text.replace(" ", separator))
@@ -111,7 +111,7 @@ fn entered(days: [UntidyDay]) -> Project {
 fn modeled_rise(day: UntidyDay) -> Int? {
   var used = List<Sighting>()
   for line in day.all_lines() {
-    if line is :garbled { return none }
+    if line is :garbled(_) { return none }
     if line is :marker(shot) and not shot.is_excluded { used.push(shot) }
   }
 
@@ -123,11 +123,12 @@ fn modeled_rise(day: UntidyDay) -> Int? {
 data ModeledFind { name: Text, line: Int, place: Text? }
 
 fn modeled_finds(days: [UntidyDay]) -> List<ModeledFind> {
-  var finds = List<ModeledFind>(), line = 0
+  var finds = List<ModeledFind>(), garbled = List<Text>(), line = 0
   for day in days {
     line += 1
     for written in day.all_lines() {
       line += 1
+      if written is :garbled(number) { garbled.push(find_name(number, line)) }
       :find(number, spot) = written else continue
       finds.push(ModeledFind {
         name: find_name(number, line),
@@ -137,7 +138,8 @@ fn modeled_finds(days: [UntidyDay]) -> List<ModeledFind> {
     }
   }
 
-  finds.map(find => if finds.count(other => other.name == find.name) > 1 {
+  names = finds.map(find => find.name) + garbled
+  finds.map(find => if names.count(name => name == find.name) > 1 {
     ModeledFind { ..find, place: none }
   } else {
     find

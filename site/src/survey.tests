@@ -148,3 +148,11 @@ test "a number is held back if an unreadable line has it too" {
   expect fates(log) == ["F1 repeated"]
   expect fates(log.replace("f1", "F2")) == ["F1 D1/3"]
 }
+
+test "no slip after a number releases the other find that has it, or holds any else" {
+  line = ["f1", "40.0", "120.0", "2.5"].join(each(" ", ",", ";", "\t"))
+  at = each(3..line.size)
+  slipped = "{line[..at]}{each("", "x", " ", ",", ";", "\t", "\"", "\n")}{line[at + each(0, 1)..]}"
+  log = "SETUP A\n{good_shots}F1 30 120 2.5\nF10 30 120 2.5\nSETUP B\n{good_shots}{slipped}"
+  expect fates(log)[..2] == ["F1 repeated", "F10 D1/3"]
+}
