@@ -67,7 +67,8 @@ millimeter, with a half going up. If it's then on a line, it goes east, north an
 outer edges follow the same rule. A find is held back if it's outside the grid, if its number is in
 the log twice, or if it lands within 2 cm of a marker, which suggests a mistyped name. A mistyped
 marker shot that's further out than that is taken for a find, and its setup is judged without it. The
-first column of an unreadable line counts as a use of that number.
+first column of an unreadable line counts as a use of that number. If figures have run on after a
+space there, as in `F1 40,5 120 2.5`, what comes before them counts too.
 
 **No find is released beyond its setup's reach.** A setup's spread is the greatest distance in plan
 between two markers that it uses. A find is held back if its distance in plan from the nearest of

@@ -2,8 +2,9 @@
 import csv
 import unicode
 
-// Something on a line that couldn't be read. Lines count from 1.
-pub data Problem { key line: Size, message: Text }
+// Something on a line that couldn't be read. Lines count from 1. In the log, `points` has the names
+// that the line may be a shot to.
+pub data Problem { key line: Size, message: Text, points: List<Text> = [] }
 
 // The failure of every function that reads a line.
 pub data Unreadable { message: Text }

@@ -141,7 +141,9 @@ fn read_entry(text: Str, line: Size, unit: AngleUnit, markers: Markers) -> Entry
     markers.has(shot.point) == (markers.get(shot.point) is not none)
   }
 
-  claim if result is :unreadable(problem) { problem.line == line }
+  claim if result is :unreadable(problem) {
+    problem.line == line and problem.points.has(cells_of(text, markers)[0])
+  }
 
   // A reading to a marker is never lost as a heading.
   claim if result is :heading(_) { not is_aimed_at_marker(cells_of(text, markers), markers) }
@@ -151,16 +153,28 @@ fn read_entry(text: Str, line: Size, unit: AngleUnit, markers: Markers) -> Entry
   cells = cells_of(text, markers)
   if columns.is_ignored(cells) { return :ignored }
   shot = read_shot(cells, line, unit) catch e {
-    return :unreadable(Problem { line, message: e.message })
+    return :unreadable(Problem { line, message: e.message, points: points_in(cells[0]) })
   }
 
   // It can't be checked, and may be the very shot that would fail the setup.
   if markers.is_in_doubt(shot.point) {
     message = "The marker list has a mistake in the line for {shot.point}."
-    return :unreadable(Problem { line, message })
+    return :unreadable(Problem { line, message, points: [shot.point] })
   }
 
   :shot(shot)
+}
+
+// Returns the names that an unreadable line's first column may hold. A stray comma, as in
+// `F1 40,5 120 2.5`, makes that column "F1 40", so the words before any figures count too.
+fn points_in(column: Text) -> List<Text> {
+  words = unicode.words(column).map(word => Text(word))
+  var points: List<Text> = [column]
+  for count in 1..min(words.size, columns.most_words_in_name) {
+    if columns.have_digits(words[count..]) { points.push(words[..count].join(" ")) }
+  }
+
+  points
 }
 
 fn read_heading(text: Str, markers: Markers) -> Heading? {

@@ -63,7 +63,7 @@ pub fn Survey.convert(self, excluded: [ShotId]) -> List<Outcome> {
     )
   }
 
-  // No find is released under a number that another shot has too.
+  // No find is released under a number that another line has too, whether or not it can be read.
   claim every outcome in result {
     every find in outcome.finds {
       not find.is_released() or @times_logged(unicode.name_key(find.shot.point)) <= 1
@@ -98,7 +98,12 @@ pub spec fn Survey.is_deserved(self, fate: Fate, shot: Shot, check: Check) -> Bo
 }
 
 pub spec fn Survey.times_logged(self, name_key: Text) -> Int {
-  @setups.sum(setup => setup.shots.count(shot => unicode.name_key(shot.point) == name_key))
+  @setups.sum(
+    setup => setup.shots.count(shot => unicode.name_key(shot.point) == name_key)
+      + setup.problems.sum(
+        problem => problem.points.count(point => unicode.name_key(point) == name_key)
+      )
+  )
 }
 
 spec fn Survey.repeats_just(self, names: Set<Text>) -> Bool {
@@ -157,7 +162,10 @@ fn Survey.point_names(self) -> List<Text> {
     result.count(name => name == wanted) == @times_logged(wanted)
   }
 
-  @setups.flat_map(setup => setup.shots.map(shot => unicode.name_key(shot.point)))
+  @setups.flat_map(
+    setup => setup.shots.map(shot => unicode.name_key(shot.point))
+      + setup.problems.flat_map(problem => problem.points.map(point => unicode.name_key(point)))
+  )
 }
 
 fn repeats_in(names: [Text]) -> Set<Text> {

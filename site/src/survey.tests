@@ -156,3 +156,9 @@ test "no slip after a number releases the other find that has it, or holds any e
   log = "SETUP A\n{good_shots}F1 30 120 2.5\nF10 30 120 2.5\nSETUP B\n{good_shots}{slipped}"
   expect fates(log)[..2] == ["F1 repeated", "F10 D1/3"]
 }
+
+test "an unreadable line uses the whole of a number that has a space in it" {
+  log = "{good_shots}UW 12,30,120,2.5\nUW 13,30,120,2.5\nF1 30 120 2.5\nSETUP B\nF1 b,40,120,oops\n"
+  expect fates(log + each("uw 12,40,120,oops", "UW 12 40,5 120 2.5"))
+    == ["UW 12 repeated", "UW 13 D1/3", "F1 D1/3"]
+}
