@@ -52,6 +52,7 @@ test "a dig that the earlier page saved keeps its exclusion through an edit, unt
   tab.reload()
   tab.click("Setups")
   expect tab.texts(css(".setup .badge")) == ["Too much error", "Accepted"]
+  expect tab.value("Reach") == "3"
   tab.click("Register")
   expect tab.texts(css(".released tbody button")) == ["F2"]
 

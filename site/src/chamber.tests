@@ -8,3 +8,8 @@ pub const good_shots = "E 0 90 3\nS 90 90 3\nW 180 90 3\n"
 // It's 80 mm too long. A fit to all four moves the station 20 mm south, which leaves this shot
 // 60 mm out and the others 20 mm.
 pub const bad_shot = "N 270 90 3.08\n"
+
+// Markers whose spread is only half a meter. F1 is 1.500 m from B, and F2 is 1.502 m.
+pub const close_markers = "A 0 3 1\nB 0.5 3 1\nC 0.5 3 2\n"
+pub const close_shots = "SETUP A\nA 0 90 1\nB 26.56505 90 1.11803\nC 26.56505 48.18969 1.5\n"
+pub const far_finds = "F1 135 90 0.70711 1.25\nF2 135 90 0.71 1.25\n"

@@ -11,7 +11,10 @@ pub const least_spread: Millimeters = 500
 pub type MarkerCount = Int where it >= 2
 pub type Tolerance = Millimeters where it > 0
 
-pub data Limits { least_markers: MarkerCount = 3, tolerance: Tolerance = 10 }
+// How far a find may be from its setup's markers, as a multiple of their spread.
+pub type Reach = Int where 1 <= it <= 100
+
+pub data Limits { least_markers: MarkerCount = 3, tolerance: Tolerance = 10, reach: Reach = 3 }
 
 // What a shot measured, with the names of its setup and its marker.
 pub data Reading { setup: Text, marker: Text, sight: Position }
@@ -42,6 +45,12 @@ pub table Verdict   | label: Str {
 pub data Check { setup: Setup, shots: List<MarkerShot>, pose: Pose?, verdict: Verdict }
 
 pub fn Check.used(self) -> List<MarkerShot> { @shots.filter(shot => shot.is_used) }
+
+// Returns each marker once, however often it was shot.
+pub fn Check.markers_used(self, markers: Markers) -> List<Marker> {
+  markers.usable()
+    .filter(marker => @shots.any(shot => shot.is_used and shot.marker.name == marker.name))
+}
 
 pub fn Check.worst_miss(self) -> Millimeters? {
   claim if (@pose, result) is (some(pose), some(worst)) {

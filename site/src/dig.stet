@@ -1,7 +1,7 @@
 // The project that's open, what follows from it, and the ways to change it.
 import storage
 import ./angles { AngleUnit }
-import ./checks { MarkerCount, ShotId, Tolerance }
+import ./checks { MarkerCount, Reach, ShotId, Tolerance }
 import ./columns
 import ./example
 import ./grid { Grid }
@@ -47,6 +47,8 @@ pub fn set_least_markers(count: MarkerCount) {
 }
 
 pub fn set_tolerance(tolerance: Tolerance) { @saved.change(it => it.limits.tolerance = tolerance) }
+
+pub fn set_reach(reach: Reach) { @saved.change(it => it.limits.reach = reach) }
 
 pub fn use_shot(shot: ShotId, is_used: Bool) {
   claim never uses Storage.set except [revise]

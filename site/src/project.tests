@@ -274,7 +274,7 @@ test "the largest numbers that can be entered are converted without a panic" {
     layers: 200,
   }
 
-  limits = Limits { least_markers: 2, tolerance: 1_000_000_000_000 }
+  limits = Limits { least_markers: 2, tolerance: 1_000_000_000_000, reach: 100 }
   outcomes = Project { markers: list, log, limits, grid: layout }.outcomes()
   expect outcomes[0].check.verdict == :accepted
   expect register.entries(outcomes, layout).size + register.held(outcomes, layout).size == 2

@@ -125,9 +125,19 @@ fn held_for(find: Find, check: Check, grid: Grid) -> Held? {
     :repeated_name => "Its number is in the log more than once"
     :on_marker(name) => "It lands on marker {name}, so its name may be mistyped"
     :outside_grid(at) => "It's {side_of(grid, at)}, at E {at.east}, N {at.north}, H {at.height}"
+    :beyond_reach(distance, allowed) => too_far(distance, allowed)
   }
 
   Held { line: find.shot.line, find: find.shot.point, setup: find.setup.label(), reason }
+}
+
+fn too_far(distance: Millimeters, allowed: Millimeters) -> Text {
+  (far, limit) = (F64(distance) / 1000.0, F64(allowed) / 1000.0)
+  var figures = ("{space.to_meters(far)}", "{space.to_meters(limit)}")
+
+  // It's judged to 0.1 mm, so whole millimeters may not show the difference.
+  if figures.0 == figures.1 { figures = (far.to_fixed(4), limit.to_fixed(4)) }
+  "It's {figures.0} m from its setup's nearest marker, where {figures.1} m is allowed"
 }
 
 fn side_of(grid: Grid, at: Position) -> Str {

@@ -12,7 +12,9 @@ import ./survey { Outcome }
 pub view SetupsStage() {
   <section class="stack">
     <h2>"Fit to the wall markers"</h2>
-    <p class="muted">"A setup releases its finds only if it meets both limits."</p>
+    <p class="muted">
+      "A setup releases its finds only if it meets the first two limits. A find is also held back if it's further from the nearest marker that its setup uses than the reach times those markers' spread."
+    </p>
     <div class="fields">
       <NumberField
         label="Markers needed"
@@ -28,6 +30,14 @@ pub view SetupsStage() {
         parse={text => checks.Tolerance.of(try Millimeters.read(text))}
         allowed="0.1 or more, to one decimal"
         on.edit={dig.set_tolerance(value)}
+      />
+      <NumberField
+        label="Reach"
+        unit="× spread"
+        current={dig.current.limits.reach}
+        parse={text => checks.Reach.of(try text.to_int())}
+        allowed="a whole number from 1 to 100"
+        on.edit={dig.set_reach(value)}
       />
     </div>
   </section>

@@ -1,5 +1,5 @@
 import test_tabs { BrowserTab, css, open_tab }
-import ./chamber { bad_shot, good_shots, wall_markers }
+import ./chamber { bad_shot, close_markers, close_shots, far_finds, good_shots, wall_markers }
 import ./screen { open_chamber, totals }
 
 with test_tabs
@@ -161,4 +161,42 @@ test "a shot stays excluded when a setup of the same name is deleted above it" {
   replace_log(tab, bad_day)
   tab.click(css(".setup > button"))
   expect totals(tab) == ["1 of 1", "1", "0"] and not tab.is_checked("Use N on line 5")
+}
+
+test "a find beyond the reach is held until the reach is raised" {
+  set_time_limit(120s)
+  tab = open_chamber(close_shots + far_finds)
+  tab.type("Wall markers", close_markers)
+  tab.click("Register")
+  expect tab.texts(css(".released tbody tr")) == ["F1 A2 3 0.500 1.500 -0.250"]
+  expect tab.texts(css(".held tbody tr"))
+    == ["F2 A It's 1.502 m from its setup's nearest marker, where 1.500 m is allowed 6"]
+
+  tab.click("Setups")
+  expect verdicts(tab) == ["Accepted"] and tab.value("Reach") == "3"
+
+  // Like every setting, it takes effect key by key, so 2.5 is typed by way of 2.
+  for (refused, in_force) in [("0", 3), ("2.5", 2), ("101", 10)] {
+    tab.type("Reach", refused)
+    expect tab.texts(css(".number-field small"))
+      == ["Enter a whole number from 1 to 100. Still using {in_force}."]
+  }
+
+  tab.type("Reach", "4")
+  tab.reload()
+  tab.click("Register")
+  expect tab.texts(css(".released tbody tr"))
+    == ["F1 A2 3 0.500 1.500 -0.250", "F2 A2 3 0.502 1.498 -0.250"]
+}
+
+test "excluding a distant marker's shot shortens the reach" {
+  set_time_limit(120s)
+  tab = open_chamber("{close_shots}{far_finds}D 90 90 4")
+  tab.type("Wall markers", "{close_markers}D 4 2 1")
+  expect totals(tab) == ["1 of 1", "2", "0"]
+  tab.click("Setups")
+  tab.click(css(".setup > button"))
+  tab.click("Use D on line 7")
+  tab.click("Register")
+  expect totals(tab) == ["1 of 1", "1", "1"] and tab.texts(css(".released tbody button")) == ["F1"]
 }

@@ -4,6 +4,7 @@ import ./checks { Check, Limits, ShotId }
 import ./field_log { Setup, SetupId, Shot }
 import ./grid { Cell, Grid }
 import ./markers { Marker, Markers }
+import ./reach { Zone }
 import ./space { Millimeters, Position, Vector }
 
 // A find that's this near to a marker is taken for that marker under a mistyped name.
@@ -18,6 +19,7 @@ pub type Fate =
   | repeated_name
   | on_marker(name: Text)
   | outside_grid(at: Position)
+  | beyond_reach(distance: Millimeters, allowed: Millimeters)
 
 pub data Find { shot: Shot, setup: SetupId, fate: Fate }
 
@@ -86,15 +88,32 @@ pub spec fn Survey.is_deserved(self, fate: Fate, shot: Shot, check: Check) -> Bo
   match fate {
     :released(at, cell) => at == exact.rounded()
       and @grid.holds(cell, at)
-      and @times_logged(unicode.name_key(shot.point)) <= 1
-      and every marker in @markers.usable() { not is_on(marker, exact) }
+      and @has_clear_name(shot, exact)
+      and reach.covers(@markers_used_by(check), @limits.reach, exact)
     :setup_held => false
     :repeated_name => @times_logged(unicode.name_key(shot.point)) > 1
     :on_marker(name) => any marker in @markers.usable() {
       marker.name == name and is_on(marker, exact)
     }
     :outside_grid(at) => at == exact.rounded() and every cell: Cell { not @grid.holds(cell, at) }
+    // This is named only if there's no other reason.
+    :beyond_reach(distance, allowed) => distance > allowed
+      and reach.is_nearest(distance, @markers_used_by(check), exact)
+      and reach.is_allowance(allowed, @markers_used_by(check), @limits.reach)
+      and @has_clear_name(shot, exact)
+      and any cell: Cell { @grid.holds(cell, exact.rounded()) }
   }
+}
+
+// No other line has its number, and it isn't a marker under a mistyped name.
+spec fn Survey.has_clear_name(self, shot: Shot, exact: Vector) -> Bool {
+  @times_logged(unicode.name_key(shot.point)) <= 1
+    and every marker in @markers.usable() { not is_on(marker, exact) }
+}
+
+spec fn Survey.markers_used_by(self, check: Check) -> [Marker] {
+  @markers.usable()
+    .filter(marker => check.shots.any(shot => shot.is_used and shot.marker.name == marker.name))
 }
 
 pub spec fn Survey.times_logged(self, name_key: Text) -> Int {
@@ -125,10 +144,18 @@ fn Survey.finds_of(self, check: Check, repeated: Set<Text>) -> List<Find> {
   }
 
   shots = check.setup.shots.filter(shot => not @markers.has(shot.point))
-  shots.map(shot => Find { shot, setup: check.setup.id, fate: @fate_of(shot, check, repeated) })
+  zone = reach.zone_of(check.markers_used(@markers), @limits.reach)
+  shots.map(shot => Find {
+    shot,
+    setup: check.setup.id,
+    fate: @fate_of(shot, check, zone, repeated),
+  })
 }
 
-fn Survey.fate_of(self, shot: Shot, check: Check, repeated: Set<Text>) -> Fate {
+fn Survey.fate_of(self, shot: Shot, check: Check, zone: Zone, repeated: Set<Text>) -> Fate {
+  proved require identical(zone.markers, @markers_used_by(check))
+  proved require zone.markers.is_empty()
+    or reach.is_allowance(zone.allowed, zone.markers, @limits.reach)
   claim if @repeats_just(repeated) and (check.verdict == :accepted) == check.meets(@limits) {
     @is_deserved(result, shot, check)
   }
@@ -145,7 +172,9 @@ fn Survey.fate_of(self, shot: Shot, check: Check, repeated: Set<Text>) -> Fate {
 
   // The cell comes from the rounded position, so that it agrees with the register's figures.
   at = exact.rounded()
-  if @grid.locate(at) is some(cell) { :released(at, cell) } else { :outside_grid(at) }
+  cell = @grid.locate(at) else return :outside_grid(at)
+  distance = zone.distance_to(exact)
+  if distance > zone.allowed { :beyond_reach(distance, zone.allowed) } else { :released(at, cell) }
 }
 
 fn Survey.marker_near(self, point: Vector) -> Text? {

@@ -13,6 +13,7 @@ fn fates(log: Str, excluded: [ShotId] = []) -> List<Text> {
       :repeated_name => "repeated"
       :on_marker(name) => "on {name}"
       :outside_grid(_) => "outside"
+      :beyond_reach(_, _) => "too far"
     }
 
     "{find.shot.point} {fate}"
