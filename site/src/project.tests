@@ -120,13 +120,13 @@ fn modeled_rise(day: UntidyDay) -> Int? {
   if used.any(shot => shot.is_bad) { none } else { 0 }
 }
 
-data ModeledFind { name: Text, line: Int, place: Text? }
+data ModeledFind { name: Text, line: Int, place: Text?, is_closed: Bool }
 
 fn modeled_finds(days: [UntidyDay]) -> List<ModeledFind> {
   var finds = List<ModeledFind>(), garbled = List<Text>(), line = 0
   for day in days {
     line += 1
-    for written in day.all_lines() {
+    for at, written in day.all_lines() {
       line += 1
       if written is :garbled(number) { garbled.push(find_name(number, line)) }
       :find(number, spot) = written else continue
@@ -134,6 +134,8 @@ fn modeled_finds(days: [UntidyDay]) -> List<ModeledFind> {
         name: find_name(number, line),
         line,
         place: modeled_place(day, spot),
+        is_closed: day.all_lines()[at..]
+          .any(later => later is :marker(shot) and not shot.is_excluded),
       })
     }
   }
@@ -158,8 +160,13 @@ test "an untidy dig, once saved and loaded, exports and holds what the model doe
   project = from_saved(json.encode(entered(days))) else panic("it was just saved")
   (outcomes, expected) = (project.outcomes(), modeled_finds(days))
   rows = csv.rows(register.to_csv(register.entries(outcomes, project.grid)), ',')
-  expect rows[1..].map(row => "{row[..3].join(" ")} {row[10]}")
-    == expected.filter_map(find => some("{find.name} {try find.place} {find.line}"))
+  expect rows[1..].map(row => "{row[..3].join(" ")} {row[10]} {row[12]}") == expected.filter_map(
+    find => some(
+      "{find.name} {try find.place} {find.line} {if find.is_closed { "no" } else { "yes" }}"
+    )
+  )
+  expect outcomes.sum(outcome => outcome.count_unclosed())
+    == expected.count(find => find.place is not none and not find.is_closed)
   expect register.held(outcomes, project.grid).map(row => "{row.find} {row.line}")
     == expected.filter(find => find.place is none).map(find => "{find.name} {find.line}")
 }

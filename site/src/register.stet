@@ -18,6 +18,7 @@ pub data Entry {
   // The setup's error is enough to carry the find into a neighboring square or layer.
   is_near_edge: Bool,
   note: Text,
+  is_unclosed: Bool,
 }
 
 pub Entry is fields.Fields
@@ -35,9 +36,16 @@ pub fn entries(outcomes: [Outcome], grid: Grid) -> List<Entry> {
   // The rows are the released finds, each once and in the log's order.
   claim are_rows_for(result, released_finds(outcomes), grid)
 
+  // A row is marked unclosed exactly when no used marker shot follows its find in its own setup.
+  claim identical(result.map(row => row.is_unclosed), outcomes.flat_map(unclosed_marks))
+
   var rows = List<Entry>()
   for index, outcome in outcomes {
     invariant are_rows_for(rows, released_finds(outcomes[..index]), grid)
+    invariant identical(
+      rows.map(row => row.is_unclosed),
+      outcomes[..index].flat_map(unclosed_marks),
+    )
 
     rows.append(entries_from(outcome, grid))
   }
@@ -47,12 +55,19 @@ pub fn entries(outcomes: [Outcome], grid: Grid) -> List<Entry> {
 
 fn entries_from(outcome: Outcome, grid: Grid) -> List<Entry> {
   claim are_rows_for(result, outcome.finds.filter(find => find.is_released()), grid)
+  claim identical(result.map(row => row.is_unclosed), unclosed_marks(outcome))
 
   outcome.finds.filter_map(find => entry_for(find, outcome.check, grid))
 }
 
 pub spec fn released_finds(outcomes: [Outcome]) -> [Find] {
   outcomes.flat_map(outcome => outcome.finds.filter(find => find.is_released()))
+}
+
+pub spec fn unclosed_marks(outcome: Outcome) -> [Bool] {
+  outcome.finds.filter(find => find.is_released()).map(find => every shot in outcome.check.shots {
+    not shot.is_used or shot.line <= find.shot.line
+  })
 }
 
 pub spec fn are_rows_for(rows: [Entry], finds: [Find], grid: Grid) -> Bool {
@@ -113,6 +128,7 @@ fn entry_for(find: Find, check: Check, grid: Grid) -> Entry? {
     setup_miss,
     is_near_edge: Millimeters(grid.clearance(at).units) <= setup_miss,
     note: find.shot.note,
+    is_unclosed: find.is_unclosed(check),
   }
 }
 
@@ -150,7 +166,7 @@ fn side_of(grid: Grid, at: Position) -> Str {
 
 const csv_header: List<Text> = [
   "find", "square", "layer", "east_m", "north_m", "height_m", "depth_m", "setup",
-  "setup_worst_miss_mm", "near_edge", "log_line", "note",
+  "setup_worst_miss_mm", "near_edge", "log_line", "note", "unclosed",
 ]
 
 pub fn to_csv(register: [Entry]) -> Text {
@@ -170,6 +186,7 @@ pub fn to_csv(register: [Entry]) -> Text {
       if entry.is_near_edge { "yes" } else { "no" },
       "{entry.line}",
       entry.note,
+      if entry.is_unclosed { "yes" } else { "no" },
     ])
   }
 

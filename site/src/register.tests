@@ -11,9 +11,9 @@ test "the file has a row for each released find, and for no other" {
   log = "SETUP A\n{good_shots}F1 30 120 2.5 0 rib, left\nF2 0 90 1 1.3 =1+1\nSETUP B\nF3 30 120 2"
   rows = csv.rows(to_csv(entries(outcomes_of(log), trench)), ',')
   expect rows.map(row => row.join("|")) == [
-    "find|square|layer|east_m|north_m|height_m|depth_m|setup|setup_worst_miss_mm|near_edge|log_line|note",
-    "F1|D1|8|3.875|0.917|-0.250|0.750|A|0.0|no|5|rib, left",
-    "F2|D3|9|3.000|2.000|-0.300|0.800|A|0.0|yes|6|'=1+1",
+    "find|square|layer|east_m|north_m|height_m|depth_m|setup|setup_worst_miss_mm|near_edge|log_line|note|unclosed",
+    "F1|D1|8|3.875|0.917|-0.250|0.750|A|0.0|no|5|rib, left|yes",
+    "F2|D3|9|3.000|2.000|-0.300|0.800|A|0.0|yes|6|'=1+1|yes",
   ]
 }
 

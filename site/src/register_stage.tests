@@ -1,5 +1,5 @@
 import csv
-import test_tabs { css }
+import test_tabs { BrowserTab, css }
 import ./chamber { bad_shot, good_shots }
 import ./screen { open_chamber }
 
@@ -12,7 +12,7 @@ test "every find is in one table or the other" {
   tab = open_chamber(log)
   tab.click("Register")
   expect tab.texts(css(".released tbody tr"))
-    == ["F1 rib D1 3 3.875 0.917 -0.250", "F2 edge D3 4 3.000 2.000 -0.300"]
+    == ["F1 unclosed rib D1 3 3.875 0.917 -0.250", "F2 edge unclosed D3 4 3.000 2.000 -0.300"]
   expect tab.texts(css(".held tbody tr")) == ["F3 B Its setup has too much error 12"]
   expect tab.is_visible("1 find is held back, and won't be exported.")
   tab.click("F2")
@@ -37,4 +37,33 @@ test "an empty register can't be exported" {
   tab.click("Register")
   expect tab.is_disabled("Export 0 finds as CSV")
     and tab.is_visible("No finds have been released yet.")
+}
+
+fn exported_marks(tab: BrowserTab) -> List<Text> {
+  tab.click("Export 2 finds as CSV")
+  file = tab.downloads().last() else panic("it was just downloaded")
+  csv.rows(file.text(), ',').map(row => "{row[0]} {row[row.size - 1]}")
+}
+
+test "a find is unclosed unless a used marker shot follows it in its own setup" {
+  set_time_limit(120s)
+  tab = open_chamber(
+    "SETUP A\n{good_shots}F1 30 120 2.5\nN 270 90 3\nF2 30 120 2.4\nSETUP B\n{good_shots}"
+  )
+  tab.click("Register")
+  expect tab.texts(css(".released tbody tr"))
+    == ["F1 D1 3 3.875 0.917 -0.250", "F2 edge unclosed D1 3 3.800 0.961 -0.200"]
+  expect exported_marks(tab) == ["find unclosed", "F1 no", "F2 yes"]
+  tab.click("Setups")
+  expect tab.texts(css(".setup small")) == [
+    "2 finds · 4 markers · worst miss 0.0 mm · 1 unclosed find",
+    "0 finds · 3 markers · worst miss 0.0 mm",
+  ]
+
+  tab.click(css(".setup:first-child > button"))
+  tab.click("Use N on line 6")
+  expect tab.texts(css(".setup small"))[0]
+    == "2 finds · 3 markers · worst miss 0.0 mm · 2 unclosed finds"
+  tab.click("Register")
+  expect exported_marks(tab) == ["find unclosed", "F1 yes", "F2 yes"]
 }

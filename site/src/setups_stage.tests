@@ -151,7 +151,7 @@ test "a shot stays excluded when a setup of the same name is pasted above it" {
   expect not tab.is_checked("Use N on line 11")
   tab.click("Register")
   expect tab.texts(css(".released tbody tr"))
-    == ["F2 edge D1 3 3.800 0.961 -0.200", "F1 D1 3 3.875 0.917 -0.250"]
+    == ["F2 edge unclosed D1 3 3.800 0.961 -0.200", "F1 unclosed D1 3 3.875 0.917 -0.250"]
 }
 
 test "a shot stays excluded when a setup of the same name is deleted above it" {
@@ -168,7 +168,7 @@ test "a find beyond the reach is held until the reach is raised" {
   tab = open_chamber(close_shots + far_finds)
   tab.type("Wall markers", close_markers)
   tab.click("Register")
-  expect tab.texts(css(".released tbody tr")) == ["F1 A2 3 0.500 1.500 -0.250"]
+  expect tab.texts(css(".released tbody tr")) == ["F1 unclosed A2 3 0.500 1.500 -0.250"]
   expect tab.texts(css(".held tbody tr"))
     == ["F2 A It's 1.502 m from its setup's nearest marker, where 1.500 m is allowed 6"]
 
@@ -186,7 +186,7 @@ test "a find beyond the reach is held until the reach is raised" {
   tab.reload()
   tab.click("Register")
   expect tab.texts(css(".released tbody tr"))
-    == ["F1 A2 3 0.500 1.500 -0.250", "F2 A2 3 0.502 1.498 -0.250"]
+    == ["F1 unclosed A2 3 0.500 1.500 -0.250", "F2 unclosed A2 3 0.502 1.498 -0.250"]
 }
 
 test "excluding a distant marker's shot shortens the reach" {

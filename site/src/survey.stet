@@ -25,8 +25,15 @@ pub data Find { shot: Shot, setup: SetupId, fate: Fate }
 
 pub fn Find.is_released(self) -> Bool { @fate is :released(_, _) }
 
+// Whether it's released with no later marker shot to show that the instrument hadn't moved.
+pub fn Find.is_unclosed(self, check: Check) -> Bool {
+  @is_released() and not check.shots.any(shot => shot.is_used and shot.line > @shot.line)
+}
+
 // What came of one setup.
 pub data Outcome { check: Check, finds: List<Find> }
+
+pub fn Outcome.count_unclosed(self) -> Size { @finds.count(find => find.is_unclosed(@check)) }
 
 pub fn Survey.convert(self, excluded: [ShotId]) -> List<Outcome> {
   claim identical(result.map(outcome => outcome.check.setup), @setups)
