@@ -1,3 +1,5 @@
+import codec
+import sha256
 import ./register
 
 // The example's shots were worked out from these positions by a separate program, which added a
@@ -34,4 +36,18 @@ test "each marker shot's exclusion changes its own setup and no other" {
       }
     }
   }
+}
+
+test "every setup but the fourth has a closing shot" {
+  survey = bear_cave.survey()
+  outcomes = survey.convert([survey.convert([])[2].check.shots[3].id])
+  expect outcomes.map(outcome => outcome.count_unclosed()) == [0, 0, 0, 12, 0]
+}
+
+test "the example that the earlier page saved still makes way for a file" {
+  // This is the digest of that page's log.
+  expect codec.hex(sha256.sha256(earlier_log))
+    == "1a7418083b13ef5c465e02cf626eb4a30d4f855679905f5f582b78b190d479d2"
+  saved = Project { ..bear_cave, log: earlier_log }
+  expect is_in(saved) and cleared_from(saved) == Project {}
 }

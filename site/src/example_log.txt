@@ -24,6 +24,7 @@ F116  130.9736  112.9576  2.413  0.00  long bone shaft
 F117  114.2845  106.3803  3.042  0.10  bear molar
 F118  115.2422  113.3981  2.075  0.10  rib fragment
 F119  100.9991  108.3863  2.814  0.10  bear canine
+M1    166.7512   86.0931  2.989  0.00  closing shot
 
 SETUP S2 15 July, under the arch
 M2    113.2646   81.4180  4.702
@@ -52,6 +53,7 @@ F138  139.0598  110.9039  2.564  0.00  vertebra
 F139  163.4419  115.0149  1.963  0.10  coprolite
 F140  157.7974  123.1958  1.102  0.30  rib fragment
 F141  124.1297  112.3424  1.963  0.10  ibex horn core
+M2    113.2581   81.4237  4.701  0.00  closing shot
 
 SETUP S3 16 July, bear nest
 M3    359.2578   73.4649  2.055
@@ -83,6 +85,7 @@ F162  243.0570  112.1185  2.735  0.00  flint flake
 F163  252.0135  120.4822  2.011  0.00  charcoal
 F164  272.9370  124.5959  1.631  0.00  deer antler tine
 F165  303.7569  123.8613  1.515  0.10  skull fragment
+M3    359.2694   73.4570  2.055  0.00  closing shot
 
 SETUP S4 17 July, east alcove
 M3    244.9582   82.0112  4.577
@@ -110,3 +113,4 @@ F180  316.9228  172.3555  0.793  0.10  deer antler tine
 F181  186.6730  165.8479  0.826  0.10  rib fragment
 F182   18.2850  127.3523  1.438  0.10  skull fragment
 F183   57.5788  130.2378  1.057  0.10  bear molar
+M4    233.2051   80.4102  2.505  0.00  closing shot
