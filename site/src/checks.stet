@@ -48,6 +48,8 @@ pub fn Check.used(self) -> List<MarkerShot> { @shots.filter(shot => shot.is_used
 
 // Returns each marker once, however often it was shot.
 pub fn Check.markers_used(self, markers: Markers) -> List<Marker> {
+  claim identical(result, markers_used_by(self, markers))
+
   markers.usable()
     .filter(marker => @shots.any(shot => shot.is_used and shot.marker.name == marker.name))
 }
@@ -77,6 +79,10 @@ pub spec fn Check.meets(self, limits: Limits) -> Bool {
     }
 }
 
+pub spec fn markers_used_by(check: Check, markers: Markers) -> [Marker] {
+  markers.usable().filter(marker => any shot in check.used() { shot.marker.name == marker.name })
+}
+
 // `found` is all of the logged shots to usable markers, in order, and nothing else.
 pub spec fn are_marker_shots_of(found: [MarkerShot], logged: [Shot], markers: Markers) -> Bool {
   aimed = logged.filter(shot => markers.get(shot.point) is not none)
@@ -88,14 +94,32 @@ pub spec fn are_marker_shots_of(found: [MarkerShot], logged: [Shot], markers: Ma
 }
 
 // No two shots in the log have one id, so excluding one never excludes another.
-pub spec fn have_distinct_shots(all: [Check]) -> Bool {
-  every own, check in all {
-    every at, shot in check.shots {
-      every other, other_check in all {
-        every other_at, other_shot in other_check.shots {
+pub spec fn have_distinct_ids(all: [List<MarkerShot>]) -> Bool {
+  every own, shots in all {
+    every at, shot in shots {
+      every other, other_shots in all {
+        every other_at, other_shot in other_shots {
           shot.id != other_shot.id or (own == other and at == other_at)
         }
       }
+    }
+  }
+}
+
+pub spec fn Check.passes_no_bad_shot(
+  self,
+  markers: Markers,
+  limits: Limits,
+  excluded: [ShotId],
+) -> Bool {
+  (:accepted, some(pose)) = (@verdict, @pose) else return true
+  every shot in @setup.shots {
+    if markers.get(shot.point) is some(marker) {
+      pose.miss(Tie { sight: shot.sight, target: marker.at }) <= limits.tolerance
+        or any id in excluded {
+          id.reading
+            == Reading { setup: @setup.id.name, marker: marker.name, sight: shot.sight.rounded() }
+        }
     }
   }
 }
@@ -120,31 +144,25 @@ pub fn check_setups(
     }
   }
 
-  claim have_distinct_shots(result)
+  claim have_distinct_ids(result.map(check => check.shots))
 
   // A setup never passes with a bad shot in its log, unless someone excluded that very reading.
-  claim every check in result {
-    if (check.verdict, check.pose) is (:accepted, some(pose)) {
-      every shot in check.setup.shots {
-        if markers.get(shot.point) is some(marker) {
-          pose.miss(Tie { sight: shot.sight, target: marker.at }) <= limits.tolerance
-            or any id in excluded {
-              id.reading == Reading {
-                setup: check.setup.id.name,
-                marker: marker.name,
-                sight: shot.sight.rounded(),
-              }
-            }
-        }
-      }
-    }
-  }
+  claim every check in result { check.passes_no_bad_shot(markers, limits, excluded) }
 
   shots = all_marker_shots(setups, markers)
   List.filled_by(setups.size, index => check_setup(setups[index], shots[index], limits, excluded))
 }
 
 fn check_setup(setup: Setup, shots: [MarkerShot], limits: Limits, excluded: [ShotId]) -> Check {
+  claim identical(result, judge(setup, result.shots, limits)) and identical(result.setup, setup)
+  claim every markers: Markers {
+    if are_found_in(shots, setup, markers) { result.passes_no_bad_shot(markers, limits, excluded) }
+  }
+
+  claim result.shots.size == shots.size and every at, shot in shots {
+    identical(result.shots[at], MarkerShot { ..shot, is_used: not excluded.has(shot.id) })
+  }
+
   judge(setup, shots.map(shot => MarkerShot { ..shot, is_used: not excluded.has(shot.id) }), limits)
 }
 
@@ -152,10 +170,37 @@ pub spec fn MarkerShot.is_known_by_reading(self, setup: Setup) -> Bool {
   @id.reading == Reading { setup: setup.id.name, marker: @marker.name, sight: @sight.rounded() }
 }
 
+spec fn are_found_in(shots: [MarkerShot], setup: Setup, markers: Markers) -> Bool {
+  are_marker_shots_of(shots, setup.shots, markers)
+    and (every shot in shots { shot.is_known_by_reading(setup) })
+    and every logged in setup.shots {
+      if markers.get(logged.point) is some(marker) {
+        any shot in shots {
+          identical(shot.sight, logged.sight) and identical(shot.marker, marker)
+        }
+      }
+    }
+}
+
+spec fn ShotId.is_taken(self, times_read: Map<Reading, Int>) -> Bool {
+  @repeat < (times_read.get(@reading) else 0)
+}
+
 // Returns a list for each setup.
 fn all_marker_shots(setups: [Setup], markers: Markers) -> List<List<MarkerShot>> {
+  claim result.size == setups.size
+  claim every index, shots in result { are_found_in(shots, setups[index], markers) }
+  claim have_distinct_ids(result)
+
   var all = List<List<MarkerShot>>(), times_read = Map<Reading, Int>()
-  for setup in setups { all.push(marker_shots(setup, markers, edit times_read)) }
+  for index, setup in setups {
+    invariant all.size == index and have_distinct_ids(all)
+    invariant every shots in all {
+      every shot in shots { shot.id.is_taken(times_read) }
+    }
+
+    all.push(marker_shots(setup, markers, edit times_read))
+  }
 
   all
 }
@@ -165,16 +210,15 @@ fn marker_shots(
   markers: Markers,
   edit times_read: Map<Reading, Int>,
 ) -> List<MarkerShot> {
-  claim are_marker_shots_of(result, setup.shots, markers)
-  claim every shot in setup.shots {
-    if markers.get(shot.point) is some(marker) {
-      any found in result {
-        identical(found.sight, shot.sight) and identical(found.marker, marker)
-      }
-    }
+  claim are_found_in(result, setup, markers)
+  claim every id: ShotId {
+    if id.is_taken(old times_read) { id.is_taken(times_read) }
   }
 
-  claim every shot in result { shot.is_known_by_reading(setup) }
+  claim every shot in result {
+    shot.id.is_taken(times_read) and not shot.id.is_taken(old times_read)
+  }
+
   claim every later, shot in result {
     every earlier in 0..later { result[earlier].id != shot.id }
   }
@@ -189,6 +233,24 @@ fn marker_shots(
   }
 
   found
+}
+
+// A setup's check depends on whether its own shots are excluded, and on no other exclusion.
+pub proof fn only_own_exclusions_count(
+  setups: List<Setup>,
+  markers: Markers,
+  limits: Limits,
+  excluded: List<ShotId>,
+  changed: List<ShotId>,
+) {
+  claim if check_setups(setups, markers, limits, excluded) returns before {
+    if check_setups(setups, markers, limits, changed) returns after {
+      every index, check in before {
+        (any shot in check.shots { changed.has(shot.id) != excluded.has(shot.id) })
+          or identical(after[index], check)
+      }
+    }
+  }
 }
 
 pub fn judge(setup: Setup, shots: [MarkerShot], limits: Limits) -> Check {

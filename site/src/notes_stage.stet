@@ -32,7 +32,7 @@ view MarkerList() {
       <AddFileButton destination={:markers}/>
     </header>
     <p class="muted">
-      "One to a line: name, east, north and height, in meters. Titles can put north first."
+      "One to a line: name, east, north and height, in meters. Titles can swap east and north."
     </p>
     <PasteBox
       id="markers"

@@ -96,9 +96,17 @@ proof fn one_shot_spares_other_setups(was: Project, now: Project, shot: ShotId, 
   require changes_one_shot(was, now, shot, is_used)
   claim spares_other_setups(was, now, shot)
 
-  if was.outcomes() returns _ {
-    if now.outcomes() returns _ {
-      prove identical(now.survey(), was.survey())
+  if was.outcomes() returns before {
+    if now.outcomes() returns after {
+      prove identical(now.survey(), was.survey()) and after.size == before.size
+      prove every own, outcome in before {
+        every other, other_outcome in before {
+          every listed in outcome.check.shots {
+            every twin in other_outcome.check.shots { other == own or listed.id != twin.id }
+          }
+        }
+      }
+
       survey.exclusion_stays_in_its_setup(
         was.survey(),
         was.excluded_shots,

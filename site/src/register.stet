@@ -42,10 +42,6 @@ pub fn entries(outcomes: [Outcome], grid: Grid) -> List<Entry> {
   var rows = List<Entry>()
   for index, outcome in outcomes {
     invariant are_rows_for(rows, released_finds(outcomes[..index]), grid)
-    invariant identical(
-      rows.map(row => row.is_unclosed),
-      outcomes[..index].flat_map(unclosed_marks),
-    )
 
     rows.append(entries_from(outcome, grid))
   }

@@ -86,7 +86,25 @@ pub fn Survey.convert(self, excluded: [ShotId]) -> List<Outcome> {
 
   repeated = repeats_in(@point_names())
   checked = checks.check_setups(@setups, @markers, @limits, excluded)
-  checked.map(check => Outcome { check, finds: @finds_of(check, repeated) })
+  prove @repeats_just(repeated)
+  prove every check in checked { (check.verdict == :accepted) == check.meets(@limits) }
+  outcomes = checked.map(check => Outcome { check, finds: @finds_of(check, repeated) })
+  prove every index, outcome in outcomes {
+    identical(outcome.check, checked[index])
+      and identical(outcome.finds, @finds_of(outcome.check, repeated))
+  }
+
+  prove every outcome in outcomes {
+    (outcome.check.verdict == :accepted) == outcome.check.meets(@limits)
+  }
+
+  prove every outcome in outcomes {
+    every find in @finds_of(outcome.check, repeated) {
+      @is_deserved(find.fate, find.shot, outcome.check)
+    }
+  }
+
+  outcomes
 }
 
 pub spec fn Survey.is_deserved(self, fate: Fate, shot: Shot, check: Check) -> Bool {
@@ -96,7 +114,7 @@ pub spec fn Survey.is_deserved(self, fate: Fate, shot: Shot, check: Check) -> Bo
     :released(at, cell) => at == exact.rounded()
       and @grid.holds(cell, at)
       and @has_clear_name(shot, exact)
-      and reach.covers(@markers_used_by(check), @limits.reach, exact)
+      and reach.covers(checks.markers_used_by(check, @markers), @limits.reach, exact)
     :setup_held => false
     :repeated_name => @times_logged(unicode.name_key(shot.point)) > 1
     :on_marker(name) => any marker in @markers.usable() {
@@ -105,8 +123,8 @@ pub spec fn Survey.is_deserved(self, fate: Fate, shot: Shot, check: Check) -> Bo
     :outside_grid(at) => at == exact.rounded() and every cell: Cell { not @grid.holds(cell, at) }
     // This is named only if there's no other reason.
     :beyond_reach(distance, allowed) => distance > allowed
-      and reach.is_nearest(distance, @markers_used_by(check), exact)
-      and reach.is_allowance(allowed, @markers_used_by(check), @limits.reach)
+      and reach.is_nearest(distance, checks.markers_used_by(check, @markers), exact)
+      and reach.is_allowance(allowed, checks.markers_used_by(check, @markers), @limits.reach)
       and @has_clear_name(shot, exact)
       and any cell: Cell { @grid.holds(cell, exact.rounded()) }
   }
@@ -118,18 +136,15 @@ spec fn Survey.has_clear_name(self, shot: Shot, exact: Vector) -> Bool {
     and every marker in @markers.usable() { not is_on(marker, exact) }
 }
 
-spec fn Survey.markers_used_by(self, check: Check) -> [Marker] {
-  @markers.usable()
-    .filter(marker => check.shots.any(shot => shot.is_used and shot.marker.name == marker.name))
+pub spec fn Survey.times_logged(self, name_key: Text) -> Int {
+  @setups.sum(setup => times_logged_in(setup, name_key))
 }
 
-pub spec fn Survey.times_logged(self, name_key: Text) -> Int {
-  @setups.sum(
-    setup => setup.shots.count(shot => unicode.name_key(shot.point) == name_key)
-      + setup.problems.sum(
-        problem => problem.points.count(point => unicode.name_key(point) == name_key)
-      )
-  )
+pub spec fn times_logged_in(setup: Setup, name_key: Text) -> Int {
+  setup.shots.count(shot => unicode.name_key(shot.point) == name_key)
+    + setup.problems
+      .flat_map(problem => problem.points)
+      .count(point => unicode.name_key(point) == name_key)
 }
 
 spec fn Survey.repeats_just(self, names: Set<Text>) -> Bool {
@@ -142,6 +157,17 @@ spec fn is_on(marker: Marker, point: Vector) -> Bool {
 
 fn Survey.finds_of(self, check: Check, repeated: Set<Text>) -> List<Find> {
   claim every find in result { find.setup == check.setup.id }
+  claim identical(
+    result.map(find => find.shot),
+    check.setup.shots.filter(shot => not @markers.has(shot.point)),
+  )
+
+  claim every find in result {
+    if find.fate is :released(at, own) {
+      every cell: Cell { @grid.holds(cell, at) == (cell == own) }
+    }
+  }
+
   claim if @repeats_just(repeated) and (check.verdict == :accepted) == check.meets(@limits) {
     every find in result { @is_deserved(find.fate, find.shot, check) }
   }
@@ -160,11 +186,16 @@ fn Survey.finds_of(self, check: Check, repeated: Set<Text>) -> List<Find> {
 }
 
 fn Survey.fate_of(self, shot: Shot, check: Check, zone: Zone, repeated: Set<Text>) -> Fate {
-  proved require identical(zone.markers, @markers_used_by(check))
+  proved require identical(zone.markers, checks.markers_used_by(check, @markers))
   proved require zone.markers.is_empty()
     or reach.is_allowance(zone.allowed, zone.markers, @limits.reach)
   claim if @repeats_just(repeated) and (check.verdict == :accepted) == check.meets(@limits) {
     @is_deserved(result, shot, check)
+  }
+
+  claim result is not :released(_, _) or not repeated.has(unicode.name_key(shot.point))
+  claim if result is :released(at, own) {
+    every cell: Cell { @grid.holds(cell, at) == (cell == own) }
   }
 
   claim if result is :released(at, _) { check.pose?.place(shot.sight).rounded() == at }
@@ -198,10 +229,17 @@ fn Survey.point_names(self) -> List<Text> {
     result.count(name => name == wanted) == @times_logged(wanted)
   }
 
-  @setups.flat_map(
-    setup => setup.shots.map(shot => unicode.name_key(shot.point))
-      + setup.problems.flat_map(problem => problem.points.map(point => unicode.name_key(point)))
-  )
+  @setups.flat_map(setup => point_names_in(setup))
+}
+
+fn point_names_in(setup: Setup) -> List<Text> {
+  claim every wanted: Text {
+    result.count(name => name == wanted) == times_logged_in(setup, wanted)
+  }
+
+  unread = setup.problems.flat_map(problem => problem.points)
+  setup.shots.map(shot => unicode.name_key(shot.point))
+    + unread.map(point => unicode.name_key(point))
 }
 
 fn repeats_in(names: [Text]) -> Set<Text> {
@@ -238,4 +276,6 @@ pub proof fn exclusion_stays_in_its_setup(
       }
     }
   }
+
+  checks.only_own_exclusions_count(survey.setups, survey.markers, survey.limits, excluded, changed)
 }
