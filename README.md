@@ -38,9 +38,9 @@ column of squares.
 - Spaces, tabs, commas or semicolons separate the columns. `#` begins a comment line, unless a digit
   follows it. `STATION` and `STN` mean the same as `SETUP`.
 - A row of titles sets the order of the marker lines below it, until the next such row, even if they
-  come from another file. They're north first if the first title that's `N` or begins with `north` comes
-  before the first that's `E` or begins with `east`, in upper or lower case. Otherwise, or with no
-  titles, they're east first. Field notes says when any are read north first.
+  come from another file. They're north first if the first title that's `N` or begins with `north`
+  comes before the first that's `E` or begins with `east`, in upper or lower case. Otherwise, or
+  with no titles, they're east first. Field notes says when any are read north first.
 - A line is a row of titles if it begins with `Point`, `Point ID`, `Pt`, `ID`, `Name`, `Marker` or
   `Target`, and has no figures. So is one that has both a north and an east title, as `P,N,E,Z` has, if
   no column is a number and the first has no figures. A comment is never one.
@@ -81,13 +81,13 @@ setup.** A closing shot isn't required, but nothing else can show that the instr
 register marks such finds, the CSV's last column is `unclosed`, and Setups counts them.
 
 **Excluding a marker shot affects only its own setup.** An exclusion stays with its shot as lines
-are added around it. It lapses if the reading is changed enough to show in its millimeters, or if its
-marker or its setup is renamed. Setups may share a name, which is one word, so `Day 3` and `Day 7` are
-shown as `Day` and `Day (2)`. Order matters only among shots that have the same setup name, marker and
-reading. Adding or removing such a twin above an excluded shot ends the exclusion, or passes it to the
-twin that takes its place. A saved dig opens with the same shots excluded. If an earlier version of the
-page saved it while an excluded shot was missing, or its marker unusable, that exclusion comes back only
-in the first setup of its name.
+are added around it. It lapses if the reading is changed enough to show in its millimeters, or if
+its marker or its setup is renamed. Setups may share a name, which is one word, so `Day 3` and
+`Day 7` are shown as `Day` and `Day (2)`. Order matters only among shots that have the same setup name,
+marker and reading. Adding or removing such a twin above an excluded shot ends the exclusion, or
+passes it to the twin that takes its place. A saved dig opens with the same shots excluded. If an
+earlier version of the page saved it while an excluded shot was missing, or its marker unusable,
+that exclusion comes back only in the first setup of its name.
 
 The brief left some things open. Here, layers are level and equally thick, the grid runs along the
 markers' axes, and a find is one point, so a long bone's ends need two numbers, such as F12a and F12b.
@@ -101,9 +101,9 @@ coordinates and distances that can be entered.
 
 - Proved: each shot and each unreadable line goes, once and in order, to the setup above it. Each
   heading begins a setup of its own.
-- Only tested: where a line ends, reading the marker list, and reading one line of the log. That's
-  whether it's a heading, a comment or a shot, and its name, numbers and angles. Everything below
-  relies on these being read correctly.
+- Only tested: where a line ends, reading the marker list and its titles, and reading one line of the
+  log. That's whether it's a heading, a comment or a shot, and its name, numbers and angles. Everything
+  below relies on these being read correctly.
 
 **Judging a setup** (`markers`, `checks`)
 
@@ -117,24 +117,29 @@ coordinates and distances that can be entered.
 - Only tested: the least-squares fit, working out a miss or a distance, which of those four reasons
   is named, and recognizing a marker whose name a stray separator has garbled.
 
-**Releasing a find** (`survey`, `space`, `grid`)
+**Releasing a find** (`survey`, `reach`, `space`, `grid`)
 
 - Proved: each shot that isn't to a marker becomes one find. It's released exactly when its setup
-  passes, no other readable line has its number, it's over 2 cm from every usable marker, and it's
-  inside the grid. Otherwise it's held for one of those reasons, and that reason is true.
+  passes, no other line has its number, it's over 2 cm from every usable marker, it's inside the grid,
+  and it's within its setup's reach. Otherwise it's held for one of those reasons, and that reason is
+  true. An unreadable line counts as a use of its first column.
+- Proved: the reach is named only if there's no other reason, and then with the distance to the nearest
+  marker that the setup uses, and the spread of those markers times the reach.
 - Proved: its position is where its own setup's fit puts it, rounded to the micrometer and then to
   the nearest millimeter, with a half going up. That's inside its own square and layer, and no other.
   There are no gaps between them, and no two squares share a name.
-- Only tested: the trigonometry that places it.
+- Only tested: the trigonometry that places it, working out a distance, and finding a number that
+  figures have run on after.
 
 **The register** (`register`)
 
 - Proved: its rows are the released finds, each once and in order, with that find's number, square,
   layer, position, depth, line and note. The held list has the number and line of every other find.
-- Only tested: how a setup's name is written, the "edge" mark, the wording of the reasons, and the
-  CSV file.
+- Proved: a row is unclosed exactly when no marker shot that's in use is on a later line of its setup.
+- Only tested: how a setup's name is written, the "edge" mark, the wording of the reasons, the count of
+  unclosed finds in Setups, and the CSV file.
 
-**Excluding a shot** (`project`, `dig`, `advice`, `app`)
+**Excluding a shot** (`checks`, `project`, `dig`, `advice`, `app`)
 
 - Proved: the tick box and **Exclude that shot** can save only through `dig.use_shot`. The change
   that it makes is to that one shot, and leaves every other setup's fit, verdict and finds identical,
@@ -144,6 +149,8 @@ coordinates and distances that can be entered.
   Stet's experimental model of a page.
 - Only tested: that each control is drawn with the right row or setup and acts once when it's
   clicked, and that the changed dig is what gets saved and shown.
+- Only tested: that an exclusion stays with its shot as the log is edited, and that a dig which an
+  earlier version saved opens with the same shots excluded.
 
 **Clearing the example for a file** (`example`)
 
@@ -152,18 +159,21 @@ coordinates and distances that can be entered.
 The rest of the advice and of adding files, saving, and all that the page shows are only tested. The
 geometry is checked against answers worked out by hand, the example's true positions, and generated
 digs whose finds lie on boundaries. Other generated digs have bad shots, exclusions, unreadable lines
-and repeated numbers, and their exports are compared with a plain model of the rules. A season of
-4,800 finds is tested too, and at that size each key typed in the log takes up to a fifth of a second.
+and repeated numbers, and their exports are compared with a plain model of the rules. The reach, the
+markers' titles and edits to the log have generated tests of their own. A season of 4,800 finds is
+tested too, and at that size each key typed in the log takes up to a fifth of a second.
 
 The ranges of the limits and of the grid's settings are checked at run time, as they're typed or
-loaded.
+loaded. A setting takes effect key by key, so typing a reach of 101 leaves 10 in force, as its field
+says.
 
 ## The code
 
 It's all in site/src. The rules have no vars or views, and run in this order: `columns`, `markers`
-and `field_log` read the text, `fit` and `checks` judge each setup, `survey` and `grid` place the
-finds, and `register` lists them. `dig` holds the saved project, and `attention` what's being looked
-at. `app` puts the `_stage` and `_view` files together.
+and `field_log` read the text, `fit` and `checks` judge each setup, `survey`, `reach` and `grid`
+place the finds, and `register` lists them. `dig` holds the saved project, and `attention` what's
+being looked at. `old_exclusions` converts what an earlier version saved. `app` puts the `_stage`
+and `_view` files together.
 
 It uses Stet's look, data_table, code_view, zoomable, panes, uploads, icons, tabs, dialog, toasts and
 tooltips. The two short lists of choices are the browser's own selects.
