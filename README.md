@@ -23,9 +23,12 @@ setting that you've changed.
 3. **Grid.** Give the south-west corner, the datum, and the size of the squares and layers.
 4. **Register.** Read the released finds, see why the others are held back, and export a CSV. It has
    each find's number as it was logged, so import that column as text, or Excel may turn `007` into 7.
+   A second export, for a GIS, has every point of the released finds, in register and then point order.
 
 The plan and the side view follow each change. Both zoom, and the side view can show a single row or
-column of squares.
+column of squares, which goes by each find's own square. A find's dot is at its position, with a line
+if it has two points, and a closed outline if it has more. Choose a find to see how it lies. In a
+narrow window the drawings are below the tables, and Register has a button that goes to them.
 
     # markers: name, east, north, height
     M1   99.412  200.655  50.912
@@ -34,19 +37,24 @@ column of squares.
     SETUP S1 14 July, entrance ledge
     M1    166.7396   86.0986  2.988
     F101   87.5648  107.7335  2.340  0.30  deer antler tine
+    F102(1) 98.2210  109.5107  2.412  0.10  femur
+    F102(2) 105.7342 110.0263  2.530  0.10
 
 - Spaces, tabs, commas or semicolons separate the columns. `#` begins a comment line, unless a digit
   follows it. `STATION` and `STN` mean the same as `SETUP`.
 - A row of titles sets the order of the marker lines below it, until the next such row, even if they
   come from another file. They're north first if the first title that's `N` or begins with `north`
-  comes before the first that's `E` or begins with `east`, in upper or lower case. Otherwise, or
-  with no titles, they're east first. Field notes says when any are read north first.
+  comes before the first that's `E` or begins with `east`, in upper or lower case. `N` and `E` may
+  have a unit in brackets, as in `N (m)` or `N[m]`. Otherwise, or with no titles, they're east first.
+  Field notes says when any are read north first.
 - A line is a row of titles if it begins with `Point`, `Point ID`, `Pt`, `ID`, `Name`, `Marker` or
   `Target`, and has no figures. So is one that has both a north and an east title, as `P,N,E,Z` has, if
   no column is a number and the first has no figures. A comment is never one.
 - Lengths are in meters. Horizontal angles run clockwise, and a zenith angle is 0 straight up. The
   rod height is taken off the point's height, so a rod that hangs from the roof has a negative one.
-- A shot that has a marker's name, in upper or lower case, is a marker shot. Any other is a find.
+- A shot that has a marker's name, in upper or lower case, is a marker shot.
+- Any other name that ends in one or two digits in round brackets, as `F12(1)` or `F12 (01)` does, is
+  a point of the find `F12`. The rest are one-point finds, such as `F12a`, `F12(2026)` or a bare `(1)`.
 - A name can have up to three words, as `STN 4` has, if a tab, comma or semicolon follows it. In the
   log, a marker's name doesn't need one. A line with figures after that name is always a shot to it,
   so use `SETUP` for a heading that would look the same. Add such markers before the log's files, or a
@@ -62,23 +70,48 @@ and so does a shot to an unusable marker: one that's listed twice, or whose line
 Markers that are in one line, seen from above, can pass a setup. But they can't show that east and
 north are swapped in a list that has no titles, and the finds then come out mirrored.
 
-**Each released find belongs to exactly one square and layer.** Its position is rounded to the
-millimeter, with a half going up. If it's then on a line, it goes east, north and down. The grid's
-outer edges follow the same rule. A find is held back if it's outside the grid, if its number is in
-the log twice, or if it lands within 2 cm of a marker, which suggests a mistyped name. A mistyped
-marker shot that's further out than that is taken for a find, and its setup is judged without it. The
-first column of an unreadable line counts as a use of that number. If figures have run on after a
-space there, as in `F1 40,5 120 2.5`, what comes before them counts too.
+**A number's points in one setup make one find,** whatever their order, their case or the lines between
+them. It's counted and listed once, with the spelling and the line of its first shot. Its note is its
+points' different notes, in point order, joined by "; ". **A missing last point of three or more can't
+be noticed,** since the rest are still numbered without a gap. The find is released without it.
+
+**Each released find belongs to exactly one square and layer.** Each point is rounded to the
+millimeter, with a half going up, and the find's position is their mean, rounded in the same way. That
+alone decides its square, its layer, its "edge" mark and whether it's outside the grid. If it's on a
+line, it goes east, north and down. The grid's outer edges follow the same rule. It's marked "spans" if
+any of its points is in another square or layer, or outside the grid.
+
+**A find is released whole or not at all.** It's held for the first of these that applies. Reasons 2
+and 6 name the lowest-numbered such point.
+
+1. Its setup is held.
+2. A point lands within 2 cm of a marker, which suggests a mistyped name. A mistyped marker shot that's
+   further out than that is taken for a find, and its setup is judged without it.
+3. Its number is in the log more than once: one of its points is repeated, or any other line has that
+   number, with or without brackets. The first column of an unreadable line counts as a use of that
+   number. If figures have run on after a space there, as in `F1 40,5 120 2.5`, what comes before them
+   counts too. A shot to the marker `N` counts against a find that's logged as `N(1)` and `N(2)`.
+4. Its points aren't numbered 1, 2 and so on without a gap, or only one has a number in brackets.
+5. It's outside the grid.
+6. A point is beyond reach.
+
+**A find's axis joins its two rounded points that are furthest apart** in three dimensions, and the
+lowest point numbers win a tie. Its length is given to the millimeter. Its bearing runs toward the lower
+end, clockwise from grid north, and its plunge is below level. Both are in degrees to 0.1, whatever the
+log's unit. A bearing as written is under 360, or under 180 if the ends have the same height. A vertical
+axis has no bearing, and one whose length as written is under 0.020 m has no bearing or plunge. The CSV
+ends with `points`, `length_m`, `bearing_deg`, `plunge_deg` and `spans`, and what doesn't apply is
+empty. Reordering a find's lines never changes its position, length, bearing or plunge.
 
 **No find is released beyond its setup's reach.** A setup's spread is the greatest distance in plan
-between two markers that it uses. A find is held back if its distance in plan from the nearest of
+between two markers that it uses. A find is held back if a point's distance in plan from the nearest of
 those markers is over the spread times the reach, judged to 0.1 mm. The reach is a whole number from 1
 to 100, and 3 by default. Any other reason to hold the find is named first, and the setup's verdict and
 its other finds don't change.
 
-**A released find is marked "unclosed" unless a marker shot that's in use comes after it in its own
-setup.** A closing shot isn't required, but nothing else can show that the instrument was knocked. The
-register marks such finds, the CSV's last column is `unclosed`, and Setups counts them.
+**A released find is marked "unclosed" unless a marker shot that's in use comes after all of its
+points in its own setup.** A closing shot isn't required, but nothing else can show that the instrument
+was knocked. The register marks such finds, the CSV has a column `unclosed`, and Setups counts them.
 
 **Excluding a marker shot affects only its own setup.** An exclusion stays with its shot as lines
 are added around it. It lapses if the reading is changed enough to show in its millimeters, or if
@@ -89,8 +122,8 @@ passes it to the twin that takes its place. A saved dig opens with the same shot
 earlier version of the page saved it while an excluded shot was missing, or its marker unusable,
 that exclusion comes back only in the first setup of its name.
 
-The brief left some things open. Here, layers are level and equally thick, the grid runs along the
-markers' axes, and a find is one point, so a long bone's ends need two numbers, such as F12a and F12b.
+The brief left some things open. Here, layers are level and equally thick, and the grid runs along the
+markers' axes.
 
 ## What's proved, and what's tested
 
