@@ -54,12 +54,17 @@ fn read_titles(cells: [Text]) -> Order? {
   if north < east { :north_first } else { :east_first }
 }
 
-// Finds the first title that's the axis's initial, or begins with its name.
+// Finds the first title that's the axis's initial, with or without a unit, or begins with its name.
 fn find_title(cells: [Text], axis: Str) -> Size? {
   cells.find_where(cell => {
     title = cell.lower_ascii()
-    title == axis[..1] or title.starts_with(axis)
+    without_unit(title) == axis[..1] or title.starts_with(axis)
   })
+}
+
+fn without_unit(title: Str) -> Str {
+  if title.ends_with(")") { return unicode.trim(title.cut('(').0) }
+  if title.ends_with("]") { unicode.trim(title.cut('[').0) } else { title }
 }
 
 fn Markers.add(edit self, cells: [Text], order: Order) {

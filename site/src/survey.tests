@@ -129,7 +129,8 @@ fn places(survey: Survey) -> List<Text> {
 }
 
 test "markers along one wall don't mirror a find if they're titled north first" {
-  list = "{each("Point,Northing,Easting,Height", "Pt,n,e,z")}\n{along_wall}"
+  list =
+    "{each("Point,Northing,Easting,Height", "Pt,n,e,z", "Point,N (m),E (m),Z (m)")}\n{along_wall}"
   expect places(survey_of(wall_log, list: list)) == ["C2/1 2.919 1.470 -0.061"]
 
   longer = "{list}Point,East,North,Height\nD,4,3,1"
