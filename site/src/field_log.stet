@@ -11,8 +11,12 @@ const word_breaks = ascii_set(" \t,;:\"")
 // No total station reaches this many meters.
 const longest_sight = 10_000.0
 
+// What a shot's name says. `F12(1)` is point 1 of the number F12, and any name that isn't written
+// like that is a number with no `index`.
+pub data Label { number: Text, index: Int? = none }
+
 // `sight` runs from the instrument to the point, with north wherever the circle read zero.
-pub data Shot { key line: Size, point: Text, sight: Vector, note: Text = "" }
+pub data Shot { key line: Size, point: Text, label: Label, sight: Vector, note: Text = "" }
 
 // Crews reuse names, so `repeat` counts the earlier setups that had this one.
 pub data SetupId { name: Text, repeat: Int = 0 }
@@ -152,7 +156,7 @@ fn read_entry(text: Str, line: Size, unit: AngleUnit, markers: Markers) -> Entry
   if read_heading(text, markers) is some(heading) { return :heading(heading) }
   cells = cells_of(text, markers)
   if columns.is_ignored(cells) { return :ignored }
-  shot = read_shot(cells, line, unit) catch e {
+  shot = read_shot(cells, line, unit, markers) catch e {
     return :unreadable(Problem { line, message: e.message, points: points_in(cells[0]) })
   }
 
@@ -163,6 +167,20 @@ fn read_entry(text: Str, line: Size, unit: AngleUnit, markers: Markers) -> Entry
   }
 
   :shot(shot)
+}
+
+fn label_of(name: Str, markers: Markers) -> Label {
+  whole = Label { number: name }
+  at = name.bytes.find_last('(') else return whole
+  index = index_in(name[at..]) else return whole
+  number = unicode.trim(name[..at])
+  if number.is_empty() or markers.has(name) { whole } else { Label { number, index } }
+}
+
+// Reads one or two digits in brackets.
+fn index_in(word: Str) -> Int? {
+  digits = try word.strip_prefix("(")?.strip_suffix(")")
+  if digits.size > 2 { none } else { digits.parse_digits(10) }
 }
 
 // Returns the names that an unreadable line's first column may hold. A stray comma, as in
@@ -194,7 +212,7 @@ fn is_aimed_at_marker(cells: [Text], markers: Markers) -> Bool {
 }
 
 // Returns a line's columns. If spaces separate them, and figures follow a marker's name that has
-// spaces too, the name is kept in one piece.
+// spaces too, the name is kept in one piece. So is a point's that has spaces before its bracket.
 fn cells_of(text: Str, markers: Markers) -> List<Text> {
   cells = columns.split(text)
   if columns.separator_of(text) is not none { return cells }
@@ -203,7 +221,16 @@ fn cells_of(text: Str, markers: Markers) -> List<Text> {
     if markers.has(name) and columns.have_digits(cells[count..]) { return [name] + cells[count..] }
   }
 
-  cells
+  closed = without_gap(text) else return cells
+  if is_aimed_at_marker(cells, markers) { cells } else { columns.split(closed) }
+}
+
+// Turns `F12 (1) …` into `F12(1) …`. Returns none if the line doesn't begin with a point's name.
+fn without_gap(text: Str) -> Text? {
+  at = try text.bytes.find('(')
+  (number, rest) = (unicode.trim(text[..at]), text[at..])
+  if unicode.words(number).size > columns.most_words_in_name { return none }
+  if index_in(first_word(rest).0) is none { none } else { "{number}{rest}" }
 }
 
 // Returns the word, and what follows it.
@@ -219,7 +246,7 @@ fn without_breaks(text: Str) -> Str {
   text[text.bytes.skip(0, word_breaks)..last + 1]
 }
 
-fn read_shot(cells: [Text], line: Size, unit: AngleUnit) -> Shot {
+fn read_shot(cells: [Text], line: Size, unit: AngleUnit, markers: Markers) -> Shot {
   if cells[0].is_empty() { fail Unreadable { message: "The point has no name." } }
   horizontal = angle(cells, 1, "horizontal angle", unit)
   zenith = angle(cells, 2, "zenith angle", unit)
@@ -231,7 +258,13 @@ fn read_shot(cells: [Text], line: Size, unit: AngleUnit) -> Shot {
   rod = if (cells.get(4) else "").is_empty() { 0.0 } else { length(cells, 4, "rod height") }
 
   ahead = Vector { north: distance * zenith.sin(), height: distance * zenith.cos() - rod }
-  Shot { line, point: cells[0], sight: ahead.turned(horizontal), note: columns.note(cells, 5) }
+  Shot {
+    line,
+    point: cells[0],
+    label: label_of(cells[0], markers),
+    sight: ahead.turned(horizontal),
+    note: columns.note(cells, 5),
+  }
 }
 
 fn angle(cells: [Text], index: Size, title: Str, unit: AngleUnit) -> F64 {

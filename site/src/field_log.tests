@@ -106,3 +106,49 @@ test "a season of headings with one name is read in good time" {
   setups = read("STN 1,F1,30,120,2.5\n".repeat(4800), :degrees, stations)
   expect setups.size == 4800 and setups[4799].id.label() == "1 (4800)"
 }
+
+fn label_in(line: Str, list: Str = "") -> Label? {
+  read(line, :degrees, markers.read(list))[0].shots.first()?.label
+}
+
+test "a name that ends in one or two digits in brackets is a point, whatever spaces come first" {
+  (digits, index) = each(("1", 1), ("02", 2), ("0", 0), ("99", 99))
+  name = "F12{each("", " ", "   ", "\u{a0}")}({digits})"
+  line = [name, "30", "120", "2.5", "0", "rib (1)"].join(each(" ", "\t", ",", "; "))
+  expect label_in(line) == Label { number: "F12", index }
+  expect read(line, :degrees, stations)[0].shots[0].note == "rib (1)"
+}
+
+test "a point's bracket doesn't count as a word of its name" {
+  number = each("UW 101", "UW 101 a", "#12")
+  expect label_in("{number}{each("", " ")}(3),30,120,2.5") == Label { number, index: 3 }
+}
+
+test "any other name is a number of its own" {
+  name = each(
+    "F1",
+    "F1.2",
+    "F1(2026)",
+    "F1(100)",
+    "F1()",
+    "F1(a)",
+    "F1(-1)",
+    "F1(+1)",
+    "F1(1)a",
+    "F1[1]",
+    "F1(1",
+    "(1)",
+  )
+  expect label_in("{name} 30 120 2.5 0 rib (1)") == Label { number: name }
+}
+
+test "a space before any other bracket still makes a line unreadable" {
+  line = each("F1 (2026) 30 120 2.5", "F1 (1)30 120 2.5 1", "F1 30 (1) 2.5", "N (1) 270 90 3")
+  expect label_in(line, list: "N 2 5 1") is none
+}
+
+test "a marker's name isn't a point, even if it ends in brackets" {
+  name = each("M(1)", "M (1)")
+  expect label_in("{name}{each(" 30 120 2.5", ",30,120,2.5")}", list: "{name},2,5,1")
+    == Label { number: name }
+}
