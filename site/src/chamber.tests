@@ -13,3 +13,9 @@ pub const bad_shot = "N 270 90 3.08\n"
 pub const close_markers = "A 0 3 1\nB 0.5 3 1\nC 0.5 3 2\n"
 pub const close_shots = "SETUP A\nA 0 90 1\nB 26.56505 90 1.11803\nC 26.56505 48.18969 1.5\n"
 pub const far_finds = "F1 135 90 0.70711 1.25\nF2 135 90 0.71 1.25\n"
+
+// A bone from east 2.8, north 1.4 and height -0.15, in C2, down to 3.12, 1.16 and -0.45, in D2.
+pub const femur = "F1(1) 36.8699 90 1 1.15 femur\nF1(2) 36.8699 90 1.4 1.45\n"
+
+// Three points of F5, out of order, with another find and a closing shot among them.
+pub const skull = "F5(3) 306.8699 90 1 1.25 jaw\nF6 30 120 2.5\nf5(1) 323.1301 90 0.5 1.25 skull\nN 270 90 3\nF5(02) 323.1301 90 1 1.28 skull\n"

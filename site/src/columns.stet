@@ -3,7 +3,7 @@ import csv
 import unicode
 
 // Something on a line that couldn't be read. Lines count from 1. In the log, `points` has the names
-// that the line may be a shot to.
+// that the line may be a shot to, without any point's brackets.
 pub data Problem { key line: Size, message: Text, points: List<Text> = [] }
 
 // The failure of every function that reads a line.

@@ -18,6 +18,9 @@ pub data Label { number: Text, index: Int? = none }
 // `sight` runs from the instrument to the point, with north wherever the circle read zero.
 pub data Shot { key line: Size, point: Text, label: Label, sight: Vector, note: Text = "" }
 
+// A find that has no brackets is its own point 1.
+pub fn Shot.point_number(self) -> Int { @label.index else 1 }
+
 // Crews reuse names, so `repeat` counts the earlier setups that had this one.
 pub data SetupId { name: Text, repeat: Int = 0 }
 
@@ -146,7 +149,8 @@ fn read_entry(text: Str, line: Size, unit: AngleUnit, markers: Markers) -> Entry
   }
 
   claim if result is :unreadable(problem) {
-    problem.line == line and problem.points.has(cells_of(text, markers)[0])
+    problem.line == line
+      and problem.points.has(label_of(cells_of(text, markers)[0], markers).number)
   }
 
   // A reading to a marker is never lost as a heading.
@@ -157,13 +161,14 @@ fn read_entry(text: Str, line: Size, unit: AngleUnit, markers: Markers) -> Entry
   cells = cells_of(text, markers)
   if columns.is_ignored(cells) { return :ignored }
   shot = read_shot(cells, line, unit, markers) catch e {
-    return :unreadable(Problem { line, message: e.message, points: points_in(cells[0]) })
+    points = points_in(cells[0]).map(name => label_of(name, markers).number)
+    return :unreadable(Problem { line, message: e.message, points })
   }
 
   // It can't be checked, and may be the very shot that would fail the setup.
   if markers.is_in_doubt(shot.point) {
     message = "The marker list has a mistake in the line for {shot.point}."
-    return :unreadable(Problem { line, message, points: [shot.point] })
+    return :unreadable(Problem { line, message, points: [shot.label.number] })
   }
 
   :shot(shot)

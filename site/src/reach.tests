@@ -42,7 +42,7 @@ test "a find that's exactly at the limit is released, at every reach and far fro
   log = "{shots}F1 45 90 {limit} 1\nF2 45 90 {limit + 0.0001} 1"
   grid = Grid { west: origin, square_size: 100 }
   outcome = Project { markers, log, grid, limits: Limits { reach } }.outcomes()[0]
-  expect outcome.finds[0].is_released() and outcome.finds[1].fate is :beyond_reach(_, _)
+  expect outcome.finds[0].is_released() and outcome.finds[1].fate is :beyond_reach(_, _, _)
 }
 
 // The model works in whole tenths of a meter, and compares squares, so it needs no rounding.

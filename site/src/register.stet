@@ -2,6 +2,7 @@
 import csv
 import fields
 import ./checks { Check }
+import ./field_log { Shot }
 import ./grid { Grid }
 import ./space { Meters, Millimeters, Position }
 import ./survey { Find, Outcome }
@@ -36,7 +37,8 @@ pub fn entries(outcomes: [Outcome], grid: Grid) -> List<Entry> {
   // The rows are the released finds, each once and in the log's order.
   claim are_rows_for(result, released_finds(outcomes), grid)
 
-  // A row is marked unclosed exactly when no used marker shot follows its find in its own setup.
+  // A row is marked unclosed exactly when no used marker shot follows one of its points in its own
+  // setup.
   claim identical(result.map(row => row.is_unclosed), outcomes.flat_map(unclosed_marks))
 
   var rows = List<Entry>()
@@ -61,8 +63,8 @@ pub spec fn released_finds(outcomes: [Outcome]) -> [Find] {
 }
 
 pub spec fn unclosed_marks(outcome: Outcome) -> [Bool] {
-  outcome.finds.filter(find => find.is_released()).map(find => every shot in outcome.check.shots {
-    not shot.is_used or shot.line <= find.shot.line
+  outcome.finds.filter(find => find.is_released()).map(find => any point in find.group.points {
+    every shot in outcome.check.shots { not shot.is_used or shot.line <= point.line }
   })
 }
 
@@ -71,8 +73,8 @@ pub spec fn are_rows_for(rows: [Entry], finds: [Find], grid: Grid) -> Bool {
 }
 
 pub spec fn Entry.records(self, find: Find, grid: Grid) -> Bool {
-  :released(at, cell) = find.fate else return false
-  (@find, @line, @note) == (find.shot.point, find.shot.line, find.shot.note)
+  :released(at, cell, _) = find.fate else return false
+  (@find, @line, @note) == (find.group.first.label.number, find.group.first.line, find.group.note())
     and @square == cell.square_name()
     and @layer == cell.layer + 1
     and @at == at
@@ -86,8 +88,8 @@ pub fn held(outcomes: [Outcome], grid: Grid) -> List<Held> {
     result.map(row => (row.line, row.find)),
     outcomes.flat_map(
       outcome => outcome.finds
-        .filter(find => find.fate is not :released(_, _))
-        .map(find => (find.shot.line, find.shot.point))
+        .filter(find => find.fate is not :released(_, _, _))
+        .map(find => (find.group.first.line, find.group.first.label.number))
     ),
   )
 
@@ -102,7 +104,7 @@ pub fn strays(outcomes: [Outcome]) -> List<Stray> {
 
 fn stray_for(find: Find) -> Stray? {
   :outside_grid(at) = find.fate else return none
-  Stray { line: find.shot.line, find: find.shot.point, at }
+  Stray { line: find.group.first.line, find: find.group.name(), at }
 }
 
 fn entry_for(find: Find, check: Check, grid: Grid) -> Entry? {
@@ -111,11 +113,11 @@ fn entry_for(find: Find, check: Check, grid: Grid) -> Entry? {
     entry.records(find, grid) and check.worst_miss() == entry.setup_miss
   }
 
-  :released(at, cell) = find.fate else return none
+  :released(at, cell, _) = find.fate else return none
   setup_miss = check.worst_miss() else panic("an accepted setup has been fitted")
   Entry {
-    line: find.shot.line,
-    find: find.shot.point,
+    line: find.group.first.line,
+    find: find.group.name(),
     square: cell.square_name(),
     layer: cell.layer_number(),
     at,
@@ -123,7 +125,7 @@ fn entry_for(find: Find, check: Check, grid: Grid) -> Entry? {
     setup: find.setup.label(),
     setup_miss,
     is_near_edge: Millimeters(grid.clearance(at).units) <= setup_miss,
-    note: find.shot.note,
+    note: find.group.note(),
     is_unclosed: find.is_unclosed(check),
   }
 }
@@ -132,24 +134,38 @@ fn held_for(find: Find, check: Check, grid: Grid) -> Held? {
   claim (result is none) == find.is_released()
 
   reason = match find.fate {
-    :released(_, _) => return none
+    :released(_, _, _) => return none
     :setup_held => "Its setup has {check.verdict.label.lower_ascii()}"
     :repeated_name => "Its number is in the log more than once"
-    :on_marker(name) => "It lands on marker {name}, so its name may be mistyped"
+    :misnumbered => misnumbering(find.group.points)
+    :on_marker(name, index) => {
+      subject = index.map(point => "Point {point}") else "It"
+      "{subject} lands on marker {name}, so its name may be mistyped"
+    }
     :outside_grid(at) => "It's {side_of(grid, at)}, at E {at.east}, N {at.north}, H {at.height}"
-    :beyond_reach(distance, allowed) => too_far(distance, allowed)
+    :beyond_reach(distance, allowed, index) => too_far(distance, allowed, index)
   }
 
-  Held { line: find.shot.line, find: find.shot.point, setup: find.setup.label(), reason }
+  Held { line: find.group.first.line, find: find.group.name(), setup: find.setup.label(), reason }
 }
 
-fn too_far(distance: Millimeters, allowed: Millimeters) -> Text {
+fn misnumbering(points: [Shot]) -> Text {
+  numbers = points.map(point => "{point.point_number()}").join(", ")
+  if points.size == 1 {
+    "Its only point is numbered {numbers}, and brackets are for two or more"
+  } else {
+    "Its points are numbered {numbers}, and not 1, 2 and so on without a gap"
+  }
+}
+
+fn too_far(distance: Millimeters, allowed: Millimeters, index: Int?) -> Text {
   (far, limit) = (F64(distance) / 1000.0, F64(allowed) / 1000.0)
   var figures = ("{space.to_meters(far)}", "{space.to_meters(limit)}")
 
   // It's judged to 0.1 mm, so whole millimeters may not show the difference.
   if figures.0 == figures.1 { figures = (far.to_fixed(4), limit.to_fixed(4)) }
-  "It's {figures.0} m from its setup's nearest marker, where {figures.1} m is allowed"
+  subject = index.map(point => "Point {point} is") else "It's"
+  "{subject} {figures.0} m from its setup's nearest marker, where {figures.1} m is allowed"
 }
 
 fn side_of(grid: Grid, at: Position) -> Str {

@@ -41,6 +41,35 @@ pub fn Vector.rounded(self) -> Position {
   Position { east: to_meters(@east), north: to_meters(@north), height: to_meters(@height) }
 }
 
+pub fn mean(positions: [Position]) -> Position {
+  require not positions.is_empty()
+  claim result.is_mean_of(positions)
+
+  Position {
+    east: share(positions.sum(at => at.east.units), positions.size),
+    north: share(positions.sum(at => at.north.units), positions.size),
+    height: share(positions.sum(at => at.height.units), positions.size),
+  }
+}
+
+fn share(millimeters: Int, count: Size) -> Meters {
+  require count > 0
+  claim is_nearest_share(result, millimeters, count)
+
+  Meters.units((2 * millimeters + count).floor_div(2 * count))
+}
+
+// It's their mean, to the nearest millimeter, and with a half going up.
+pub spec fn Position.is_mean_of(self, positions: [Position]) -> Bool {
+  is_nearest_share(@east, positions.sum(at => at.east.units), positions.size)
+    and is_nearest_share(@north, positions.sum(at => at.north.units), positions.size)
+    and is_nearest_share(@height, positions.sum(at => at.height.units), positions.size)
+}
+
+pub spec fn is_nearest_share(mean: Meters, millimeters: Int, count: Int) -> Bool {
+  -count <= 2 * (millimeters - mean.units * count) < count
+}
+
 // Rounds to the nearest millimeter. A half goes up, on both sides of zero.
 pub fn to_meters(meters: F64) -> Meters {
   Meters.units((micrometers(meters) + 500).floor_div(1000))

@@ -2,7 +2,9 @@
 import unicode
 import ./checks { Check, Limits, ShotId }
 import ./field_log { Setup, SetupId, Shot }
+import ./fit { Pose }
 import ./grid { Cell, Grid }
+import ./groups { Group }
 import ./markers { Marker, Markers }
 import ./reach { Zone }
 import ./space { Millimeters, Position, Vector }
@@ -13,21 +15,27 @@ const on_marker_within: Millimeters = 20
 // All that has been read and chosen, apart from the exclusions.
 pub data Survey { setups: List<Setup>, markers: Markers, limits: Limits, grid: Grid }
 
+// `index` is that of the point at fault, and is none if the find has no brackets.
 pub type Fate =
-  | released(at: Position, cell: Cell)
+  | released(at: Position, cell: Cell, points: List<Position>)
   | setup_held
+  | on_marker(name: Text, index: Int?)
   | repeated_name
-  | on_marker(name: Text)
+  | misnumbered
   | outside_grid(at: Position)
-  | beyond_reach(distance: Millimeters, allowed: Millimeters)
+  | beyond_reach(distance: Millimeters, allowed: Millimeters, index: Int?)
 
-pub data Find { shot: Shot, setup: SetupId, fate: Fate }
+pub data Find { group: Group, setup: SetupId, fate: Fate }
 
-pub fn Find.is_released(self) -> Bool { @fate is :released(_, _) }
+pub fn Find.is_released(self) -> Bool { @fate is :released(_, _, _) }
 
-// Whether it's released with no later marker shot to show that the instrument hadn't moved.
+// Whether it's released with a point that has no later marker shot to show that the instrument
+// hadn't moved.
 pub fn Find.is_unclosed(self, check: Check) -> Bool {
-  @is_released() and not check.shots.any(shot => shot.is_used and shot.line > @shot.line)
+  @is_released()
+    and @group.points.any(
+      point => not check.shots.any(shot => shot.is_used and shot.line > point.line)
+    )
 }
 
 // What came of one setup.
@@ -58,40 +66,42 @@ pub fn Survey.convert(self, excluded: [ShotId]) -> List<Outcome> {
   // A released find lies in its own square and layer, and in no other.
   claim every outcome in result {
     every find in outcome.finds {
-      if find.fate is :released(at, own) {
+      if find.fate is :released(at, own, _) {
         every cell: Cell { @grid.holds(cell, at) == (cell == own) }
       }
     }
   }
 
-  // Every shot that isn't to a marker is accounted for, once.
+  // The finds are gathered from all of the setup's shots that aren't to a marker.
   claim every outcome in result {
     identical(
-      outcome.finds.map(find => find.shot),
-      outcome.check.setup.shots.filter(shot => not @markers.has(shot.point)),
+      outcome.finds.map(find => find.group),
+      groups.gather(outcome.check.setup.shots.filter(shot => not @markers.has(shot.point))),
     )
   }
 
-  // No find is released under a number that another line has too, whether or not it can be read.
+  // No find is released if a line besides its own points has its number, whether or not it can be
+  // read.
   claim every outcome in result {
     every find in outcome.finds {
-      not find.is_released() or @times_logged(unicode.name_key(find.shot.point)) <= 1
+      not find.is_released()
+        or @times_logged(unicode.name_key(find.group.name())) <= find.group.points.size
     }
   }
 
   // A good find is released, at its fitted position. Any other is held for a reason that's true.
   claim every outcome in result {
-    every find in outcome.finds { @is_deserved(find.fate, find.shot, outcome.check) }
+    every find in outcome.finds { @is_deserved(find.fate, find.group, outcome.check) }
   }
 
-  repeated = repeats_in(@point_names())
+  uses = tally(@point_names())
   checked = checks.check_setups(@setups, @markers, @limits, excluded)
-  prove @repeats_just(repeated)
+  prove @is_counted_in(uses)
   prove every check in checked { (check.verdict == :accepted) == check.meets(@limits) }
-  outcomes = checked.map(check => Outcome { check, finds: @finds_of(check, repeated) })
+  outcomes = checked.map(check => Outcome { check, finds: @finds_of(check, uses) })
   prove every index, outcome in outcomes {
     identical(outcome.check, checked[index])
-      and identical(outcome.finds, @finds_of(outcome.check, repeated))
+      and identical(outcome.finds, @finds_of(outcome.check, uses))
   }
 
   prove every outcome in outcomes {
@@ -99,41 +109,79 @@ pub fn Survey.convert(self, excluded: [ShotId]) -> List<Outcome> {
   }
 
   prove every outcome in outcomes {
-    every find in @finds_of(outcome.check, repeated) {
-      @is_deserved(find.fate, find.shot, outcome.check)
+    every find in @finds_of(outcome.check, uses) {
+      @is_deserved(find.fate, find.group, outcome.check)
     }
   }
 
   outcomes
 }
 
-pub spec fn Survey.is_deserved(self, fate: Fate, shot: Shot, check: Check) -> Bool {
+// Each reason is named only if none before it applies.
+pub spec fn Survey.is_deserved(self, fate: Fate, group: Group, check: Check) -> Bool {
   if not check.meets(@limits) { return fate is :setup_held }
-  exact = check.pose?.place(shot.sight) else return false
+  pose = check.pose else return false
+  used = checks.markers_used_by(check, @markers)
+  rounded = group.points.map(point => pose.place(point.sight).rounded())
   match fate {
-    :released(at, cell) => at == exact.rounded()
+    :released(at, cell, points) => @is_well_logged(group, pose)
+      and identical(points, rounded)
+      and at.is_mean_of(rounded)
       and @grid.holds(cell, at)
-      and @has_clear_name(shot, exact)
-      and reach.covers(checks.markers_used_by(check, @markers), @limits.reach, exact)
+      and @are_in_reach(group.points, pose, used)
     :setup_held => false
-    :repeated_name => @times_logged(unicode.name_key(shot.point)) > 1
-    :on_marker(name) => any marker in @markers.usable() {
-      marker.name == name and is_on(marker, exact)
+    :on_marker(name, index) => any at, point in group.points {
+      point.label.index == index
+        and @miss_markers(group.points[..at], pose)
+        and any marker in @markers.usable() {
+          marker.name == name and is_on(marker, pose.place(point.sight))
+        }
     }
-    :outside_grid(at) => at == exact.rounded() and every cell: Cell { not @grid.holds(cell, at) }
-    // This is named only if there's no other reason.
-    :beyond_reach(distance, allowed) => distance > allowed
-      and reach.is_nearest(distance, checks.markers_used_by(check, @markers), exact)
-      and reach.is_allowance(allowed, checks.markers_used_by(check, @markers), @limits.reach)
-      and @has_clear_name(shot, exact)
-      and any cell: Cell { @grid.holds(cell, exact.rounded()) }
+    :repeated_name => @miss_markers(group.points, pose) and @is_repeated(group)
+    :misnumbered =>
+      @miss_markers(group.points, pose) and not @is_repeated(group) and not has_no_gap(group)
+    :outside_grid(at) => @is_well_logged(group, pose)
+      and at.is_mean_of(rounded)
+      and every cell: Cell { not @grid.holds(cell, at) }
+    :beyond_reach(distance, allowed, index) => @is_well_logged(group, pose)
+      and space.mean(rounded).is_mean_of(rounded)
+      and (any cell: Cell { @grid.holds(cell, space.mean(rounded)) })
+      and distance > allowed
+      and reach.is_allowance(allowed, used, @limits.reach)
+      and any at, point in group.points {
+        point.label.index == index
+          and @are_in_reach(group.points[..at], pose, used)
+          and reach.is_nearest(distance, used, pose.place(point.sight))
+      }
   }
 }
 
-// No other line has its number, and it isn't a marker under a mistyped name.
-spec fn Survey.has_clear_name(self, shot: Shot, exact: Vector) -> Bool {
-  @times_logged(unicode.name_key(shot.point)) <= 1
-    and every marker in @markers.usable() { not is_on(marker, exact) }
+spec fn Survey.is_well_logged(self, group: Group, pose: Pose) -> Bool {
+  @miss_markers(group.points, pose) and not @is_repeated(group) and has_no_gap(group)
+}
+
+// None of them is a marker under a mistyped name.
+spec fn Survey.miss_markers(self, points: [Shot], pose: Pose) -> Bool {
+  every point in points {
+    every marker in @markers.usable() { not is_on(marker, pose.place(point.sight)) }
+  }
+}
+
+// Another line has its number, or it has one point twice.
+spec fn Survey.is_repeated(self, group: Group) -> Bool {
+  @times_logged(unicode.name_key(group.first.label.number)) > group.points.size
+    or any point in group.points {
+      group.points.count(other => other.label.index == point.label.index) > 1
+    }
+}
+
+spec fn has_no_gap(group: Group) -> Bool {
+  group.first.label.index is none
+    or (group.points.size >= 2 and every at, point in group.points { point.label.index == at + 1 })
+}
+
+spec fn Survey.are_in_reach(self, points: [Shot], pose: Pose, used: [Marker]) -> Bool {
+  every point in points { reach.covers(used, @limits.reach, pose.place(point.sight)) }
 }
 
 pub spec fn Survey.times_logged(self, name_key: Text) -> Int {
@@ -141,78 +189,82 @@ pub spec fn Survey.times_logged(self, name_key: Text) -> Int {
 }
 
 pub spec fn times_logged_in(setup: Setup, name_key: Text) -> Int {
-  setup.shots.count(shot => unicode.name_key(shot.point) == name_key)
+  setup.shots.count(shot => unicode.name_key(shot.label.number) == name_key)
     + setup.problems
       .flat_map(problem => problem.points)
       .count(point => unicode.name_key(point) == name_key)
 }
 
-spec fn Survey.repeats_just(self, names: Set<Text>) -> Bool {
-  every name: Text { names.has(name) == (@times_logged(name) > 1) }
+spec fn Survey.is_counted_in(self, uses: Map<Text, Int>) -> Bool {
+  every name: Text { (uses.get(name) else 0) == @times_logged(name) }
 }
 
 spec fn is_on(marker: Marker, point: Vector) -> Bool {
   space.to_millimeters(marker.at.minus(point).length()) <= 20
 }
 
-fn Survey.finds_of(self, check: Check, repeated: Set<Text>) -> List<Find> {
+fn Survey.finds_of(self, check: Check, uses: Map<Text, Int>) -> List<Find> {
   claim every find in result { find.setup == check.setup.id }
   claim identical(
-    result.map(find => find.shot),
-    check.setup.shots.filter(shot => not @markers.has(shot.point)),
+    result.map(find => find.group),
+    groups.gather(check.setup.shots.filter(shot => not @markers.has(shot.point))),
   )
 
   claim every find in result {
-    if find.fate is :released(at, own) {
+    if find.fate is :released(at, own, _) {
       every cell: Cell { @grid.holds(cell, at) == (cell == own) }
     }
   }
 
-  claim if @repeats_just(repeated) and (check.verdict == :accepted) == check.meets(@limits) {
-    every find in result { @is_deserved(find.fate, find.shot, check) }
-  }
-
-  claim every find in result {
-    not find.is_released() or not repeated.has(unicode.name_key(find.shot.point))
+  claim if @is_counted_in(uses) and (check.verdict == :accepted) == check.meets(@limits) {
+    every find in result { @is_deserved(find.fate, find.group, check) }
   }
 
   shots = check.setup.shots.filter(shot => not @markers.has(shot.point))
   zone = reach.zone_of(check.markers_used(@markers), @limits.reach)
-  shots.map(shot => Find {
-    shot,
-    setup: check.setup.id,
-    fate: @fate_of(shot, check, zone, repeated),
-  })
+  groups.gather(shots)
+    .map(group => Find { group, setup: check.setup.id, fate: @fate_of(group, check, zone, uses) })
 }
 
-fn Survey.fate_of(self, shot: Shot, check: Check, zone: Zone, repeated: Set<Text>) -> Fate {
+fn Survey.fate_of(self, group: Group, check: Check, zone: Zone, uses: Map<Text, Int>) -> Fate {
   proved require identical(zone.markers, checks.markers_used_by(check, @markers))
   proved require zone.markers.is_empty()
     or reach.is_allowance(zone.allowed, zone.markers, @limits.reach)
-  claim if @repeats_just(repeated) and (check.verdict == :accepted) == check.meets(@limits) {
-    @is_deserved(result, shot, check)
+  claim if @is_counted_in(uses) and (check.verdict == :accepted) == check.meets(@limits) {
+    @is_deserved(result, group, check)
   }
 
-  claim result is not :released(_, _) or not repeated.has(unicode.name_key(shot.point))
-  claim if result is :released(at, own) {
+  claim if result is :released(at, own, _) {
     every cell: Cell { @grid.holds(cell, at) == (cell == own) }
   }
 
-  claim if result is :released(at, _) { check.pose?.place(shot.sight).rounded() == at }
   claim if result is :outside_grid(at) {
     every cell: Cell { not @grid.holds(cell, at) }
   }
 
   (:accepted, some(pose)) = (check.verdict, check.pose) else return :setup_held
-  exact = pose.place(shot.sight)
-  if @marker_near(exact) is some(name) { return :on_marker(name) }
-  if repeated.has(unicode.name_key(shot.point)) { return :repeated_name }
+  for point in group.points {
+    if @marker_near(pose.place(point.sight)) is some(name) {
+      return :on_marker(name, point.label.index)
+    }
+  }
+
+  times_logged = uses.get(unicode.name_key(group.name())) else 0
+  if times_logged > group.points.size or group.repeats_a_point() { return :repeated_name }
+  if not group.is_well_numbered() { return :misnumbered }
 
   // The cell comes from the rounded position, so that it agrees with the register's figures.
-  at = exact.rounded()
+  points = group.points.map(point => pose.place(point.sight).rounded())
+  at = space.mean(points)
   cell = @grid.locate(at) else return :outside_grid(at)
-  distance = zone.distance_to(exact)
-  if distance > zone.allowed { :beyond_reach(distance, zone.allowed) } else { :released(at, cell) }
+  for point in group.points {
+    distance = zone.distance_to(pose.place(point.sight))
+    if distance > zone.allowed {
+      return :beyond_reach(distance, zone.allowed, point.label.index)
+    }
+  }
+
+  :released(at, cell, points)
 }
 
 fn Survey.marker_near(self, point: Vector) -> Text? {
@@ -238,26 +290,19 @@ fn point_names_in(setup: Setup) -> List<Text> {
   }
 
   unread = setup.problems.flat_map(problem => problem.points)
-  setup.shots.map(shot => unicode.name_key(shot.point))
+  setup.shots.map(shot => unicode.name_key(shot.label.number))
     + unread.map(point => unicode.name_key(point))
 }
 
-fn repeats_in(names: [Text]) -> Set<Text> {
+fn tally(names: [Text]) -> Map<Text, Int> {
   claim every wanted: Text {
-    result.has(wanted) == (names.count(name => name == wanted) > 1)
+    (result.get(wanted) else 0) == names.count(name => name == wanted)
   }
 
-  var seen = Set<Text>(), repeated = Set<Text>()
-  for index, name in names {
-    invariant every wanted: Text {
-      times = names[..index].count(other => other == wanted)
-      seen.has(wanted) == (times > 0) and repeated.has(wanted) == (times > 1)
-    }
+  var counts = Map<Text, Int>()
+  for name in names { counts.get_or_insert(name, 0) += 1 }
 
-    if not seen.add(name) { repeated.add(name) }
-  }
-
-  repeated
+  counts
 }
 
 // Excluding a marker shot, or putting it back, changes nothing about any other setup in the log.

@@ -8,22 +8,23 @@ fn survey_of(log: Str, list: Str = wall_markers) -> Survey {
 fn fates(log: Str, excluded: [ShotId] = []) -> List<Text> {
   survey_of(log).convert(excluded).flat_map(outcome => outcome.finds).map(find => {
     fate = match find.fate {
-      :released(_, cell) => "{cell.square_name()}/{cell.layer_number()}"
+      :released(_, cell, _) => "{cell.square_name()}/{cell.layer_number()}"
       :setup_held => "held"
       :repeated_name => "repeated"
-      :on_marker(name) => "on {name}"
+      :misnumbered => "misnumbered"
+      :on_marker(name, _) => "on {name}"
       :outside_grid(_) => "outside"
-      :beyond_reach(_, _) => "too far"
+      :beyond_reach(_, _, _) => "too far"
     }
 
-    "{find.shot.point} {fate}"
+    "{find.group.name()} {fate}"
   })
 }
 
 test "a find is placed from its setup" {
   find = survey_of(good_shots + "F1 30 120 2.5").convert([])[0].finds[0]
   at = Position { east: 3.875, north: 0.917, height: -0.25 }
-  expect find.fate == :released(at, Cell { column: 3, row: 0, layer: 2 })
+  expect find.fate == :released(at, Cell { column: 3, row: 0, layer: 2 }, [at])
 }
 
 test "only the setups that pass release their finds" {
@@ -87,7 +88,7 @@ test "an exclusion outlasts a new setup above its own, even one with the same na
 test "a slip in the marker list doesn't release a setup that has a bad shot" {
   list = wall_markers.replace("N 2 5 1", each("N 2 5 1\nN 2 5 1", "N 2 5 l", "N 2,0 5 1"))
   outcome = survey_of("{good_shots}F1 30 120 2.5\n{bad_shot}", list: list).convert([])[0]
-  expect outcome.finds.map(find => (find.shot.point, find.fate)) == [("F1", :setup_held)]
+  expect outcome.finds.map(find => (find.group.name(), find.fate)) == [("F1", :setup_held)]
 }
 
 test "a slip after a marker's name holds the setups that use that marker, and no other" {
@@ -115,7 +116,7 @@ test "the limits on distances fall in the same place, wherever the site's origin
   log = "A 0 90 1\nB 0 90 {apart + 1}\nC 0 90 1 -1\nF1 0 90 {beyond + 1}"
   fate = survey_of(log, list: list).convert([])[0].finds[0].fate
   expect (fate is :setup_held) == (apart < 0.5)
-  expect (fate is :on_marker(_)) == (apart == 0.5 and beyond == 0.02)
+  expect (fate is :on_marker(_, _)) == (apart == 0.5 and beyond == 0.02)
 }
 
 const along_wall = "A,3,1,1\nB,3,2,1\nC,3,3,1\n"
@@ -123,7 +124,7 @@ const wall_log = "SETUP A\nA 315 90 1.4142\nB 0 90 1\nC 45 90 1.4142\nF1 120 135
 
 fn places(survey: Survey) -> List<Text> {
   survey.convert([]).flat_map(outcome => outcome.finds).filter_map(find => {
-    :released(at, cell) = find.fate else return none
+    :released(at, cell, _) = find.fate else return none
     some("{cell.square_name()}/{cell.layer_number()} {at.east} {at.north} {at.height}")
   })
 }
