@@ -1,11 +1,14 @@
 // The last stage, which lists the finds that are released and those that are held back.
 import csv
 import fields
+import ./axis { Axis }
 import ./checks { Check }
 import ./field_log { Shot }
 import ./grid { Grid }
 import ./space { Meters, Millimeters, Position }
 import ./survey { Find, Outcome }
+
+pub data Point { number: Int, at: Position, line: Size }
 
 pub data Entry {
   key line: Size,
@@ -20,6 +23,10 @@ pub data Entry {
   is_near_edge: Bool,
   note: Text,
   is_unclosed: Bool,
+  points: List<Point>,
+  axis: Axis?,
+  // One of its points is in another square or layer, or outside the grid.
+  spans: Bool,
 }
 
 pub Entry is fields.Fields
@@ -73,13 +80,22 @@ pub spec fn are_rows_for(rows: [Entry], finds: [Find], grid: Grid) -> Bool {
 }
 
 pub spec fn Entry.records(self, find: Find, grid: Grid) -> Bool {
-  :released(at, cell, _) = find.fate else return false
+  :released(at, cell, positions) = find.fate else return false
   (@find, @line, @note) == (find.group.first.label.number, find.group.first.line, find.group.note())
     and @square == cell.square_name()
     and @layer == cell.layer + 1
     and @at == at
     and @depth == grid.datum - at.height
     and @setup == find.setup.label()
+    and are_points_of(@points, find.group.points, positions)
+    and @axis == axis.of(positions)
+    and @spans == any position in positions { not grid.holds(cell, position) }
+}
+
+pub spec fn are_points_of(points: [Point], shots: [Shot], positions: [Position]) -> Bool {
+  points.size == shots.size <= positions.size and every at, point in points {
+    point == Point { number: shots[at].point_number(), at: positions[at], line: shots[at].line }
+  }
 }
 
 pub fn held(outcomes: [Outcome], grid: Grid) -> List<Held> {
@@ -113,7 +129,8 @@ fn entry_for(find: Find, check: Check, grid: Grid) -> Entry? {
     entry.records(find, grid) and check.worst_miss() == entry.setup_miss
   }
 
-  :released(at, cell, _) = find.fate else return none
+  :released(at, cell, positions) = find.fate else return none
+  shots = find.group.points
   setup_miss = check.worst_miss() else panic("an accepted setup has been fitted")
   Entry {
     line: find.group.first.line,
@@ -127,6 +144,13 @@ fn entry_for(find: Find, check: Check, grid: Grid) -> Entry? {
     is_near_edge: Millimeters(grid.clearance(at).units) <= setup_miss,
     note: find.group.note(),
     is_unclosed: find.is_unclosed(check),
+    points: List.filled_by(shots.size, index => Point {
+      number: shots[index].point_number(),
+      at: positions[index],
+      line: shots[index].line,
+    }),
+    axis: axis.of(positions),
+    spans: positions.any(position => grid.locate(position) != cell),
   }
 }
 
@@ -178,7 +202,8 @@ fn side_of(grid: Grid, at: Position) -> Str {
 
 const csv_header: List<Text> = [
   "find", "square", "layer", "east_m", "north_m", "height_m", "depth_m", "setup",
-  "setup_worst_miss_mm", "near_edge", "log_line", "note", "unclosed",
+  "setup_worst_miss_mm", "near_edge", "log_line", "note", "unclosed", "points", "length_m",
+  "bearing_deg", "plunge_deg", "spans",
 ]
 
 pub fn to_csv(register: [Entry]) -> Text {
@@ -199,6 +224,11 @@ pub fn to_csv(register: [Entry]) -> Text {
       "{entry.line}",
       entry.note,
       if entry.is_unclosed { "yes" } else { "no" },
+      "{entry.points.size}",
+      entry.axis.map(it => "{it.length}") else "",
+      (entry.axis?.bearing).map(bearing => "{bearing}") else "",
+      (entry.axis?.plunge).map(plunge => "{plunge}") else "",
+      if entry.spans { "yes" } else { "no" },
     ])
   }
 

@@ -1,4 +1,4 @@
-import ./chamber { good_shots, wall_markers }
+import ./chamber { close_markers, close_shots, femur, good_shots, skull, wall_markers }
 import ./project { Project }
 
 const trench = Grid { datum: 0.5 }
@@ -11,9 +11,9 @@ test "the file has a row for each released find, and for no other" {
   log = "SETUP A\n{good_shots}F1 30 120 2.5 0 rib, left\nF2 0 90 1 1.3 =1+1\nSETUP B\nF3 30 120 2"
   rows = csv.rows(to_csv(entries(outcomes_of(log), trench)), ',')
   expect rows.map(row => row.join("|")) == [
-    "find|square|layer|east_m|north_m|height_m|depth_m|setup|setup_worst_miss_mm|near_edge|log_line|note|unclosed",
-    "F1|D1|8|3.875|0.917|-0.250|0.750|A|0.0|no|5|rib, left|yes",
-    "F2|D3|9|3.000|2.000|-0.300|0.800|A|0.0|yes|6|'=1+1|yes",
+    "find|square|layer|east_m|north_m|height_m|depth_m|setup|setup_worst_miss_mm|near_edge|log_line|note|unclosed|points|length_m|bearing_deg|plunge_deg|spans",
+    "F1|D1|8|3.875|0.917|-0.250|0.750|A|0.0|no|5|rib, left|yes|1||||no",
+    "F2|D3|9|3.000|2.000|-0.300|0.800|A|0.0|yes|6|'=1+1|yes|1||||no",
   ]
 }
 
@@ -41,4 +41,70 @@ test "each held find says why" {
       "Its number is in the log more than once",
       "Its setup has too few markers",
     ]
+}
+
+fn entries_of(finds: Str) -> List<Entry> {
+  entries(
+    Project { markers: wall_markers, log: "SETUP A\n{good_shots}{finds}" }.outcomes(),
+    Grid {},
+  )
+}
+
+fn rows_of(file: Str) -> List<Text> { csv.rows(file, ',')[1..].map(row => row.join(",")) }
+
+fn lie_of(entry: Entry) -> Text {
+  row = csv.rows(to_csv([entry]), ',')[1]
+  (row[..6] + row[14..]).join(",")
+}
+
+test "a long bone has one row, whichever end is shot first or numbered first" {
+  log = each(
+    femur,
+    femur.lines().reversed().join("\n"),
+    "F1(2) 36.8699 90 1 1.15 femur\nF1(1) 36.8699 90 1.4 1.45",
+  )
+  expect rows_of(to_csv(entries_of(log)))
+    == ["F1,C2,4,2.960,1.280,-0.300,0.300,A,0.0,yes,5,femur,yes,2,0.500,126.9,36.9,yes"]
+}
+
+test "a bone that dips the other way has the opposite bearing" {
+  expect entries_of("F1(1) 36.8699 90 1 1.45 femur\nF1(2) 36.8699 90 1.4 1.15").map(lie_of)
+    == ["F1,C2,4,2.960,1.280,-0.300,0.500,306.9,36.9,yes"]
+}
+
+test "a level, an upright and a tiny find give just what applies" {
+  level = "F2(1) 323.1301 90 1.5 1.25\nF2(2) 323.1301 90 1.3 1.25\n"
+  upright = "F3(1) 36.8699 90 2 1.21\nF3(2) 36.8699 90 2 1.261\n"
+  tiny = "F4(1) 36.8699 90 2 1.21\nF4(2) 36.8699 90 2 1.229\n"
+  expect entries_of(level + upright + tiny).map(lie_of) == [
+    "F2,D3,3,3.120,2.840,-0.250,0.200,53.1,0.0,no",
+    "F3,D1,3,3.600,0.800,-0.235,0.051,,90.0,no",
+    "F4,D1,3,3.600,0.800,-0.219,0.019,,,no",
+  ]
+  expect entries_of(tiny.replace("1.229", "1.23")).map(lie_of)
+    == ["F4,D1,3,3.600,0.800,-0.220,0.020,,90.0,no"]
+}
+
+test "a skull's row comes where its first shot does" {
+  expect rows_of(to_csv(entries_of(skull))) == [
+    "F5,C3,3,2.600,2.567,-0.260,0.260,A,0.0,no,5,skull; jaw,yes,3,0.539,21.8,0.0,no",
+    "F6,D1,3,3.875,0.917,-0.250,0.250,A,0.0,no,6,,no,1,,,,no",
+  ]
+}
+
+test "a find spans if a point is outside the grid, or only in another square or layer" {
+  expect entries_of("F7(1) 323.1301 90 3 1.25\nF7(2) 323.1301 90 3.5 1.25").map(lie_of)
+    == ["F7,E4,3,4.600,3.950,-0.250,0.500,53.1,0.0,yes"]
+  log = "{close_shots}F1(1) 90 90 0.3 1.25\nF1(2) 135 90 0.70711 1.25"
+  expect entries(Project { markers: close_markers, log }.outcomes(), Grid {}).map(lie_of)
+    == ["F1,A2,3,0.400,1.750,-0.250,0.539,158.2,0.0,yes"]
+  expect ["1.299", "1.3"].map(rod => entries_of("F1(1) 30 90 1 1.2\nF1(2) 30 90 1 {rod}")[0].spans)
+    == [false, true]
+}
+
+test "a bearing and a plunge are in degrees, whatever the log's unit" {
+  log = "E 0 100 3\nS 100 100 3\nW 200 100 3\nF1(1) 40.9666 100 1 1.15\nF1(2) 40.9666 100 1.4 1.45"
+  expect entries(Project { markers: wall_markers, log, angle_unit: :gon }.outcomes(), Grid {})
+      .map(lie_of)
+    == ["F1,C2,4,2.960,1.280,-0.300,0.500,126.9,36.9,yes"]
 }

@@ -42,7 +42,7 @@ test "an empty register can't be exported" {
 fn exported_marks(tab: BrowserTab) -> List<Text> {
   tab.click("Export 2 finds as CSV")
   file = tab.downloads().last() else panic("it was just downloaded")
-  csv.rows(file.text(), ',').map(row => "{row[0]} {row[row.size - 1]}")
+  csv.rows(file.text(), ',').map(row => "{row[0]} {row[12]}")
 }
 
 test "a find is unclosed unless a used marker shot follows it in its own setup" {
