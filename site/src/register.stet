@@ -232,6 +232,29 @@ pub fn to_csv(register: [Entry]) -> Text {
     ])
   }
 
-  // Without this mark, Excel misreads accented letters.
-  "\u{feff}{sheet.take_text()}"
+  with_mark(sheet.take_text())
 }
+
+// Lists every point of the finds, for a GIS. Their numbers are written as in `to_csv`, so that the
+// two files can be joined.
+pub fn points_to_csv(register: [Entry]) -> Text {
+  var sheet = csv.Writer.for_people(',')
+  sheet.write_row(["find", "point", "east_m", "north_m", "height_m", "log_line"])
+  for entry in register {
+    for point in entry.points {
+      sheet.write_row([
+        entry.find,
+        "{point.number}",
+        "{point.at.east}",
+        "{point.at.north}",
+        "{point.at.height}",
+        "{point.line}",
+      ])
+    }
+  }
+
+  with_mark(sheet.take_text())
+}
+
+// Without this mark, Excel misreads accented letters.
+fn with_mark(file: Str) -> Text { "\u{feff}{file}" }

@@ -108,3 +108,25 @@ test "a bearing and a plunge are in degrees, whatever the log's unit" {
       .map(lie_of)
     == ["F1,C2,4,2.960,1.280,-0.300,0.500,126.9,36.9,yes"]
 }
+
+test "the points file lists each find's points, in register and then point order" {
+  expect csv.rows(points_to_csv(entries_of(femur)), ',').map(row => row.join(",")) == [
+    "find,point,east_m,north_m,height_m,log_line",
+    "F1,1,2.800,1.400,-0.150,5",
+    "F1,2,3.120,1.160,-0.450,6",
+  ]
+  expect rows_of(points_to_csv(entries_of(skull))) == [
+    "F5,1,2.400,2.300,-0.250,7",
+    "F5,2,2.800,2.600,-0.280,9",
+    "F5,3,2.600,2.800,-0.250,5",
+    "F6,1,3.875,0.917,-0.250,6",
+  ]
+}
+
+test "a released find's point is exported even if it's outside the grid, and a held find's never is" {
+  first = "F7(1) 323.1301 90 3 1.25\n"
+  expect rows_of(points_to_csv(entries_of("{first}F7(2) 323.1301 90 3.5 1.25")))
+    == ["F7,1,4.400,3.800,-0.250,5", "F7,2,4.800,4.100,-0.250,6"]
+  register = entries_of(first + each("F7(2) 323.1301 90 3.7 1.25", "F7(2) 270 90 3"))
+  expect rows_of(to_csv(register)).is_empty() and rows_of(points_to_csv(register)).is_empty()
+}

@@ -7,12 +7,25 @@ import ./line_link { LineLink }
 import ./register { Entry }
 
 pub view RegisterStage() {
+  live point_count = dig.entries.sum(entry => entry.points.size)
+
   <section class="stack">
     <header class="row">
       <h2>"Find register"</h2>
-      <button class="primary end" disabled={dig.entries.is_empty()} on.click={download()}>
+      <button
+        class="primary end"
+        disabled={dig.entries.is_empty()}
+        on.click={download("find-register.csv", register.to_csv(dig.entries))}
+      >
         <Icon name={icons.download}/>
         "Export {dig.entries.size.with_noun("find", "finds")} as CSV"
+      </button>
+      <button
+        disabled={dig.entries.is_empty()}
+        on.click={download("find-points.csv", register.points_to_csv(dig.entries))}
+      >
+        <Icon name={icons.download}/>
+        "Export {@point_count.with_noun("point", "points")} for GIS"
       </button>
     </header>
     if not dig.held.is_empty() {
@@ -32,8 +45,8 @@ pub view RegisterStage() {
   }
 }
 
-fn download() {
-  Files.download(Files.from_bytes("find-register.csv", "text/csv", register.to_csv(dig.entries)))
+fn download(name: Str, contents: Str) {
+  Files.download(Files.from_bytes(name, "text/csv", contents))
 }
 
 view ReleasedTable() {

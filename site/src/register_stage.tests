@@ -1,6 +1,6 @@
 import csv
 import test_tabs { BrowserTab, css }
-import ./chamber { bad_shot, good_shots }
+import ./chamber { bad_shot, femur, good_shots }
 import ./screen { open_chamber }
 
 with test_tabs
@@ -31,11 +31,24 @@ test "the export has every released find, whatever is searched for, and no held 
     == ["find square layer", "F1 D1 3", "F2 D3 4"]
 }
 
+test "the second export has the released finds' points, whatever is searched for" {
+  set_time_limit(120s)
+  tab = open_chamber("SETUP A\n{good_shots}{femur}F2 30 120 2.5\nF3(1) 30 120 2.4")
+  tab.click("Register")
+  tab.type(css("section:has(.released) input[type=search]"), "femur")
+  tab.click("Export 3 points for GIS")
+  [file] = tab.downloads() else panic("there's one download")
+  expect file.name == "find-points.csv"
+  expect csv.rows(file.text(), ',').map(row => row[..3].join(" "))
+    == ["find point east_m", "F1 1 2.800", "F1 2 3.120", "F2 1 3.875"]
+}
+
 test "an empty register can't be exported" {
   set_time_limit(120s)
   tab = open_chamber("")
   tab.click("Register")
   expect tab.is_disabled("Export 0 finds as CSV")
+    and tab.is_disabled("Export 0 points for GIS")
     and tab.is_visible("No finds have been released yet.")
 }
 
