@@ -192,10 +192,11 @@ label.inline { display: flex; align-items: center; gap: 0.75rem; white-space: no
   .compass path { fill: #b5a695 }
   .find { stroke: #17120f; cursor: pointer; transition: opacity 0.2s }
   .find:hover { stroke: white }
+  .outline { fill: none; stroke-width: calc(2px * var(--size)); stroke-linecap: round; stroke-linejoin: round }
   .faded { opacity: 0.3 }
   .stray { fill: transparent; stroke: #e8dccd; stroke-dasharray: calc(2px * var(--size)) }
   .chosen { fill: none; stroke: white; stroke-width: calc(2px * var(--size)) }
-  .marker, .station, .sight, .chosen { pointer-events: none }
+  .marker, .station, .sight, .chosen, .outline { pointer-events: none }
   .marker * { fill: var(--marker) }
   .station :is(circle, path) { fill: none; stroke: var(--station); stroke-width: 1.5px }
   .station text { fill: var(--station) }

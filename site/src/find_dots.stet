@@ -10,7 +10,7 @@ pub view FindDot(entry: Entry, x: F64, y: F64, size: F64) {
   <circle
     class="find"
     role="presentation"
-    class.faded={attention.setup?.verdict == :accepted and attention.setup_label != entry.setup}
+    class.faded={is_faded(entry)}
     cx={x}
     cy={y}
     r={4.5 * size}
@@ -18,6 +18,22 @@ pub view FindDot(entry: Entry, x: F64, y: F64, size: F64) {
     data-tip="{entry.find} · {entry.square} · layer {entry.layer}"
     on.click={attention.toggle_find(entry.find)}
   />
+}
+
+// `corners` are where its points are drawn, in point order.
+pub view FindOutline(entry: Entry, corners: [(F64, F64)]) {
+  path = corners.map(((x, y)) => "{x} {y}").join(" L")
+
+  <path
+    class="outline"
+    class.faded={is_faded(entry)}
+    d={if corners.size > 2 { "M{path} Z" } else { "M{path}" }}
+    stroke="hsl({frame.layer_hue(entry.layer, dig.current.grid)} 75% 68%)"
+  />
+}
+
+fn is_faded(entry: Entry) -> Bool {
+  attention.setup?.verdict == :accepted and attention.setup_label != entry.setup
 }
 
 pub view ChosenRing(x: F64, y: F64, size: F64) {

@@ -3,7 +3,7 @@ import extra/zoomable { Zoom, Zoomable }
 import ./attention
 import ./checks { Check }
 import ./dig
-import ./find_dots { ChosenRing, FindDot }
+import ./find_dots { ChosenRing, FindDot, FindOutline }
 import ./frame { Frame }
 import ./grid { Grid, column_name }
 import ./space { Vector }
@@ -25,6 +25,12 @@ pub view PlanView(width: F64) {
     >
       <Squares grid={dig.current.grid} plan={@plan}/>
       if attention.setup is some(check) { <SightLines check={check} plan={@plan}/> }
+      for entry in dig.entries.filter(entry => entry.points.size > 1) {
+        <FindOutline
+          entry={entry}
+          corners={entry.points.map(it => (@plan.x.at(it.at.east), @plan.y.at(it.at.north)))}
+        />
+      }
       for entry in dig.entries {
         <FindDot
           entry={entry}

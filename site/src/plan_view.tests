@@ -1,5 +1,5 @@
 import test_tabs { css }
-import ./chamber { bad_shot, good_shots }
+import ./chamber { bad_shot, femur, good_shots, skull }
 import ./screen { center_of, open_chamber }
 
 with test_tabs
@@ -49,4 +49,14 @@ test "the open setup's finds stand out from the others" {
   expect tab.count(css(".faded")) == 0
   tab.click("Exclude that shot")
   expect tab.attribute(css(".plan .faded"), "data-tip") == "F1 · D1 · layer 3"
+}
+
+test "two points are drawn as a line, and more as a closed outline in point order" {
+  set_time_limit(120s)
+  tab = open_chamber(good_shots + femur)
+  expect tab.attribute(css(".plan .outline"), "d") == "M458.67 294 L482.13 311.6"
+  expect center_of(tab, ".plan .find") == "470.4 302.8"
+  tab.type("Shot log", "{good_shots}{skull}F7(1) 30 120 2\nF7(3) 30 120 2.2")
+  expect tab.count(css(".plan .outline")) == 1 and tab.count(css(".plan .find")) == 2
+  expect tab.attribute(css(".plan .outline"), "d") == "M429.33 228 L458.67 206 L444 191.33 Z"
 }

@@ -2,7 +2,7 @@
 import extra/zoomable { Zoom, Zoomable }
 import ./attention
 import ./dig
-import ./find_dots { ChosenRing, FindDot }
+import ./find_dots { ChosenRing, FindDot, FindOutline }
 import ./frame { Frame }
 import ./grid { Grid }
 import ./side { Facing }
@@ -56,6 +56,14 @@ view Profile(grid: Grid, scales: Frame, facing: Facing, slice: Str) {
     >
       <Layers grid={grid} scales={scales}/>
       <Bands names={facing.bands(grid)} grid={grid} scales={scales}/>
+      for entry in @shown.filter(entry => entry.points.size > 1) {
+        <FindOutline
+          entry={entry}
+          corners={entry.points.map(
+            it => (scales.x.at(facing.across(it.at)), scales.y.at(it.at.height))
+          )}
+        />
+      }
       for entry in @shown {
         <FindDot
           entry={entry}

@@ -1,5 +1,5 @@
 import test_tabs { css }
-import ./chamber { good_shots }
+import ./chamber { femur, good_shots, skull }
 import ./screen { center_of, open_chamber }
 
 with test_tabs
@@ -30,4 +30,19 @@ test "a slice shows only its own finds" {
   expect tab.count(css(".profile .find")) == 2
   tab.type("Slice", "D")
   expect center_of(tab, ".profile .find") == "216.06 52"
+}
+
+test "a find's points are drawn whole, in the slice of its own square alone" {
+  set_time_limit(120s)
+  tab = open_chamber(good_shots + femur)
+  expect tab.attribute(css(".profile .outline"), "d") == "M438.32 35.2 L481.33 85.6"
+  tab.click("Looking west")
+  tab.type("Slice", "C")
+  expect tab.attribute(css(".profile .outline"), "d") == "M297.2 35.2 L256.88 85.6"
+  expect center_of(tab, ".profile .find") == "277.04 60.4"
+  tab.type("Slice", "D")
+  expect tab.count(css(".profile :is(.outline, .find)")) == 0
+  tab.type("Slice", "C")
+  tab.type("Shot log", good_shots + skull)
+  expect tab.attribute(css(".profile .outline"), "d") == "M448.4 52 L498.8 57.04 L532.4 52 Z"
 }
