@@ -10,7 +10,7 @@ import ./register
 // The model works in whole millimeters.
 data Spot { east: Int, north: Int, height: Int }
 
-// These few places give ties, boundaries, half millimeters and level, upright and tiny axes.
+// These few places give boundaries, half millimeters and level, upright and tiny axes.
 const easts = [1000, 1000, 1019, 1300, 1999, 2600, 3400]
 const norths = [1000, 1000, 1300, 1300, 1601, 2000]
 const heights = [-100, -100, -120, -251, -400, 90]
@@ -35,16 +35,25 @@ fn drawn_spot(edit rng: random.Rng) -> Spot {
   }
 }
 
+// A cube's corners are often tied for being furthest apart.
+fn drawn_corner(edit rng: random.Rng) -> Spot {
+  Spot {
+    east: 1000 + 300 * rng.below(2),
+    north: 1000 + 300 * rng.below(2),
+    height: -100 - 300 * rng.below(2),
+  }
+}
+
 // Most finds are logged properly, and a few lines have a slip.
 fn drawn_day(edit rng: random.Rng) -> Day {
   var lines = List<Line>()
   for _ in 0..rng.below(5) {
-    (number, count) = (rng.below(20), rng.below(5))
+    (number, count, is_boxy) = (rng.below(20), rng.below(5), rng.below(3) == 0)
     for index in 1..=max(count, 1) {
       lines.push(Line {
         name: if rng.below(4) == 0 { "f{number}" } else { "F{number}" },
         index: if count == 0 { none } else if rng.below(15) == 0 { rng.below(5) } else { index },
-        at: drawn_spot(edit rng),
+        at: if is_boxy { drawn_corner(edit rng) } else { drawn_spot(edit rng) },
         note: notes[rng.below(notes.size)],
         is_readable: rng.below(60) > 0,
       })
