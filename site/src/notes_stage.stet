@@ -66,6 +66,13 @@ view ShotLog() {
       " and a name wherever the instrument moved. Each shot has its point, "
       "horizontal angle, zenith angle and slope distance in meters, and may go on with a rod height and then a note."
     </p>
+    <p class="muted">
+      "To record a find by several points, number them in brackets from 1, as "
+      <code>"F12(1)"</code>
+      " and "
+      <code>"F12(2)"</code>
+      ", all in one setup. Shoot both ends of a long bone, or go in order around a skull."
+    </p>
     <PasteBox
       id="log"
       label="Shot log"

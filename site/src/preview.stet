@@ -1,5 +1,6 @@
 // The drawings, with their key and the find that's chosen.
 import ./attention
+import ./axis { Axis }
 import ./dig
 import ./plan_view { PlanView }
 import ./side_view { SideView }
@@ -37,6 +38,7 @@ view ChosenFind() {
     if attention.find is some(entry) {
       <strong>"{entry.find} {entry.note}"</strong>
       <span>"Square {entry.square}, layer {entry.layer}"</span>
+      if entry.axis is some(axis) { <span>{describe(axis)}</span> }
       <span class="muted">
         "E {entry.at.east}, N {entry.at.north}, H {entry.at.height}, from {entry.setup}"
       </span>
@@ -46,4 +48,10 @@ view ChosenFind() {
       <span class="muted">"Choose a find to see its square, layer and position."</span>
     }
   </p>
+}
+
+fn describe(axis: Axis) -> Text {
+  plunge = axis.plunge else return "Length {axis.length} m, too short for a bearing or plunge"
+  bearing = axis.bearing.map(degrees => "bearing {degrees}°") else "no bearing"
+  "Length {axis.length} m, {bearing}, plunge {plunge}°"
 }

@@ -37,7 +37,8 @@ pub view RegisterStage() {
     <ReleasedTable/>
     <p class="muted">
       "A find is marked “edge” if an error as large as its setup's worst miss would take it to a boundary of its square or layer."
-      " It's marked “unclosed” if no marker shot that's in use comes after it in its setup, so a knock to the instrument would have gone unseen."
+      " It's marked “spans” if one of its points is in another square or layer, or outside the grid."
+      " It's marked “unclosed” if no marker shot that's in use comes after its last shot in its setup, so a knock to the instrument would have gone unseen."
     </p>
   </section>
   if not dig.held.is_empty() {
@@ -83,6 +84,7 @@ view FindName(entry: Entry) {
     {entry.find}
   </button>
   if entry.is_near_edge { " " <span class="badge warning">"edge"</span> }
+  if entry.spans { " " <span class="badge">"spans"</span> }
   if entry.is_unclosed { " " <span class="badge">"unclosed"</span> }
   <small class="muted">" {entry.note}"</small>
 }

@@ -1,6 +1,6 @@
 import csv
 import test_tabs { BrowserTab, css }
-import ./chamber { bad_shot, femur, good_shots }
+import ./chamber { bad_shot, femur, good_shots, skull }
 import ./screen { open_chamber }
 
 with test_tabs
@@ -79,4 +79,34 @@ test "a find is unclosed unless a used marker shot follows it in its own setup" 
     == "2 finds · 3 markers · worst miss 0.0 mm · 2 unclosed finds"
   tab.click("Register")
   expect exported_marks(tab) == ["find unclosed", "F1 yes", "F2 yes"]
+}
+
+test "a find of several points is listed once, with its marks, and says how it lies when it's chosen" {
+  set_time_limit(120s)
+  upright = "F3(1) 36.8699 90 2 1.21\nF3(2) 36.8699 90 2 1.261\n"
+  tiny = "F4(1) 36.8699 90 2 1.21\nF4(2) 36.8699 90 2 1.229\n"
+  tab = open_chamber("SETUP A\n{good_shots}{femur}{upright}{tiny}F7(1) 30 120 2\nF7(2) 270 90 3")
+  expect tab.has_text(css(".shot-log"), "number them in brackets from 1, as F12(1) and F12(2)")
+  tab.click("Register")
+  expect tab.texts(css(".released tbody tr")) == [
+    "F1 edge spans unclosed femur C2 4 2.960 1.280 -0.300",
+    "F3 unclosed D1 3 3.600 0.800 -0.235",
+    "F4 unclosed D1 3 3.600 0.800 -0.219",
+  ]
+  expect tab.texts(css(".held tbody tr"))
+    == ["F7 A Point 2 lands on marker N, so its name may be mistyped 11"]
+  for (find, lie) in [
+    ("F1", "Length 0.500 m, bearing 126.9°, plunge 36.9°"),
+    ("F3", "Length 0.051 m, no bearing, plunge 90.0°"),
+    ("F4", "Length 0.019 m, too short for a bearing or plunge"),
+  ] {
+    tab.click(find)
+    expect tab.is_visible(lie)
+  }
+
+  tab.click("Field notes")
+  tab.type("Shot log", "SETUP A\n{good_shots}{skull}")
+  tab.click("Setups")
+  expect tab.texts(css(".setup small"))
+    == ["2 finds · 4 markers · worst miss 0.0 mm · 1 unclosed find"]
 }
