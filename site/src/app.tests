@@ -8,7 +8,7 @@ with test_tabs
 test "the first visit shows the example, which a new dig clears" {
   set_time_limit(120s)
   tab = open_tab("/")
-  expect totals(tab) == ["3 of 5", "53", "30"] and tab.is_visible("This is an example dig.")
+  expect totals(tab) == ["3 of 5", "57", "31"] and tab.is_visible("This is an example dig.")
   tab.click("Start a new dig")
   expect totals(tab) == ["0 of 0", "0", "0"] and tab.value("Shot log") == ""
 }
@@ -31,7 +31,7 @@ test "a dig of one's own isn't replaced without asking" {
   expect tab.value("Shot log") == good_shots
   tab.click("Load the example")
   tab.click("Replace")
-  expect totals(tab) == ["3 of 5", "53", "30"]
+  expect totals(tab) == ["3 of 5", "57", "31"]
 }
 
 test "a saved dig that can't be read is reported" {

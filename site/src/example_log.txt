@@ -24,6 +24,10 @@ F116  130.9736  112.9576  2.413  0.00  long bone shaft
 F117  114.2845  106.3803  3.042  0.10  bear molar
 F118  115.2422  113.3981  2.075  0.10  rib fragment
 F119  100.9991  108.3863  2.814  0.10  bear canine
+F184(1) 142.8347  110.7647  2.171  0.10  bear femur
+F184(2) 130.0034  115.4817  2.045  0.10
+F185(1) 130.5603  106.5577  2.946  0.10  bear tibia
+F185(2) 125.4014  105.9689  3.161  0.10
 M1    166.7512   86.0931  2.989  0.00  closing shot
 
 SETUP S2 15 July, under the arch
@@ -53,6 +57,14 @@ F138  139.0598  110.9039  2.564  0.00  vertebra
 F139  163.4419  115.0149  1.963  0.10  coprolite
 F140  157.7974  123.1958  1.102  0.30  rib fragment
 F141  124.1297  112.3424  1.963  0.10  ibex horn core
+F186(1) 146.7673  107.4238  2.936  0.10  bear skull
+F186(2) 149.6575  108.8472  2.907  0.10
+F186(3) 153.1945  108.4716  3.027  0.10
+F186(4) 155.0046  106.0643  3.249  0.10
+F186(5) 152.7506  105.0848  3.263  0.10
+F186(6) 148.0080  105.6249  3.115  0.10
+F187(1) 229.5305  116.1629  2.221  0.10  bear humerus
+F187(2) 222.1776  115.9476  2.580  0.10
 M2    113.2581   81.4237  4.701  0.00  closing shot
 
 SETUP S3 16 July, bear nest
@@ -85,6 +97,8 @@ F162  243.0570  112.1185  2.735  0.00  flint flake
 F163  252.0135  120.4822  2.011  0.00  charcoal
 F164  272.9370  124.5959  1.631  0.00  deer antler tine
 F165  303.7569  123.8613  1.515  0.10  skull fragment
+F188(1) 292.2801  154.5873  1.053  0.10  bear ulna
+F188(2) 240.4433  159.4688  1.058  0.10
 M3    359.2694   73.4570  2.055  0.00  closing shot
 
 SETUP S4 17 July, east alcove

@@ -76,7 +76,7 @@ test "the first screen leads on to the setups that need work" {
   set_time_limit(120s)
   tab = open_tab("/")
   tab.click("Review 2 held setups")
-  expect tab.has_text(css(".setup.open"), "Without M6 on line 62")
+  expect tab.has_text(css(".setup.open"), "Without M6 on line 74")
 }
 
 test "Enter and Tab are saved, as any other key is" {
