@@ -109,6 +109,9 @@ label.inline { display: flex; align-items: center; gap: 0.75rem; white-space: no
 .stage input[type=search] { flex: 0 1 12rem; width: 12rem }
 .released tr:has([aria-pressed=true]) { --row-background: var(--muted) }
 
+/* It stays on the screen, however far down the tables someone has scrolled. */
+.to-drawings { position: sticky; bottom: 0.75rem; z-index: 5; align-self: center; background: var(--card); box-shadow: 0 2px 10px #0005 }
+
 .tally {
   margin: 0;
   padding: 0;
@@ -122,6 +125,7 @@ label.inline { display: flex; align-items: center; gap: 0.75rem; white-space: no
   .app { height: 100dvh }
   .app > main { flex: 1; min-height: 0 }
   .stage { flex: 1; overflow-y: auto }
+  .to-drawings { display: none }
   .preview { height: 100%; overflow-y: auto }
 
   /* Both drawings fit in the window's height. */

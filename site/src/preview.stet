@@ -10,7 +10,7 @@ import ./side_view { SideView }
 pub view Preview(room: Int) {
   live width = F64(room - 40).clamp(380.0, 800.0)
 
-  <div class="preview dark">
+  <div class="preview dark" id="drawings">
     <section>
       <header class="row">
         <h2>"Plan"</h2>

@@ -44,6 +44,10 @@ pub view RegisterStage() {
   if not dig.held.is_empty() {
     <section class="stack" id="held"><h2>"Held back"</h2><HeldTable/></section>
   }
+  <button class="to-drawings" on.click={Window.scroll_to("drawings")}>
+    <Icon name={icons.arrow_down}/>
+    "See the drawings"
+  </button>
 }
 
 fn download(name: Str, contents: Str) {

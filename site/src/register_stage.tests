@@ -1,5 +1,5 @@
 import csv
-import test_tabs { BrowserTab, css }
+import test_tabs { BrowserTab, css, open_tab }
 import ./chamber { bad_shot, femur, good_shots, skull }
 import ./screen { open_chamber }
 
@@ -109,4 +109,26 @@ test "a find of several points is listed once, with its marks, and says how it l
   tab.click("Setups")
   expect tab.texts(css(".setup small"))
     == ["2 finds · 4 markers · worst miss 0.0 mm · 1 unclosed find"]
+}
+
+fn is_on_phone_screen(tab: BrowserTab, target: Str) -> Bool {
+  box = tab.bounding_box(target)
+  box.y >= 0.0 and box.y + box.height <= 800.0
+}
+
+test "on a phone, the drawings are one tap from either table" {
+  set_time_limit(120s)
+  tab = open_tab("/")
+  tab.resize(390, 800)
+  tab.click("Register")
+  expect is_on_phone_screen(tab, "See the drawings")
+  tab.click("F184")
+  expect is_on_phone_screen(tab, "See the drawings")
+  tab.click("See why")
+  expect is_on_phone_screen(tab, "See the drawings") and not is_on_phone_screen(tab, css(".plan"))
+  tab.click("See the drawings")
+  for part in [".plan", ".profile", ".chosen-find"] { expect is_on_phone_screen(tab, css(part)) }
+
+  tab.resize(1440, 900)
+  expect not tab.is_visible("See the drawings")
 }
