@@ -50,7 +50,7 @@ label.inline { display: flex; align-items: center; gap: 0.75rem; white-space: no
 .stage .drop-zone.dropping { outline: 2px dashed var(--primary); outline-offset: 0.5rem }
 .onward { flex: none; align-self: end }
 .marker-list { --code-min-height: 5rem; --code-max-height: 10rem }
-.shot-log { --code-min-height: 10rem; --code-max-height: max(14rem, 100dvh - 38.5rem) }
+.shot-log { --code-min-height: 10rem; --code-max-height: max(14rem, 100dvh - 41.75rem) }
 .problems { display: block; list-style: none; overflow-wrap: anywhere }
 
 .stages {

@@ -12,21 +12,23 @@ pub view RegisterStage() {
   <section class="stack">
     <header class="row">
       <h2>"Find register"</h2>
-      <button
-        class="primary end"
-        disabled={dig.entries.is_empty()}
-        on.click={download("find-register.csv", register.to_csv(dig.entries))}
-      >
-        <Icon name={icons.download}/>
-        "Export {dig.entries.size.with_noun("find", "finds")} as CSV"
-      </button>
-      <button
-        disabled={dig.entries.is_empty()}
-        on.click={download("find-points.csv", register.points_to_csv(dig.entries))}
-      >
-        <Icon name={icons.download}/>
-        "Export {@point_count.with_noun("point", "points")} for GIS"
-      </button>
+      <div class="row end">
+        <button
+          class="primary"
+          disabled={dig.entries.is_empty()}
+          on.click={download("find-register.csv", register.to_csv(dig.entries))}
+        >
+          <Icon name={icons.download}/>
+          "Export {dig.entries.size.with_noun("find", "finds")} as CSV"
+        </button>
+        <button
+          disabled={dig.entries.is_empty()}
+          on.click={download("find-points.csv", register.points_to_csv(dig.entries))}
+        >
+          <Icon name={icons.download}/>
+          "Export {@point_count.with_noun("point", "points")} for GIS"
+        </button>
+      </div>
     </header>
     if not dig.held.is_empty() {
       <div class="diagnosis">
