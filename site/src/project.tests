@@ -293,6 +293,9 @@ test "a season's worth of any one kind of line is converted in good time" {
     ("SETUP A?", 4801, 0, 0),
     ("F? 30 120 2.5", 1, 4800, 0),
     ("F1 30 120 2.5", 1, 0, 4800),
+    ("F1(1) 30 120 2.5", 1, 0, 1),
+    ("F?(1) 30 120 2.5", 1, 0, 4800),
+    ("F?(1) 30 120 2.5\nF?(2) 30 120 2.4", 1, 4800, 0),
     ("N 270 90 3", 1, 0, 0),
     ("N 270 90", 1, 0, 0),
   )
@@ -301,4 +304,22 @@ test "a season's worth of any one kind of line is converted in good time" {
   outcomes = Project { markers: wall_markers, log }.outcomes()
   expect outcomes.size == setups and register.entries(outcomes, Grid {}).size == released
   expect register.held(outcomes, Grid {}).size == held
+}
+
+test "a season of finds that have 99 points each is converted in good time" {
+  lines =
+    List.filled_by(49 * 99, at => "F{at % 49}({99 - at / 49}) {at % 360} 90 1.{at} 1.5 bit {at}")
+  entries = register.entries(
+    Project { markers: wall_markers, log: good_shots + lines.join("\n") }.outcomes(),
+    Grid {},
+  )
+  expect entries.map(entry => entry.points.size) == List.filled(49, 99)
+  expect register.points_to_csv(entries).lines().size == 49 * 99 + 1
+}
+
+test "the longest axis that can be entered is measured without a panic" {
+  list = "A 0 1e4 0\nB 0 -1e4 0\nC 1e4 0 0"
+  log = "A 0 90 1e4\nB 180 90 1e4\nC 90 90 1e4\nF1(1) 0 0 1e4 -1e4\nF1(2) 0 180 1e4 1e4"
+  entries = register.entries(Project { markers: list, log }.outcomes(), Grid {})
+  expect entries.map(entry => entry.axis?.length) == [some(40_000)]
 }
