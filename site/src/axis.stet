@@ -35,13 +35,34 @@ pub spec fn are_ends(points: [Position], first: Int, second: Int) -> Bool {
   }
 }
 
+// They're the ends, as far as the pairs before `next_a` and `next_b` go.
+spec fn lead_before(points: [Position], first: Int, second: Int, next_a: Int, next_b: Int) -> Bool {
+  0 <= first < second < points.size
+    and ((first, second) == (0, 1) or first < next_a or (first == next_a and second < next_b))
+    and every b in 0..points.size {
+      every a in 0..b {
+        (other, own) =
+          (squared_gap(points[a], points[b]), squared_gap(points[first], points[second]))
+        if a < next_a or (a == next_a and b < next_b) {
+          other < own or (other == own and (first < a or (first == a and second <= b)))
+        }
+      }
+    }
+}
+
 fn ends_of(points: [Position]) -> (Size, Size) {
   require points.size >= 2
   claim are_ends(points, result.0, result.1)
 
   var first: Size = 0, second: Size = 1, furthest = squared_gap(points[0], points[1])
   for a in 0..points.size {
+    invariant furthest == squared_gap(points[first], points[second])
+    invariant lead_before(points, first, second, a, 0)
+
     for b in a + 1..points.size {
+      invariant furthest == squared_gap(points[first], points[second])
+      invariant lead_before(points, first, second, a, b)
+
       gap = squared_gap(points[a], points[b])
       if gap > furthest { (first, second, furthest) = (a, b, gap) }
     }

@@ -70,9 +70,16 @@ pub spec fn released_finds(outcomes: [Outcome]) -> [Find] {
 }
 
 pub spec fn unclosed_marks(outcome: Outcome) -> [Bool] {
-  outcome.finds.filter(find => find.is_released()).map(find => any point in find.group.points {
-    every shot in outcome.check.shots { not shot.is_used or shot.line <= point.line }
-  })
+  outcome.finds
+    .filter(find => find.is_released())
+    .map(find => lacks_closing_shot(find, outcome.check))
+}
+
+pub spec fn lacks_closing_shot(find: Find, check: Check) -> Bool {
+  opaque
+  any point in find.group.points {
+    every shot in check.shots { not shot.is_used or shot.line <= point.line }
+  }
 }
 
 pub spec fn are_rows_for(rows: [Entry], finds: [Find], grid: Grid) -> Bool {
@@ -128,6 +135,8 @@ fn entry_for(find: Find, check: Check, grid: Grid) -> Entry? {
   claim if result is some(entry) {
     entry.records(find, grid) and check.worst_miss() == entry.setup_miss
   }
+
+  claim if result is some(entry) { entry.is_unclosed == lacks_closing_shot(find, check) }
 
   :released(at, cell, positions) = find.fate else return none
   shots = find.group.points

@@ -99,71 +99,102 @@ pub fn Survey.convert(self, excluded: [ShotId]) -> List<Outcome> {
   prove @is_counted_in(uses)
   prove every check in checked { (check.verdict == :accepted) == check.meets(@limits) }
   outcomes = checked.map(check => Outcome { check, finds: @finds_of(check, uses) })
-  prove every index, outcome in outcomes {
-    identical(outcome.check, checked[index])
-      and identical(outcome.finds, @finds_of(outcome.check, uses))
-  }
-
   prove every outcome in outcomes {
     (outcome.check.verdict == :accepted) == outcome.check.meets(@limits)
   }
 
+  prove every outcome in outcomes { identical(outcome.finds, @finds_of(outcome.check, uses)) }
   prove every outcome in outcomes {
-    every find in @finds_of(outcome.check, uses) {
-      @is_deserved(find.fate, find.group, outcome.check)
-    }
+    every find in outcome.finds { @is_deserved(find.fate, find.group, outcome.check) }
+  } by {
+    fates_are_deserved(self, outcome.finds, outcome.check, uses)
   }
 
   outcomes
 }
 
-// Each reason is named only if none before it applies.
+// `is_deserved` is too large for the prover to carry through lists without these two lemmas.
+proof fn fates_are_deserved(survey: Survey, finds: List<Find>, check: Check, uses: Map<Text, Int>) {
+  require identical(finds, survey.finds_of(check, uses))
+  claim if survey.is_counted_in(uses)
+      and (check.verdict == :accepted) == check.meets(survey.limits) {
+    every find in finds { survey.is_deserved(find.fate, find.group, check) }
+  }
+}
+
+proof fn fate_is_deserved(
+  survey: Survey,
+  find: Find,
+  check: Check,
+  zone: Zone,
+  uses: Map<Text, Int>,
+) {
+  require survey.is_zone_of(zone, check)
+  require identical(find.fate, survey.fate_of(find.group, check, zone, uses))
+  claim if survey.is_counted_in(uses)
+      and (check.verdict == :accepted) == check.meets(survey.limits) {
+    survey.is_deserved(find.fate, find.group, check)
+  }
+}
+
+// A reason is named only if none before it applies.
 pub spec fn Survey.is_deserved(self, fate: Fate, group: Group, check: Check) -> Bool {
   if not check.meets(@limits) { return fate is :setup_held }
   pose = check.pose else return false
   used = checks.markers_used_by(check, @markers)
-  rounded = group.points.map(point => pose.place(point.sight).rounded())
   match fate {
     :released(at, cell, points) => @is_well_logged(group, pose)
-      and identical(points, rounded)
-      and at.is_mean_of(rounded)
+      and are_placed(points, group.points, pose)
+      and at.is_mean_of(points)
       and @grid.holds(cell, at)
       and @are_in_reach(group.points, pose, used)
     :setup_held => false
-    :on_marker(name, index) => any at, point in group.points {
-      point.label.index == index
-        and @miss_markers(group.points[..at], pose)
-        and any marker in @markers.usable() {
-          marker.name == name and is_on(marker, pose.place(point.sight))
-        }
-    }
+    :on_marker(name, index) => @is_first_on_marker(index, name, group.points, pose)
     :repeated_name => @miss_markers(group.points, pose) and @is_repeated(group)
     :misnumbered =>
-      @miss_markers(group.points, pose) and not @is_repeated(group) and not has_no_gap(group)
+      @miss_markers(group.points, pose) and not @is_repeated(group) and not group.has_no_gap()
     :outside_grid(at) => @is_well_logged(group, pose)
-      and at.is_mean_of(rounded)
+      and is_position_of(at, group.points, pose)
       and every cell: Cell { not @grid.holds(cell, at) }
-    :beyond_reach(distance, allowed, index) => @is_well_logged(group, pose)
-      and space.mean(rounded).is_mean_of(rounded)
-      and (any cell: Cell { @grid.holds(cell, space.mean(rounded)) })
-      and distance > allowed
-      and reach.is_allowance(allowed, used, @limits.reach)
-      and any at, point in group.points {
-        point.label.index == index
-          and @are_in_reach(group.points[..at], pose, used)
-          and reach.is_nearest(distance, used, pose.place(point.sight))
-      }
+    :beyond_reach(distance, allowed, index) => {
+      far = (index else 1) - 1
+      @is_well_logged(group, pose)
+        and (any at: Position {
+          is_position_of(at, group.points, pose) and any cell: Cell { @grid.holds(cell, at) }
+        })
+        and 0 <= far < group.points.size
+        and @are_in_reach(group.points[..far], pose, used)
+        and reach.is_nearest(distance, used, pose.place(group.points[far].sight))
+        and reach.is_allowance(allowed, used, @limits.reach)
+        and distance > allowed
+    }
   }
 }
 
 spec fn Survey.is_well_logged(self, group: Group, pose: Pose) -> Bool {
-  @miss_markers(group.points, pose) and not @is_repeated(group) and has_no_gap(group)
+  @miss_markers(group.points, pose) and not @is_repeated(group) and group.has_no_gap()
 }
 
 // None of them is a marker under a mistyped name.
 spec fn Survey.miss_markers(self, points: [Shot], pose: Pose) -> Bool {
   every point in points {
     every marker in @markers.usable() { not is_on(marker, pose.place(point.sight)) }
+  }
+}
+
+spec fn Survey.is_first_on_marker(
+  self,
+  index: Int?,
+  name: Text,
+  points: [Shot],
+  pose: Pose,
+) -> Bool {
+  any at, point in points {
+    point.label.index == index
+      and @miss_markers(points[..at], pose)
+      and any marker in @markers.usable() {
+        marker.name == name and is_on(marker, pose.place(point.sight))
+      }
   }
 }
 
@@ -175,9 +206,14 @@ spec fn Survey.is_repeated(self, group: Group) -> Bool {
     }
 }
 
-spec fn has_no_gap(group: Group) -> Bool {
-  group.first.label.index is none
-    or (group.points.size >= 2 and every at, point in group.points { point.label.index == at + 1 })
+// Each is where the fit puts its shot, rounded.
+pub spec fn are_placed(points: [Position], shots: [Shot], pose: Pose) -> Bool {
+  points.size == shots.size
+    and every at, shot in shots { points[at] == pose.place(shot.sight).rounded() }
+}
+
+spec fn is_position_of(at: Position, shots: [Shot], pose: Pose) -> Bool {
+  any points: List<Position> { are_placed(points, shots, pose) and at.is_mean_of(points) }
 }
 
 spec fn Survey.are_in_reach(self, points: [Shot], pose: Pose, used: [Marker]) -> Bool {
@@ -197,6 +233,11 @@ pub spec fn times_logged_in(setup: Setup, name_key: Text) -> Int {
 
 spec fn Survey.is_counted_in(self, uses: Map<Text, Int>) -> Bool {
   every name: Text { (uses.get(name) else 0) == @times_logged(name) }
+}
+
+spec fn Survey.is_zone_of(self, zone: Zone, check: Check) -> Bool {
+  identical(zone.markers, checks.markers_used_by(check, @markers))
+    and (zone.markers.is_empty() or reach.is_allowance(zone.allowed, zone.markers, @limits.reach))
 }
 
 spec fn is_on(marker: Marker, point: Vector) -> Bool {
@@ -220,16 +261,39 @@ fn Survey.finds_of(self, check: Check, uses: Map<Text, Int>) -> List<Find> {
     every find in result { @is_deserved(find.fate, find.group, check) }
   }
 
+  claim every find in result {
+    (find.fate is :setup_held) == (check.verdict != :accepted or check.pose is none)
+  }
+
+  claim if @is_counted_in(uses) {
+    every find in result {
+      not find.is_released()
+        or @times_logged(unicode.name_key(find.group.name())) <= find.group.points.size
+    }
+  }
+
   shots = check.setup.shots.filter(shot => not @markers.has(shot.point))
   zone = reach.zone_of(check.markers_used(@markers), @limits.reach)
-  groups.gather(shots)
-    .map(group => Find { group, setup: check.setup.id, fate: @fate_of(group, check, zone, uses) })
+  var finds = List<Find>()
+  for group in groups.gather(shots) {
+    invariant every find in finds {
+      identical(find.fate, @fate_of(find.group, check, zone, uses))
+    }
+
+    finds.push(Find { group, setup: check.setup.id, fate: @fate_of(group, check, zone, uses) })
+  }
+
+  proof if @is_counted_in(uses) and (check.verdict == :accepted) == check.meets(@limits) {
+    prove every find in finds { @is_deserved(find.fate, find.group, check) } by {
+      fate_is_deserved(self, find, check, zone, uses)
+    }
+  }
+
+  finds
 }
 
 fn Survey.fate_of(self, group: Group, check: Check, zone: Zone, uses: Map<Text, Int>) -> Fate {
-  proved require identical(zone.markers, checks.markers_used_by(check, @markers))
-  proved require zone.markers.is_empty()
-    or reach.is_allowance(zone.allowed, zone.markers, @limits.reach)
+  proved require @is_zone_of(zone, check)
   claim if @is_counted_in(uses) and (check.verdict == :accepted) == check.meets(@limits) {
     @is_deserved(result, group, check)
   }
@@ -238,33 +302,77 @@ fn Survey.fate_of(self, group: Group, check: Check, zone: Zone, uses: Map<Text, 
     every cell: Cell { @grid.holds(cell, at) == (cell == own) }
   }
 
+  claim (result is :setup_held) == (check.verdict != :accepted or check.pose is none)
+  claim if @is_counted_in(uses) and result is :released(_, _, _) {
+    @times_logged(unicode.name_key(group.name())) <= group.points.size
+  }
+
   claim if result is :outside_grid(at) {
     every cell: Cell { not @grid.holds(cell, at) }
   }
 
   (:accepted, some(pose)) = (check.verdict, check.pose) else return :setup_held
-  for point in group.points {
-    if @marker_near(pose.place(point.sight)) is some(name) {
-      return :on_marker(name, point.label.index)
-    }
-  }
-
+  if @first_on_marker(group.points, pose) is some((name, index)) { return :on_marker(name, index) }
   times_logged = uses.get(unicode.name_key(group.name())) else 0
   if times_logged > group.points.size or group.repeats_a_point() { return :repeated_name }
   if not group.is_well_numbered() { return :misnumbered }
+  prove if @is_counted_in(uses) { @is_well_logged(group, pose) }
 
   // The cell comes from the rounded position, so that it agrees with the register's figures.
   points = group.points.map(point => pose.place(point.sight).rounded())
   at = space.mean(points)
+  prove are_placed(points, group.points, pose) and at.is_mean_of(points)
+  prove is_position_of(at, group.points, pose)
   cell = @grid.locate(at) else return :outside_grid(at)
-  for point in group.points {
-    distance = zone.distance_to(pose.place(point.sight))
-    if distance > zone.allowed {
-      return :beyond_reach(distance, zone.allowed, point.label.index)
-    }
+  prove @grid.holds(cell, at)
+  (far, distance) = @first_beyond(zone, group.points, pose) else return :released(at, cell, points)
+  index = group.points[far].label.index
+  prove far == (index else 1) - 1
+  spec used = checks.markers_used_by(check, @markers)
+  prove @are_in_reach(group.points[..far], pose, used)
+  prove reach.is_nearest(distance, used, pose.place(group.points[far].sight))
+  prove reach.is_allowance(zone.allowed, used, @limits.reach)
+  :beyond_reach(distance, zone.allowed, index)
+}
+
+// Returns the marker's name, and the point's index.
+fn Survey.first_on_marker(self, points: [Shot], pose: Pose) -> (Text, Int?)? {
+  claim if result is some((name, index)) {
+    @is_first_on_marker(index, name, points, pose)
+  } else {
+    @miss_markers(points, pose)
   }
 
-  :released(at, cell, points)
+  for at, point in points {
+    invariant @miss_markers(points[..at], pose)
+
+    if @marker_near(pose.place(point.sight)) is some(name) { return (name, point.label.index) }
+  }
+
+  none
+}
+
+// Returns the point's place in the list, and its distance from the nearest marker.
+fn Survey.first_beyond(self, zone: Zone, points: [Shot], pose: Pose) -> (Size, Millimeters)? {
+  proved require zone.markers.is_empty()
+    or reach.is_allowance(zone.allowed, zone.markers, @limits.reach)
+  claim if result is some((at, distance)) {
+    at < points.size
+      and distance > zone.allowed
+      and reach.is_nearest(distance, zone.markers, pose.place(points[at].sight))
+      and @are_in_reach(points[..at], pose, zone.markers)
+  } else {
+    @are_in_reach(points, pose, zone.markers)
+  }
+
+  for at, point in points {
+    invariant @are_in_reach(points[..at], pose, zone.markers)
+
+    distance = zone.distance_to(pose.place(point.sight))
+    if distance > zone.allowed { return (at, distance) }
+  }
+
+  none
 }
 
 fn Survey.marker_near(self, point: Vector) -> Text? {
