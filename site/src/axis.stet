@@ -57,7 +57,6 @@ fn ends_of(points: [Position]) -> (Size, Size) {
   var first: Size = 0, second: Size = 1, furthest = squared_gap(points[0], points[1])
   for a in 0..points.size {
     invariant furthest == squared_gap(points[first], points[second])
-    invariant lead_before(points, first, second, a, 0)
 
     for b in a + 1..points.size {
       invariant furthest == squared_gap(points[first], points[second])

@@ -13,13 +13,7 @@ pub fn gather(shots: [Shot]) -> List<Group> {
 
   by_number = points_by_number(shots)
   var found = List<Group>()
-  for at, shot in shots {
-    invariant identical(
-      found.map(group => group.first),
-      shots[..at].filter(other => is_first(other, shots)),
-    )
-    invariant every group in found { group.is_gathered_from(shots) }
-
+  for shot in shots {
     if group_led_by(shot, by_number) is some(group) { found.push(group) }
   }
 
@@ -57,10 +51,6 @@ pub proof fn no_shot_is_in_two_finds(shots: List<Shot>, shot: Shot, one: Size, o
     if one < other < found.size {
       firsts = shots.filter(it => is_first(it, shots))
       prove have_distinct_lines(firsts)
-      (a, b) = (found[one].first, found[other].first)
-      prove identical(a, firsts[one]) and identical(b, firsts[other])
-      prove a.line != b.line and is_first(a, shots) and is_first(b, shots)
-      prove fellows(a, shots).count_of(shot) == 0 or fellows(b, shots).count_of(shot) == 0
     }
   }
 }

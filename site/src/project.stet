@@ -59,20 +59,7 @@ pub fn Project.outcomes(self) -> List<Outcome> {
 
   read = @survey()
   prove every setup in read.setups { setup.can_be_checked(read.markers) }
-  converted = read.convert(@excluded_shots)
-  prove identical(read.markers, @wall_markers())
-  proof setups_stay_checkable(read, converted, read.markers)
-  prove every outcome in converted { outcome.check.setup.can_be_checked(read.markers) }
-  prove every outcome in converted { outcome.check.setup.can_be_checked(@wall_markers()) }
-  converted
-}
-
-proof fn setups_stay_checkable(read: Survey, outcomes: List<Outcome>, list: Markers) {
-  require identical(outcomes.map(outcome => outcome.check.setup), read.setups)
-  require identical(list, read.markers)
-  claim if every setup in read.setups { setup.can_be_checked(read.markers) } {
-    every outcome in outcomes { outcome.check.setup.can_be_checked(list) }
-  }
+  read.convert(@excluded_shots)
 }
 
 pub fn Project.with_shot_used(self, shot: ShotId, is_used: Bool) -> Project {

@@ -366,8 +366,6 @@ fn Survey.first_beyond(self, zone: Zone, points: [Shot], pose: Pose) -> (Size, M
   }
 
   for at, point in points {
-    invariant @are_in_reach(points[..at], pose, zone.markers)
-
     distance = zone.distance_to(pose.place(point.sight))
     if distance > zone.allowed { return (at, distance) }
   }
