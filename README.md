@@ -27,8 +27,9 @@ setting that you've changed.
 
 The plan and the side view follow each change. Both zoom, and the side view can show a single row or
 column of squares, which goes by each find's own square. A find's dot is at its position, with a line
-if it has two points, and a closed outline if it has more. Choose a find to see how it lies. In a
-narrow window the drawings are below the tables, and Register has a button that goes to them.
+if it has two points, and a closed outline if it has more. A point that's well outside the grid may be
+off the drawing's edge. Choose a find to see how it lies. In a narrow window the drawings are below
+the tables, and Register has a button that goes to them.
 
     # markers: name, east, north, height
     M1   99.412  200.655  50.912
@@ -91,7 +92,7 @@ and 6 name the lowest-numbered such point.
    number, with or without brackets. The first column of an unreadable line counts as a use of that
    number. If figures have run on after a space there, as in `F1 40,5 120 2.5`, what comes before them
    counts too. A shot to the marker `N` counts against a find that's logged as `N(1)` and `N(2)`.
-4. Its points aren't numbered 1, 2 and so on without a gap, or only one has a number in brackets.
+4. Its points aren't numbered 1, 2 and so on without a gap, or it has brackets and only one point.
 5. It's outside the grid.
 6. A point is beyond reach.
 
@@ -150,27 +151,46 @@ coordinates and distances that can be entered.
 - Only tested: the least-squares fit, working out a miss or a distance, which of those four reasons
   is named, and recognizing a marker whose name a stray separator has garbled.
 
+**Gathering points into finds** (`groups`)
+
+- Proved: each of a setup's shots that isn't to a marker is in one find. That has all of the setup's
+  points of its number, in point order, and the finds are in the order of their first shots.
+- Proved: two finds that are properly numbered, and have the same reading for each point, have those
+  readings in the same order. So the order of their lines can't reach the position or the axis.
+- Only tested: telling a name's number from its brackets, joining the notes, and that shuffling a
+  log's lines leaves the exported figures as they were.
+
 **Releasing a find** (`survey`, `reach`, `space`, `grid`)
 
-- Proved: each shot that isn't to a marker becomes one find. It's released exactly when its setup
-  passes, no other line has its number, it's over 2 cm from every usable marker, it's inside the grid,
-  and it's within its setup's reach. Otherwise it's held for one of those reasons, and that reason is
-  true. An unreadable line counts as a use of its first column.
-- Proved: the reach is named only if there's no other reason, and then with the distance to the nearest
-  marker that the setup uses, and the spread of those markers times the reach.
-- Proved: its position is where its own setup's fit puts it, rounded to the micrometer and then to
-  the nearest millimeter, with a half going up. That's inside its own square and layer, and no other.
-  There are no gaps between them, and no two squares share a name.
-- Only tested: the trigonometry that places it, working out a distance, and finding a number that
+- Proved: it's released, with all of its points, exactly when none of the six reasons applies.
+  Otherwise it's held for the first that does, and reasons 2 and 6 name the first such point. An
+  unreadable line counts as a use of the number in its first column.
+- Proved: the reach is named with that point's distance to the nearest marker that the setup uses, and
+  the spread of those markers times the reach.
+- Proved: each point is where its own setup's fit puts it, rounded to the micrometer and then to the
+  nearest millimeter, with a half going up. The find's position is their mean, to the nearest
+  millimeter and with a half going up. That's inside its own square and layer, and no other. There are
+  no gaps between them, and no two squares share a name.
+- Only tested: the trigonometry that places a point, working out a distance, and finding a number that
   figures have run on after.
+
+**How it lies** (`axis`)
+
+- Proved: a find has an axis exactly when it has two or more points. No two of them are further apart
+  than its ends, and the lowest point numbers win a tie.
+- Proved: a bearing is under 360, or under 180 if the ends are level. A bearing or a plunge is left out
+  exactly when the rule above says.
+- Only tested: working out the distance between two points, and the length, bearing and plunge.
 
 **The register** (`register`)
 
 - Proved: its rows are the released finds, each once and in order, with that find's number, square,
-  layer, position, depth, line and note. The held list has the number and line of every other find.
-- Proved: a row is unclosed exactly when no marker shot that's in use is on a later line of its setup.
+  layer, position, depth, line, note, points and axis. The held list has the number and line of every
+  other find.
+- Proved: a row is unclosed exactly when one of its points has no marker shot that's in use on a later
+  line of its setup. It spans exactly when one of its points isn't in its square and layer.
 - Only tested: how a setup's name is written, the "edge" mark, the wording of the reasons, the count of
-  unclosed finds in Setups, and the CSV file.
+  unclosed finds in Setups, and writing the rows and their points to the two CSV files.
 
 **Excluding a shot** (`checks`, `project`, `dig`, `advice`, `app`)
 
@@ -192,9 +212,10 @@ coordinates and distances that can be entered.
 The rest of the advice and of adding files, saving, and all that the page shows are only tested. The
 geometry is checked against answers worked out by hand, the example's true positions, and generated
 digs whose finds lie on boundaries. Other generated digs have bad shots, exclusions, unreadable lines
-and repeated numbers, and their exports are compared with a plain model of the rules. The reach, the
-markers' titles and edits to the log have generated tests of their own. A season of 4,800 finds is
-tested too, and at that size each key typed in the log takes up to a fifth of a second.
+and repeated numbers, and their exports are compared with a plain model of the rules. Finds of several
+points have such a model too. The reach, the markers' titles and edits to the log have generated tests
+of their own. A season of 4,800 finds is tested too, and at that size each key typed in the log takes
+up to a fifth of a second.
 
 The ranges of the limits and of the grid's settings are checked at run time, as they're typed or
 loaded. A setting takes effect key by key, so typing a reach of 101 leaves 10 in force, as its field
@@ -202,11 +223,11 @@ says.
 
 ## The code
 
-It's all in site/src. The rules have no vars or views, and run in this order: `columns`, `markers`
-and `field_log` read the text, `fit` and `checks` judge each setup, `survey`, `reach` and `grid`
-place the finds, and `register` lists them. `dig` holds the saved project, and `attention` what's
-being looked at. `old_exclusions` converts what an earlier version saved. `app` puts the `_stage`
-and `_view` files together.
+It's all in site/src. The rules have no vars or views, and run in this order: `columns`, `markers` and
+`field_log` read the text, `fit` and `checks` judge each setup, `groups` gathers the points, `survey`,
+`reach` and `grid` place the finds, `axis` says how they lie, and `register` lists them. `dig` holds
+the saved project, and `attention` what's being looked at. `old_exclusions` converts what an earlier
+version saved. `app` puts the `_stage` and `_view` files together.
 
 It uses Stet's look, data_table, code_view, zoomable, panes, uploads, icons, tabs, dialog, toasts and
 tooltips. The two short lists of choices are the browser's own selects.
