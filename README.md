@@ -61,6 +61,19 @@ the tables, and Register has a button that goes to them.
   so use `SETUP` for a heading that would look the same. Add such markers before the log's files, or a
   file that begins with a shot to one is joined to the setup before it.
 
+### Adding a bolt
+
+Where the instrument sees too few of the markers, drill a new bolt and make it one.
+
+1. Give the bolt a new name, with no point brackets. Shoot it from a setup that passes on the old
+   markers, and from the setups that need it. For now it's held back, as a find.
+2. In Register, under Held back, press **Make it a marker** in the row of the shot that you trust most.
+3. Check the name and the position, and confirm. To undo it, delete its line from the marker list.
+
+The bolt is only as good as that one shot. It counts as a marker in that shot's own setup too, where it
+fits because it was placed from there, so it's no check on that setup. It doesn't move if you later edit
+the log or exclude a shot. To place it afresh, delete its line and make it again.
+
 ## The rules that it keeps
 
 **A setup with too few markers or too much error releases no finds.** Its shots are turned and
@@ -113,6 +126,18 @@ its other finds don't change.
 **A released find is marked "unclosed" unless a marker shot that's in use comes after all of its
 points in its own setup.** A closing shot isn't required, but nothing else can show that the instrument
 was knocked. The register marks such finds, the CSV has a column `unclosed`, and Setups counts them.
+
+**A held find can be made a marker** exactly when it has no point brackets, its setup is accepted, it
+doesn't land on a marker, and it's within reach, even if its row names another reason. The row that's
+pressed gives the spelling and the position, which is rounded as a find's is. A released find can't be
+made one.
+
+**The new marker is read with exactly the name and position that were shown, and no other marker
+changes. Nothing changes until you confirm.** Its line goes at the end of the marker list, east or north
+first as the list is read there. Spaces separate its columns, unless its name needs a CSV line. The rest
+of the list and the log stay as they were, and from then on it's a marker like any other. It's refused,
+with a notice, if another tab has meanwhile changed the dig so that no row offers that name and
+position, or if a coordinate is beyond the 100,000 km that the list can hold.
 
 **Excluding a marker shot affects only its own setup.** An exclusion stays with its shot as lines
 are added around it. It lapses if the reading is changed enough to show in its millimeters, or if
