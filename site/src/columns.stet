@@ -30,6 +30,19 @@ pub fn split(line: Str) -> List<Text> {
   rows.flat_map(row => row.map(cell => Text(unicode.trim(cell))))
 }
 
+// Writes a line that `split` takes apart again. Only the first column may be free text.
+pub fn join(cells: [Text]) -> Text {
+  spaced = cells.join(" ")
+  if split(spaced) == cells { return spaced }
+
+  // A line's first separator is the one that counts, even if it's in quotes.
+  separator = Char(separator_of(cells[0]) else ',')
+  plain = cells.join("{separator}")
+  if split(plain) == cells { return plain }
+  quoted = "\"{cells[0].replace("\"", "\"\"")}\""
+  ([quoted] + cells[1..]).join("{separator}")
+}
+
 // "#12" is how some digs number their finds, so it mustn't vanish as a comment.
 fn is_comment(line: Str) -> Bool {
   rest = unicode.trim(line).strip_prefix("#") else return false

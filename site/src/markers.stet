@@ -1,7 +1,7 @@
-// Reads the list of permanent wall markers.
+// Reads the list of permanent wall markers, and adds to it.
 import unicode
 import ./columns { Problem, Unreadable }
-import ./space { Vector }
+import ./space { Position, Vector }
 
 pub data Marker { key name: Text, at: Vector }
 
@@ -15,23 +15,25 @@ pub type Markers {
   pub readonly problems: List<Problem> = [],
   // How many of the lines were read north first.
   pub readonly north_first_count: Int = 0,
+  // How a line at the end of the list would be read.
+  order: Order = :east_first,
 }
   claim every name, listed in @by_name {
     if listed is some(marker) { name == unicode.name_key(marker.name) }
   }
 
 pub fn read(text: Str) -> Markers {
-  var markers = Markers {}, order = Order.east_first
+  var markers = Markers {}
   for index, line in text.lines() {
     cells = columns.split(line)
     if columns.are_blank(cells) { continue }
     if read_titles(cells) is some(titled) {
-      order = titled
+      markers.order = titled
       continue
     }
 
-    if order == :north_first { markers.north_first_count += 1 }
-    markers.add(cells, order) catch e {
+    if markers.order == :north_first { markers.north_first_count += 1 }
+    markers.add(cells) catch e {
       markers.problems.push(Problem { line: index + 1, message: e.message })
     }
   }
@@ -67,7 +69,7 @@ fn without_unit(title: Str) -> Str {
   if title.ends_with("]") { unicode.trim(title.cut('[').0) } else { title }
 }
 
-fn Markers.add(edit self, cells: [Text], order: Order) {
+fn Markers.add(edit self, cells: [Text]) {
   name = cells[0]
   if name.is_empty() { fail Unreadable { message: "The marker has no name." } }
   is_repeated = @has(name)
@@ -77,8 +79,8 @@ fn Markers.add(edit self, cells: [Text], order: Order) {
   }
 
   at = Vector {
-    east: coordinate(cells, if order == :east_first { 1 } else { 2 }, "easting"),
-    north: coordinate(cells, if order == :north_first { 1 } else { 2 }, "northing"),
+    east: coordinate(cells, if @order == :east_first { 1 } else { 2 }, "easting"),
+    north: coordinate(cells, if @order == :north_first { 1 } else { 2 }, "northing"),
     height: coordinate(cells, 3, "height"),
   }
 
@@ -131,4 +133,39 @@ pub fn Markers.usable(self) -> List<Marker> {
   }
 
   @by_name.values().filter_map(marker => marker)
+}
+
+// Returns the list with a line for one more marker, or none if that wouldn't be read as it's meant.
+pub fn with_marker(list: Str, name: Text, at: Position) -> Text? {
+  claim if result is some(longer) {
+    longer.starts_with(list) and gains_only(read(list), read(longer), name, at)
+  }
+
+  was = read(list)
+  (first, second) = if was.order == :east_first { (at.east, at.north) } else { (at.north, at.east) }
+  longer = columns.append(list, columns.join([name, "{first}", "{second}", "{at.height}"]))
+  now = read(longer)
+  marker = Marker {
+    name,
+    at: Vector { east: F64(at.east), north: F64(at.north), height: F64(at.height) },
+  }
+
+  var expected = copy was.by_name
+  expected[unicode.name_key(name)] = marker
+  if was.has(name) or now.by_name != expected { none } else { longer }
+}
+
+// The name is new, and leads to a marker that has just that spelling and position. Any other name
+// leads where it did.
+pub spec fn gains_only(was: Markers, now: Markers, name: Text, at: Position) -> Bool {
+  marker = now.get(name) else return false
+  not was.has(name)
+    and marker.name == name
+    and marker.at.east == F64(at.east)
+    and marker.at.north == F64(at.north)
+    and marker.at.height == F64(at.height)
+    and every other: Text {
+      unicode.name_key(other) == unicode.name_key(name)
+        or (now.has(other) == was.has(other) and now.get(other) == was.get(other))
+    }
 }

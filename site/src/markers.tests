@@ -1,3 +1,6 @@
+import ./field_log
+import ./space { Coordinate }
+
 test "markers are read, and found whatever their case" {
   markers = read("name,east,north,height\nM1,1.5,-2,3,by the drip\n\nM2 4 5 6")
   expect markers.problems.is_empty()
@@ -83,4 +86,107 @@ test "a marker's bad line isn't taken for titles, even if it names both axes" {
 test "a bad coordinate is named by its title" {
   expect read("Point,N,E,Z\nM1,x,2,3\nM2,1,,3").problems.map(problem => problem.message)
     == ["The northing has to be a number, not “x”.", "The easting is missing."]
+}
+
+const bolt = Position { east: 6, north: 5, height: -0.25 }
+
+test "a new marker's line goes at the end, in the order that's in force there" {
+  (list, added) = each(
+    ("M1 1 2 3", "\nT1 6.000 5.000 -0.250"),
+    ("M1,1,2,3\n\n", "T1 6.000 5.000 -0.250"),
+    ("M1 1 2 3\n# P N E Z", "\nT1 6.000 5.000 -0.250"),
+    ("P N E Z\nM1 1 2 3\n", "T1 5.000 6.000 -0.250"),
+    ("M1 1 2 3\nP N E Z", "\nT1 5.000 6.000 -0.250"),
+    ("P N E Z\nM1 1 2 3\nPoint X Y Z\n", "T1 6.000 5.000 -0.250"),
+  )
+  expect with_marker(list, "T1", bolt) == "{list}{added}"
+}
+
+test "a new marker's name is given separators or quotes only if it needs them" {
+  (name, start) = each(
+    ("#12", "#12 6.000 "),
+    ("Target", "Target 6.000 "),
+    (`2"`, `2" 6.000 `),
+    ("Bolt 7", "Bolt 7,6.000,"),
+    ("north east", "north east,6.000,"),
+    ("#new", `"#new",6.000,`),
+    ("T1, left", `"T1, left",6.000,`),
+    (`T1;"a",b`, `"T1;""a"",b";6.000;`),
+  )
+  expect with_marker("", name, bolt)?.starts_with(start) == true
+}
+
+test "a marker isn't added if its name is taken, even by a bad line" {
+  expect with_marker(each("t1 1 2 3", "T1 6 5 -0.25", "T1 1 2"), "T1", bolt) is none
+}
+
+test "a marker is added only as far out as the list can hold" {
+  expect with_marker("", "T1", Position { ..bolt, north: -100_000_000 }) is not none
+  expect with_marker("", "T1", Position { ..bolt, north: -100_000_000.001 }) is none
+}
+
+const name_pieces: List<Text> = [
+  "T",
+  "7",
+  "é",
+  " ",
+  "\u{a0}",
+  "\u{feff}",
+  "\t",
+  ",",
+  ";",
+  "\"",
+  "#",
+  "(",
+  ")",
+  "N",
+  "east",
+  "pt",
+]
+
+// The names that the log gives to shots that begin with this, quoted or not.
+fn logged_names(start: Str) -> List<Text> {
+  lines = [" ", ",", ";", "\t"].flat_map(
+    gap => [Text(start), "\"{start.replace("\"", "\"\"")}\""].map(
+      name => "{name}{gap}0{gap}90{gap}1"
+    )
+  )
+  field_log.read(lines.join("\n"), :degrees, Markers {})
+    .flat_map(setup => setup.shots.map(shot => shot.point))
+}
+
+test "any three pieces that the log takes for a name can be a marker's" {
+  first = each(0..name_pieces.size)
+  for second in name_pieces {
+    for third in name_pieces {
+      for name in logged_names("{name_pieces[first]}{second}{third}") {
+        expect read(with_marker("", name, bolt) else "").usable().map(it => it.name) == [name]
+      }
+    }
+  }
+}
+
+test "a new marker is read as it was given, and the rest of the list as it was" (
+  lines: List<ListLine>,
+  pieces: List<u8>,
+  east: Coordinate,
+  north: Coordinate,
+  height: Coordinate,
+) {
+  list = lines
+    .map(line => match line {
+      :titles(titles) => Text(titles.cells)
+      :marker(number, figure) => "M{number} {figure} 2 {if figure < 0 { "oops" } else { "3" }}"
+      :comment => "# Point,N,E,Z"
+      :blank => ""
+    })
+    .join("\n")
+  (was, at) = (read(list), Position { east, north, height })
+  for name in logged_names(pieces.map(piece => name_pieces[piece % 16]).join("")) {
+    longer = with_marker(list, name, at) else panic("“{name}” was refused")
+    (now, count) = (read(longer), was.usable().size)
+    expect longer.lines()[..longer.lines().size - 1] == list.lines()
+    expect now.problems == was.problems and now.usable()[..count] == was.usable()
+    expect now.usable()[count..].map(it => (it.name, it.at.rounded())) == [(name, at)]
+  }
 }
