@@ -31,7 +31,7 @@ pub data Entry {
 
 pub Entry is fields.Fields
 
-pub data Held { key line: Size, find: Text, setup: Text, reason: Text }
+pub data Held { key line: Size, find: Text, setup: Text, reason: Text, marker_at: Position? }
 
 pub Held is fields.Fields
 
@@ -106,13 +106,14 @@ pub spec fn are_points_of(points: [Point], shots: [Shot], positions: [Position])
 }
 
 pub fn held(outcomes: [Outcome], grid: Grid) -> List<Held> {
-  // Every other find is listed here, so none goes missing.
+  // Every other find is listed here, so none goes missing, and a row offers only its own shot as a
+  // marker.
   claim identical(
-    result.map(row => (row.line, row.find)),
+    result.map(row => (row.line, row.find, row.marker_at)),
     outcomes.flat_map(
       outcome => outcome.finds
         .filter(find => find.fate is not :released(_, _, _))
-        .map(find => (find.group.first.line, find.group.first.label.number))
+        .map(find => (find.group.first.line, find.group.first.label.number, find.marker_at))
     ),
   )
 
@@ -179,7 +180,13 @@ fn held_for(find: Find, check: Check, grid: Grid) -> Held? {
     :beyond_reach(distance, allowed, index) => too_far(distance, allowed, index)
   }
 
-  Held { line: find.group.first.line, find: find.group.name(), setup: find.setup.label(), reason }
+  Held {
+    line: find.group.first.line,
+    find: find.group.name(),
+    setup: find.setup.label(),
+    reason,
+    marker_at: find.marker_at,
+  }
 }
 
 fn misnumbering(points: [Shot]) -> Text {

@@ -1,4 +1,7 @@
-import ./chamber { close_markers, close_shots, femur, good_shots, skull, wall_markers }
+import ./chamber {
+  close_markers, close_shots, femur, good_shots, main_chamber, other_bolts, passage, skull,
+  wall_markers,
+}
 import ./project { Project }
 
 const trench = Grid { datum: 0.5 }
@@ -129,4 +132,27 @@ test "a released find's point is exported even if it's outside the grid, and a h
     == ["F7,1,4.400,3.800,-0.250,5", "F7,2,4.800,4.100,-0.250,6"]
   register = entries_of(first + each("F7(2) 323.1301 90 3.7 1.25", "F7(2) 270 90 3"))
   expect rows_of(to_csv(register)).is_empty() and rows_of(points_to_csv(register)).is_empty()
+}
+
+fn offers(project: Project) -> List<Text> {
+  held(project.outcomes(), project.grid).map(row => {
+    at = row.marker_at else return row.find
+    "{row.find} {at.east} {at.north} {at.height}"
+  })
+}
+
+test "a bolt is offered as a marker only from a setup that's accepted" {
+  expect offers(Project { markers: wall_markers, log: main_chamber + passage })
+    == ["T1 6.000 5.000 1.000", "T1", "F2"]
+}
+
+test "a find isn't offered as a marker if it's beyond reach, lands on one or has brackets" {
+  expect offers(Project { markers: wall_markers, log: main_chamber + other_bolts })
+    == ["T1 6.000 5.000 1.000", "T2 23.000 2.000 1.250", "T3", "T4", "T5", "T6"]
+}
+
+test "each row of a repeated name is judged on its own shot" {
+  shots = "T 0 90 1 1.2\nt 0 90 21.001\nT 270 90 3.02\nt 270 90 3.0205\nT(1) 0 90 1 1.2"
+  expect offers(Project { markers: wall_markers, log: good_shots + shots })
+    == ["T 3.000 2.000 -0.200", "t", "T", "t 2.000 5.021 1.000", "T"]
 }

@@ -25,7 +25,8 @@ pub type Fate =
   | outside_grid(at: Position)
   | beyond_reach(distance: Millimeters, allowed: Millimeters, index: Int?)
 
-pub data Find { group: Group, setup: SetupId, fate: Fate }
+// `marker_at` is where it would be as a marker, and is none if it can't be made one.
+pub data Find { group: Group, setup: SetupId, fate: Fate, marker_at: Position? }
 
 pub fn Find.is_released(self) -> Bool { @fate is :released(_, _, _) }
 
@@ -92,6 +93,15 @@ pub fn Survey.convert(self, excluded: [ShotId]) -> List<Outcome> {
   // A good find is released, at its fitted position. Any other is held for a reason that's true.
   claim every outcome in result {
     every find in outcome.finds { @is_deserved(find.fate, find.group, outcome.check) }
+  }
+
+  claim every outcome in result {
+    every find in outcome.finds { @is_offered_rightly(find, outcome.check) }
+  }
+
+  // No marker is ever placed from a setup that has too few markers or too much error.
+  claim every outcome in result {
+    every find in outcome.finds { find.marker_at is none or outcome.check.meets(@limits) }
   }
 
   uses = tally(@point_names())
@@ -168,6 +178,21 @@ pub spec fn Survey.is_deserved(self, fate: Fate, group: Group, check: Check) -> 
         and reach.is_allowance(allowed, used, @limits.reach)
         and distance > allowed
     }
+  }
+}
+
+// It can be made a marker exactly when it's held, has no brackets, is from an accepted setup,
+// misses the markers and is within reach. The marker would be where the fit puts its shot, rounded.
+pub spec fn Survey.is_offered_rightly(self, find: Find, check: Check) -> Bool {
+  (:accepted, some(pose)) = (check.verdict, check.pose) else return find.marker_at is none
+  point = pose.place(find.group.first.sight)
+  if not find.is_released()
+      and find.group.first.label.index is none
+      and (every marker in @markers.usable() { not is_on(marker, point) })
+      and reach.covers(checks.markers_used_by(check, @markers), @limits.reach, point) {
+    find.marker_at == point.rounded()
+  } else {
+    find.marker_at is none
   }
 }
 
@@ -261,6 +286,7 @@ fn Survey.finds_of(self, check: Check, uses: Map<Text, Int>) -> List<Find> {
     every find in result { @is_deserved(find.fate, find.group, check) }
   }
 
+  claim every find in result { @is_offered_rightly(find, check) }
   claim every find in result {
     (find.fate is :setup_held) == (check.verdict != :accepted or check.pose is none)
   }
@@ -280,7 +306,9 @@ fn Survey.finds_of(self, check: Check, uses: Map<Text, Int>) -> List<Find> {
       identical(find.fate, @fate_of(find.group, check, zone, uses))
     }
 
-    finds.push(Find { group, setup: check.setup.id, fate: @fate_of(group, check, zone, uses) })
+    fate = @fate_of(group, check, zone, uses)
+    marker_at = if fate is :released(_, _, _) { none } else { @as_marker(group.first, check, zone) }
+    finds.push(Find { group, setup: check.setup.id, fate, marker_at })
   }
 
   proof if @is_counted_in(uses) and (check.verdict == :accepted) == check.meets(@limits) {
@@ -333,6 +361,14 @@ fn Survey.fate_of(self, group: Group, check: Check, zone: Zone, uses: Map<Text, 
   prove reach.is_nearest(distance, used, pose.place(group.points[far].sight))
   prove reach.is_allowance(zone.allowed, used, @limits.reach)
   :beyond_reach(distance, zone.allowed, index)
+}
+
+// A find is held for just its first reason, so the reach may not have been looked at yet.
+fn Survey.as_marker(self, shot: Shot, check: Check, zone: Zone) -> Position? {
+  (:accepted, some(pose), none) = (check.verdict, check.pose, shot.label.index) else return none
+  point = pose.place(shot.sight)
+  if @marker_near(point) is not none or zone.distance_to(point) > zone.allowed { return none }
+  point.rounded()
 }
 
 // Returns the marker's name, and the point's index.

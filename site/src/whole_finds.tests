@@ -101,7 +101,10 @@ fn exported(days: [Day]) -> (List<Text>, List<Text>, List<Text>) {
   (
     csv.rows(register.to_csv(entries), ',')[1..].map(row => (row[..6] + row[9..]).join(",")),
     csv.rows(register.points_to_csv(entries), ',')[1..].map(row => row.join(",")),
-    register.held(outcomes, grid).map(row => "{row.find} {row.line} {row.reason}"),
+    register.held(outcomes, grid).map(row => {
+      offer = row.marker_at.map(at => "{at.east},{at.north},{at.height}") else ""
+      "{row.find} {row.line} [{offer}] {row.reason}"
+    }),
   )
 }
 
@@ -185,6 +188,16 @@ fn modeled_reason(points: [Placed], all: [Placed], day: Day) -> Text? {
   "Point {try far.index} is 7.071 m"
 }
 
+// Returns where a held find would be as a marker, or nothing if it can't be made one.
+fn modeled_offer(line: Line, day: Day) -> Text {
+  is_accepted = not day.has_too_few_markers and day.lines.all(it => it.is_readable)
+  if line.index is none and is_accepted and line.at != on_north_marker and line.at != beyond_reach {
+    figures(line.at)
+  } else {
+    ""
+  }
+}
+
 test "finds of several points are exported and held as the model says" (seed: u64) {
   var rng = random.new(seed)
   days = List.filled_by(3, _ => drawn_day(edit rng))
@@ -202,7 +215,7 @@ test "finds of several points are exported and held as the model says" (seed: u6
     if shots[0] != first { continue }
     (name, points) = (first.line.name, shots.sorted_by(it => it.line.index else 1))
     if modeled_reason(points, all, days[first.day]) is some(reason) {
-      reasons.push(("{name} {first.row} ", reason))
+      reasons.push(("{name} {first.row} [{modeled_offer(first.line, days[first.day])}] ", reason))
       continue
     }
 
