@@ -10,6 +10,8 @@ import ./checks
 import ./dig
 import ./example
 import ./grid_stage { GridStage }
+import ./marker_button
+import ./markers
 import ./notes_stage { NotesStage }
 import ./preview { Preview }
 import ./project { Project }
@@ -27,6 +29,16 @@ claim before dig.use_shot(shot, is_used) {
 }
 
 claim never uses checks.with_shot_used except [dig.use_shot]
+
+// A find is made a marker only after a yes to the question that showed that name and position.
+claim before dig.add_marker(name, at) {
+  dialog.confirm(
+    title: marker_button.question(name),
+    detail: marker_button.detail(at),
+  ) returned true
+}
+
+claim never uses markers.with_marker except [dig.add_marker]
 
 // These are in pixels. style.css changes its layout at the same width.
 const wide_window = 1040

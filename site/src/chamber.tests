@@ -20,9 +20,11 @@ pub const femur = "F1(1) 36.8699 90 1 1.15 femur\nF1(2) 36.8699 90 1.4 1.45\n"
 // Three points of F5, out of order, with another find and a closing shot among them.
 pub const skull = "F5(3) 306.8699 90 1 1.25 jaw\nF6 30 120 2.5\nf5(1) 323.1301 90 0.5 1.25 skull\nN 270 90 3\nF5(02) 323.1301 90 1 1.28 skull\n"
 
-// T1 is a new bolt at east 6, north 5 and height 1. The passage can see only two of the old markers.
+// T1 is a new bolt at east 6, north 5 and height 1. The passage can see only two of the old
+// markers.
 pub const main_chamber = "SETUP A\n{good_shots}T1 323.1301 90 5\nF1 30 120 2.5\nN 270 90 3\n"
 pub const passage = "SETUP B\nN 270 90 3\nE 180 90 3\nT1 90 90 1\nF2 216.8699 90 2 1.25\n"
 
 // T2 is just within reach and T3 just beyond it. T4 lands on N.
-pub const other_bolts = "T2 0 90 21 -0.25\nT3 0 90 21.001\nT4 270 90 3.01\nT5(1) 0 90 4\nT6(1) 0 90 4\nT6(2) 0 90 4.2\n"
+pub const other_bolts =
+  "T2 0 90 21 -0.25\nT3 0 90 21.001\nT4 270 90 3.01\nT5(1) 0 90 4\nT6(1) 0 90 4\nT6(2) 0 90 4.2\n"

@@ -7,6 +7,7 @@ import ./example
 import ./grid { Grid }
 import ./project { Project }
 import ./register
+import ./space { Position }
 
 live saved = storage.slot("project", example.bear_cave, from_text: project.from_saved)
 
@@ -62,7 +63,19 @@ pub fn use_shot(shot: ShotId, is_used: Bool) {
   })
 }
 
+pub fn add_marker(name: Text, at: Position) {
+  claim never uses Storage.set except [revise]
+
+  revise(was => {
+    claim if succeeds { project.adds_marker(was, result, name, at) }
+
+    was.with_marker(name, at)
+  })
+}
+
 // A closure that edits the saved project can't have claims about it, but one that returns it can.
-fn revise(revised: pure fn(Project) -> Project) { @saved.change(it => it = revised(it)) }
+fn revise<E>(revised: pure fn(Project) -> Project fails E) fails E {
+  @saved.change(it => it = revised(it))
+}
 
 pub fn set_grid(grid: Grid) { @saved.change(it => it.grid = grid) }

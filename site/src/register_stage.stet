@@ -4,6 +4,7 @@ import extra/data_table { DataTable, column }
 import ./attention
 import ./dig
 import ./line_link { LineLink }
+import ./marker_button { MarkerButton }
 import ./register { Entry }
 
 pub view RegisterStage() {
@@ -101,12 +102,17 @@ view HeldTable() {
     column("setup", "Setup", filter: true),
     column("reason", "Why", cell_class: "wrap"),
     column("line", "Line"),
+    data_table.actions_column("Actions", width: 150),
   ]
   live table = data_table.table(dig.held, held => "{held.line}", @columns)
 
   <DataTable table={@table} label="Held finds" class="held">
     view cell(held, field) {
-      if field == "line" { <LineLink line={held.line}/> } else { "{@table.cell_text(held, field)}" }
+      match field {
+        "line" => <LineLink line={held.line}/>
+        "actions" => if held.marker_at is some(at) { <MarkerButton name={held.find} at={at}/> }
+        else => "{@table.cell_text(held, field)}"
+      }
     }
   </DataTable>
 }
