@@ -1,5 +1,7 @@
+import json
 import test_tabs { BrowserTab, css, open_tab }
-import ./chamber { main_chamber, other_bolts, passage, wall_markers }
+import ./chamber { good_shots, main_chamber, other_bolts, passage, wall_markers }
+import ./project { Project }
 import ./screen { open_chamber, totals }
 
 with test_tabs
@@ -166,4 +168,16 @@ test "another tab's other edits are kept, and its titles are followed" {
   expect released(tab) == both_finds
   expect marker_list(tab) == "{old_markers}\nP N E Z\nM9 9 8 7\nT1 5.000 6.000 1.000"
   expect tab.value("Shot log") == "# Friday\n{both_setups}"
+}
+
+test "a bolt is added to a season of 4,800 finds that could all be markers" {
+  set_time_limit(240s)
+  finds = List.filled_by(4800, at => "G{at} {at % 360} 90 1.{at}")
+  log = "{both_setups}SETUP C\n{good_shots}{finds.join("\n")}"
+  tab = open_tab("/")
+  tab.store(:local, "project", json.encode(Project { markers: old_markers, log }))
+  tab.click("Register")
+  expect totals(tab) == ["2 of 3", "1", "4,803"]
+  make(tab, 5)
+  expect totals(tab) == ["3 of 3", "2", "4,800"]
 }
