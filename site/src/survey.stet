@@ -96,7 +96,9 @@ pub fn Survey.convert(self, excluded: [ShotId]) -> List<Outcome> {
   }
 
   claim every outcome in result {
-    every find in outcome.finds { @is_offered_rightly(find, outcome.check) }
+    every find in outcome.finds {
+      @is_offered_rightly(find.marker_at, find.group.first, find.fate, outcome.check)
+    }
   }
 
   // No marker is ever placed from a setup that has too few markers or too much error.
@@ -123,27 +125,12 @@ pub fn Survey.convert(self, excluded: [ShotId]) -> List<Outcome> {
   outcomes
 }
 
-// `is_deserved` is too large for the prover to carry through lists without these two lemmas.
+// `is_deserved` is too large for the prover to carry through lists without this lemma.
 proof fn fates_are_deserved(survey: Survey, finds: List<Find>, check: Check, uses: Map<Text, Int>) {
   require identical(finds, survey.finds_of(check, uses))
   claim if survey.is_counted_in(uses)
       and (check.verdict == :accepted) == check.meets(survey.limits) {
     every find in finds { survey.is_deserved(find.fate, find.group, check) }
-  }
-}
-
-proof fn fate_is_deserved(
-  survey: Survey,
-  find: Find,
-  check: Check,
-  zone: Zone,
-  uses: Map<Text, Int>,
-) {
-  require survey.is_zone_of(zone, check)
-  require identical(find.fate, survey.fate_of(find.group, check, zone, uses))
-  claim if survey.is_counted_in(uses)
-      and (check.verdict == :accepted) == check.meets(survey.limits) {
-    survey.is_deserved(find.fate, find.group, check)
   }
 }
 
@@ -183,16 +170,23 @@ pub spec fn Survey.is_deserved(self, fate: Fate, group: Group, check: Check) -> 
 
 // It can be made a marker exactly when it's held, has no brackets, is from an accepted setup,
 // misses the markers and is within reach. The marker would be where the fit puts its shot, rounded.
-pub spec fn Survey.is_offered_rightly(self, find: Find, check: Check) -> Bool {
-  (:accepted, some(pose)) = (check.verdict, check.pose) else return find.marker_at is none
-  point = pose.place(find.group.first.sight)
-  if not find.is_released()
-      and find.group.first.label.index is none
+pub spec fn Survey.is_offered_rightly(
+  self,
+  at: Position?,
+  shot: Shot,
+  fate: Fate,
+  check: Check,
+) -> Bool {
+  opaque
+  (:accepted, some(pose)) = (check.verdict, check.pose) else return at is none
+  point = pose.place(shot.sight)
+  if fate is not :released(_, _, _)
+      and shot.label.index is none
       and (every marker in @markers.usable() { not is_on(marker, point) })
       and reach.covers(checks.markers_used_by(check, @markers), @limits.reach, point) {
-    find.marker_at == point.rounded()
+    at == point.rounded()
   } else {
-    find.marker_at is none
+    at is none
   }
 }
 
@@ -286,7 +280,10 @@ fn Survey.finds_of(self, check: Check, uses: Map<Text, Int>) -> List<Find> {
     every find in result { @is_deserved(find.fate, find.group, check) }
   }
 
-  claim every find in result { @is_offered_rightly(find, check) }
+  claim every find in result {
+    @is_offered_rightly(find.marker_at, find.group.first, find.fate, check)
+  }
+
   claim every find in result {
     (find.fate is :setup_held) == (check.verdict != :accepted or check.pose is none)
   }
@@ -302,19 +299,18 @@ fn Survey.finds_of(self, check: Check, uses: Map<Text, Int>) -> List<Find> {
   zone = reach.zone_of(check.markers_used(@markers), @limits.reach)
   var finds = List<Find>()
   for group in groups.gather(shots) {
+    invariant every find in finds { @fate_of(find.group, check, zone, uses) returns _ }
     invariant every find in finds {
       identical(find.fate, @fate_of(find.group, check, zone, uses))
     }
 
-    fate = @fate_of(group, check, zone, uses)
-    marker_at = if fate is :released(_, _, _) { none } else { @as_marker(group.first, check, zone) }
-    finds.push(Find { group, setup: check.setup.id, fate, marker_at })
-  }
-
-  proof if @is_counted_in(uses) and (check.verdict == :accepted) == check.meets(@limits) {
-    prove every find in finds { @is_deserved(find.fate, find.group, check) } by {
-      fate_is_deserved(self, find, check, zone, uses)
+    invariant every find in finds {
+      @is_offered_rightly(find.marker_at, find.group.first, find.fate, check)
     }
+
+    fate = @fate_of(group, check, zone, uses)
+    marker_at = @as_marker(group.first, fate, check, zone)
+    finds.push(Find { group, setup: check.setup.id, fate, marker_at })
   }
 
   finds
@@ -364,7 +360,11 @@ fn Survey.fate_of(self, group: Group, check: Check, zone: Zone, uses: Map<Text, 
 }
 
 // A find is held for just its first reason, so the reach may not have been looked at yet.
-fn Survey.as_marker(self, shot: Shot, check: Check, zone: Zone) -> Position? {
+fn Survey.as_marker(self, shot: Shot, fate: Fate, check: Check, zone: Zone) -> Position? {
+  proved require @is_zone_of(zone, check)
+  claim @is_offered_rightly(result, shot, fate, check)
+
+  if fate is :released(_, _, _) { return none }
   (:accepted, some(pose), none) = (check.verdict, check.pose, shot.label.index) else return none
   point = pose.place(shot.sight)
   if @marker_near(point) is not none or zone.distance_to(point) > zone.allowed { return none }
