@@ -116,6 +116,9 @@ pub fn Survey.convert(self, excluded: [ShotId]) -> List<Outcome> {
   }
 
   prove every outcome in outcomes { identical(outcome.finds, @finds_of(outcome.check, uses)) }
+
+  // With this, the claims of `finds_of` apply to each outcome.
+  prove every outcome in outcomes { @finds_of(outcome.check, uses) returns _ }
   prove every outcome in outcomes {
     every find in outcome.finds { @is_deserved(find.fate, find.group, outcome.check) }
   } by {
@@ -346,15 +349,12 @@ fn Survey.fate_of(self, group: Group, check: Check, zone: Zone, uses: Map<Text, 
   points = group.points.map(point => pose.place(point.sight).rounded())
   at = space.mean(points)
   prove are_placed(points, group.points, pose) and at.is_mean_of(points)
-  prove is_position_of(at, group.points, pose)
   cell = @grid.locate(at) else return :outside_grid(at)
   prove @grid.holds(cell, at)
   (far, distance) = @first_beyond(zone, group.points, pose) else return :released(at, cell, points)
   index = group.points[far].label.index
-  prove far == (index else 1) - 1
   spec used = checks.markers_used_by(check, @markers)
   prove @are_in_reach(group.points[..far], pose, used)
-  prove reach.is_nearest(distance, used, pose.place(group.points[far].sight))
   prove reach.is_allowance(zone.allowed, used, @limits.reach)
   :beyond_reach(distance, zone.allowed, index)
 }
