@@ -24,6 +24,7 @@ setting that you've changed.
 4. **Register.** Read the released finds, see why the others are held back, and export a CSV. It has
    each find's number as it was logged, so import that column as text, or Excel may turn `007` into 7.
    A second export, for a GIS, has every point of the released finds, in register and then point order.
+   A held find can be made a wall marker, as in [Adding a bolt](#adding-a-bolt).
 
 The plan and the side view follow each change. Both zoom, and the side view can show a single row or
 column of squares, which goes by each find's own square. A find's dot is at its position, with a line
@@ -70,9 +71,10 @@ Where the instrument sees too few of the markers, drill a new bolt and make it o
 2. In Register, under Held back, press **Make it a marker** in the row of the shot that you trust most.
 3. Check the name and the position, and confirm. To undo it, delete its line from the marker list.
 
-The bolt is only as good as that one shot. It counts as a marker in that shot's own setup too, where it
-fits because it was placed from there, so it's no check on that setup. It doesn't move if you later edit
-the log or exclude a shot. To place it afresh, delete its line and make it again.
+The bolt is only as good as that one shot. It counts as a marker in that shot's own setup too, so it
+can widen that setup's reach or close its finds. But it fits there because it was placed from there,
+so it's no check on that setup. It doesn't move if you later edit the log or exclude a shot. To place
+it afresh, delete its line and make it again.
 
 ## The rules that it keeps
 
@@ -230,6 +232,20 @@ coordinates and distances that can be entered.
 - Only tested: that an exclusion stays with its shot as the log is edited, and that a dig which an
   earlier version saved opens with the same shots excluded.
 
+**Making a marker from a shot** (`survey`, `register`, `markers`, `project`, `dig`, `app`)
+
+- Proved: a held row offers a marker exactly when the rule above says, and never from a setup that has
+  too few markers or too much error. The position is where its own setup's fit puts that shot, rounded.
+- Proved: the button can save only through `dig.add_marker`, which is called only after a yes to the
+  question that was written for that name and position. This rests on Stet's model of a page.
+- Proved: if a marker is added, the newest saved dig offered that name and position. The old list is
+  the start of the new one, and the log, the settings and the exclusions are identical.
+- Checked on every call, by reading the new list back: the name is new, the marker has exactly that
+  name and position, and every other name leads where it did. It's proved that nothing is added if
+  that check fails.
+- Only tested: writing the line, so that a bolt is added and not refused, whatever name the log gives
+  it. So are the question's wording, and that each button is drawn with its own row's name and position.
+
 **Clearing the example for a file** (`example`)
 
 - Proved: its markers and its log go if they're unedited. Your own text and settings stay.
@@ -238,9 +254,9 @@ The rest of the advice and of adding files, saving, and all that the page shows 
 geometry is checked against answers worked out by hand, the example's true positions, and generated
 digs whose finds lie on boundaries. Other generated digs have bad shots, exclusions, unreadable lines
 and repeated numbers, and their exports are compared with a plain model of the rules. Finds of several
-points have such a model too. The reach, the markers' titles and edits to the log have generated tests
-of their own. A season of 4,800 finds is tested too, and at that size each key typed in the log takes
-up to a fifth of a second.
+points have such a model too. The reach, the markers' titles, new markers' lines and edits to the log
+have generated tests of their own. A season of 4,800 finds is tested too, and at that size each key
+typed in the log takes up to a fifth of a second.
 
 The ranges of the limits and of the grid's settings are checked at run time, as they're typed or
 loaded. A setting takes effect key by key, so typing a reach of 101 leaves 10 in force, as its field
@@ -252,7 +268,8 @@ It's all in site/src. The rules have no vars or views, and run in this order: `c
 `field_log` read the text, `fit` and `checks` judge each setup, `groups` gathers the points, `survey`,
 `reach` and `grid` place the finds, `axis` says how they lie, and `register` lists them. `dig` holds
 the saved project, and `attention` what's being looked at. `old_exclusions` converts what an earlier
-version saved. `app` puts the `_stage` and `_view` files together.
+version saved. `marker_button` asks before a find is made a marker. `app` puts the `_stage` and `_view`
+files together.
 
 It uses Stet's look, data_table, code_view, zoomable, panes, uploads, icons, tabs, dialog, toasts and
 tooltips. The two short lists of choices are the browser's own selects.
