@@ -116,9 +116,14 @@ pub fn Survey.convert(self, excluded: [ShotId]) -> List<Outcome> {
   }
 
   prove every outcome in outcomes { identical(outcome.finds, @finds_of(outcome.check, uses)) }
+  prove every outcome in outcomes {
+    every find in outcome.finds {
+      @is_offered_rightly(find.marker_at, find.group.first, find.fate, outcome.check)
+    }
+  } by {
+    offers_are_right(self, outcome.finds, outcome.check, uses)
+  }
 
-  // With this, the claims of `finds_of` apply to each outcome.
-  prove every outcome in outcomes { @finds_of(outcome.check, uses) returns _ }
   prove every outcome in outcomes {
     every find in outcome.finds { @is_deserved(find.fate, find.group, outcome.check) }
   } by {
@@ -128,12 +133,19 @@ pub fn Survey.convert(self, excluded: [ShotId]) -> List<Outcome> {
   outcomes
 }
 
-// `is_deserved` is too large for the prover to carry through lists without this lemma.
+// The two rules are too large for the prover to carry through lists without these lemmas.
 proof fn fates_are_deserved(survey: Survey, finds: List<Find>, check: Check, uses: Map<Text, Int>) {
   require identical(finds, survey.finds_of(check, uses))
   claim if survey.is_counted_in(uses)
       and (check.verdict == :accepted) == check.meets(survey.limits) {
     every find in finds { survey.is_deserved(find.fate, find.group, check) }
+  }
+}
+
+proof fn offers_are_right(survey: Survey, finds: List<Find>, check: Check, uses: Map<Text, Int>) {
+  require identical(finds, survey.finds_of(check, uses))
+  claim every find in finds {
+    survey.is_offered_rightly(find.marker_at, find.group.first, find.fate, check)
   }
 }
 
