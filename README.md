@@ -155,59 +155,65 @@ markers' axes.
 
 ## What's proved, and what's tested
 
-The proofs cover every call that returns. That nothing panics is only tested, up to the largest
-coordinates and distances that can be entered.
+A proved rule holds for every dig, and a tested one for the digs that were tried. The names in brackets
+are the files that have the proofs. These limits apply to all of them:
+
+- **Reading the text is only tested.** That's where a line ends, whether it's a heading, a comment or a
+  shot, its name, brackets and figures, and the marker list with its titles. The proofs start from what
+  was read, so a marker shot that's misread as a heading or a find doesn't check its setup. REVIEWS.md
+  has two such cases.
+- **The geometry is only tested.** That's the least-squares fit, placing a point, and working out a
+  miss, a distance, a length, a bearing or a plunge. The proofs say what's done with those figures.
+- **Showing, saving and exporting are only tested.** That includes drawing each button or tick box with
+  its own row, and applying its change once, to the newest saved dig. What's proved about a button or a
+  tick box rests on Stet's experimental model of a page.
+- **A bolt counts as a marker in every proof,** even in the setup that placed it, where it checks nothing.
+- **That the page never stops with an error is only tested,** up to the largest coordinates and
+  distances that can be entered.
 
 **Dividing the log** (`field_log`)
 
 - Proved: each shot and each unreadable line goes, once and in order, to the setup above it. Each
   heading begins a setup of its own.
-- Only tested: where a line ends, reading the marker list and its titles, and reading one line of the
-  log. That's whether it's a heading, a comment or a shot, and its name, numbers and angles. Everything
-  below relies on these being read correctly.
 
 **Judging a setup** (`markers`, `checks`)
 
-- Proved: it's judged on all of its shots to usable markers, each with its own reading and the marker
-  of that name. The fit is given just those that aren't excluded, and an excluded shot has no part in
-  the verdict either.
-- Proved: its finds are held on its account exactly when it has an unreadable line, too few different
-  markers, no two of them 0.5 m apart, or a miss over the limit. It never passes with a shot that
-  misses its marker by more than that, unless that reading was excluded.
+- Proved: it's judged on all of its shots to usable markers, each against the marker of that name. An
+  excluded shot has no part in the fit or the verdict.
+- Proved: it's held, with all of its finds, exactly when it has an unreadable line, too few different
+  markers, no two of them 0.5 m apart, or a shot in use that misses by more than the limit.
 - Proved: it never passes with a shot to an unusable marker. Such a shot counts as an unreadable line.
-- Only tested: the least-squares fit, working out a miss or a distance, which of those four reasons
-  is named, and recognizing a marker whose name a stray separator has garbled.
+- Only tested: which of those four reasons is named, and recognizing a marker whose name a stray
+  separator has garbled.
 
 **Gathering points into finds** (`groups`)
 
-- Proved: each of a setup's shots that isn't to a marker is in one find. That has all of the setup's
-  points of its number, in point order, and the finds are in the order of their first shots.
-- Proved: two finds that are properly numbered, and have the same reading for each point, have those
-  readings in the same order. So the order of their lines can't reach the position or the axis.
-- Only tested: telling a name's number from its brackets, joining the notes, and that shuffling a
-  log's lines leaves the exported figures as they were.
+- Proved: each of a setup's shots that isn't to a marker is in exactly one find. The find has all of
+  that setup's points with its number, in point order. Finds are in the order of their first shots.
+- Proved: a properly numbered find has the same readings in the same order, however its lines are
+  ordered in the log.
+- Only tested: joining the notes, and that shuffling a log's lines leaves the exported figures as they
+  were.
 
 **Releasing a find** (`survey`, `reach`, `space`, `grid`)
 
 - Proved: it's released, with all of its points, exactly when none of the six reasons applies.
-  Otherwise it's held for the first that does, and reasons 2 and 6 name the first such point. An
-  unreadable line counts as a use of the number in its first column.
-- Proved: the reach is named with that point's distance to the nearest marker that the setup uses, and
-  the spread of those markers times the reach.
+  Otherwise it's held for the first that does. An unreadable line counts as a use of the number in its
+  first column.
+- Proved: for reasons 2 and 6, the point at fault is the lowest-numbered one. For reason 6, the distance
+  is to the nearest marker that the setup uses, and the limit is those markers' spread times the reach.
 - Proved: each point is where its own setup's fit puts it, rounded to the micrometer and then to the
-  nearest millimeter, with a half going up. The find's position is their mean, to the nearest
-  millimeter and with a half going up. That's inside its own square and layer, and no other. There are
-  no gaps between them, and no two squares share a name.
-- Only tested: the trigonometry that places a point, working out a distance, and finding a number that
-  figures have run on after.
+  millimeter. The find's position is their mean, rounded to the millimeter. A half millimeter goes up.
+- Proved: that position is inside the find's own square and layer, and no other. There are no gaps
+  between squares or layers, and no two squares share a name.
+- Only tested: that an unreadable line such as `F1 40,5 120 2.5` counts as a use of `F1`.
 
 **How it lies** (`axis`)
 
 - Proved: a find has an axis exactly when it has two or more points. No two of them are further apart
   than its ends, and the lowest point numbers win a tie.
-- Proved: a bearing is under 360, or under 180 if the ends are level. A bearing or a plunge is left out
-  exactly when the rule above says.
-- Only tested: working out the distance between two points, and the length, bearing and plunge.
+- Proved: a bearing is under 360, or under 180 if the ends are level. An axis under 0.020 m has no
+  bearing or plunge, a vertical one has no bearing, and any other has both.
 
 **The register** (`register`)
 
@@ -216,47 +222,43 @@ coordinates and distances that can be entered.
   other find.
 - Proved: a row is unclosed exactly when one of its points has no marker shot that's in use on a later
   line of its setup. It spans exactly when one of its points isn't in its square and layer.
-- Only tested: how a setup's name is written, the "edge" mark, the wording of the reasons, the count of
-  unclosed finds in Setups, and writing the rows and their points to the two CSV files.
+- Only tested: that a held row gives the reason that its find is held for, with the right point and
+  figures. So are how a setup's name is written, the "edge" mark, and the count of unclosed finds in Setups.
 
 **Excluding a shot** (`checks`, `project`, `dig`, `advice`, `app`)
 
-- Proved: the tick box and **Exclude that shot** can save only through `dig.use_shot`. The change
-  that it makes is to that one shot, and leaves every other setup's fit, verdict and finds identical,
-  even if setups share a name.
-- Proved: it's only ever given a table row's shot, or the shot that the advice blamed. A blamed shot
-  is one that the setup uses, and the setup passes without it. The claims about controls rest on
-  Stet's experimental model of a page.
-- Only tested: that each control is drawn with the right row or setup and acts once when it's
-  clicked, and that the changed dig is what gets saved and shown.
+- Proved: a tick box or **Exclude that shot** changes whether one shot is used, and nothing else that
+  you entered. Every other setup keeps its fit, verdict and finds, even if setups share a name.
+- Proved: that shot is the one in the box's row, or the one that the advice blamed. The advice blames
+  only a shot that the setup uses, and would pass without.
 - Only tested: that an exclusion stays with its shot as the log is edited, and that a dig which an
   earlier version saved opens with the same shots excluded.
 
 **Making a marker from a shot** (`survey`, `register`, `markers`, `project`, `dig`, `app`)
 
-- Proved: a held row offers a marker exactly when the rule above says, and never from a setup that has
-  too few markers or too much error. The position is where its own setup's fit puts that shot, rounded.
-- Proved: the button can save only through `dig.add_marker`, which is called only after a yes to the
-  question that was written for that name and position. This rests on Stet's model of a page.
-- Proved: if a marker is added, the newest saved dig offered that name and position. The old list is
-  the start of the new one, and the log, the settings and the exclusions are identical.
+- Proved: a held find can be made a marker exactly when it has no point brackets, its setup is accepted,
+  it doesn't land on a marker, and it's within reach. The position is where its own setup's fit puts
+  that shot, rounded.
+- Proved: the button changes nothing until you confirm. A marker is then added only if the dig still
+  offers that name and position. It only adds to the end of the marker list, and the log, the settings
+  and the exclusions stay as they were.
 - Checked on every call, by reading the new list back: the name is new, the marker has exactly that
-  name and position, and every other name leads where it did. It's proved that nothing is added if
-  that check fails.
-- Only tested: writing the line, so that a bolt is added and not refused, whatever name the log gives
-  it. So are the question's wording, and that each button is drawn with its own row's name and position.
+  name and position, and no other marker changes. It's proved that nothing is added if that check fails.
+- Only tested: that the question shows the name and position that will be added, and that confirming
+  does add the marker, even if its name is an odd one.
 
 **Clearing the example for a file** (`example`)
 
 - Proved: its markers and its log go if they're unedited. Your own text and settings stay.
 
-The rest of the advice and of adding files, saving, and all that the page shows are only tested. The
-geometry is checked against answers worked out by hand, the example's true positions, and generated
-digs whose finds lie on boundaries. Other generated digs have bad shots, exclusions, unreadable lines
-and repeated numbers, and their exports are compared with a plain model of the rules. Finds of several
-points have such a model too. The reach, the markers' titles, new markers' lines and edits to the log
-have generated tests of their own. A season of 4,800 finds is tested too, and at that size each key
-typed in the log takes up to a fifth of a second.
+The rest of the advice, and the rest of adding a file, are only tested.
+
+The geometry is checked against answers worked out by hand, the example's true positions, and
+generated digs whose finds lie on boundaries. Other generated digs have bad shots, exclusions,
+unreadable lines and repeated numbers, and their exports are compared with a plain model of the rules.
+Finds of several points have such a model too. The reach, the markers' titles, new markers' lines and
+edits to the log have generated tests of their own. A season of 4,800 finds is tested too, and at that
+size each key typed in the log takes up to a fifth of a second.
 
 The ranges of the limits and of the grid's settings are checked at run time, as they're typed or
 loaded. A setting takes effect key by key, so typing a reach of 101 leaves 10 in force, as its field
