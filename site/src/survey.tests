@@ -165,3 +165,25 @@ test "an unreadable line uses the whole of a number that has a space in it" {
   expect fates(log + each("uw 12,40,120,oops", "UW 12 40,5 120 2.5"))
     == ["UW 12 repeated", "UW 13 D1/3", "F1 D1/3"]
 }
+
+fn verdicts(log: Str, list: Str = wall_markers) -> List<checks.Verdict> {
+  survey_of(log, list: list).convert([]).map(outcome => outcome.check.verdict)
+}
+
+test "a quote in a note doesn't part a point from its find" {
+  points = [
+    `"F1(1)",36.8699,90,1,1.15,femur`,
+    `"F1(2)",36.8699,90,1.2,1.3,femur`,
+    `"F1(3)",36.8699,90,1.4,1.45,2" chip`,
+  ]
+  survey = survey_of(good_shots + points.join("\n"))
+  expect places(survey) == ["C2/4 2.960 1.280 -0.300"]
+  expect survey.convert([])[0].finds.map(it => (it.group.name(), it.group.note()))
+    == [("F1", `femur; 2" chip`)]
+}
+
+test "a quote in a note doesn't hide a repeated number, or a bad marker shot" {
+  expect fates("{good_shots}\"F2\", 30, 120, 2.5\n\"F2\", 30, 120, 2.4, 0, \"rib\"")
+    == ["F2 repeated", "F2 repeated"]
+  expect verdicts("{good_shots}F1,35,120,2.5\n\"N\",275,90,3,0,2\" bolt") == [:too_much_error]
+}
