@@ -152,3 +152,38 @@ test "a marker's name isn't a point, even if it ends in brackets" {
   expect label_in("{name}{each(" 30 120 2.5", ",30,120,2.5")}", list: "{name},2,5,1")
     == Label { number: name }
 }
+
+const note_pieces: List<Text> = ["\"", "rib", "2", " ", ",", ";", "\t", "(1)", "é"]
+
+// Returns every note of up to three pieces.
+fn all_notes() -> List<Text> {
+  pieces = note_pieces + [""]
+  pieces.flat_map(a => pieces.flat_map(b => pieces.map(c => "{a}{b}{c}")))
+}
+
+test "a line has the name and figures that were written, whatever its note is" {
+  (name, written) = each(
+    ("F1", "F1"),
+    ("F1", `"F1"`),
+    ("F1(2)", `"F1(2)"`),
+    ("STN 4", `"STN 4"`),
+    (`2"`, `"2"""`),
+    (`"a"b`, `"a"b`),
+  )
+  gap = each(" ", "\t", ",", ", ", " ; ")
+  for note in all_notes() {
+    shots = read([written, "90", "90", "2", "1", note].join(gap), :degrees, stations)[0].shots
+    expect shots.map(shot => (shot.point, shot.sight.rounded()))
+      == [(name, space.Position { east: 2, north: 0, height: -1 })]
+    expect markers.read([written, "1", "2", "3", note].join(gap)).get(name)?.at
+      == Vector { east: 1.0, north: 2.0, height: 3.0 }
+  }
+}
+
+test "a name whose quote is left open is unreadable, whatever its note is" {
+  gap = each(" ", "\t", ",", ", ", " ; ")
+  for note in all_notes() {
+    setup = read([`"F1`, "90", "90", "2", "1", note].join(gap), :degrees, stations)[0]
+    expect setup.shots.is_empty() and setup.problems.size == 1
+  }
+}
