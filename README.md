@@ -44,6 +44,8 @@ the tables, and Register has a button that goes to them.
 
 - Spaces, tabs, commas or semicolons separate the columns. `#` begins a comment line, unless a digit
   follows it. `STATION` and `STN` mean the same as `SETUP`.
+- A name may be in quotes, as in a CSV file. A line whose name opens a quote and doesn't close it can't
+  be read. Nothing in a note changes its line's name or figures.
 - A row of titles sets the order of the marker lines below it, until the next such row, even if they
   come from another file. They're north first if the first title that's `N` or begins with `north`
   comes before the first that's `E` or begins with `east`, in upper or lower case. `N` and `E` may

@@ -1,5 +1,4 @@
 // Splits pasted lines into columns, whether they come from a spreadsheet, a CSV file or a notebook.
-import csv
 import unicode
 
 // Something on a line that couldn't be read. Lines count from 1. In the log, `points` has the names
@@ -20,14 +19,50 @@ const header_words: List<Text> = ["point", "point id", "pt", "id", "name", "mark
 // don't shift. A comment has no columns.
 pub fn split(line: Str) -> List<Text> {
   if is_comment(line) { return [] }
-  separator = separator_of(line) else return unicode.words(line).list().map(word => Text(word))
+  if separator_of(line) is some(separator) { return split_at(line, separator) }
+  words = unicode.words(line).list().map(word => Text(word))
+  if words.is_empty() or not words[0].starts_with("\"") { return words }
 
-  // A stray quote, as in `2" flake`, isn't valid CSV, but is harmless in a note.
-  rows = csv.rows(line, separator) catch _ {
+  // Spaces would cut a note into words, so only the name's quotes count.
+  spaced = words.join(" ")
+  (name, rest) = cut_column(spaced, ' ')
+  if unicode.words(name).size > most_words_in_name { return [spaced] }
+  [name] + unicode.words(rest else "").map(word => Text(word))
+}
+
+// Each column is read before the next is looked at. A CSV reader would refuse the whole line for a
+// stray quote in its note, as in `2" flake`.
+fn split_at(line: Str, separator: Ascii) -> List<Text> {
+  if not line.has('"') {
     return line.split(separator).list().map(cell => Text(unicode.trim(cell)))
   }
 
-  rows.flat_map(row => row.map(cell => Text(unicode.trim(cell))))
+  var cells = List<Text>(), rest = line
+  loop {
+    (cell, after) = cut_column(rest, separator)
+    cells.push(cell)
+    rest = after else return cells
+  }
+}
+
+// Returns the first column, and what follows its separator. If it begins with a quote, a separator
+// that's in quotes doesn't end it.
+fn cut_column(text: Str, separator: Ascii) -> (Text, Str?) {
+  may_be_quoted = unicode.trim(text.cut(separator).0).starts_with("\"")
+  var is_quoted = false
+  for at, byte in text.bytes {
+    if byte == '"' and may_be_quoted { is_quoted = not is_quoted }
+    if byte == separator and not is_quoted { return (unquoted(text[..at]), text[at + 1..]) }
+  }
+
+  (unquoted(text), none)
+}
+
+// Trims a column, and takes off its quotes if they're as CSV has them.
+fn unquoted(column: Str) -> Text {
+  written = unicode.trim(column)
+  inner = written.strip_prefix("\"")?.strip_suffix("\"") else return written
+  if inner.replace(`""`, "").has('"') { written } else { unicode.trim(inner.replace(`""`, `"`)) }
 }
 
 // Writes a line that `split` takes apart again. Only the first column may be free text.
@@ -51,10 +86,10 @@ fn is_comment(line: Str) -> Bool {
 
 // Returns none if spaces separate the columns. A separator that first appears after more words than
 // a name can have is just punctuation in a note.
-pub fn separator_of(line: Str) -> csv.Separator? {
+pub fn separator_of(line: Str) -> Ascii? {
   at = try line.bytes.find_where(byte => byte is '\t' | ';' | ',')
   if line[..at].words().list().size > most_words_in_name { return none }
-  csv.Separator.of(line[at])
+  Ascii.of(line[at])
 }
 
 // Whether the line is blank, a comment or a row of column titles.

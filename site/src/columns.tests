@@ -33,3 +33,11 @@ test "a piece of a text counts as its lines only if it's whole lines" {
   end = each(start + 1..=text.size)
   expect has_lines(text, text[start..end]) == ([0, 4, 9].has(start) and [3, 8, 12].has(end))
 }
+
+test "quotes don't let a name have more words" {
+  expect split(`"a b c" 1 2`) == ["a b c", "1", "2"] and split(`"a b c d" 1 2`).size == 1
+}
+
+test "only a name loses its quotes when spaces separate the columns" {
+  expect split(`"F1" 1 2 3 0 a "big" rib`) == ["F1", "1", "2", "3", "0", "a", `"big"`, "rib"]
+}
