@@ -187,3 +187,12 @@ test "a quote in a note doesn't hide a repeated number, or a bad marker shot" {
     == ["F2 repeated", "F2 repeated"]
   expect verdicts("{good_shots}F1,35,120,2.5\n\"N\",275,90,3,0,2\" bolt") == [:too_much_error]
 }
+
+test "a long first title doesn't mirror a find" {
+  first = each("Name of wall marker", "Point ID / name", "Wall marker ID number")
+  quote = each("", "\"")
+  titles = [first, "Northing", "Easting", "Height"].map(title => "{quote}{title}{quote}").join(",")
+  survey = survey_of(wall_log, list: "{titles}\n{along_wall}".replace(",", each(",", ";")))
+  expect places(survey) == ["C2/1 2.919 1.470 -0.061"]
+  expect survey.markers.problems.is_empty() and survey.markers.north_first_count == 3
+}
