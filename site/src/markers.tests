@@ -77,6 +77,26 @@ test "every marker is where its titles say, whatever else is in the list" (
   expect markers.problems.is_empty()
 }
 
+const title_words: List<Text> = ["Name", "wall", "/", "East", "northern", "ID,", "no;"]
+
+test "titles set the order, however they're worded, quoted and separated" (
+  picks: List<u8>,
+  unit_words: u8,
+) {
+  first = (picks.map(pick => title_words[pick % 7]) + ["marker"]).join(" ")
+  unit = " meters".repeat(unit_words % 6)
+  for (gap, quote) in [(",", ""), (";", ""), ("\t", ""), (",", "\""), ("; ", "\""), (" ", "\"")] {
+    // A title that has the separator in it needs quotes.
+    if quote.is_empty() and first.contains(gap) { continue }
+    for (second, third, east) in [("Northing", "Easting", 2.0), ("Easting", "Northing", 1.0)] {
+      titles = [first, "{second}{unit}", "{third}{unit}", "Height"]
+      row = titles.map(title => "{quote}{title}{quote}").join(gap)
+      markers = read("P,{third},{second},Z\n{row}\n{["M1", "1", "2", "3"].join(gap)}")
+      expect markers.get("M1")?.at.east == east and markers.problems.is_empty()
+    }
+  }
+}
+
 test "a marker's bad line isn't taken for titles, even if it names both axes" {
   line = each("M1 north east corner", "N e 5 1", "Pin,2,,1,north wall,east end", "Pin north wall")
   markers = read("{line}\nM2 1 2 3")
