@@ -50,7 +50,8 @@ the tables, and Register has a button that goes to them.
   come from another file. They're north first if the first title that's `N` or begins with `north`
   comes before the first that's `E` or begins with `east`, in upper or lower case. `N` and `E` may
   have a unit in brackets, as in `N (m)` or `N[m]`. Otherwise, or with no titles, they're east first.
-  Field notes says when any are read north first.
+  The names' title has no say if the next two are the axes, as in `North wall bolt,E,N,Z`. Titles can
+  have any number of words, quoted or not. Field notes says when any markers are read north first.
 - A line is a row of titles if it begins with `Point`, `Point ID`, `Pt`, `ID`, `Name`, `Marker` or
   `Target`, and has no figures. So is one that has both a north and an east title, as `P,N,E,Z` has, if
   no column is a number and the first has no figures. A comment is never one.

@@ -30,6 +30,15 @@ pub fn split(line: Str) -> List<Text> {
   [name] + unicode.words(rest else "").map(word => Text(word))
 }
 
+// Returns each way that the line might be split if it's a row of titles. A title can be any length
+// and have punctuation, so the first separator may not be the one that counts.
+pub fn splits_as_titles(line: Str) -> List<List<Text>> {
+  var ways = [split_at(line, '\t'), split_at(line, ';'), split_at(line, ',')].list()
+  spaced = unicode.words(line).join(" ")
+  if separator_of(line) is none or spaced.contains(`" "`) { ways.push(split_at(spaced, ' ')) }
+  ways
+}
+
 // Each column is read before the next is looked at. A CSV reader would refuse the whole line for a
 // stray quote in its note, as in `2" flake`.
 fn split_at(line: Str, separator: Ascii) -> List<Text> {

@@ -27,7 +27,7 @@ pub fn read(text: Str) -> Markers {
   for index, line in text.lines() {
     cells = columns.split(line)
     if columns.are_blank(cells) { continue }
-    if read_titles(cells) is some(titled) {
+    if read_titles(line, cells) is some(titled) {
       markers.order = titled
       continue
     }
@@ -42,17 +42,24 @@ pub fn read(text: Str) -> Markers {
 }
 
 // Returns the order that a row of titles sets, or none if the line is a marker's.
-fn read_titles(cells: [Text]) -> Order? {
-  (some(north), some(east)) = (find_title(cells, "north"), find_title(cells, "east")) else {
-    return if columns.is_ignored(cells) { :east_first } else { none }
-  }
+fn read_titles(line: Str, cells: [Text]) -> Order? {
+  // The note of a line that has a coordinate is never searched for titles.
+  if have_number(cells[..min(cells.size, 4)]) { return none }
 
-  // The names' column can have any title, as in P,N,E,Z. But a marker's note may name both axes
-  // too.
-  if columns.have_digits(cells[..1]) or cells.any(cell => columns.to_number(cell) is not none) {
-    return none
-  }
+  // The names' column can have any title, as in P,N,E,Z. It may even begin like an axis, as "North
+  // wall bolt" does, so the two columns after it come first.
+  rows = columns.splits_as_titles(line)
+    .filter(row => not columns.have_digits(row[..1]) and not have_number(row))
+  beside_name = rows.filter(row => row.size >= 3).filter_map(row => first_axis(row[1..3]))
+  if (beside_name + rows.filter_map(first_axis)).first() is some(order) { return order }
+  if columns.is_ignored(cells) { :east_first } else { none }
+}
 
+fn have_number(cells: [Text]) -> Bool { cells.any(cell => columns.to_number(cell) is not none) }
+
+// Returns none unless the titles name both axes.
+fn first_axis(titles: [Text]) -> Order? {
+  (north, east) = (try find_title(titles, "north"), try find_title(titles, "east"))
   if north < east { :north_first } else { :east_first }
 }
 

@@ -77,7 +77,7 @@ test "every marker is where its titles say, whatever else is in the list" (
   expect markers.problems.is_empty()
 }
 
-const title_words: List<Text> = ["Name", "wall", "/", "East", "northern", "ID,", "no;"]
+const title_words: List<Text> = ["Name", "wall", "/", "East", "northern", "ID, name", "no; tag"]
 
 test "titles set the order, however they're worded, quoted and separated" (
   picks: List<u8>,
@@ -101,6 +101,17 @@ test "a marker's bad line isn't taken for titles, even if it names both axes" {
   line = each("M1 north east corner", "N e 5 1", "Pin,2,,1,north wall,east end", "Pin north wall")
   markers = read("{line}\nM2 1 2 3")
   expect markers.problems.map(problem => problem.line) == [1] and markers.north_first_count == 0
+}
+
+test "the names' title may mention both axes" {
+  expect read("northern no; East marker,Easting,Northing,Height\nM1,1,2,3").get("M1")?.at.east
+    == 1.0
+}
+
+test "a marker's note isn't taken for titles, however it's punctuated" {
+  note = each("north wall, east end", "x; north; east", `"north" "east"`, "x\tN\tE")
+  line = [each("Pin", `"Pin"`), "2.5", "1.5", "0.5", note].join(each(" ", ", ", "; ", "\t"))
+  expect read(line).usable().map(marker => marker.name) == ["Pin"]
 }
 
 test "a bad coordinate is named by its title" {
