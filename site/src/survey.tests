@@ -196,3 +196,14 @@ test "a long first title doesn't mirror a find" {
   expect places(survey) == ["C2/1 2.919 1.470 -0.061"]
   expect survey.markers.problems.is_empty() and survey.markers.north_first_count == 3
 }
+
+test "a marker whose line is shifted, or has a stray sign, holds the setup that shoots it" {
+  list = wall_markers.replace("N 2 5 1", each(",N,2,5,1", "\tN 2 5 1", "N ?, 5, 1", "N 2 5 oops"))
+  outcome = survey_of("{good_shots}F1 35 120 2.5\nN 275 90 3", list: list).convert([])[0]
+  expect outcome.check.verdict == :unreadable_lines
+  expect outcome.finds.map(find => (find.group.name(), find.fate)) == [("F1", :setup_held)]
+}
+
+test "a number is held back if a shifted line has it too" {
+  expect fates("SETUP A\n{good_shots}F1 30 120 2.5\nSETUP B\n\tF1 40 120 2.5") == ["F1 repeated"]
+}
