@@ -207,3 +207,60 @@ test "a marker whose line is shifted, or has a stray sign, holds the setup that 
 test "a number is held back if a shifted line has it too" {
   expect fates("SETUP A\n{good_shots}F1 30 120 2.5\nSETUP B\n\tF1 40 120 2.5") == ["F1 repeated"]
 }
+
+// Everything of up to two pieces that can come before a line's name and make it unreadable.
+fn shifts() -> List<Text> {
+  pieces = ["\t", ",", ";", " , ", `"",`]
+  pieces.flat_map(first => [Text(first)] + pieces.map(second => "{first}{second}"))
+}
+
+test "whatever separators come first, a marker's line holds just the setups that shoot it" {
+  name = each("N", "BM 4", "STN 4", "Big wall bolt")
+  line = [each(Text(name), "\"{name}\""), "2", "5", "1"].join(each(" ", ",", ";", "\t"))
+  log = "SETUP A\n{good_shots}{name},275,90,3\nSETUP B\n{good_shots}N2 30 120 2.5"
+  for shift in shifts() {
+    list = wall_markers.replace("N 2 5 1", "{shift}{line}")
+    expect verdicts(log, list: list) == [:unreadable_lines, :accepted]
+  }
+}
+
+test "whatever signs follow its name, a bad marker line holds just the setups that shoot it" {
+  name = each("N", "BM A", "STN 4", "Big wall bolt")
+  signs = "{each("", " ")}{each("?", "??", "-", "*", ":", "=2", "…", "? ?", "\"")}"
+  line = [name + signs, "5", "oops"].join(each(", ", ";", "\t"))
+  list = wall_markers.replace("N 2 5 1", each("", ",") + line)
+  log = "SETUP A\n{good_shots}{name},275,90,3\nSETUP B\n{good_shots}N2 30 120 2.5"
+  expect verdicts(log, list: list) == [:unreadable_lines, :accepted]
+}
+
+test "any bad line with a marker's name makes that marker listed twice" {
+  bad = each("N 2 5 oops", ",N,2,5,1", "\tN 2 5 1", "N ?, 5, 1")
+  list = each("{bad}\n{wall_markers}", "{wall_markers}{bad}")
+  expect verdicts("{good_shots}N 270 90 3", list: list) == [:unreadable_lines]
+}
+
+test "whatever separators come first, a line of the log holds just the find that has its number" {
+  (number, name) = each(
+    ("F1", "f1"),
+    ("F1", `"F1"`),
+    ("F1", `"F1`),
+    ("F1", "F1 (2)"),
+    ("F1", "F1 ?"),
+    ("UW 12", "UW 12"),
+  )
+  line = [name, "40", "120", "2.5"].join(each(" ", ",", ";", "\t"))
+  log = "{good_shots}{number},30,120,2.5\nF10 30 120 2.5\nSETUP B\n{good_shots}"
+  for shift in shifts() {
+    expect fates("{log}{shift}{line}") == ["{number} repeated", "F10 D1/3"]
+    expect verdicts("{log}{shift}{line}") == [:accepted, :unreadable_lines]
+  }
+}
+
+test "whatever separators come first, a shot to a marker isn't taken for a heading" {
+  name = each("STN 4", "SETUP 4", "stn")
+  line = [name, "275", "90", "3"].join(each(" ", ",", ";", "\t"))
+  for shift in shifts() {
+    expect verdicts("{good_shots}{shift}{line}", list: "{wall_markers}{name},2,5,1")
+      == [:unreadable_lines]
+  }
+}
