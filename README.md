@@ -85,7 +85,9 @@ it afresh, delete its line and make it again.
 shifted onto the markers by least squares, and never scaled or tilted. By default it needs 3
 different markers, and no shot that's used may miss by over 10 mm in three dimensions, judged to
 0.1 mm. Two of its markers have to be 0.5 m apart in plan. A line that can't be read holds it too,
-and so does a shot to an unusable marker: one that's listed twice, or whose line can't be read.
+and so does a shot to an unusable marker: one that's listed twice, or whose line can't be read. Such a
+line counts against the name that it begins with, even if separators come first, as in `,N,2,5,1`, or
+stray signs follow, as in `N ?, 5, 1`.
 Markers that are in one line, seen from above, can pass a setup. But they can't show that east and
 north are swapped in a list that has no titles, and the finds then come out mirrored.
 
@@ -107,9 +109,10 @@ and 6 name the lowest-numbered such point.
 2. A point lands within 2 cm of a marker, which suggests a mistyped name. A mistyped marker shot that's
    further out than that is taken for a find, and its setup is judged without it.
 3. Its number is in the log more than once: one of its points is repeated, or any other line has that
-   number, with or without brackets. The first column of an unreadable line counts as a use of that
-   number. If figures have run on after a space there, as in `F1 40,5 120 2.5`, what comes before them
-   counts too. A shot to the marker `N` counts against a find that's logged as `N(1)` and `N(2)`.
+   number, with or without brackets. A line that begins with a separator can't be read, and an
+   unreadable line counts as a use of the number in its first column that isn't empty. So do its first
+   words, if figures or stray signs follow them, as in `F1 40,5 120 2.5`. A shot to the marker `N`
+   counts against a find that's logged as `N(1)` and `N(2)`.
 4. Its points aren't numbered 1, 2 and so on without a gap, or it has brackets and only one point.
 5. It's outside the grid.
 6. A point is beyond reach.

@@ -13,6 +13,8 @@ pub const most_words_in_name = 3
 // Some instruments and word processors end a line with one of these.
 const other_breaks: List<Text> = ["\r\n", "\r", "\u{b}", "\u{c}", "\u{85}", "\u{2028}", "\u{2029}"]
 
+const separators = ascii_set("\t;,")
+
 const header_words: List<Text> = ["point", "point id", "pt", "id", "name", "marker", "target"]
 
 // Returns the line's columns, trimmed. An empty one keeps its place, so that the numbers after it
@@ -96,9 +98,36 @@ fn is_comment(line: Str) -> Bool {
 // Returns none if spaces separate the columns. A separator that first appears after more words than
 // a name can have is just punctuation in a note.
 pub fn separator_of(line: Str) -> Ascii? {
-  at = try line.bytes.find_where(byte => byte is '\t' | ';' | ',')
+  at = try line.bytes.find_in(separators)
   if line[..at].words().list().size > most_words_in_name { return none }
   Ascii.of(line[at])
+}
+
+// Returns the line without the empty columns at its start, whatever separates them. A spreadsheet
+// gives those for a row that's too far to the right.
+pub fn unshifted(line: Str) -> Str {
+  var rest = line
+  while rest.cut_in(separators) is (first, some(after)) and unquoted(first).is_empty() {
+    rest = after
+  }
+
+  rest
+}
+
+// Returns the words that an unreadable line's name is at the start of. There's no telling how many
+// are the name's, since a stray comma, as in `M1 99,4 200`, makes the first column "M1 99".
+pub fn opening_words(line: Str) -> List<Text> {
+  start = unicode.trim(unshifted(line).cut_in(separators).0)
+  unicode.words(start.trim_prefix("\"")).map(word => Text(word))
+}
+
+// Whether a name may have ended before these opening words, which are then figures or stray signs.
+pub fn may_follow_name(words: [Text]) -> Bool {
+  words.is_empty() or have_digits(words) or begins_with_sign(words[0])
+}
+
+pub fn begins_with_sign(text: Str) -> Bool {
+  text.first_chars(1).char_list().any(unicode.is_punctuation_or_symbol)
 }
 
 // Whether the line is blank, a comment or a row of column titles.

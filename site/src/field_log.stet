@@ -150,25 +150,29 @@ fn read_entry(text: Str, line: Size, unit: AngleUnit, markers: Markers) -> Entry
 
   claim if result is :unreadable(problem) {
     problem.line == line
-      and problem.points.has(label_of(cells_of(text, markers)[0], markers).number)
+      and if cells_of(columns.unshifted(text), markers).first() is some(column) {
+        problem.points.has(label_of(column, markers).number)
+      }
   }
 
   // A reading to a marker is never lost as a heading.
-  claim if result is :heading(_) { not is_aimed_at_marker(cells_of(text, markers), markers) }
+  claim if result is :heading(_) {
+    not is_aimed_at_marker(cells_of(columns.unshifted(text), markers), markers)
+  }
+
   claim if result is :ignored { columns.is_ignored(cells_of(text, markers)) }
 
   if read_heading(text, markers) is some(heading) { return :heading(heading) }
   cells = cells_of(text, markers)
   if columns.is_ignored(cells) { return :ignored }
   shot = read_shot(cells, line, unit, markers) catch e {
-    points = points_in(cells[0]).map(name => label_of(name, markers).number)
-    return :unreadable(Problem { line, message: e.message, points })
+    return :unreadable(Problem { line, message: e.message, points: numbers_in(text, markers) })
   }
 
   // It can't be checked, and may be the very shot that would fail the setup.
   if markers.is_in_doubt(shot.point) {
     message = "The marker list has a mistake in the line for {shot.point}."
-    return :unreadable(Problem { line, message, points: [shot.label.number] })
+    return :unreadable(Problem { line, message, points: numbers_in(text, markers) })
   }
 
   :shot(shot)
@@ -188,16 +192,17 @@ fn index_in(word: Str) -> Int? {
   if digits.size > 2 { none } else { digits.parse_digits(10) }
 }
 
-// Returns the names that an unreadable line's first column may hold. A stray comma, as in
-// `F1 40,5 120 2.5`, makes that column "F1 40", so the words before any figures count too.
-fn points_in(column: Text) -> List<Text> {
-  words = unicode.words(column).map(word => Text(word))
-  var points: List<Text> = [column]
-  for count in 1..min(words.size, columns.most_words_in_name) {
-    if columns.have_digits(words[count..]) { points.push(words[..count].join(" ")) }
+// Returns the numbers that an unreadable line may be a shot to. They're its first column that isn't
+// empty, and its words before any figures or stray signs.
+fn numbers_in(text: Str, markers: Markers) -> List<Text> {
+  words = columns.opening_words(text)
+  var names = List<Text>()
+  for count in 1..=min(words.size, columns.most_words_in_name) {
+    if columns.may_follow_name(words[count..]) { names.push(words[..count].join(" ")) }
   }
 
-  points
+  if cells_of(columns.unshifted(text), markers).first() is some(column) { names.push(column) }
+  names.map(name => label_of(name, markers).number)
 }
 
 fn read_heading(text: Str, markers: Markers) -> Heading? {
@@ -205,7 +210,7 @@ fn read_heading(text: Str, markers: Markers) -> Heading? {
   plain: Text = if text.is_ascii() { text } else { unicode.words(text).join(" ") }
   (keyword, rest) = first_word(plain)
   if not heading_words.has(keyword.lower_ascii()) { return none }
-  if is_aimed_at_marker(cells_of(text, markers), markers) { return none }
+  if is_aimed_at_marker(cells_of(columns.unshifted(text), markers), markers) { return none }
   (name, note) = first_word(rest)
   if name.is_empty() { Heading {} } else { Heading { name, note: without_breaks(note) } }
 }

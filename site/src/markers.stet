@@ -12,6 +12,8 @@ pub type Markers {
   // The key is a name's `name_key`. A marker whose line is wrong is kept as none, so that the shots
   // to it can be pointed out.
   by_name: Map<Text, Marker?> = Map(),
+  // The opening words of each line that's wrong, as a `name_key`.
+  bad_openings: List<Text> = [],
   pub readonly problems: List<Problem> = [],
   // How many of the lines were read north first.
   pub readonly north_first_count: Int = 0,
@@ -35,6 +37,7 @@ pub fn read(text: Str) -> Markers {
     if markers.order == :north_first { markers.north_first_count += 1 }
     markers.add(cells) catch e {
       markers.problems.push(Problem { line: index + 1, message: e.message })
+      markers.distrust(line)
     }
   }
 
@@ -94,6 +97,17 @@ fn Markers.add(edit self, cells: [Text]) {
   @by_name[unicode.name_key(name)] = Marker { name, at }
 }
 
+// A line that's wrong counts against the name that it begins with, even if separators come first or
+// stray signs follow.
+fn Markers.distrust(edit self, line: Str) {
+  @bad_openings.push(unicode.name_key(columns.opening_words(line).join(" ")))
+  column = columns.split(columns.unshifted(line)).first() else return
+  words = unicode.words(column)
+  last = words.find_last_where(word => not word.char_list().all(unicode.is_punctuation_or_symbol))
+    else return
+  @by_name[unicode.name_key(words[..last + 1].join(" "))] = none
+}
+
 fn coordinate(cells: [Text], index: Size, title: Str) -> F64 {
   meters = columns.number(cells, index, title)
   if meters.abs() > 100_000_000.0 { fail Unreadable { message: "The {title} is too large." } }
@@ -119,19 +133,18 @@ pub fn Markers.get(self, name: Str) -> Marker? {
   try @by_name.get(unicode.name_key(name))
 }
 
-// Whether the name may be that of a marker whose line is wrong. A stray comma, as in `M1 99,4 200`,
-// makes the name seem to be "M1 99", so it also counts if figures have run on after it.
+// Whether the name may be that of a marker whose line is wrong, even if figures or signs have run
+// on after it there.
 pub fn Markers.is_in_doubt(self, name: Str) -> Bool {
   claim if @has(name) { result == (@get(name) is none) }
 
   key = unicode.name_key(name)
   if @by_name.get(key) is some(listed) { return listed is none }
-  start = "{key} "
-  @by_name.any(
-    (other, listed) => listed is none
-      and other.starts_with(start)
-      and columns.have_digits([other[start.size..]])
-  )
+  @bad_openings.any(opening => {
+    rest = opening.strip_prefix(key) else return false
+    if not rest.starts_with(" ") { return rest.is_empty() or columns.begins_with_sign(rest) }
+    columns.may_follow_name(rest.words().list().map(word => Text(word)))
+  })
 }
 
 pub fn Markers.usable(self) -> List<Marker> {
