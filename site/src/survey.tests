@@ -264,3 +264,23 @@ test "whatever separators come first, a shot to a marker isn't taken for a headi
       == [:unreadable_lines]
   }
 }
+
+const stations = "STN 1,2,5,1\nSTN 2,5,2,1\nSTN 3,2,-1,1\nSTN 4,-1,2,1"
+const station_shots = "SETUP A\nSTN 2,0,90,3\nSTN 3,90,90,3\nSTN 4,180,90,3\nF1,35,120,2.5\n"
+
+test "a shot to a new bolt named STN 5 is a find, and doesn't cut its setup in two" {
+  log = "{station_shots}{each("STN 5,328.1301,90,5", "STN 5 328.1301 90 5")}\nSTN 1,275,90,3"
+  knocked = survey_of(log, list: stations).convert([])
+  expect knocked.map(outcome => outcome.check.verdict) == [:too_much_error]
+  expect knocked[0].finds.map(find => (find.group.name(), find.fate))
+    == [("F1", :setup_held), ("STN 5", :setup_held)]
+
+  steady = survey_of(log.replace("275", "270"), list: stations).convert([])
+  expect steady.map(outcome => outcome.check.verdict) == [:accepted]
+  expect steady[0].finds[1].marker_at == Position { east: 6.246, north: 4.64, height: 1 }
+}
+
+test "STN still begins a setup if no figures follow, or no marker is named so" {
+  expect verdicts("{station_shots}STN 9", list: stations) == [:accepted, :too_few_markers]
+  expect verdicts("{good_shots}STN 5 14 7 2026") == [:accepted, :too_few_markers]
+}
