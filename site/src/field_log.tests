@@ -187,3 +187,42 @@ test "a name whose quote is left open is unreadable, whatever its note is" {
     expect setup.shots.is_empty() and setup.problems.size == 1
   }
 }
+
+test "a shot to a new name that begins as a marker's does is read, however it's written" {
+  (word, list) = each(
+    ("STN", "STN 4,2,5,1"),
+    ("stn", "\u{feff}\"Stn A\";2;5;1"),
+    ("Station", "M1 1 2 3\nSTATION:4 2 5 1"),
+  )
+  name = "{word} {each("5", "B", "5(2)")}"
+  written = each(Text(name), "\"{name}\"", name.replace(" ", "  "), name.replace(" ", "\u{a0}"))
+  (first_gap, gap) = each((" ", " "), (",", ","), ("\t", "\t"), ("; ", "; "), (" ", ","))
+  if written.has('"') and first_gap != gap { return }
+  line = "{written}{first_gap}{["90", "90", "2", "1", each("", "bolt, 2\" long")].join(gap)}"
+  setups = read("SETUP A\n{line}", :degrees, markers.read(list))
+  expect setups.map(setup => setup.shots.map(shot => (shot.point, shot.sight.rounded())))
+    == [[(name, space.Position { east: 2, north: 0, height: -1 })]]
+}
+
+test "no slip after such a name makes its line a heading" {
+  line = ["STN 5", "90.0", "90.0", "2.0"].join(each(" ", ",", ";", "\t"))
+  at = each(5..line.size)
+  slip = each("", "x", " ", ",", ";", "\t", "\"", "?", " oops ")
+  slipped = "{each("", ",", "\t")}{line[..at]}{slip}{line[at + each(0, 1)..]}"
+  setups = read("SETUP A\n{slipped}", :degrees, stations)
+  expect setups.map(setup => setup.shots.size + setup.problems.size) == [1]
+}
+
+test "any other heading is still one" {
+  (list, heading) = each(
+    ("STN 4,2,5,1", "STN 9"),
+    ("STN 4,2,5,1", "STN,9,,,"),
+    ("STN 4,2,5,1", "STN 9 entrance ledge, 14 July"),
+    ("STN 4,2,5,1", "STATION 9 14 7 2026"),
+    ("STN 4,2,5,1", "SETUP 9 14 7 2026"),
+    ("SETUP 4,2,5,1", "SETUP 9 14 7 2026"),
+    ("STN4,2,5,1\nOld STN,1,2,3\n# STN 4,2,5,1", "STN 9 14 7 2026"),
+    ("Station name,X,Y,Z", "STATION 9 14 7 2026"),
+  )
+  expect read(heading, :degrees, markers.read(list)).map(setup => setup.id.name) == ["9"]
+}
