@@ -64,6 +64,12 @@ the tables, and Register has a button that goes to them.
   log, a marker's name doesn't need one. A line with figures after that name is always a shot to it,
   so use `SETUP` for a heading that would look the same. Add such markers before the log's files, or a
   file that begins with a shot to one is joined to the setup before it.
+- If a marker's name begins with the word `STN`, a line that has `STN`, one more word and then figures
+  is a shot or an unreadable line, and never a heading. Those two words are its name, even if only
+  spaces follow, so a new bolt can be `STN 5`. Figures follow if the third word has a digit, or the
+  fourth and fifth both do. It's the same for `STATION`. In such a dig, write `SETUP 5 14 July` and not
+  `STN 5 14 July`. **Until a marker's name begins with that word, `STN 5 328.13 90 5` is a heading,** so
+  give the first such bolt another name. So is a line whose reading is too garbled to have those figures.
 
 ### Adding a bolt
 

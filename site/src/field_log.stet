@@ -5,6 +5,7 @@ import ./columns { Problem, Unreadable }
 import ./markers { Markers }
 import ./space { Vector }
 
+const station_words: List<Text> = ["station", "stn"]
 const heading_words: List<Text> = ["setup", "station", "stn"]
 const word_breaks = ascii_set(" \t,;:\"")
 
@@ -155,9 +156,10 @@ fn read_entry(text: Str, line: Size, unit: AngleUnit, markers: Markers) -> Entry
       }
   }
 
-  // A reading to a marker is never lost as a heading.
+  // A reading to a marker is never lost as a heading, and nor is one to a new station.
   claim if result is :heading(_) {
     not is_aimed_at_marker(cells_of(columns.unshifted(text), markers), markers)
+      and not is_aimed_at_station(text, markers)
   }
 
   claim if result is :ignored { columns.is_ignored(cells_of(text, markers)) }
@@ -206,13 +208,20 @@ fn numbers_in(text: Str, markers: Markers) -> List<Text> {
 }
 
 fn read_heading(text: Str, markers: Markers) -> Heading? {
-  // A no-break space or a byte order mark can't be seen, so it mustn't hide a heading.
-  plain: Text = if text.is_ascii() { text } else { unicode.words(text).join(" ") }
+  plain = with_plain_spaces(text)
   (keyword, rest) = first_word(plain)
-  if not heading_words.has(keyword.lower_ascii()) { return none }
+  if not heading_words.has(keyword.lower_ascii()) or is_aimed_at_station(text, markers) {
+    return none
+  }
+
   if is_aimed_at_marker(cells_of(columns.unshifted(text), markers), markers) { return none }
   (name, note) = first_word(rest)
   if name.is_empty() { Heading {} } else { Heading { name, note: without_breaks(note) } }
+}
+
+// A no-break space or a byte order mark can't be seen, so it mustn't hide a heading.
+fn with_plain_spaces(text: Str) -> Text {
+  if text.is_ascii() { text } else { unicode.words(text).join(" ") }
 }
 
 // Cave surveyors call their markers stations, so a shot to "STN 4" begins just as a heading does.
@@ -221,9 +230,51 @@ fn is_aimed_at_marker(cells: [Text], markers: Markers) -> Bool {
   (markers.has(point) or markers.is_in_doubt(point)) and cells[1..].any(cell => not cell.is_empty())
 }
 
-// Returns a line's columns. If spaces separate them, and figures follow a marker's name that has
-// spaces too, the name is kept in one piece. So is a point's that has spaces before its bracket.
+// A crew that has the marker "STN 4" calls its next bolt "STN 5", and shoots it before it's listed.
+fn is_aimed_at_station(text: Str, markers: Markers) -> Bool {
+  if not station_words.any(word => markers.first_words.has(word)) { return false }
+  words = with_plain_spaces(text)
+    .lower_ascii()
+    .split_in(word_breaks)
+    .filter(word => not word.is_empty())
+    .map(word => Text(word))
+  keyword = words.first() else return false
+
+  // If the first angle is garbled, the two figures after it still show that it's a reading.
+  has_figures = List.filled_by(3, at => columns.have_digits([words.get(at + 2) else ""]))
+  station_words.has(keyword)
+    and markers.first_words.has(keyword)
+    and (has_figures[0] or (has_figures[1] and has_figures[2]))
+}
+
+// Returns a line's columns, with its name in one piece.
 fn cells_of(text: Str, markers: Markers) -> List<Text> {
+  cells = with_known_name(text, markers)
+  if is_aimed_at_station(text, markers) and not is_aimed_at_marker(cells, markers) {
+    return with_station_name(cells) else cells
+  }
+
+  cells
+}
+
+// Makes a station's two words the first column, if they're apart or an angle has run on after them.
+fn with_station_name(cells: [Text]) -> List<Text>? {
+  column = try cells.first()
+  match unicode.words(column) {
+    [word] if first_word(first_word(word).1).0.is_empty() => {
+      second = try cells.get(1)
+      if second.is_empty() { none } else { ["{word} {second}"] + cells[2..] }
+    }
+    [word, second] => ["{word} {second}"] + cells[1..]
+    [word, second, angle] if columns.to_number(angle) is not none =>
+      ["{word} {second}", Text(angle)] + cells[1..]
+    else => none
+  }
+}
+
+// Splits a line. If spaces separate its columns, and figures follow a marker's name that has spaces
+// too, the name is kept in one piece. So is a point's that has spaces before its bracket.
+fn with_known_name(text: Str, markers: Markers) -> List<Text> {
   cells = columns.split(text)
   if columns.separator_of(text) is not none { return cells }
   for count in reverse 2..=min(columns.most_words_in_name, cells.size) {

@@ -38,7 +38,7 @@ test "an invisible character doesn't turn a heading into a find" {
 
 test "a marker's name begins a shot if a reading follows it, and otherwise may be a heading" {
   log = "STN 4,,,\nSTN 4,0,90,1\nSTN 4 wet\nSTN 5,0,90,1"
-  expect outline(log) == ["4@1: STN 4@2", "4 (2)@3: ", "5@4: "]
+  expect outline(log) == ["4@1: STN 4@2", "4 (2)@3: STN 5@4"]
 }
 
 test "a shot isn't taken for a heading while its marker's line is wrong" {
@@ -103,8 +103,10 @@ test "a line that's aimed at a marker is its shot or a problem, however it's wri
 
 // Some instruments put the station in the first column, which makes every line a heading.
 test "a season of headings with one name is read in good time" {
-  setups = read("STN 1,F1,30,120,2.5\n".repeat(4800), :degrees, stations)
+  log = "STN 1,F1,30,120,2.5\n".repeat(4800)
+  setups = read(log, :degrees, markers.read("M4,2,5,1"))
   expect setups.size == 4800 and setups[4799].id.label() == "1 (4800)"
+  expect read(log, :degrees, stations).map(setup => setup.problems.size) == [4800]
 }
 
 fn label_in(line: Str, list: Str = "") -> Label? {

@@ -14,6 +14,8 @@ pub type Markers {
   by_name: Map<Text, Marker?> = Map(),
   // The opening words of each line that's wrong, as a `name_key`.
   bad_openings: List<Text> = [],
+  // The word that each marker's name begins with, in lower case, even if its line is wrong.
+  pub readonly first_words: Set<Text> = Set(),
   pub readonly problems: List<Problem> = [],
   // How many of the lines were read north first.
   pub readonly north_first_count: Int = 0,
@@ -35,6 +37,10 @@ pub fn read(text: Str) -> Markers {
     }
 
     if markers.order == :north_first { markers.north_first_count += 1 }
+    if columns.have_digits(cells) and columns.opening_words(line).first() is some(word) {
+      _ = markers.first_words.add(word.cut(':').0.trim_suffix("\"").lower_ascii())
+    }
+
     markers.add(cells) catch e {
       markers.problems.push(Problem { line: index + 1, message: e.message })
       markers.distrust(line)
