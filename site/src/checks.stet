@@ -73,10 +73,16 @@ pub fn Check.station(self) -> Vector? {
 pub spec fn Check.meets(self, limits: Limits) -> Bool {
   pose = @pose else return false
   @setup.problems.is_empty()
-    and Set.of(@used().map(shot => shot.marker.name)).size >= limits.least_markers
+    and different_places(@used()) >= limits.least_markers
     and every shot in @shots {
       not shot.is_used or pose.miss(shot.tie()) <= limits.tolerance
     }
+}
+
+// How many of the shots are the first to a place, whatever its markers are called.
+pub spec fn different_places(shots: [MarkerShot]) -> Int {
+  range_list(0, shots.size)
+    .count(at => every earlier in shots[..at] { earlier.marker.at != shots[at].marker.at })
 }
 
 pub spec fn markers_used_by(check: Check, markers: Markers) -> [Marker] {
