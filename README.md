@@ -90,7 +90,8 @@ it afresh, delete its line and make it again.
 **A setup with too few markers or too much error releases no finds.** Its shots are turned and
 shifted onto the markers by least squares, and never scaled or tilted. By default it needs 3
 different markers, and no shot that's used may miss by over 10 mm in three dimensions, judged to
-0.1 mm. Two of its markers have to be 0.5 m apart in plan. A line that can't be read holds it too,
+0.1 mm. Markers that have the same three coordinates count as one, though the shots to each are used.
+Two of its markers have to be 0.5 m apart in plan. A line that can't be read holds it too,
 and so does a shot to an unusable marker: one that's listed twice, or whose line can't be read. Such a
 line counts against the name that it begins with, even if separators come first, as in `,N,2,5,1`, or
 stray signs follow, as in `N ?, 5, 1`.

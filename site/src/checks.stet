@@ -81,8 +81,12 @@ pub spec fn Check.meets(self, limits: Limits) -> Bool {
 
 // How many of the shots are the first to a place, whatever its markers are called.
 pub spec fn different_places(shots: [MarkerShot]) -> Int {
-  range_list(0, shots.size)
-    .count(at => every earlier in shots[..at] { earlier.marker.at != shots[at].marker.at })
+  range_list(0, shots.size).count(at => is_first_to_its_place(shots, at))
+}
+
+spec fn is_first_to_its_place(shots: [MarkerShot], at: Int) -> Bool {
+  0 <= at < shots.size
+    and every earlier in 0..at { shots[earlier].marker.at != shots[at].marker.at }
 }
 
 pub spec fn markers_used_by(check: Check, markers: Markers) -> [Marker] {
@@ -332,8 +336,22 @@ fn verdict_on(used: [MarkerShot], fitted: Pose?, limits: Limits) -> Verdict {
   :accepted
 }
 
+// One bolt may be listed under two names, so markers that have the same coordinates count as one.
 pub fn count_markers(shots: [MarkerShot]) -> Size {
-  Set.of(shots.map(shot => shot.marker.name)).size
+  claim result == different_places(shots)
+
+  var places = List<Vector>()
+  for at, shot in shots {
+    invariant places.size == range_list(0, at).count(own => is_first_to_its_place(shots, own))
+    invariant every place: Vector {
+      (any known in places { known == place })
+        == any earlier in shots[..at] { earlier.marker.at == place }
+    }
+
+    if not places.any(known => known == shot.marker.at) { places.push(shot.marker.at) }
+  }
+
+  places.size
 }
 
 // Returns the exclusions, with one shot taken out of use or put back.
