@@ -1,6 +1,8 @@
 import json
 import test_tabs { BrowserTab, css, open_tab }
-import ./chamber { good_shots, main_chamber, other_bolts, passage, wall_markers }
+import ./chamber {
+  close_markers, close_shots, good_shots, main_chamber, other_bolts, passage, wall_markers,
+}
 import ./project { Project }
 import ./screen { open_chamber, totals }
 
@@ -180,4 +182,53 @@ test "a bolt is added to a season of 4,800 finds that could all be markers" {
   expect totals(tab) == ["2 of 3", "1", "4,803"]
   make(tab, 5)
   expect totals(tab) == ["3 of 3", "2", "4,800"]
+}
+
+fn retype_log(tab: BrowserTab, log: Str) {
+  tab.click("Field notes")
+  tab.type("Shot log", log)
+}
+
+test "a bolt doesn't make up the marker count of the setup that placed it" {
+  set_time_limit(120s)
+  log = "SETUP A\n{good_shots}T1 323.1301 90 5\nF1 30 120 2.5\n{passage}"
+  tab = open_register(log)
+  make(tab, 5)
+  expect totals(tab) == ["2 of 2", "2", "0"]
+  renamed = each(log, log.replace("SETUP A", "SETUP Day").replace("SETUP B", "SETUP Day"))
+  retype_log(tab, renamed)
+  tab.click("Setups")
+  tab.click(css(".setup:first-child > button"))
+  tab.click("Use W on line 4")
+  for change in ["none", "reload", "comment"] {
+    if change == "reload" { tab.reload() }
+    if change == "comment" { retype_log(tab, "# Friday\n{renamed}") }
+    tab.click("Setups")
+    expect tab.texts(css(".setup > button .badge")) == ["Too few markers", "Accepted"]
+    expect tab.has_text(css(".diagnosis"), "It uses 2 different markers, and needs 3.")
+    tab.click("Register")
+    expect released(tab) == both_finds[1..] and totals(tab) == ["1 of 2", "1", "1"]
+  }
+}
+
+test "a bolt doesn't close the finds of the setup that placed it" {
+  set_time_limit(120s)
+  tab = open_register("SETUP A\n{good_shots}F1 35 120 2.5\nT1 328.1301 90 5")
+  make(tab, 6)
+  expect released(tab) == ["F1 unclosed D1 3 3.773 0.758 -0.250"]
+}
+
+test "a bolt doesn't widen the reach of the setup that placed it" {
+  set_time_limit(120s)
+  tab = open_register("{close_shots}F9 90 90 4.9 1.25\nT1 135 90 0.7", list: close_markers)
+  make(tab, 6)
+  expect tab.texts(css(".held tbody tr"))
+    == ["F9 A It's 4.512 m from its setup's nearest marker, where 1.500 m is allowed 5"]
+}
+
+test "a second shot to a bolt can still hold the setup that placed it" {
+  set_time_limit(120s)
+  tab = open_register("SETUP A\n{good_shots}T1 323.1301 90 5\nF1 35 120 2.5\nT1 328.1301 90 5")
+  make(tab, 5)
+  expect tab.texts(css(".held tbody tr")) == ["F1 A Its setup has too much error 6"]
 }
