@@ -1,0 +1,142 @@
+// Compares digs that have a new bolt with a plain model of who may rely on it.
+import json
+import ./checks { Verdict }
+import ./project { Project }
+
+// Positions are in tenths of a meter. `twin` and `copied` are second names for `a` and `bolt`.
+table Pin | east: Int | north: Int | height: Int {
+  a       | 0         | 0          | 10
+  b       | 3         | 4          | 20
+  c       | 0         | 0          | 30
+  d       | 0         | 1          | 40
+  twin    | 0         | 0          | 10
+  bolt    | 10        | 10         | 50
+  copied  | 10        | 10         | 50
+}
+
+type Tenths = Int where 0 <= it < 40
+type Line = pin(Pin, is_excluded: Bool) | find(east: Tenths, north: Tenths) | comment
+data Day { is_named_alike: Bool, separator: u8, lines: List<Line> }
+type Days = List<Day> where it.size <= 3
+
+// The instrument is a meter west and a meter south of the origin, and `turn` degrees off north.
+fn shot_to(name: Str, turn: Int, east: Int, north: Int, height: Int) -> Text {
+  (x, y) = (F64(east + 10) / 10.0, F64(north + 10) / 10.0)
+  "{name} {x.atan2(y).to_degrees() + F64(turn)} 90 {x.hypot(y)} {F64(-height) / 10.0}"
+}
+
+// The day that placed the bolt is the only one that isn't turned.
+fn log_of(days: [Day], placer: Size) -> Text {
+  var log = ""
+  for index, day in days {
+    turn = if index == placer { 0 } else { 1 + index }
+    log.add(if day.is_named_alike { "SETUP Day\n" } else { "SETUP S{index}\n" })
+    for at, line in day.lines {
+      text: Text = match line {
+        :pin(pin, _) => shot_to(pin.name, turn, pin.east, pin.north, pin.height)
+        :find(east, north) => shot_to("F{index}-{at}", turn, east, north, -5)
+        :comment => "# wet"
+      }
+
+      log.add("{text.replace(" ", [" ", ",", ";", "\t"][day.separator % 4])}\n")
+    }
+  }
+
+  log
+}
+
+fn marker_line(pin: Pin) -> Text {
+  "{pin.name} {F64(pin.east) / 10.0} {F64(pin.north) / 10.0} {F64(pin.height) / 10.0}\n"
+}
+
+// Places the bolt from a setup that passes, as the page does.
+fn with_bolt() -> Project {
+  lines = [Pin.a, :b, :c, :bolt].map(pin => Line.pin(pin, false))
+  dig = Project {
+    markers: [Pin.a, :b, :c, :d, :twin].map(marker_line).join(""),
+    log: log_of([Day { is_named_alike: false, separator: 0, lines }], 0),
+  }
+
+  find = dig.outcomes()[0].finds[0]
+  var longer = dig.with_marker("bolt", find.marker_at else panic("it's offered"))
+  longer.markers.add("\n{marker_line(:copied)}")
+  longer
+}
+
+// The pins that these lines check their day against.
+fn relied_on(lines: [Line], is_placer: Bool) -> List<Pin> {
+  lines.filter_map(line => {
+    :pin(pin, false) = line else return none
+    if is_placer and pin is :bolt | :copied { none } else { some(pin) }
+  })
+}
+
+fn squared(east: Int, north: Int) -> Int { east * east + north * north }
+
+// Returns the day's verdict, and what becomes of each of its finds.
+fn modeled(day: Day, is_placer: Bool) -> (Verdict, List<Text>) {
+  pins = relied_on(day.lines, is_placer)
+  gaps = pins.flat_map(a => pins.map(b => squared(a.east - b.east, a.north - b.north)))
+  spread = gaps.max() else 0
+  verdict = if Set.of(pins.map(pin => (pin.east, pin.north, pin.height))).size < 3 {
+    Verdict.too_few_markers
+  } else if spread < 25 {
+    :markers_too_close
+  } else {
+    :accepted
+  }
+
+  var finds = List<Text>()
+  for at, line in day.lines {
+    :find(east, north) = line else continue
+    is_near = pins.any(pin => squared(pin.east - east, pin.north - north) <= 9 * spread)
+    if verdict != :accepted or not is_near {
+      finds.push("held")
+    } else {
+      finds.push(
+        if relied_on(day.lines[at..], is_placer).is_empty() { "unclosed" } else { "closed" }
+      )
+    }
+  }
+
+  (verdict, finds)
+}
+
+// Writes the log, unticks its shots as the page does, and saves and loads the dig.
+fn entered(days: [Day], placer: Size) -> Project {
+  var dig = Project { ..with_bolt(), log: log_of(days, placer) }
+  shots = dig.outcomes().flat_map(outcome => outcome.check.shots)
+  for at, line in days.flat_map(day => day.lines.filter(line => line is :pin(_, _))) {
+    dig = dig.with_shot_used(shots[at].id, line is :pin(_, false))
+  }
+
+  project.from_saved(json.encode(dig)) else panic("it was just saved")
+}
+
+test "however the rest of the log is edited, only the other setups rely on a bolt" (
+  others: Days,
+  own: Day,
+  place: u8,
+  is_excluded: Bool,
+) {
+  placer = Int(place) % (others.size + 1)
+  drawn = others[..placer] + [own] + others[placer..]
+
+  // These leave the bolt to decide the count, the spread, and then the reach and the closing.
+  for pins in [[Pin.a, :b, :twin], [Pin.a, :c, :d], [Pin.a, :b, :c]] {
+    opening = pins.map(pin => Line.pin(pin, false))
+    ending = [Line.find(5, 5), :find(30, 30), :pin(:bolt, is_excluded)]
+    days = drawn.map(day => Day { ..day, lines: opening + day.lines + ending })
+    for index, outcome in entered(days, placer).outcomes() {
+      finds = outcome.finds.map(find => if not find.is_released() {
+        Text("held")
+      } else if find.is_unclosed(outcome.check) {
+        "unclosed"
+      } else {
+        "closed"
+      })
+
+      expect (outcome.check.verdict, finds) == modeled(days[index], index == placer)
+    }
+  }
+}
