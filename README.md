@@ -149,10 +149,11 @@ made one.
 
 **The new marker is read with exactly the name and position that were shown, and no other marker
 changes. Nothing changes until you confirm.** Its line goes at the end of the marker list, east or north
-first as the list is read there. Spaces separate its columns, unless its name needs a CSV line. The rest
-of the list and the log stay as they were, and from then on it's a marker like any other. It's refused,
-with a notice, if another tab has meanwhile changed the dig so that no row offers that name and
-position, or if a coordinate is beyond the 100,000 km that the list can hold.
+first as the list is read there. It ends with the figures of the shot that placed it, as in
+`T1 6.000 5.000 1.000 from-shot:323.1301/90/5/0`. Spaces separate its columns, unless its name needs a
+CSV line. The rest of the list and the log stay as they were. It's refused, with a notice, if another tab
+has meanwhile changed the dig so that no row offers that name and position from that shot, or if a
+coordinate is beyond the 100,000 km that the list can hold.
 
 **Excluding a marker shot affects only its own setup.** An exclusion stays with its shot as lines
 are added around it. It lapses if the reading is changed enough to show in its millimeters, or if

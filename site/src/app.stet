@@ -31,7 +31,7 @@ claim before dig.use_shot(shot, is_used) {
 claim never uses checks.with_shot_used except [dig.use_shot]
 
 // A find is made a marker only after a yes to the question that showed that name and position.
-claim before dig.add_marker(name, at) {
+claim before dig.add_marker(name, at, _) {
   dialog.confirm(
     title: marker_button.question(name),
     detail: marker_button.detail(at),

@@ -4,6 +4,7 @@ import ./angles { AngleUnit }
 import ./checks { MarkerCount, Reach, ShotId, Tolerance }
 import ./columns
 import ./example
+import ./figures { Figures }
 import ./grid { Grid }
 import ./project { Project }
 import ./register
@@ -63,13 +64,13 @@ pub fn use_shot(shot: ShotId, is_used: Bool) {
   })
 }
 
-pub fn add_marker(name: Text, at: Position) {
+pub fn add_marker(name: Text, at: Position, shot: Figures) {
   claim never uses Storage.set except [revise]
 
   revise(was => {
-    claim if succeeds { project.adds_marker(was, result, name, at) }
+    claim if succeeds { project.adds_marker(was, result, name, at, shot) }
 
-    was.with_marker(name, at)
+    was.with_marker(name, at, shot)
   })
 }
 

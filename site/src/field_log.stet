@@ -2,6 +2,7 @@
 import unicode
 import ./angles { AngleUnit }
 import ./columns { Problem, Unreadable }
+import ./figures { Figures }
 import ./markers { Markers }
 import ./space { Vector }
 
@@ -17,7 +18,14 @@ const longest_sight = 10_000.0
 pub data Label { number: Text, index: Int? = none }
 
 // `sight` runs from the instrument to the point, with north wherever the circle read zero.
-pub data Shot { key line: Size, point: Text, label: Label, sight: Vector, note: Text = "" }
+pub data Shot {
+  key line: Size,
+  point: Text,
+  label: Label,
+  figures: Figures,
+  sight: Vector,
+  note: Text = "",
+}
 
 // A find that has no brackets is its own point 1.
 pub fn Shot.point_number(self) -> Int { @label.index else 1 }
@@ -309,8 +317,8 @@ fn without_breaks(text: Str) -> Str {
 
 fn read_shot(cells: [Text], line: Size, unit: AngleUnit, markers: Markers) -> Shot {
   if cells[0].is_empty() { fail Unreadable { message: "The point has no name." } }
-  horizontal = angle(cells, 1, "horizontal angle", unit)
-  zenith = angle(cells, 2, "zenith angle", unit)
+  (logged_horizontal, horizontal) = angle(cells, 1, "horizontal angle", unit)
+  (logged_zenith, zenith) = angle(cells, 2, "zenith angle", unit)
   distance = length(cells, 3, "distance")
   if distance <= 0.0 {
     fail Unreadable { message: "The distance has to be more than zero." }
@@ -323,14 +331,18 @@ fn read_shot(cells: [Text], line: Size, unit: AngleUnit, markers: Markers) -> Sh
     line,
     point: cells[0],
     label: label_of(cells[0], markers),
+    figures: Figures { horizontal: logged_horizontal, zenith: logged_zenith, distance, rod },
     sight: ahead.turned(horizontal),
     note: columns.note(cells, 5),
   }
 }
 
-fn angle(cells: [Text], index: Size, title: Str, unit: AngleUnit) -> F64 {
-  unit.to_radians(columns.number(cells, index, title))
+// Returns it as it was logged, and in radians.
+fn angle(cells: [Text], index: Size, title: Str, unit: AngleUnit) -> (F64, F64) {
+  logged = columns.number(cells, index, title)
+  radians = unit.to_radians(logged)
     else fail Unreadable { message: "The {title} has to be {unit.range}." }
+  (logged, radians)
 }
 
 fn length(cells: [Text], index: Size, title: Str) -> F64 {

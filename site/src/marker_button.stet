@@ -2,20 +2,21 @@
 import widgets/dialog
 import widgets/toasts
 import ./dig
+import ./figures { Figures }
 import ./space { Position }
 
-pub view MarkerButton(name: Text, at: Position) {
+pub view MarkerButton(name: Text, at: Position, shot: Figures) {
   claim never uses Storage.set except [dig.add_marker]
 
-  <button class="small" on.click={await make_marker(name, at)}>"Make it a marker"</button>
+  <button class="small" on.click={await make_marker(name, at, shot)}>"Make it a marker"</button>
 }
 
-fn make_marker(name: Text, at: Position) {
+fn make_marker(name: Text, at: Position, shot: Figures) {
   if not await dialog.confirm(question(name), detail: detail(at), accept: "Add the marker") {
     return
   }
 
-  dig.add_marker(name, at) catch refusal {
+  dig.add_marker(name, at, shot) catch refusal {
     why = match refusal {
       :not_offered => "the dig has changed since it was shown"
       :cannot_be_listed => "the marker list can't hold that name and position"

@@ -10,6 +10,7 @@ with test_tabs
 
 const old_markers: Text = wall_markers.trim()
 const both_setups: Text = main_chamber + passage
+const origin = "from-shot:323.1301/90/5/0"
 const both_finds: List<Text> = ["F1 D1 3 3.875 0.917 -0.250", "F2 unclosed D4 3 3.800 3.400 -0.250"]
 
 fn open_register(log: Str, list: Str = old_markers) -> BrowserTab {
@@ -65,7 +66,7 @@ test "a new marker is used, drawn and saved, until its line is deleted" {
     tab.click("Register")
     expect totals(tab) == ["2 of 2", "2", "0"] and released(tab) == both_finds
     expect tab.texts(css(".plan .marker")) == ["N", "E", "S", "W", "T1"]
-    expect marker_list(tab) == "{old_markers}\nT1 6.000 5.000 1.000"
+    expect marker_list(tab) == "{old_markers}\nT1 6.000 5.000 1.000 {origin}"
     expect tab.is_visible("5 markers") and tab.value("Shot log") == both_setups
     tab.reload()
   }
@@ -81,7 +82,7 @@ test "a setup that misses the new marker is held" {
   make(tab, 5)
   expect released(tab) == both_finds[..1]
   expect tab.texts(css(".held tbody tr")) == ["F2 B Its setup has too much error 12"]
-  expect marker_list(tab) == "{old_markers}\nT1 6.000 5.000 1.000"
+  expect marker_list(tab) == "{old_markers}\nT1 6.000 5.000 1.000 {origin}"
 }
 
 test "the row that's pressed gives the position, and an earlier setup is judged by it" {
@@ -93,7 +94,16 @@ test "the row that's pressed gives the position, and an earlier setup is judged 
   expect released(tab) == ["F1 D1 3 3.876 0.917 -0.250", "F2 D4 3 3.800 3.400 -0.250"]
   tab.click("Setups")
   expect tab.texts(css(".setup small"))[0] == "1 find · 5 markers · worst miss 2.8 mm"
-  expect marker_list(tab) == "{old_markers}\nT1 6.004 5.000 1.000"
+  expect marker_list(tab) == "{old_markers}\nT1 6.004 5.000 1.000 from-shot:90/90/1.004/0"
+}
+
+test "the row that's pressed gives the origin, even if another has the same position" {
+  set_time_limit(120s)
+  tab = open_register("{both_setups}W 243.43495 90 6.7082")
+  expect press(tab, 5) == "Make T1 a wall marker? It will be at E 6.000, N 5.000, H 1.000"
+  tab.click("Cancel")
+  make(tab, 11)
+  expect marker_list(tab) == "{old_markers}\nT1 6.000 5.000 1.000 from-shot:90/90/1/0"
 }
 
 test "only a find that's within reach, off the markers and without brackets has the button" {
@@ -111,7 +121,7 @@ test "a list that's north first gets its line north first" {
   tab = open_register(both_setups, list: list)
   expect press(tab, 5) == "Make T1 a wall marker? It will be at E 6.000, N 5.000, H 1.000"
   tab.click("Add the marker")
-  expect released(tab) == both_finds and marker_list(tab) == "{list}\nT1 5.000 6.000 1.000"
+  expect released(tab) == both_finds and marker_list(tab) == "{list}\nT1 5.000 6.000 1.000 {origin}"
 }
 
 test "a name of two words is kept, as the pressed row spells it" {
@@ -123,7 +133,7 @@ test "a name of two words is kept, as the pressed row spells it" {
   )
   make(tab, 5)
   expect released(tab) == both_finds and tab.texts(css(".plan .marker"))[4] == "Bolt 7"
-  expect marker_list(tab) == "{old_markers}\nBolt 7,6.000,5.000,1.000"
+  expect marker_list(tab) == "{old_markers}\nBolt 7,6.000,5.000,1.000,{origin}"
 }
 
 test "a bolt that's further out than the list can hold is refused" {
@@ -146,7 +156,7 @@ test "two tabs that are asked about one bolt add it once" {
   make(other, 5)
   tab.click("Add the marker")
   expect tab.is_visible("T1 wasn't added, because the dig has changed since it was shown.")
-  expect marker_list(tab) == "{old_markers}\nT1 6.000 5.000 1.000"
+  expect marker_list(tab) == "{old_markers}\nT1 6.000 5.000 1.000 {origin}"
 }
 
 test "a marker isn't added if another tab has moved its shot since it was shown" {
@@ -168,7 +178,7 @@ test "another tab's other edits are kept, and its titles are followed" {
   other.type("Shot log", "# Friday\n{both_setups}")
   tab.click("Add the marker")
   expect released(tab) == both_finds
-  expect marker_list(tab) == "{old_markers}\nP N E Z\nM9 9 8 7\nT1 5.000 6.000 1.000"
+  expect marker_list(tab) == "{old_markers}\nP N E Z\nM9 9 8 7\nT1 5.000 6.000 1.000 {origin}"
   expect tab.value("Shot log") == "# Friday\n{both_setups}"
 }
 

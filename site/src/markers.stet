@@ -1,9 +1,11 @@
 // Reads the list of permanent wall markers, and adds to it.
 import unicode
 import ./columns { Problem, Unreadable }
+import ./figures { Figures }
 import ./space { Position, Vector }
 
-pub data Marker { key name: Text, at: Vector }
+// Only a bolt that was made from a shot has `placed_by`.
+pub data Marker { key name: Text, at: Vector, placed_by: Figures? = none }
 
 // Which coordinate follows a marker's name.
 type Order = east_first | north_first
@@ -100,7 +102,11 @@ fn Markers.add(edit self, cells: [Text]) {
     height: coordinate(cells, 3, "height"),
   }
 
-  @by_name[unicode.name_key(name)] = Marker { name, at }
+  @by_name[unicode.name_key(name)] = Marker {
+    name,
+    at,
+    placed_by: figures.from_note(columns.note(cells, 4)),
+  }
 }
 
 // A line that's wrong counts against the name that it begins with, even if separators come first or
@@ -162,18 +168,20 @@ pub fn Markers.usable(self) -> List<Marker> {
 }
 
 // Returns the list with a line for one more marker, or none if that wouldn't be read as it's meant.
-pub fn with_marker(list: Str, name: Text, at: Position) -> Text? {
+pub fn with_marker(list: Str, name: Text, at: Position, shot: Figures) -> Text? {
   claim if result is some(longer) {
-    longer.starts_with(list) and gains_only(read(list), read(longer), name, at)
+    longer.starts_with(list) and gains_only(read(list), read(longer), name, at, shot)
   }
 
   was = read(list)
   (first, second) = if was.order == :east_first { (at.east, at.north) } else { (at.north, at.east) }
-  longer = columns.append(list, columns.join([name, "{first}", "{second}", "{at.height}"]))
+  line = columns.join([name, "{first}", "{second}", "{at.height}", shot.to_note()])
+  longer = columns.append(list, line)
   now = read(longer)
   marker = Marker {
     name,
     at: Vector { east: F64(at.east), north: F64(at.north), height: F64(at.height) },
+    placed_by: shot,
   }
 
   var expected = copy was.by_name
@@ -181,15 +189,22 @@ pub fn with_marker(list: Str, name: Text, at: Position) -> Text? {
   if was.has(name) or now.by_name != expected { none } else { longer }
 }
 
-// The name is new, and leads to a marker that has just that spelling and position. Any other name
-// leads where it did.
-pub spec fn gains_only(was: Markers, now: Markers, name: Text, at: Position) -> Bool {
+// The name is new, and leads to a marker that has just that spelling, position and origin. Any
+// other name leads where it did.
+pub spec fn gains_only(
+  was: Markers,
+  now: Markers,
+  name: Text,
+  at: Position,
+  shot: Figures,
+) -> Bool {
   marker = now.get(name) else return false
   not was.has(name)
     and marker.name == name
     and marker.at.east == F64(at.east)
     and marker.at.north == F64(at.north)
     and marker.at.height == F64(at.height)
+    and marker.placed_by == shot
     and every other: Text {
       unicode.name_key(other) == unicode.name_key(name)
         or (now.has(other) == was.has(other) and now.get(other) == was.get(other))

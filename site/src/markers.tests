@@ -120,6 +120,7 @@ test "a bad coordinate is named by its title" {
 }
 
 const bolt = Position { east: 6, north: 5, height: -0.25 }
+const placing_shot = Figures { horizontal: 323.1301, zenith: 90.0, distance: 5.0, rod: -0.3 }
 
 test "a new marker's line goes at the end, in the order that's in force there" {
   (list, added) = each(
@@ -130,7 +131,7 @@ test "a new marker's line goes at the end, in the order that's in force there" {
     ("M1 1 2 3\nP N E Z", "\nT1 5.000 6.000 -0.250"),
     ("P N E Z\nM1 1 2 3\nPoint X Y Z\n", "T1 6.000 5.000 -0.250"),
   )
-  expect with_marker(list, "T1", bolt) == "{list}{added}"
+  expect with_marker(list, "T1", bolt, placing_shot) == "{list}{added} from-shot:323.1301/90/5/-0.3"
 }
 
 test "a new marker's name is given separators or quotes only if it needs them" {
@@ -144,16 +145,16 @@ test "a new marker's name is given separators or quotes only if it needs them" {
     ("T1, left", `"T1, left",6.000,`),
     (`T1;"a",b`, `"T1;""a"",b";6.000;`),
   )
-  expect with_marker("", name, bolt)?.starts_with(start) == true
+  expect with_marker("", name, bolt, placing_shot)?.starts_with(start) == true
 }
 
 test "a marker isn't added if its name is taken, even by a bad line" {
-  expect with_marker(each("t1 1 2 3", "T1 6 5 -0.25", "T1 1 2"), "T1", bolt) is none
+  expect with_marker(each("t1 1 2 3", "T1 6 5 -0.25", "T1 1 2"), "T1", bolt, placing_shot) is none
 }
 
 test "a marker is added only as far out as the list can hold" {
-  expect with_marker("", "T1", Position { ..bolt, north: -100_000_000 }) is not none
-  expect with_marker("", "T1", Position { ..bolt, north: -100_000_000.001 }) is none
+  expect with_marker("", "T1", Position { ..bolt, north: -100_000_000 }, placing_shot) is not none
+  expect with_marker("", "T1", Position { ..bolt, north: -100_000_000.001 }, placing_shot) is none
 }
 
 const name_pieces: List<Text> = [
@@ -191,7 +192,8 @@ test "any three pieces that the log takes for a name can be a marker's" {
   for second in name_pieces {
     for third in name_pieces {
       for name in logged_names("{name_pieces[first]}{second}{third}") {
-        expect read(with_marker("", name, bolt) else "").usable().map(it => it.name) == [name]
+        expect read(with_marker("", name, bolt, placing_shot) else "").usable().map(it => it.name)
+          == [name]
       }
     }
   }
@@ -203,7 +205,15 @@ test "a new marker is read as it was given, and the rest of the list as it was" 
   east: Coordinate,
   north: Coordinate,
   height: Coordinate,
+  logged: (i32, i32, i32, i8),
 ) {
+  origin = Figures {
+    horizontal: F64(logged.0) / 7.0,
+    zenith: F64(logged.1) / 1e4,
+    distance: F64(logged.2) * 1e-12,
+    rod: F64(logged.3),
+  }
+
   list = lines
     .map(line => match line {
       :titles(titles) => Text(titles.cells)
@@ -214,10 +224,23 @@ test "a new marker is read as it was given, and the rest of the list as it was" 
     .join("\n")
   (was, at) = (read(list), Position { east, north, height })
   for name in logged_names(pieces.map(piece => name_pieces[piece % 16]).join("")) {
-    longer = with_marker(list, name, at) else panic("“{name}” was refused")
+    longer = with_marker(list, name, at, origin) else panic("“{name}” was refused")
     (now, count) = (read(longer), was.usable().size)
     expect longer.lines()[..longer.lines().size - 1] == list.lines()
     expect now.problems == was.problems and now.usable()[..count] == was.usable()
-    expect now.usable()[count..].map(it => (it.name, it.at.rounded())) == [(name, at)]
+    expect now.usable()[count..].map(it => (it.name, it.at.rounded(), it.placed_by))
+      == [(name, at, some(origin))]
   }
+}
+
+test "a bolt's origin is read from anywhere in its note, and only if it's whole" {
+  line = each(
+    "T1 6 5 1 from-shot:323.1301/90/5/-0.3",
+    "T1,6,5,1,by the drip,from-shot:323.1301/90.0/5/-0.30,wet,,",
+    "T1 6 5 1 (from-shot:323.1301/90/5/-0.3), by the drip",
+    "T1;6;5;1;from-shot:323,1301/90/5/-0,3",
+  )
+  expect read(line).get("T1")?.placed_by == placing_shot
+  note = each("", "323.1301/90/5/-0.3", "from-shot:323.1301/90/5", "from-shot:x/90/5/-0.3")
+  expect read("T1 6 5 1 {note}").usable().map(marker => marker.placed_by) == [none]
 }

@@ -58,7 +58,7 @@ fn with_bolt() -> Project {
   }
 
   find = dig.outcomes()[0].finds[0]
-  var longer = dig.with_marker("bolt", find.marker_at else panic("it's offered"))
+  var longer = dig.with_marker("bolt", find.marker_at else panic("it's offered"), find.group.first.figures)
   longer.markers.add("\n{marker_line(:copied)}")
   longer
 }

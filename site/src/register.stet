@@ -4,6 +4,7 @@ import fields
 import ./axis { Axis }
 import ./checks { Check }
 import ./field_log { Shot }
+import ./figures { Figures }
 import ./grid { Grid }
 import ./space { Meters, Millimeters, Position }
 import ./survey { Find, Outcome }
@@ -31,7 +32,14 @@ pub data Entry {
 
 pub Entry is fields.Fields
 
-pub data Held { key line: Size, find: Text, setup: Text, reason: Text, marker_at: Position? }
+pub data Held {
+  key line: Size,
+  find: Text,
+  setup: Text,
+  reason: Text,
+  marker_at: Position?,
+  first_shot: Figures,
+}
 
 pub Held is fields.Fields
 
@@ -109,11 +117,18 @@ pub fn held(outcomes: [Outcome], grid: Grid) -> List<Held> {
   // Every other find is listed here, so none goes missing, and a row offers only its own shot as a
   // marker.
   claim identical(
-    result.map(row => (row.line, row.find, row.marker_at)),
+    result.map(row => (row.line, row.find, row.marker_at, row.first_shot)),
     outcomes.flat_map(
       outcome => outcome.finds
         .filter(find => find.fate is not :released(_, _, _))
-        .map(find => (find.group.first.line, find.group.first.label.number, find.marker_at))
+        .map(
+          find => (
+            find.group.first.line,
+            find.group.first.label.number,
+            find.marker_at,
+            find.group.first.figures,
+          )
+        )
     ),
   )
 
@@ -186,6 +201,7 @@ fn held_for(find: Find, check: Check, grid: Grid) -> Held? {
     setup: find.setup.label(),
     reason,
     marker_at: find.marker_at,
+    first_shot: find.group.first.figures,
   }
 }
 
