@@ -80,10 +80,9 @@ Where the instrument sees too few of the markers, drill a new bolt and make it o
 2. In Register, under Held back, press **Make it a marker** in the row of the shot that you trust most.
 3. Check the name and the position, and confirm. To undo it, delete its line from the marker list.
 
-The bolt is only as good as that one shot. It counts as a marker in that shot's own setup too, so it
-can widen that setup's reach or close its finds. But it fits there because it was placed from there,
-so it's no check on that setup. It doesn't move if you later edit the log or exclude a shot. To place
-it afresh, delete its line and make it again.
+The bolt is only as good as that one shot, and it's no check on that shot's own setup. Other setups use
+it in full. It doesn't move if you later edit the log or exclude a shot. To place it afresh, delete its
+line and make it again.
 
 ## The rules that it keeps
 
@@ -154,6 +153,20 @@ first as the list is read there. It ends with the figures of the shot that place
 CSV line. The rest of the list and the log stay as they were. It's refused, with a notice, if another tab
 has meanwhile changed the dig so that no row offers that name and position from that shot, or if a
 coordinate is beyond the 100,000 km that the list can hold.
+
+**A bolt never vouches for the setup that placed it.** That setup's shots to it don't count toward its
+markers, its spread or its reach, and close no find. They stay in its fit, and can still hold it. The
+same goes for any other name that has the bolt's three coordinates.
+
+The setup that placed a bolt is the one that has a shot to it with the figures after `from-shot:` in its
+line, even if that shot is excluded. Those are the two angles, the distance and the rod height. So it
+doesn't matter what the setup is called, where it is in the log, what its other lines are, or what the
+angle unit is. If two setups have that very shot, the bolt vouches for neither.
+
+**The page forgets where a bolt came from** if you change or delete the `from-shot:` part of its line, or
+if you delete the shot that placed it, comment it out, or change its name or one of its figures. Undoing
+that brings it back. Such a bolt counts in full everywhere, as does a marker that was typed in plainly,
+or made by an earlier version of the page. To mend one of those, delete its line and make it again.
 
 **Excluding a marker shot affects only its own setup.** An exclusion stays with its shot as lines
 are added around it. It lapses if the reading is changed enough to show in its millimeters, or if

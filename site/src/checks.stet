@@ -29,7 +29,12 @@ pub data MarkerShot {
   marker: Marker,
   sight: Vector,
   is_used: Bool = true,
+  is_to_own_bolt: Bool,
 }
+
+// A bolt fits the setup that placed it whatever went wrong. So a shot to it from there can hold
+// that setup, but shows nothing in its favor.
+pub fn MarkerShot.vouches(self) -> Bool { @is_used and not @is_to_own_bolt }
 
 pub fn MarkerShot.tie(self) -> Tie { Tie { sight: @sight, target: @marker.at } }
 
@@ -46,12 +51,12 @@ pub data Check { setup: Setup, shots: List<MarkerShot>, pose: Pose?, verdict: Ve
 
 pub fn Check.used(self) -> List<MarkerShot> { @shots.filter(shot => shot.is_used) }
 
-// Returns each marker once, however often it was shot.
-pub fn Check.markers_used(self, markers: Markers) -> List<Marker> {
-  claim identical(result, markers_used_by(self, markers))
+// Returns each marker that vouches for it once, however often it was shot.
+pub fn Check.vouching_markers(self, markers: Markers) -> List<Marker> {
+  claim identical(result, markers_vouching_for(self, markers))
 
   markers.usable()
-    .filter(marker => @shots.any(shot => shot.is_used and shot.marker.name == marker.name))
+    .filter(marker => @shots.any(shot => shot.vouches() and shot.marker.name == marker.name))
 }
 
 pub fn Check.worst_miss(self) -> Millimeters? {
@@ -73,7 +78,8 @@ pub fn Check.station(self) -> Vector? {
 pub spec fn Check.meets(self, limits: Limits) -> Bool {
   pose = @pose else return false
   @setup.problems.is_empty()
-    and different_places(@used()) >= limits.least_markers
+    and different_places(@shots.filter(shot => shot.is_used and not shot.is_to_own_bolt))
+      >= limits.least_markers
     and every shot in @shots {
       not shot.is_used or pose.miss(shot.tie()) <= limits.tolerance
     }
@@ -89,8 +95,19 @@ spec fn is_first_to_its_place(shots: [MarkerShot], at: Int) -> Bool {
     and every earlier in 0..at { shots[earlier].marker.at != shots[at].marker.at }
 }
 
-pub spec fn markers_used_by(check: Check, markers: Markers) -> [Marker] {
-  markers.usable().filter(marker => any shot in check.used() { shot.marker.name == marker.name })
+pub spec fn markers_vouching_for(check: Check, markers: Markers) -> [Marker] {
+  markers.usable().filter(marker => any shot in check.used() {
+    not shot.is_to_own_bolt and shot.marker.name == marker.name
+  })
+}
+
+// The setup has the shot that placed this bolt, whichever of the bolt's names that shot has.
+pub spec fn has_placed(setup: Setup, bolt: Marker, markers: Markers) -> Bool {
+  any shot in setup.shots {
+    markers.get(shot.point) is some(aimed)
+      and aimed.placed_by == shot.figures
+      and aimed.at == bolt.at
+  }
 }
 
 // `found` is all of the logged shots to usable markers, in order, and nothing else.
@@ -156,6 +173,13 @@ pub fn check_setups(
 
   claim have_distinct_ids(result.map(check => check.shots))
 
+  // Whichever shots are excluded, a bolt is a setup's own exactly when that setup placed it.
+  claim every check in result {
+    every shot in check.shots {
+      shot.is_to_own_bolt == has_placed(check.setup, shot.marker, markers)
+    }
+  }
+
   // A setup never passes with a bad shot in its log, unless someone excluded that very reading.
   claim every check in result { check.passes_no_bad_shot(markers, limits, excluded) }
 
@@ -183,6 +207,9 @@ pub spec fn MarkerShot.is_known_by_reading(self, setup: Setup) -> Bool {
 spec fn are_found_in(shots: [MarkerShot], setup: Setup, markers: Markers) -> Bool {
   are_marker_shots_of(shots, setup.shots, markers)
     and (every shot in shots { shot.is_known_by_reading(setup) })
+    and (every shot in shots {
+      shot.is_to_own_bolt == has_placed(setup, shot.marker, markers)
+    })
     and every logged in setup.shots {
       if markers.get(logged.point) is some(marker) {
         any shot in shots {
@@ -233,16 +260,30 @@ fn marker_shots(
     every earlier in 0..later { result[earlier].id != shot.id }
   }
 
+  own_bolts = bolts_placed_by(setup, markers)
   var found = List<MarkerShot>()
   for shot in setup.shots {
     marker = markers.get(shot.point) else continue
     reading = Reading { setup: setup.id.name, marker: marker.name, sight: shot.sight.rounded() }
     id = ShotId { reading, repeat: times_read.get(reading) else 0 }
     times_read[reading] = id.repeat + 1
-    found.push(MarkerShot { id, line: shot.line, marker, sight: shot.sight })
+    is_to_own_bolt = own_bolts.any(at => at == marker.at)
+    found.push(MarkerShot { id, line: shot.line, marker, sight: shot.sight, is_to_own_bolt })
   }
 
   found
+}
+
+// Returns where they are, since a bolt may have a second name.
+fn bolts_placed_by(setup: Setup, markers: Markers) -> List<Vector> {
+  claim every bolt: Marker {
+    (any at in result { at == bolt.at }) == has_placed(setup, bolt, markers)
+  }
+
+  setup.shots.filter_map(shot => {
+    marker = try markers.get(shot.point)
+    if marker.placed_by == shot.figures { some(marker.at) } else { none }
+  })
 }
 
 // A setup's check depends on whether its own shots are excluded, and on no other exclusion.
@@ -267,11 +308,14 @@ pub fn judge(setup: Setup, shots: [MarkerShot], limits: Limits) -> Check {
   claim identical(result.setup, setup) and identical(result.shots, shots)
   claim (result.verdict == :accepted) == result.meets(limits)
 
-  // There's a fit whenever two of the markers that are used are half a meter apart in plan.
+  // There's a fit whenever two of the markers that are used, besides its own bolts, are half a
+  // meter apart in plan.
   claim (result.pose is not none) == any a in shots {
     any b in shots {
       a.is_used
         and b.is_used
+        and not a.is_to_own_bolt
+        and not b.is_to_own_bolt
         and a.marker.name != b.marker.name
         and space.to_millimeters(a.marker.at.minus(b.marker.at).plan_length()) >= 500
     }
@@ -320,8 +364,18 @@ pub proof fn excluded_shots_have_no_part(
   }
 }
 
+// A setup that passes would have enough markers, far enough apart, if it had never shot its own bolts.
+pub proof fn own_bolts_make_up_nothing(setup: Setup, shots: List<MarkerShot>, limits: Limits) {
+  claim if judge(setup, shots, limits) returns one {
+    if judge(setup, shots.filter(shot => not shot.is_to_own_bolt), limits) returns other {
+      one.verdict != :accepted or other.verdict is :accepted | :too_much_error
+    }
+  }
+}
+
 fn pose_from(used: [MarkerShot]) -> Pose? {
-  if not used.any(a => used.any(b => are_apart(a.marker, b.marker))) { return none }
+  vouching = used.filter(shot => shot.vouches())
+  if not vouching.any(a => vouching.any(b => are_apart(a.marker, b.marker))) { return none }
   fit.best_pose(used.map(shot => shot.tie()))
 }
 
@@ -336,8 +390,13 @@ fn verdict_on(used: [MarkerShot], fitted: Pose?, limits: Limits) -> Verdict {
   :accepted
 }
 
-// One bolt may be listed under two names, so markers that have the same coordinates count as one.
+// How many markers these shots give their setup toward its minimum.
 pub fn count_markers(shots: [MarkerShot]) -> Size {
+  count_places(shots.filter(shot => shot.vouches()))
+}
+
+// One bolt may be listed under two names, so markers that have the same coordinates count as one.
+fn count_places(shots: [MarkerShot]) -> Size {
   claim result == different_places(shots)
 
   var places = List<Vector>()

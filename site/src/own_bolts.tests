@@ -1,5 +1,6 @@
 // Compares digs that have a new bolt with a plain model of who may rely on it.
 import json
+import ./chamber
 import ./checks { Verdict }
 import ./project { Project }
 
@@ -58,7 +59,8 @@ fn with_bolt() -> Project {
   }
 
   find = dig.outcomes()[0].finds[0]
-  var longer = dig.with_marker("bolt", find.marker_at else panic("it's offered"), find.group.first.figures)
+  var longer =
+    dig.with_marker("bolt", find.marker_at else panic("it's offered"), find.group.first.figures)
   longer.markers.add("\n{marker_line(:copied)}")
   longer
 }
@@ -139,4 +141,43 @@ test "however the rest of the log is edited, only the other setups rely on a bol
       expect (outcome.check.verdict, finds) == modeled(days[index], index == placer)
     }
   }
+}
+
+// Makes the first setup's first find a marker.
+fn bolted(log: Str) -> Project {
+  dig = Project { markers: chamber.wall_markers, log }
+  find = dig.outcomes()[0].finds[0]
+  dig.with_marker("T1", find.marker_at else panic("it's offered"), find.group.first.figures)
+}
+
+// For each shot to T1, whether it's known to be to its setup's own bolt.
+fn own_marks(dig: Project) -> List<Bool> {
+  dig.outcomes()
+    .flat_map(outcome => outcome.check.shots.filter(shot => shot.marker.name == "T1"))
+    .map(shot => shot.is_to_own_bolt)
+}
+
+const placing_line = "T1 323.1301 90 5"
+const shot_twice: Text = "{chamber.main_chamber}T1 323.13 90 5\n{chamber.passage}"
+
+test "a bolt's origin outlasts a new angle unit, and a placing shot that's only written anew" {
+  dig = bolted(shot_twice)
+  expect own_marks(Project { ..dig, angle_unit: :gon }) == [true, true, false]
+  log = shot_twice.replace(placing_line, `"t1"; 323,13010; 90; 5,0; 0; new bolt`)
+  expect own_marks(Project { ..dig, log }) == [true, true, false]
+}
+
+test "a bolt's origin is forgotten with its shot, or with the end of its line" {
+  dig = bolted(shot_twice)
+  log = shot_twice.replace(placing_line, each("", "# {placing_line}", "T2 323.1301 90 5"))
+  expect own_marks(Project { ..dig, log }) == [false, false]
+  remeasured = shot_twice.replace(placing_line, "T1 323.1301 90 5.001")
+  expect own_marks(Project { ..dig, log: remeasured }) == [false, false, false]
+  expect own_marks(Project { ..dig, markers: dig.markers.cut_text(" from-shot").0 })
+    == [false, false, false]
+}
+
+test "a bolt vouches for neither of two setups that have the very shot that placed it" {
+  copied = chamber.main_chamber.replace("SETUP A", "SETUP C")
+  expect own_marks(bolted(chamber.main_chamber + chamber.passage + copied)) == [true, false, true]
 }

@@ -71,21 +71,34 @@ pub fn Project.with_marker(self, name: Text, at: Position, shot: Figures) -> Pro
   claim if succeeds { adds_marker(self, result, name, at, shot) }
 
   // Another tab may have changed the dig since the name and the position were shown.
-  is_offered = @outcomes()
-    .any(outcome => outcome.finds.any(find => find.group.name() == name and find.marker_at == at and find.group.first.figures == shot))
+  is_offered = @outcomes().any(
+    outcome => outcome.finds.any(
+      find => find.group.name() == name
+        and find.marker_at == at
+        and find.group.first.figures == shot
+    )
+  )
   if not is_offered { fail Refusal.not_offered }
   longer = markers.with_marker(@markers, name, at, shot) else fail Refusal.cannot_be_listed
   Project { ..self, markers: longer }
 }
 
 // One of the dig's finds is now a marker too, and all else that was entered is as it was.
-pub spec fn adds_marker(was: Project, now: Project, name: Text, at: Position, shot: Figures) -> Bool {
+pub spec fn adds_marker(
+  was: Project,
+  now: Project,
+  name: Text,
+  at: Position,
+  shot: Figures,
+) -> Bool {
   identical(now, Project { ..was, markers: now.markers })
     and now.markers.starts_with(was.markers)
     and markers.gains_only(was.wall_markers(), now.wall_markers(), name, at, shot)
     and any outcome in was.outcomes() {
       any find in outcome.finds {
-        find.group.first.label.number == name and find.marker_at == at and find.group.first.figures == shot
+        find.group.first.label.number == name
+          and find.marker_at == at
+          and find.group.first.figures == shot
       }
     }
 }

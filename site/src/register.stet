@@ -53,7 +53,7 @@ pub fn entries(outcomes: [Outcome], grid: Grid) -> List<Entry> {
   claim are_rows_for(result, released_finds(outcomes), grid)
 
   // A row is marked unclosed exactly when no used marker shot follows one of its points in its own
-  // setup.
+  // setup. A shot to a bolt that the setup placed doesn't count.
   claim identical(result.map(row => row.is_unclosed), outcomes.flat_map(unclosed_marks))
 
   var rows = List<Entry>()
@@ -86,7 +86,7 @@ pub spec fn unclosed_marks(outcome: Outcome) -> [Bool] {
 pub spec fn lacks_closing_shot(find: Find, check: Check) -> Bool {
   opaque
   any point in find.group.points {
-    every shot in check.shots { not shot.is_used or shot.line <= point.line }
+    every shot in check.shots { not shot.is_used or shot.is_to_own_bolt or shot.line <= point.line }
   }
 }
 

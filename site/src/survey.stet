@@ -35,7 +35,7 @@ pub fn Find.is_released(self) -> Bool { @fate is :released(_, _, _) }
 pub fn Find.is_unclosed(self, check: Check) -> Bool {
   @is_released()
     and @group.points.any(
-      point => not check.shots.any(shot => shot.is_used and shot.line > point.line)
+      point => not check.shots.any(shot => shot.vouches() and shot.line > point.line)
     )
 }
 
@@ -153,7 +153,7 @@ proof fn offers_are_right(survey: Survey, finds: List<Find>, check: Check, uses:
 pub spec fn Survey.is_deserved(self, fate: Fate, group: Group, check: Check) -> Bool {
   if not check.meets(@limits) { return fate is :setup_held }
   pose = check.pose else return false
-  used = checks.markers_used_by(check, @markers)
+  used = checks.markers_vouching_for(check, @markers)
   match fate {
     :released(at, cell, points) => @is_well_logged(group, pose)
       and are_placed(points, group.points, pose)
@@ -198,7 +198,7 @@ pub spec fn Survey.is_offered_rightly(
   if fate is not :released(_, _, _)
       and shot.label.index is none
       and (every marker in @markers.usable() { not is_on(marker, point) })
-      and reach.covers(checks.markers_used_by(check, @markers), @limits.reach, point) {
+      and reach.covers(checks.markers_vouching_for(check, @markers), @limits.reach, point) {
     at == point.rounded()
   } else {
     at is none
@@ -270,7 +270,7 @@ spec fn Survey.is_counted_in(self, uses: Map<Text, Int>) -> Bool {
 }
 
 spec fn Survey.is_zone_of(self, zone: Zone, check: Check) -> Bool {
-  identical(zone.markers, checks.markers_used_by(check, @markers))
+  identical(zone.markers, checks.markers_vouching_for(check, @markers))
     and (zone.markers.is_empty() or reach.is_allowance(zone.allowed, zone.markers, @limits.reach))
 }
 
@@ -311,7 +311,7 @@ fn Survey.finds_of(self, check: Check, uses: Map<Text, Int>) -> List<Find> {
   }
 
   shots = check.setup.shots.filter(shot => not @markers.has(shot.point))
-  zone = reach.zone_of(check.markers_used(@markers), @limits.reach)
+  zone = reach.zone_of(check.vouching_markers(@markers), @limits.reach)
   var finds = List<Find>()
   for group in groups.gather(shots) {
     invariant every find in finds { @fate_of(find.group, check, zone, uses) returns _ }
@@ -365,7 +365,7 @@ fn Survey.fate_of(self, group: Group, check: Check, zone: Zone, uses: Map<Text, 
   prove @grid.holds(cell, at)
   (far, distance) = @first_beyond(zone, group.points, pose) else return :released(at, cell, points)
   index = group.points[far].label.index
-  spec used = checks.markers_used_by(check, @markers)
+  spec used = checks.markers_vouching_for(check, @markers)
   prove @are_in_reach(group.points[..far], pose, used)
   prove reach.is_allowance(zone.allowed, used, @limits.reach)
   :beyond_reach(distance, zone.allowed, index)
