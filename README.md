@@ -155,8 +155,8 @@ has meanwhile changed the dig so that no row offers that name and position from 
 coordinate is beyond the 100,000 km that the list can hold.
 
 **A bolt never vouches for the setup that placed it.** That setup's shots to it don't count toward its
-markers, its spread or its reach, and close no find. They stay in its fit, and can still hold it. The
-same goes for any other name that has the bolt's three coordinates.
+markers, its spread or its reach, and close no find. They stay in its fit, and can still hold it. Setups
+marks them "own bolt". The same goes for any other name that has the bolt's three coordinates.
 
 The setup that placed a bolt is the one that has a shot to it with the figures after `from-shot:` in its
 line, even if that shot is excluded. Those are the two angles, the distance and the rod height. So it

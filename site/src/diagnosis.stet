@@ -18,11 +18,11 @@ pub view Diagnosis(check: Check) {
       :too_few_markers => {
         count = checks.count_markers(check.used()).with_noun("marker", "different markers")
         <p>
-          "It uses {count}, and needs {dig.current.limits.least_markers}. A shot counts only if it has the name of a wall marker."
+          "It uses {count}, and needs {dig.current.limits.least_markers}. A shot counts only if it has the name of a wall marker, and markers that have the same coordinates count as one."
         </p>
       }
       :markers_too_close => <p>
-        "Seen from above, its markers are all within {F64(checks.least_spread) / 1000.0} m of each other, so they can't show which way the instrument faced."
+        "Seen from above, the markers that count are all within {F64(checks.least_spread) / 1000.0} m of each other, so they can't show which way the instrument faced."
       </p>
       else => <ErrorAdvice check={check}/>
     }

@@ -242,3 +242,20 @@ test "a second shot to a bolt can still hold the setup that placed it" {
   make(tab, 5)
   expect tab.texts(css(".held tbody tr")) == ["F1 A Its setup has too much error 6"]
 }
+
+test "Setups marks a shot to a setup's own bolt, and no other" {
+  set_time_limit(120s)
+  tab = open_register(both_setups)
+  make(tab, 5)
+  tab.click("Setups")
+  expect tab.texts(css(".setup small")) == [
+    "1 find · 4 markers · worst miss 0.0 mm",
+    "1 find · 3 markers · worst miss 0.0 mm · 1 unclosed find",
+  ]
+  tab.click(css(".setup:first-child > button"))
+  expect tab.texts(css(".shots td:has(label)")) == ["E", "S", "W", "T1 own bolt", "N"]
+  expect tab.has_text(css(".setup.open"), "a bolt that this setup placed")
+  tab.click(css(".setup:last-child > button"))
+  expect tab.texts(css(".shots td:has(label)")) == ["N", "E", "T1"]
+  expect not tab.has_text(css(".setup.open"), "a bolt that this setup placed")
+}

@@ -41,7 +41,7 @@ pub view RegisterStage() {
     <p class="muted">
       "A find is marked “edge” if an error as large as its setup's worst miss would take it to a boundary of its square or layer."
       " It's marked “spans” if one of its points is in another square or layer, or outside the grid."
-      " It's marked “unclosed” if no marker shot that's in use comes after its last shot in its setup, so a knock to the instrument would have gone unseen."
+      " It's marked “unclosed” if no marker shot that's in use comes after its last shot in its setup, so a knock to the instrument would have gone unseen. A shot to a bolt that the setup placed doesn't count."
     </p>
   </section>
   if not dig.held.is_empty() {

@@ -12,6 +12,7 @@ data ShotRow {
   line: Size,
   marker: Text,
   is_used: Bool,
+  is_to_own_bolt: Bool,
   east: Millimeters?,
   north: Millimeters?,
   height: Millimeters?,
@@ -44,6 +45,11 @@ pub view ShotTable(check: Check) {
       }
     }
   </data_table.Table>
+  if check.shots.any(shot => shot.is_to_own_bolt) {
+    <p class="muted">
+      "A shot that's marked “own bolt” is to a bolt that this setup placed. It's in the fit, but doesn't count toward the setup's markers, spread or reach, and closes no find."
+    </p>
+  }
 }
 
 view UseBox(row: ShotRow) {
@@ -63,6 +69,7 @@ view UseBox(row: ShotRow) {
     />
     {row.marker}
   </label>
+  if row.is_to_own_bolt { <div><span class="badge">"own bolt"</span></div> }
 }
 
 // What a click on a row's box asks for. The claim in app.stet looks back at this call.
@@ -72,6 +79,7 @@ fn row_for(shot: MarkerShot, fitted: Pose?) -> ShotRow {
   // A row's box belongs to the shot that the row shows.
   claim result.id == shot.id and result.is_used == shot.is_used
   claim result.line == shot.line and result.marker == shot.marker.name
+  claim result.is_to_own_bolt == shot.is_to_own_bolt
 
   residual = fitted.map(pose => pose.residual(shot.tie()))
   ShotRow {
@@ -79,6 +87,7 @@ fn row_for(shot: MarkerShot, fitted: Pose?) -> ShotRow {
     line: shot.line,
     marker: shot.marker.name,
     is_used: shot.is_used,
+    is_to_own_bolt: shot.is_to_own_bolt,
     east: residual.map(it => space.to_millimeters(it.east)),
     north: residual.map(it => space.to_millimeters(it.north)),
     height: residual.map(it => space.to_millimeters(it.height)),
