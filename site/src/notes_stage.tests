@@ -164,3 +164,22 @@ test "it says when any markers are read north first" {
   tab.type("Wall markers", "Point,X,Y,Z\nA,3,1,1\nPt,n,e,z")
   expect tab.count(notice) == 0
 }
+
+test "Tab leaves a season's log that's all selected, and doesn't change it" {
+  set_time_limit(120s)
+  var log = ""
+  for day in 0..30 {
+    log.add("SETUP S{day}\n{good_shots}")
+    for find in 0..80 {
+      log.add("F{day}-{find} {day * 6} 90 1.{find} 1.{find} bone\n")
+    }
+  }
+
+  tab = open_tab("/")
+  tab.store(:local, "project", json.encode(Project { markers: wall_markers, log }))
+  tab.click("Shot log")
+  tab.press("ctrl+a")
+  tab.press("tab")
+  expect tab.is_focused("Angles are in")
+  expect tab.value("Shot log") == log
+}
