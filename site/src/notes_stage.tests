@@ -183,3 +183,23 @@ test "Tab leaves a season's log that's all selected, and doesn't change it" {
   expect tab.is_focused("Angles are in")
   expect tab.value("Shot log") == log
 }
+
+test "tabbing round the whole first screen passes both boxes, and changes nothing" {
+  set_time_limit(120s)
+  (key, is_selected) = (each("tab", "shift+tab"), each(false, true))
+  tab = open_tab("/")
+  boxes = ["Wall markers", "Shot log"]
+  before = boxes.map(box => tab.value(box))
+  var visited = List<Text>()
+  tab.click("Field notes")
+  for _ in 0..30 {
+    tab.press(key)
+    box = boxes.first_where(box => tab.is_focused(box)) else continue
+    expect visited.last() != box
+    visited.push(box)
+    if is_selected { tab.press("ctrl+a") }
+  }
+
+  expect boxes.all(box => visited.has(box))
+  expect boxes.map(box => tab.value(box)) == before and tab.is_visible("This is an example dig.")
+}
