@@ -18,6 +18,7 @@ Adding a file clears the example's markers and its log too, unless you've edited
 setting that you've changed.
 
 1. **Field notes.** Paste the markers and the log, or add them as files, and choose the angle unit.
+   Tab and Shift+Tab leave a box, and change no text. So when you type, use spaces or commas.
 2. **Setups.** See how far each marker shot misses. If a setup fails, the page looks for one bad
    shot, a shot with the wrong name, or an instrument that moved. Untick a shot to exclude it.
 3. **Grid.** Give the south-west corner, the datum, and the size of the squares and layers.

@@ -79,11 +79,10 @@ test "the first screen leads on to the setups that need work" {
   expect tab.has_text(css(".setup.open"), "Without M6 on line 74")
 }
 
-test "Enter and Tab are saved, as any other key is" {
+test "Enter is saved, as any other key is" {
   set_time_limit(120s)
   tab = open_chamber("  SETUP A")
   tab.press_in("Shot log", "enter")
-  tab.press("tab")
   typed = tab.value("Shot log")
   tab.reload()
   expect typed.has('\n') and tab.value("Shot log") == typed

@@ -1,4 +1,5 @@
 // A box to paste lines into, which points out those that can't be read.
+import browser
 import extra/code_view { CodeField, Mark }
 import ./caret
 import ./columns { Problem }
@@ -23,14 +24,16 @@ pub view PasteBox(
     @draft = text
   }
 
-  <CodeField
-    id={id}
-    aria-label={label}
-    placeholder={hint}
-    value={edit @draft}
-    marks={marks_for(@draft, problems)}
-    on.input={on.edit(@draft)}
-  />
+  <div on.mount={leave_tab_to_browser(element)}>
+    <CodeField
+      id={id}
+      aria-label={label}
+      placeholder={hint}
+      value={edit @draft}
+      marks={marks_for(@draft, problems)}
+      on.input={on.edit(@draft)}
+    />
+  </div>
   if not problems.is_empty() {
     <ul class="alert danger problems" aria-label="Problems in {label}">
       for problem in problems[..min(problems.size, most_problems_listed)] {
@@ -46,6 +49,12 @@ pub view PasteBox(
       }
     </ul>
   }
+}
+
+// A code field indents when it hears Tab, and has no setting to stop that. If it never hears the key,
+// the browser moves the focus.
+fn leave_tab_to_browser(around: HTMLElement) {
+  around.on_keydown(event => if event.key == "Tab" { event.stop_propagation() }, capture: true)
 }
 
 fn marks_for(text: Str, problems: [Problem]) -> List<Mark> {
