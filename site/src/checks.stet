@@ -78,8 +78,7 @@ pub fn Check.station(self) -> Vector? {
 pub spec fn Check.meets(self, limits: Limits) -> Bool {
   pose = @pose else return false
   @setup.problems.is_empty()
-    and different_places(@shots.filter(shot => shot.is_used and not shot.is_to_own_bolt))
-      >= limits.least_markers
+    and different_places(@used().filter(shot => not shot.is_to_own_bolt)) >= limits.least_markers
     and every shot in @shots {
       not shot.is_used or pose.miss(shot.tie()) <= limits.tolerance
     }
@@ -364,17 +363,32 @@ pub proof fn excluded_shots_have_no_part(
   }
 }
 
-// A setup that passes would have enough markers, far enough apart, if it had never shot its own bolts.
+// A setup that passes would have enough markers, far enough apart, if it had never shot its own
+// bolts.
 pub proof fn own_bolts_make_up_nothing(setup: Setup, shots: List<MarkerShot>, limits: Limits) {
   claim if judge(setup, shots, limits) returns one {
     if judge(setup, shots.filter(shot => not shot.is_to_own_bolt), limits) returns other {
       one.verdict != :accepted or other.verdict is :accepted | :too_much_error
     }
   }
+
+  the_same_shots_vouch(shots)
+}
+
+proof fn the_same_shots_vouch(shots: [MarkerShot]) {
+  claim identical(
+    shots
+      .filter(shot => not shot.is_to_own_bolt)
+      .filter(shot => shot.is_used)
+      .filter(shot => not shot.is_to_own_bolt),
+    shots.filter(shot => shot.is_used).filter(shot => not shot.is_to_own_bolt),
+  )
+
+  if shots.size > 0 { the_same_shots_vouch(shots[..shots.size - 1]) }
 }
 
 fn pose_from(used: [MarkerShot]) -> Pose? {
-  vouching = used.filter(shot => shot.vouches())
+  vouching = used.filter(shot => not shot.is_to_own_bolt)
   if not vouching.any(a => vouching.any(b => are_apart(a.marker, b.marker))) { return none }
   fit.best_pose(used.map(shot => shot.tie()))
 }
@@ -390,9 +404,9 @@ fn verdict_on(used: [MarkerShot], fitted: Pose?, limits: Limits) -> Verdict {
   :accepted
 }
 
-// How many markers these shots give their setup toward its minimum.
-pub fn count_markers(shots: [MarkerShot]) -> Size {
-  count_places(shots.filter(shot => shot.vouches()))
+// How many markers a setup has toward its minimum, given the shots that it uses.
+pub fn count_markers(used: [MarkerShot]) -> Size {
+  count_places(used.filter(shot => not shot.is_to_own_bolt))
 }
 
 // One bolt may be listed under two names, so markers that have the same coordinates count as one.

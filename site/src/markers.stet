@@ -186,7 +186,9 @@ pub fn with_marker(list: Str, name: Text, at: Position, shot: Figures) -> Text? 
 
   var expected = copy was.by_name
   expected[unicode.name_key(name)] = marker
-  if was.has(name) or now.by_name != expected { none } else { longer }
+  if was.has(name) or now.by_name != expected { return none }
+  prove now.get(name)?.placed_by == shot
+  longer
 }
 
 // The name is new, and leads to a marker that has just that spelling, position and origin. Any

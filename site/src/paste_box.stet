@@ -51,8 +51,8 @@ pub view PasteBox(
   }
 }
 
-// A code field indents when it hears Tab, and has no setting to stop that. If it never hears the key,
-// the browser moves the focus.
+// A code field indents when it hears Tab, and has no setting to stop that. If it never hears the
+// key, the browser moves the focus.
 fn leave_tab_to_browser(around: HTMLElement) {
   around.on_keydown(event => if event.key == "Tab" { event.stop_propagation() }, capture: true)
 }

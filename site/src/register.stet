@@ -86,7 +86,9 @@ pub spec fn unclosed_marks(outcome: Outcome) -> [Bool] {
 pub spec fn lacks_closing_shot(find: Find, check: Check) -> Bool {
   opaque
   any point in find.group.points {
-    every shot in check.shots { not shot.is_used or shot.is_to_own_bolt or shot.line <= point.line }
+    every shot in check.shots {
+      not shot.is_used or shot.is_to_own_bolt or shot.line <= point.line
+    }
   }
 }
 

@@ -110,7 +110,9 @@ view HeldTable() {
     view cell(held, field) {
       match field {
         "line" => <LineLink line={held.line}/>
-        "actions" => if held.marker_at is some(at) { <MarkerButton name={held.find} at={at} shot={held.first_shot}/> }
+        "actions" => if held.marker_at is some(at) {
+          <MarkerButton name={held.find} at={at} shot={held.first_shot}/>
+        }
         else => "{@table.cell_text(held, field)}"
       }
     }
