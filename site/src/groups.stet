@@ -28,7 +28,6 @@ pub proof fn every_shot_is_in_a_find(shots: List<Shot>, shot: Shot) {
   }
 
   if gather(shots) returns found {
-    prove fellows(shot, shots).count_of(shot) > 0
     first = fellows(shot, shots)[0]
     prove shots.count_of(first) > 0
     prove identical(fellows(first, shots), fellows(shot, shots))

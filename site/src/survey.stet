@@ -108,7 +108,6 @@ pub fn Survey.convert(self, excluded: [ShotId]) -> List<Outcome> {
 
   uses = tally(@point_names())
   checked = checks.check_setups(@setups, @markers, @limits, excluded)
-  prove @is_counted_in(uses)
   prove every check in checked { (check.verdict == :accepted) == check.meets(@limits) }
   outcomes = checked.map(check => Outcome { check, finds: @finds_of(check, uses) })
   prove every outcome in outcomes {
