@@ -114,6 +114,13 @@ test "a marker's note isn't taken for titles, however it's punctuated" {
   expect read(line).usable().map(marker => marker.name) == ["Pin"]
 }
 
+test "a note doesn't turn a marker that has no coordinates yet into titles" {
+  (gap, blank) = each((",", ""), (";", "?"), ("\t", "-"), (" ", "?"))
+  (name, note) = (each("N", "Pin"), each("", "east wall", "x, north wall, east end", "north east"))
+  markers = read(each("", ",") + [name, blank, blank, blank, note].join(gap))
+  expect markers.is_in_doubt(name) and markers.problems.size == 1
+}
+
 test "a bad coordinate is named by its title" {
   expect read("Point,N,E,Z\nM1,x,2,3\nM2,1,,3").problems.map(problem => problem.message)
     == ["The northing has to be a number, not “x”.", "The easting is missing."]
