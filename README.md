@@ -55,7 +55,8 @@ the tables, and Register has a button that goes to them.
   have any number of words, quoted or not. Field notes says when any markers are read north first.
 - A line is a row of titles if it begins with `Point`, `Point ID`, `Pt`, `ID`, `Name`, `Marker` or
   `Target`, and has no figures. So is one that has both a north and an east title, as `P,N,E,Z` has, if
-  no column is a number and the first has no figures. A comment is never one.
+  no column is a number, the first has no figures, and the next three aren't all empty, `?` or `-`. If
+  only spaces separate titles, each word is one, unless it's in quotes. A comment is never a row of titles.
 - Lengths are in meters. Horizontal angles run clockwise, and a zenith angle is 0 straight up. The
   rod height is taken off the point's height, so a rod that hangs from the roof has a negative one.
 - A shot that has a marker's name, in upper or lower case, is a marker shot.

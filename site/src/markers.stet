@@ -4,6 +4,9 @@ import ./columns { Problem, Unreadable }
 import ./figures { Figures }
 import ./space { Position, Vector }
 
+// What people write for a coordinate that isn't known yet.
+const placeholders = ascii_set("?-")
+
 // Only a bolt that was made from a shot has `placed_by`.
 pub data Marker { key name: Text, at: Vector, placed_by: Figures? = none }
 
@@ -54,16 +57,25 @@ pub fn read(text: Str) -> Markers {
 
 // Returns the order that a row of titles sets, or none if the line is a marker's.
 fn read_titles(line: Str, cells: [Text]) -> Order? {
-  // The note of a line that has a coordinate is never searched for titles.
-  if have_number(cells[..min(cells.size, 4)]) { return none }
+  if not is_laid_out_as_marker(line) and order_in(line) is some(order) { return order }
+  if columns.is_ignored(cells) { :east_first } else { none }
+}
 
+// It has a coordinate, or a gap for all three. So its note mustn't be searched for titles.
+fn is_laid_out_as_marker(line: Str) -> Bool {
+  cells = columns.split(columns.unshifted(line))
+  have_number(cells[..min(cells.size, 4)])
+    or (cells.size > 4 and cells[1..4].all(cell => cell.trim_chars(placeholders).is_empty()))
+}
+
+// Returns none unless the line can be split into titles that name both axes.
+fn order_in(line: Str) -> Order? {
   // The names' column can have any title, as in P,N,E,Z. It may even begin like an axis, as "North
   // wall bolt" does, so the two columns after it come first.
   rows = columns.splits_as_titles(line)
     .filter(row => not columns.have_digits(row[..1]) and not have_number(row))
   beside_name = rows.filter(row => row.size >= 3).filter_map(row => first_axis(row[1..3]))
-  if (beside_name + rows.filter_map(first_axis)).first() is some(order) { return order }
-  if columns.is_ignored(cells) { :east_first } else { none }
+  (beside_name + rows.filter_map(first_axis)).first()
 }
 
 fn have_number(cells: [Text]) -> Bool { cells.any(cell => columns.to_number(cell) is not none) }
