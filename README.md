@@ -62,16 +62,17 @@ the tables, and Register has a button that goes to them.
 - A shot that has a marker's name, in upper or lower case, is a marker shot.
 - Any other name that ends in one or two digits in round brackets, as `F12(1)` or `F12 (01)` does, is
   a point of the find `F12`. The rest are one-point finds, such as `F12a`, `F12(2026)` or a bare `(1)`.
-- A name can have up to three words, as `STN 4` has, if a tab, comma or semicolon follows it. In the
-  log, a marker's name doesn't need one. A line with figures after that name is always a shot to it,
-  so use `SETUP` for a heading that would look the same. Add such markers before the log's files, or a
-  file that begins with a shot to one is joined to the setup before it.
+- A name can have up to three words, as `STN 4` has, if it's in quotes or a tab, comma or semicolon
+  follows it. In the log, a marker's name needs neither. A line with figures after that name is always
+  a shot to it, so use `SETUP` for a heading that would look the same. Add such markers before the log's
+  files, or a file that begins with a shot to one is joined to the setup before it.
 - If a marker's name begins with the word `STN`, a line that has `STN`, one more word and then figures
   is a shot or an unreadable line, and never a heading. Those two words are its name, even if only
   spaces follow, so a new bolt can be `STN 5`. Figures follow if the third word has a digit, or the
   fourth and fifth both do. It's the same for `STATION`. In such a dig, write `SETUP 5 14 July` and not
-  `STN 5 14 July`. **Until a marker's name begins with that word, `STN 5 328.13 90 5` is a heading,** so
-  give the first such bolt another name. So is a line whose reading is too garbled to have those figures.
+  `STN 5 14 July`. A shot that's too garbled to have those figures is still taken for a heading.
+  **If no marker's name begins with that word, `STN 5 328.13 90 5` is a heading too,** so give a new
+  bolt another name there.
 
 ### Adding a bolt
 
@@ -134,14 +135,15 @@ ends with `points`, `length_m`, `bearing_deg`, `plunge_deg` and `spans`, and wha
 empty. Reordering a find's lines never changes its position, length, bearing or plunge.
 
 **No find is released beyond its setup's reach.** A setup's spread is the greatest distance in plan
-between two markers that it uses. A find is held back if a point's distance in plan from the nearest of
-those markers is over the spread times the reach, judged to 0.1 mm. The reach is a whole number from 1
-to 100, and 3 by default. Any other reason to hold the find is named first, and the setup's verdict and
-its other finds don't change.
+between two markers that it uses, besides its own bolts. A find is held back if a point's distance in
+plan from the nearest of those markers is over the spread times the reach, judged to 0.1 mm. The reach
+is a whole number from 1 to 100, and 3 by default. Any other reason to hold the find is named first,
+and the setup's verdict and its other finds don't change.
 
 **A released find is marked "unclosed" unless a marker shot that's in use comes after all of its
-points in its own setup.** A closing shot isn't required, but nothing else can show that the instrument
-was knocked. The register marks such finds, the CSV has a column `unclosed`, and Setups counts them.
+points in its own setup.** A shot to the setup's own bolt doesn't count. A closing shot isn't required,
+but nothing else can show that the instrument was knocked. The register marks such finds, the CSV has a
+column `unclosed`, and Setups counts them.
 
 **A held find can be made a marker** exactly when it has no point brackets, its setup is accepted, it
 doesn't land on a marker, and it's within reach, even if its row names another reason. The row that's
@@ -158,7 +160,8 @@ coordinate is beyond the 100,000 km that the list can hold.
 
 **A bolt never vouches for the setup that placed it.** That setup's shots to it don't count toward its
 markers, its spread or its reach, and close no find. They stay in its fit, and can still hold it. Setups
-marks them "own bolt". The same goes for any other name that has the bolt's three coordinates.
+marks them "own bolt". The same goes for a second name that has the bolt's three coordinates, even if it
+was typed in plainly.
 
 The setup that placed a bolt is the one that has a shot to it with the figures after `from-shot:` in its
 line, even if that shot is excluded. Those are the two angles, the distance and the rod height. So it
@@ -167,8 +170,8 @@ angle unit is. If two setups have that very shot, the bolt vouches for neither.
 
 **The page forgets where a bolt came from** if you change or delete the `from-shot:` part of its line, or
 if you delete the shot that placed it, comment it out, or change its name or one of its figures. Undoing
-that brings it back. Such a bolt counts in full everywhere, as does a marker that was typed in plainly,
-or made by an earlier version of the page. To mend one of those, delete its line and make it again.
+that brings it back. Such a bolt counts in full everywhere, and so does any other marker that was typed
+in plainly, or made by an earlier version of the page. To mend one, delete its line and make it again.
 
 **Excluding a marker shot affects only its own setup.** An exclusion stays with its shot as lines
 are added around it. It lapses if the reading is changed enough to show in its millimeters, or if
@@ -188,15 +191,16 @@ A proved rule holds for every dig, and a tested one for the digs that were tried
 are the files that have the proofs. These limits apply to all of them:
 
 - **Reading the text is only tested.** That's where a line ends, whether it's a heading, a comment or a
-  shot, its name, brackets and figures, and the marker list with its titles. The proofs start from what
-  was read, so a marker shot that's misread as a heading or a find doesn't check its setup. REVIEWS.md
-  has two such cases.
+  shot, its name, brackets and figures, and the marker list with its titles and its bolts' origins. The
+  proofs start from what was read, so a marker shot that's misread as a heading or a find doesn't check
+  its setup.
 - **The geometry is only tested.** That's the least-squares fit, placing a point, and working out a
   miss, a distance, a length, a bearing or a plunge. The proofs say what's done with those figures.
 - **Showing, saving and exporting are only tested.** That includes drawing each button or tick box with
   its own row, and applying its change once, to the newest saved dig. What's proved about a button or a
   tick box rests on Stet's experimental model of a page.
-- **A bolt counts as a marker in every proof,** even in the setup that placed it, where it checks nothing.
+- **A bolt whose origin isn't known counts in full in every proof,** even in the setup that placed it,
+  where it checks nothing.
 - **That the page never stops with an error is only tested,** up to the largest coordinates and
   distances that can be entered.
 
@@ -210,10 +214,13 @@ are the files that have the proofs. These limits apply to all of them:
 - Proved: it's judged on all of its shots to usable markers, each against the marker of that name. An
   excluded shot has no part in the fit or the verdict.
 - Proved: it's held, with all of its finds, exactly when it has an unreadable line, too few different
-  markers, no two of them 0.5 m apart, or a shot in use that misses by more than the limit.
+  markers, no two of them 0.5 m apart, or a shot in use that misses by more than the limit. Markers
+  that have the same coordinates count as one, and its own bolts count only for the misses.
+- Proved: a marker is a setup's own bolt exactly when the setup has the shot that the list gives for a
+  marker in that place. A setup that passes would have enough markers, far enough apart, without them.
 - Proved: it never passes with a shot to an unusable marker. Such a shot counts as an unreadable line.
-- Only tested: which of those four reasons is named, and recognizing a marker whose name a stray
-  separator has garbled.
+- Only tested: which of those four reasons is named, and recognizing a marker whose name stray
+  separators or signs have garbled. So is that a bolt's origin outlasts a reload and edits to the log.
 
 **Gathering points into finds** (`groups`)
 
@@ -228,9 +235,10 @@ are the files that have the proofs. These limits apply to all of them:
 
 - Proved: it's released, with all of its points, exactly when none of the six reasons applies.
   Otherwise it's held for the first that does. An unreadable line counts as a use of the number in its
-  first column.
+  first column that isn't empty.
 - Proved: for reasons 2 and 6, the point at fault is the lowest-numbered one. For reason 6, the distance
-  is to the nearest marker that the setup uses, and the limit is those markers' spread times the reach.
+  is to the nearest marker that the setup uses, besides its own bolts, and the limit is those markers'
+  spread times the reach.
 - Proved: each point is where its own setup's fit puts it, rounded to the micrometer and then to the
   millimeter. The find's position is their mean, rounded to the millimeter. A half millimeter goes up.
 - Proved: that position is inside the find's own square and layer, and no other. There are no gaps
@@ -250,7 +258,8 @@ are the files that have the proofs. These limits apply to all of them:
   layer, position, depth, line, note, points and axis. The held list has the number and line of every
   other find.
 - Proved: a row is unclosed exactly when one of its points has no marker shot that's in use on a later
-  line of its setup. It spans exactly when one of its points isn't in its square and layer.
+  line of its setup, besides shots to the setup's own bolts. It spans exactly when one of its points
+  isn't in its square and layer.
 - Only tested: that a held row gives the reason that its find is held for, with the right point and
   figures. So are how a setup's name is written, the "edge" mark, and the count of unclosed finds in Setups.
 
@@ -269,12 +278,13 @@ are the files that have the proofs. These limits apply to all of them:
   it doesn't land on a marker, and it's within reach. The position is where its own setup's fit puts
   that shot, rounded.
 - Proved: the button changes nothing until you confirm. A marker is then added only if the dig still
-  offers that name and position. It only adds to the end of the marker list, and the log, the settings
-  and the exclusions stay as they were.
+  offers that name and position, from a shot that has the figures that will be recorded. It only adds to
+  the end of the marker list, and the log, the settings and the exclusions stay as they were.
 - Checked on every call, by reading the new list back: the name is new, the marker has exactly that
-  name and position, and no other marker changes. It's proved that nothing is added if that check fails.
-- Only tested: that the question shows the name and position that will be added, and that confirming
-  does add the marker, even if its name is an odd one.
+  name, position and origin, and no other marker changes. It's proved that nothing is added if that
+  check fails.
+- Only tested: that the question shows the name and position that will be added, that the origin is the
+  pressed row's shot, and that confirming does add the marker, even if its name is an odd one.
 
 **Clearing the example for a file** (`example`)
 
@@ -285,9 +295,9 @@ The rest of the advice, and the rest of adding a file, are only tested.
 The geometry is checked against answers worked out by hand, the example's true positions, and
 generated digs whose finds lie on boundaries. Other generated digs have bad shots, exclusions,
 unreadable lines and repeated numbers, and their exports are compared with a plain model of the rules.
-Finds of several points have such a model too. The reach, the markers' titles, new markers' lines and
-edits to the log have generated tests of their own. A season of 4,800 finds is tested too, and at that
-size each key typed in the log takes up to a fifth of a second.
+Finds of several points have such a model too, and so do a setup's own bolts. The reach, the markers'
+titles, new markers' lines and edits to the log have generated tests of their own. A season of 4,800
+finds is tested too, and at that size each key typed in the log takes about a fifth of a second.
 
 The ranges of the limits and of the grid's settings are checked at run time, as they're typed or
 loaded. A setting takes effect key by key, so typing a reach of 101 leaves 10 in force, as its field
@@ -297,10 +307,10 @@ says.
 
 It's all in site/src. The rules have no vars or views, and run in this order: `columns`, `markers` and
 `field_log` read the text, `fit` and `checks` judge each setup, `groups` gathers the points, `survey`,
-`reach` and `grid` place the finds, `axis` says how they lie, and `register` lists them. `dig` holds
-the saved project, and `attention` what's being looked at. `old_exclusions` converts what an earlier
-version saved. `marker_button` asks before a find is made a marker. `app` puts the `_stage` and `_view`
-files together.
+`reach` and `grid` place the finds, `axis` says how they lie, and `register` lists them. `figures` writes
+and reads a bolt's origin. `dig` holds the saved project, and `attention` what's being looked at.
+`old_exclusions` converts what an earlier version saved. `marker_button` asks before a find is made a
+marker. `app` puts the `_stage` and `_view` files together.
 
 It uses Stet's look, data_table, code_view, zoomable, panes, uploads, icons, tabs, dialog, toasts and
 tooltips. The two short lists of choices are the browser's own selects.

@@ -1,5 +1,8 @@
 # Reviews
 
+Bugs 1 to 6 below have since been mended, and so have the owner's items 1 and 12. The other items are
+open.
+
 ## 8 January 2027, at 8678a74
 
 I read all of the code, and tried the page in Chromium with tests that aren't committed. I found two
