@@ -1,7 +1,7 @@
 import json
 import test_tabs { css, open_tab }
-import ./chamber { good_shots, wall_markers }
-import ./screen { open_chamber, totals }
+import ./chamber { good_shots, season_log, wall_markers }
+import ./screen { open_chamber, totals, verdicts }
 
 with test_tabs
 
@@ -51,7 +51,7 @@ test "a dig that the earlier page saved keeps its exclusion through an edit, unt
   tab.store(:local, "project", earlier_dig)
   tab.reload()
   tab.click("Setups")
-  expect tab.texts(css(".setup .badge")) == ["Too much error", "Accepted"]
+  expect verdicts(tab) == ["Too much error", "Accepted"]
   expect tab.value("Reach") == "3"
   tab.click("Register")
   expect tab.texts(css(".released tbody button")) == ["F2"]
@@ -60,7 +60,7 @@ test "a dig that the earlier page saved keeps its exclusion through an edit, unt
   tab.type("Shot log", "SETUP A\n{good_shots}{tab.value("Shot log")}")
   tab.reload()
   tab.click("Setups")
-  expect tab.texts(css(".setup .badge")) == ["Accepted", "Too much error", "Accepted"]
+  expect verdicts(tab) == ["Accepted", "Too much error", "Accepted"]
   tab.click(css(".setup:last-child > button"))
   tab.click("Use N on line 15")
   tab.reload()
@@ -84,14 +84,7 @@ test "random use breaks nothing" {
 
 test "a season of 60 setups and 4,800 finds is converted and exported" {
   set_time_limit(240s)
-  var log = ""
-  for day in 0..60 {
-    log.add("SETUP S{day}\n{good_shots}")
-    for find in 0..80 {
-      log.add("F{day}-{find} {day * 6} 90 1.{find} 1.{find} bone\n")
-    }
-  }
-
+  log = season_log(60)
   tab = open_tab("/")
   tab.store(:local, "project", json.encode(Project { markers: wall_markers, log }))
   expect totals(tab) == ["60 of 60", "4,800", "0"]

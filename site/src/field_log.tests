@@ -1,3 +1,5 @@
+import ./slips { with_each_slip }
+
 const stations = markers.read("STN 4,2,5,1")
 
 fn outline(log: Str) -> List<Text> {
@@ -208,9 +210,7 @@ test "a shot to a new name that begins as a marker's does is read, however it's 
 
 test "no slip after such a name makes its line a heading" {
   line = ["STN 5", "90.0", "90.0", "2.0"].join(each(" ", ",", ";", "\t"))
-  at = each(5..line.size)
-  slip = each("", "x", " ", ",", ";", "\t", "\"", "?", " oops ")
-  slipped = "{each("", ",", "\t")}{line[..at]}{slip}{line[at + each(0, 1)..]}"
+  slipped = each("", ",", "\t") + with_each_slip(line, 5, ["?", " oops "])
   setups = read("SETUP A\n{slipped}", :degrees, stations)
   expect setups.map(setup => setup.shots.size + setup.problems.size) == [1]
 }

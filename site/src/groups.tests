@@ -2,6 +2,7 @@ import ./chamber { close_markers, close_shots, femur, good_shots, skull, wall_ma
 import ./grid { Grid }
 import ./project { Project }
 import ./register
+import ./slips { with_each_slip }
 
 const setup_a = "SETUP A\n{good_shots}"
 const setup_b = "SETUP B\n{good_shots}"
@@ -67,9 +68,7 @@ test "no slip after a point's name releases the rest of its find" {
   (number, gap) = (each("F1", "UW 12"), each("", " "))
   start = "{number}{gap}(3)".lower_ascii()
   separator = if number == "F1" { each(" ", ",", ";", "\t") } else { each(",", ";", "\t") }
-  rest = ["40.0", "120.0", "2.5"].join(separator)
-  at = each(0..rest.size)
-  slipped = "{rest[..at]}{each("", "x", " ", ",", ";", "\t", "\"", "\n")}{rest[at + each(0, 1)..]}"
+  slipped = with_each_slip(["40.0", "120.0", "2.5"].join(separator), 0, ["\n"])
   bone = "{number}(1),30,120,2.5\n{number}(2),30,120,2.4\n"
   expect listed("{bone}{setup_b}{start}{separator}{slipped}")[0] == "{number}: {repeated}"
 }

@@ -4,7 +4,7 @@ import ./chamber {
   close_markers, close_shots, good_shots, main_chamber, other_bolts, passage, wall_markers,
 }
 import ./project { Project }
-import ./screen { open_chamber, totals }
+import ./screen { open_chamber, retype_log, totals, verdicts }
 
 with test_tabs
 
@@ -194,11 +194,6 @@ test "a bolt is added to a season of 4,800 finds that could all be markers" {
   expect totals(tab) == ["3 of 3", "2", "4,800"]
 }
 
-fn retype_log(tab: BrowserTab, log: Str) {
-  tab.click("Field notes")
-  tab.type("Shot log", log)
-}
-
 test "a bolt doesn't make up the marker count of the setup that placed it" {
   set_time_limit(120s)
   log = "SETUP A\n{good_shots}T1 323.1301 90 5\nF1 30 120 2.5\n{passage}"
@@ -214,7 +209,7 @@ test "a bolt doesn't make up the marker count of the setup that placed it" {
     if change == "reload" { tab.reload() }
     if change == "comment" { retype_log(tab, "# Friday\n{renamed}") }
     tab.click("Setups")
-    expect tab.texts(css(".setup > button .badge")) == ["Too few markers", "Accepted"]
+    expect verdicts(tab) == ["Too few markers", "Accepted"]
     expect tab.has_text(css(".diagnosis"), "It uses 2 different markers, and needs 3.")
     tab.click("Register")
     expect released(tab) == both_finds[1..] and totals(tab) == ["1 of 2", "1", "1"]

@@ -1,6 +1,6 @@
 import json
 import test_tabs { css, open_tab }
-import ./chamber { bad_shot, good_shots, wall_markers }
+import ./chamber { bad_shot, good_shots, season_log, wall_markers }
 import ./project { Project }
 import ./screen { open_chamber, totals }
 
@@ -166,14 +166,7 @@ test "it says when any markers are read north first" {
 
 test "Tab leaves a season's log that's all selected, and doesn't change it" {
   set_time_limit(120s)
-  var log = ""
-  for day in 0..30 {
-    log.add("SETUP S{day}\n{good_shots}")
-    for find in 0..80 {
-      log.add("F{day}-{find} {day * 6} 90 1.{find} 1.{find} bone\n")
-    }
-  }
-
+  log = season_log(30)
   tab = open_tab("/")
   tab.store(:local, "project", json.encode(Project { markers: wall_markers, log }))
   tab.click("Shot log")

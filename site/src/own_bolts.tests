@@ -3,6 +3,7 @@ import json
 import ./chamber
 import ./checks { Verdict }
 import ./project { Project }
+import ./tenths { shot_to, squared }
 
 // Positions are in tenths of a meter. `twin` and `copied` are second names for `a` and `bolt`.
 table Pin | east: Int | north: Int | height: Int {
@@ -20,12 +21,6 @@ type Line = pin(Pin, is_excluded: Bool) | find(east: Tenths, north: Tenths) | co
 data Day { is_named_alike: Bool, separator: u8, lines: List<Line> }
 type Days = List<Day> where it.size <= 3
 
-// The instrument is a meter west and a meter south of the origin, and `turn` degrees off north.
-fn shot_to(name: Str, turn: Int, east: Int, north: Int, height: Int) -> Text {
-  (x, y) = (F64(east + 10) / 10.0, F64(north + 10) / 10.0)
-  "{name} {x.atan2(y).to_degrees() + F64(turn)} 90 {x.hypot(y)} {F64(-height) / 10.0}"
-}
-
 // The day that placed the bolt is the only one that isn't turned.
 fn log_of(days: [Day], placer: Size) -> Text {
   var log = ""
@@ -34,12 +29,12 @@ fn log_of(days: [Day], placer: Size) -> Text {
     log.add(if day.is_named_alike { "SETUP Day\n" } else { "SETUP S{index}\n" })
     for at, line in day.lines {
       text: Text = match line {
-        :pin(pin, _) => shot_to(pin.name, turn, pin.east, pin.north, pin.height)
-        :find(east, north) => shot_to("F{index}-{at}", turn, east, north, -5)
-        :comment => "# wet"
+        :pin(pin, _) => shot_to(pin.name, pin.east, pin.north, pin.height, turn: turn)
+        :find(east, north) => shot_to("F{index}-{at}", east, north, -5, turn: turn)
+        :comment => "# wet\n"
       }
 
-      log.add("{text.replace(" ", [" ", ",", ";", "\t"][day.separator % 4])}\n")
+      log.add(text.replace(" ", [" ", ",", ";", "\t"][day.separator % 4]))
     }
   }
 
@@ -72,8 +67,6 @@ fn relied_on(lines: [Line], is_placer: Bool) -> List<Pin> {
     if is_placer and pin is :bolt | :copied { none } else { some(pin) }
   })
 }
-
-fn squared(east: Int, north: Int) -> Int { east * east + north * north }
 
 // Returns the day's verdict, and what becomes of each of its finds.
 fn modeled(day: Day, is_placer: Bool) -> (Verdict, List<Text>) {

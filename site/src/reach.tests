@@ -3,6 +3,7 @@ import ./checks { Limits }
 import ./grid { Grid }
 import ./project { Project }
 import ./register
+import ./tenths { shot_to, squared }
 
 fn reasons(project: Project) -> List<Text> {
   register.held(project.outcomes(), project.grid).map(held => "{held.find}: {held.reason}")
@@ -45,20 +46,12 @@ test "a find that's exactly at the limit is released, at every reach and far fro
   expect outcome.finds[0].is_released() and outcome.finds[1].fate is :beyond_reach(_, _, _)
 }
 
-// The model works in whole tenths of a meter, and compares squares, so it needs no rounding.
+// Positions are in tenths of a meter.
 type Near = Int where 0 <= it <= 8
 type Far = Int where 0 <= it < 40
 type SmallReach = Int where 1 <= it <= 4
 data Pin { east: Near, north: Near, is_excluded: Bool }
 data Spot { east: Far, north: Far }
-
-// The instrument is a meter west and a meter south of the origin, at height 0.
-fn shot_to(name: Str, east: Int, north: Int, height: Int) -> Text {
-  (x, y) = (F64(east + 10) / 10.0, F64(north + 10) / 10.0)
-  "{name} {x.atan2(y).to_degrees()} 90 {x.hypot(y)} {-height}\n"
-}
-
-fn squared(east: Int, north: Int) -> Int { east * east + north * north }
 
 test "a find is released exactly when it's within reach of the markers that are in use" (
   others: List<Pin>,
@@ -70,7 +63,7 @@ test "a find is released exactly when it's within reach of the markers that are 
   var project = Project { limits: Limits { reach } }
   for index, pin in pins {
     project.markers.add("M{index} {F64(pin.east) / 10.0} {F64(pin.north) / 10.0} {index + 1}\n")
-    project.log.add(shot_to("M{index}", pin.east, pin.north, index + 1))
+    project.log.add(shot_to("M{index}", pin.east, pin.north, 10 * (index + 1)))
   }
 
   for index, spot in spots {

@@ -1,6 +1,6 @@
 import ./chamber {
-  close_markers, close_shots, femur, good_shots, main_chamber, other_bolts, passage, skull,
-  wall_markers,
+  close_markers, close_shots, femur, good_shots, main_chamber, other_bolts, passage, skull, tiny,
+  upright, wall_markers,
 }
 import ./project { Project }
 
@@ -77,8 +77,6 @@ test "a bone that dips the other way has the opposite bearing" {
 
 test "a level, an upright and a tiny find give just what applies" {
   level = "F2(1) 323.1301 90 1.5 1.25\nF2(2) 323.1301 90 1.3 1.25\n"
-  upright = "F3(1) 36.8699 90 2 1.21\nF3(2) 36.8699 90 2 1.261\n"
-  tiny = "F4(1) 36.8699 90 2 1.21\nF4(2) 36.8699 90 2 1.229\n"
   expect entries_of(level + upright + tiny).map(lie_of) == [
     "F2,D3,3,3.120,2.840,-0.250,0.200,53.1,0.0,no",
     "F3,D1,3,3.600,0.800,-0.235,0.051,,90.0,no",

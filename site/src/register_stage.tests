@@ -1,7 +1,7 @@
 import csv
 import test_tabs { BrowserTab, css, open_tab }
-import ./chamber { bad_shot, femur, good_shots, skull }
-import ./screen { open_chamber }
+import ./chamber { bad_shot, femur, good_shots, skull, tiny, upright }
+import ./screen { open_chamber, retype_log }
 
 with test_tabs
 
@@ -83,8 +83,6 @@ test "a find is unclosed unless a used marker shot follows it in its own setup" 
 
 test "a find of several points is listed once, with its marks, and says how it lies when it's chosen" {
   set_time_limit(120s)
-  upright = "F3(1) 36.8699 90 2 1.21\nF3(2) 36.8699 90 2 1.261\n"
-  tiny = "F4(1) 36.8699 90 2 1.21\nF4(2) 36.8699 90 2 1.229\n"
   tab = open_chamber("SETUP A\n{good_shots}{femur}{upright}{tiny}F7(1) 30 120 2\nF7(2) 270 90 3")
   expect tab.has_text(css(".shot-log"), "number them in brackets from 1, as F12(1) and F12(2)")
   tab.click("Register")
@@ -104,8 +102,7 @@ test "a find of several points is listed once, with its marks, and says how it l
     expect tab.is_visible(lie)
   }
 
-  tab.click("Field notes")
-  tab.type("Shot log", "SETUP A\n{good_shots}{skull}")
+  retype_log(tab, "SETUP A\n{good_shots}{skull}")
   tab.click("Setups")
   expect tab.texts(css(".setup small"))
     == ["2 finds · 4 markers · worst miss 0.0 mm · 1 unclosed find"]

@@ -18,3 +18,11 @@ pub fn totals(tab: BrowserTab) -> List<Text> { tab.texts(css(".totals dd")) }
 pub fn center_of(tab: BrowserTab, circle: Str) -> Text {
   ["cx", "cy"].map(name => tab.attribute(css(circle), name) else "none").join(" ")
 }
+
+pub fn retype_log(tab: BrowserTab, log: Str) {
+  tab.click("Field notes")
+  tab.type("Shot log", log)
+}
+
+// An open setup may have other badges, in its table of shots.
+pub fn verdicts(tab: BrowserTab) -> List<Text> { tab.texts(css(".setup > button .badge")) }

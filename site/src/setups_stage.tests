@@ -1,6 +1,6 @@
 import test_tabs { BrowserTab, css, open_tab }
 import ./chamber { bad_shot, close_markers, close_shots, far_finds, good_shots, wall_markers }
-import ./screen { open_chamber, totals }
+import ./screen { open_chamber, retype_log, totals, verdicts }
 
 with test_tabs
 
@@ -9,8 +9,6 @@ fn open_setups(log: Str) -> BrowserTab {
   tab.click("Setups")
   tab
 }
-
-fn verdicts(tab: BrowserTab) -> List<Text> { tab.texts(css(".setup .badge")) }
 
 test "the first held setup opens, with each shot's miss" {
   set_time_limit(120s)
@@ -110,8 +108,7 @@ test "each other kind of held setup says why, and releases nothing" {
     (good_shots + "S 270 90 3\n", "It lands on N, so it may just have the wrong name."),
     ("E 0 90 3\nS 90 90 3\n" + bad_shot, "No single exclusion would make it pass."),
   ] {
-    tab.click("Field notes")
-    tab.type("Shot log", shots + "F1 30 120 2.5")
+    retype_log(tab, shots + "F1 30 120 2.5")
     tab.click("Setups")
     expect tab.has_text(css(".diagnosis"), why) and totals(tab) == ["0 of 1", "0", "1"]
   }
@@ -132,18 +129,13 @@ test "east, north and height aren't mixed up" {
 const bad_day = "SETUP A\n{good_shots}{bad_shot}F1 30 120 2.5\n"
 const earlier_day = "SETUP A\n{good_shots}N 270 90 3\nF2 30 120 2.4\n"
 
-fn replace_log(tab: BrowserTab, log: Str) {
-  tab.click("Field notes")
-  tab.type("Shot log", log)
-  tab.click("Setups")
-}
-
 test "a shot stays excluded when a setup of the same name is pasted above it" {
   set_time_limit(120s)
   tab = open_setups(bad_day)
   expect verdicts(tab) == ["Too much error"]
   tab.click("Use N on line 5")
-  replace_log(tab, earlier_day + bad_day)
+  retype_log(tab, earlier_day + bad_day)
+  tab.click("Setups")
   expect verdicts(tab) == ["Accepted", "Accepted"]
   tab.click(css(".setup:first-child > button"))
   expect tab.is_checked("Use N on line 5")
@@ -158,7 +150,8 @@ test "a shot stays excluded when a setup of the same name is deleted above it" {
   set_time_limit(120s)
   tab = open_setups(earlier_day + bad_day)
   tab.click("Use N on line 11")
-  replace_log(tab, bad_day)
+  retype_log(tab, bad_day)
+  tab.click("Setups")
   tab.click(css(".setup > button"))
   expect totals(tab) == ["1 of 1", "1", "0"] and not tab.is_checked("Use N on line 5")
 }

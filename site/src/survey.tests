@@ -1,5 +1,6 @@
 import ./chamber { bad_shot, good_shots, wall_markers }
 import ./project { Project }
+import ./slips { shifts, with_each_slip }
 
 fn survey_of(log: Str, list: Str = wall_markers) -> Survey {
   Project { markers: list, log }.survey()
@@ -93,9 +94,7 @@ test "a slip in the marker list doesn't release a setup that has a bad shot" {
 
 test "a slip after a marker's name holds the setups that use that marker, and no other" {
   line = ["N", "2.0", "5.0", "1.0"].join(each(" ", ",", ";", "\t"))
-  at = each(2..line.size)
-  slipped =
-    "{line[..at]}{each("", "x", " ", ",", ";", "\t", "\"", "\nN ")}{line[at + each(0, 1)..]}"
+  slipped = with_each_slip(line, 2, ["\nN "])
   log = "SETUP A\n{good_shots}F1 30 120 2.5\n{bad_shot}SETUP B\n{good_shots}F2 30 120 2.5"
   outcomes = survey_of(log, list: wall_markers.replace("N 2 5 1", slipped)).convert([])
   expect outcomes.map(outcome => outcome.finds.map(find => find.is_released())) == [[false], [true]]
@@ -154,8 +153,7 @@ test "a number is held back if an unreadable line has it too" {
 
 test "no slip after a number releases the other find that has it, or holds any else" {
   line = ["f1", "40.0", "120.0", "2.5"].join(each(" ", ",", ";", "\t"))
-  at = each(3..line.size)
-  slipped = "{line[..at]}{each("", "x", " ", ",", ";", "\t", "\"", "\n")}{line[at + each(0, 1)..]}"
+  slipped = with_each_slip(line, 3, ["\n"])
   log = "SETUP A\n{good_shots}F1 30 120 2.5\nF10 30 120 2.5\nSETUP B\n{good_shots}{slipped}"
   expect fates(log)[..2] == ["F1 repeated", "F10 D1/3"]
 }
@@ -206,12 +204,6 @@ test "a marker whose line is shifted, or has a stray sign, holds the setup that 
 
 test "a number is held back if a shifted line has it too" {
   expect fates("SETUP A\n{good_shots}F1 30 120 2.5\nSETUP B\n\tF1 40 120 2.5") == ["F1 repeated"]
-}
-
-// Everything of up to two pieces that can come before a line's name and make it unreadable.
-fn shifts() -> List<Text> {
-  pieces = ["\t", ",", ";", " , ", `"",`]
-  pieces.flat_map(first => [Text(first)] + pieces.map(second => "{first}{second}"))
 }
 
 test "whatever separators come first, a marker's line holds just the setups that shoot it" {
