@@ -1,4 +1,5 @@
 import ./chamber { bad_shot, good_shots, wall_markers }
+import ./digs { places, survey_of, verdicts_in }
 
 fn checked(
   log: Str,
@@ -84,4 +85,24 @@ test "markers at 0.2 and 0.7 are half a meter apart" {
   two = Limits { least_markers: 2 }
   expect checked("A 0 90 1\nB 0 90 1.5", limits: two, list: "A 0 0.2 0\nB 0 0.7 0").verdict
     == :accepted
+}
+
+test "one bolt that's listed under two names counts as one marker" {
+  list = "{wall_markers}E2 5 2 1"
+  log = "SETUP A\nE 0 90 3\nE2 0 90 3\nS 90 90 3\nF1 30 120 2.5\n"
+  check = survey_of(log, list: list).convert([])[0].check
+  expect check.verdict == :too_few_markers and count_markers(check.used()) == 2
+  expect places(survey_of("{log}W 180 90 3", list: list)) == ["D1/3 3.875 0.917 -0.250"]
+  expect verdicts_in("{log}W 180 90 3\nE2 0 90 3.08", list: list) == [:too_much_error]
+}
+
+test "markers are one only if all three coordinates are equal, however they're written" {
+  (second, verdict) = each(
+    ("-0 1.0 0e0", Verdict.too_few_markers),
+    ("0.0001 1 0", :accepted),
+    ("0 1.0001 0", :accepted),
+    ("0 1 0.0001", :accepted),
+  )
+  expect verdicts_in("A 0 90 1\nB 0 90 1\nC 0 90 2", list: "A 0 1 0\nB {second}\nC 0 2 0")
+    == [verdict]
 }

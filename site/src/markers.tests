@@ -1,4 +1,5 @@
 import ./field_log
+import ./marker_lists { ListLine }
 import ./space { Coordinate }
 
 test "markers are read, and found whatever their case" {
@@ -23,107 +24,6 @@ test "a name that's listed twice is trusted neither time" {
   markers = read("M1 1 2 3\nm1 4 5 6")
   expect markers.problems.map(problem => problem.line) == [2]
   expect markers.has("M1") and markers.usable().is_empty()
-}
-
-table Titles  | cells: Str                               | is_north_first: Bool {
-  northing    | "Point,Northing,Easting,Height"          | true
-  letters     | "Pt,n,e,z"                               | true
-  capitals    | "\u{feff}NAME,NORTH (m),EAST (m),H"      | true
-  mixed       | "Point ID,N,easting,Elevation"           | true
-  other_name  | "P,N,E,Z,D"                              | true
-  no_name     | ",Northing,Easting,Height"               | true
-  with_digits | "Point,Northing OSGB36,Easting OSGB36,Z" | true
-  units       | "Point,N (m),E (m),Z (m)"                | true
-  close_units | "P,n(m),e(m),z(m)"                       | true
-  square_unit | "Point,N [m],Easting,Z [m]"              | true
-  east_units  | "Station,E (m),N (m),Z (m)"              | false
-  alike_units | "Name,Next (m),Elevation (m),Note"       | false
-  easting     | "Point,East,North,Height"                | false
-  other_east  | "Station,E,N,Z"                          | false
-  with_errors | "Point,E,N,Z,East error,North error"     | false
-  only_alike  | "Name,Next,Elevation,Note"               | false
-  north_alone | "Point,Northing,Elevation,Z"             | false
-  east_alone  | "Name,Easting,Y,Z"                       | false
-  axes        | "Point,X,Y,Z"                            | false
-}
-
-type ListLine = titles(Titles) | marker(east: i8, north: i8) | comment | blank
-
-test "every marker is where its titles say, whatever else is in the list" (
-  lines: List<ListLine>,
-  style: u8,
-) {
-  var list = "", expected = List<Vector>(), is_north_first = false
-  for line in lines {
-    match line {
-      :titles(titles) => {
-        list.add(titles.cells)
-        is_north_first = titles.is_north_first
-      }
-      :marker(east, north) => {
-        pair = if is_north_first { "{north},{east}" } else { "{east},{north}" }
-        list.add("M{expected.size},{pair},7,north,east")
-        expected.push(Vector { east: F64(east), north: F64(north), height: 7.0 })
-      }
-      :comment => list.add("# Point,N,E,Z")
-      :blank => list.add(",,,")
-    }
-
-    list.add("\n")
-  }
-
-  markers = read(list.replace(",", [",", ";", "\t", " ", " , "][style % 5]))
-  expect markers.usable().map(marker => marker.at) == expected
-  expect markers.problems.is_empty()
-}
-
-const title_words: List<Text> = ["Name", "wall", "/", "East", "northern", "ID, name", "no; tag"]
-
-test "titles set the order, however they're worded, quoted and separated" (
-  picks: List<u8>,
-  unit_words: u8,
-) {
-  first = (picks.map(pick => title_words[pick % 7]) + ["marker"]).join(" ")
-  unit = " meters".repeat(unit_words % 6)
-  for (gap, quote) in [(",", ""), (";", ""), ("\t", ""), (",", "\""), ("; ", "\""), (" ", "\"")] {
-    // A title that has the separator in it needs quotes.
-    if quote.is_empty() and first.contains(gap) { continue }
-    for (second, third, east) in [("Northing", "Easting", 2.0), ("Easting", "Northing", 1.0)] {
-      titles = [first, "{second}{unit}", "{third}{unit}", "Height"]
-      row = titles.map(title => "{quote}{title}{quote}").join(gap)
-      markers = read("P,{third},{second},Z\n{row}\n{["M1", "1", "2", "3"].join(gap)}")
-      expect markers.get("M1")?.at.east == east and markers.problems.is_empty()
-    }
-  }
-}
-
-test "a marker's bad line isn't taken for titles, even if it names both axes" {
-  line = each("M1 north east corner", "N e 5 1", "Pin,2,,1,north wall,east end", "Pin north wall")
-  markers = read("{line}\nM2 1 2 3")
-  expect markers.problems.map(problem => problem.line) == [1] and markers.north_first_count == 0
-}
-
-test "the names' title may mention both axes" {
-  expect read("northern no; East marker,Easting,Northing,Height\nM1,1,2,3").get("M1")?.at.east
-    == 1.0
-}
-
-test "a marker's note isn't taken for titles, however it's punctuated" {
-  note = each("north wall, east end", "x; north; east", `"north" "east"`, "x\tN\tE")
-  line = [each("Pin", `"Pin"`), "2.5", "1.5", "0.5", note].join(each(" ", ", ", "; ", "\t"))
-  expect read(line).usable().map(marker => marker.name) == ["Pin"]
-}
-
-test "a note doesn't turn a marker that has no coordinates yet into titles" {
-  (gap, blank) = each((",", ""), (";", "?"), ("\t", "-"), (" ", "?"))
-  (name, note) = (each("N", "Pin"), each("", "east wall", "x, north wall, east end", "north east"))
-  markers = read(each("", ",") + [name, blank, blank, blank, note].join(gap))
-  expect markers.is_in_doubt(name) and markers.problems.size == 1
-}
-
-test "a bad coordinate is named by its title" {
-  expect read("Point,N,E,Z\nM1,x,2,3\nM2,1,,3").problems.map(problem => problem.message)
-    == ["The northing has to be a number, not “x”.", "The easting is missing."]
 }
 
 const bolt = Position { east: 6, north: 5, height: -0.25 }
