@@ -1,7 +1,11 @@
 // A chamber that's simple enough to work out by hand. The instrument stands at east 2, north 2 and
 // height 1, with its zero facing east.
+import ./markers
 
 pub const wall_markers = "N 2 5 1\nE 5 2 1\nS 2 -1 1\nW -1 2 1\n"
+
+// A list whose one marker is named as a heading could be.
+pub const one_station = markers.read("STN 4,2,5,1")
 
 pub const good_shots = "E 0 90 3\nS 90 90 3\nW 180 90 3\n"
 
