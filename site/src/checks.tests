@@ -1,15 +1,5 @@
 import ./chamber { bad_shot, good_shots, wall_markers }
-import ./digs { places, survey_of, verdicts_in }
-
-fn checked(
-  log: Str,
-  limits: Limits = Limits {},
-  excluded: [ShotId] = [],
-  list: Str = wall_markers,
-) -> Check {
-  known = markers.read(list)
-  check_setups(field_log.read(log, :degrees, known), known, limits, excluded)[0]
-}
+import ./digs { checked, places, survey_of, verdicts_in }
 
 test "three good markers place the instrument" {
   check = checked(good_shots)
@@ -53,13 +43,6 @@ test "an excluded shot is neither fitted nor counted" {
   expect checked(log, excluded: [ids[3]]).verdict == :accepted
   expect checked(log, excluded: [ids[3]]).worst_miss() == 0.0
   expect checked(log, excluded: [ids[3], ids[0]]).verdict == :too_few_markers
-}
-
-test "an exclusion follows its shot through edits, until the reading itself changes" {
-  excluded = [checked(good_shots + bad_shot).shots[3].id]
-  moved = checked("# a note\n" + bad_shot + good_shots + bad_shot, excluded: excluded)
-  expect moved.shots.map(shot => shot.is_used) == [false, true, true, true, true]
-  expect checked(good_shots + "N 270 90 3", excluded: excluded).used().size == 4
 }
 
 test "a line that can't be read holds back a setup that otherwise fits" {

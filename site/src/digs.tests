@@ -1,6 +1,8 @@
 // Converts a log, and sums up what came of it.
 import ./chamber { wall_markers }
-import ./checks { ShotId, Verdict }
+import ./checks { Check, Limits, ShotId, Verdict }
+import ./field_log
+import ./markers
 import ./project { Project }
 import ./survey { Survey }
 
@@ -33,4 +35,15 @@ pub fn places(survey: Survey) -> List<Text> {
     :released(at, cell, _) = find.fate else return none
     some("{cell.square_name()}/{cell.layer_number()} {at.east} {at.north} {at.height}")
   })
+}
+
+// Judges the log's first setup.
+pub fn checked(
+  log: Str,
+  limits: Limits = Limits {},
+  excluded: [ShotId] = [],
+  list: Str = wall_markers,
+) -> Check {
+  known = markers.read(list)
+  checks.check_setups(field_log.read(log, :degrees, known), known, limits, excluded)[0]
 }

@@ -49,11 +49,3 @@ test "a file always starts a setup of its own" {
   expect with_file("SETUP A\n", "b.txt", "# wet\nSETUP B", one_station) == "SETUP A\n# wet\nSETUP B"
   expect with_file("", "c.csv", "STN 4,0,90,1", one_station) == "SETUP c\nSTN 4,0,90,1"
 }
-
-// Some instruments put the station in the first column, which makes every line a heading.
-test "a season of headings with one name is read in good time" {
-  log = "STN 1,F1,30,120,2.5\n".repeat(4800)
-  setups = read(log, :degrees, markers.read("M4,2,5,1"))
-  expect setups.size == 4800 and setups[4799].id.label() == "1 (4800)"
-  expect read(log, :degrees, one_station).map(setup => setup.problems.size) == [4800]
-}

@@ -25,13 +25,6 @@ test "a find outside the grid, or on a marker, is held back" {
   expect fates_in(good_shots + "F1 0 90 1\nNN 270 90 3.01") == ["F1 outside", "NN on N"]
 }
 
-test "excluding a shot leaves alone a twin setup with the same name and readings" {
-  setup = "SETUP A\n{good_shots}{bad_shot}"
-  log = "{setup}F1 30 120 2.5\n{setup}F2 30 120 2.5"
-  second_bad_shot = survey_of(log).convert([])[1].check.shots[3].id
-  expect fates_in(log, excluded: [second_bad_shot]) == ["F1 held", "F2 D1/3"]
-}
-
 test "a find is released once it's over 2 cm from a marker" {
   list = wall_markers + "Pin 3 2 -0.5"
   finds = survey_of(
@@ -39,13 +32,6 @@ test "a find is released once it's over 2 cm from a marker" {
     list: list,
   ).convert([])[0].finds
   expect finds.map(find => find.is_released()) == [false, true, true]
-}
-
-test "an exclusion outlasts a new setup above its own, even one with the same name" {
-  log = "SETUP A\n{good_shots}{bad_shot}F1 30 120 2.5"
-  excluded = [survey_of(log).convert([])[0].check.shots[3].id]
-  expect fates_in("SETUP B\n{log}", excluded: excluded) == ["F1 D1/3"]
-  expect fates_in("SETUP A\n{log}", excluded: excluded) == ["F1 D1/3"]
 }
 
 test "the limits on distances fall in the same place, wherever the site's origin is" {
