@@ -1,42 +1,18 @@
-import json
 import test_tabs { BrowserTab, css, open_tab }
-import ./chamber {
-  close_markers, close_shots, good_shots, main_chamber, other_bolts, passage, wall_markers,
+import ./bolt_steps {
+  both_finds, both_setups, make_bolt, old_markers, open_register, press_marker_button, released,
 }
-import ./project { Project }
-import ./screen { open_chamber, retype_log, totals, verdicts }
+import ./chamber { main_chamber, other_bolts }
+import ./screen { totals }
 
 with test_tabs
 
-const old_markers: Text = wall_markers.trim()
-const both_setups: Text = main_chamber + passage
 const origin = "from-shot:323.1301/90/5/0"
-const both_finds: List<Text> = ["F1 D1 3 3.875 0.917 -0.250", "F2 unclosed D4 3 3.800 3.400 -0.250"]
-
-fn open_register(log: Str, list: Str = old_markers) -> BrowserTab {
-  tab = open_chamber(log)
-  tab.type("Wall markers", list)
-  tab.click("Register")
-  tab
-}
 
 // The lines of the held finds that have the button.
 fn offered_lines(tab: BrowserTab) -> List<Text> {
   tab.texts(css(".held tbody tr:has(button.small) button.link"))
 }
-
-// Presses the button of the find on that line, and returns the name and position that are shown.
-fn press(tab: BrowserTab, line: Int) -> Text {
-  tab.click(css(".held tr:has([aria-label='Go to line {line}']) button", text: "Make it a marker"))
-  tab.texts(css("dialog"))[0].cut_text(", and shots").0
-}
-
-fn make(tab: BrowserTab, line: Int) {
-  _ = press(tab, line)
-  tab.click("Add the marker")
-}
-
-fn released(tab: BrowserTab) -> List<Text> { tab.texts(css(".released tbody tr")) }
 
 fn marker_list(tab: BrowserTab) -> Text {
   tab.click("Field notes")
@@ -49,10 +25,10 @@ test "the button shows the name and position, and nothing changes without a yes"
   saved = tab.stored(:local, "project")
   expect totals(tab) == ["1 of 2", "1", "3"] and offered_lines(tab) == ["5"]
   expect tab.count(css("button", text: "Make it a marker")) == 1
-  expect press(tab, 5) == "Make T1 a wall marker? It will be at E 6.000, N 5.000, H 1.000"
+  expect press_marker_button(tab, 5) == "Make T1 a wall marker? It will be at E 6.000, N 5.000, H 1.000"
   expect saved is not none and tab.stored(:local, "project") == saved
   tab.click("Cancel")
-  _ = press(tab, 5)
+  _ = press_marker_button(tab, 5)
   tab.press("escape")
   expect tab.stored(:local, "project") == saved and totals(tab) == ["1 of 2", "1", "3"]
 }
@@ -60,7 +36,7 @@ test "the button shows the name and position, and nothing changes without a yes"
 test "a new marker is used, drawn and saved, until its line is deleted" {
   set_time_limit(120s)
   tab = open_register(both_setups)
-  make(tab, 5)
+  make_bolt(tab, 5)
   expect tab.is_visible("Added T1 to the wall markers.")
   for _ in 0..2 {
     tab.click("Register")
@@ -79,7 +55,7 @@ test "a new marker is used, drawn and saved, until its line is deleted" {
 test "a setup that misses the new marker is held" {
   set_time_limit(120s)
   tab = open_register(both_setups.replace("T1 90 90 1", "T1 90 90 1.05"))
-  make(tab, 5)
+  make_bolt(tab, 5)
   expect released(tab) == both_finds[..1]
   expect tab.texts(css(".held tbody tr")) == ["F2 B Its setup has too much error 12"]
   expect marker_list(tab) == "{old_markers}\nT1 6.000 5.000 1.000 {origin}"
@@ -89,7 +65,7 @@ test "the row that's pressed gives the position, and an earlier setup is judged 
   set_time_limit(120s)
   tab = open_register(both_setups.replace("T1 90 90 1", "T1 90 90 1.004") + "W 243.4349 90 6.7082")
   expect totals(tab)[0] == "2 of 2" and offered_lines(tab) == ["5", "11"]
-  expect press(tab, 11) == "Make T1 a wall marker? It will be at E 6.004, N 5.000, H 1.000"
+  expect press_marker_button(tab, 11) == "Make T1 a wall marker? It will be at E 6.004, N 5.000, H 1.000"
   tab.click("Add the marker")
   expect released(tab) == ["F1 D1 3 3.876 0.917 -0.250", "F2 D4 3 3.800 3.400 -0.250"]
   tab.click("Setups")
@@ -100,9 +76,9 @@ test "the row that's pressed gives the position, and an earlier setup is judged 
 test "the row that's pressed gives the origin, even if another has the same position" {
   set_time_limit(120s)
   tab = open_register("{both_setups}W 243.43495 90 6.7082")
-  expect press(tab, 5) == "Make T1 a wall marker? It will be at E 6.000, N 5.000, H 1.000"
+  expect press_marker_button(tab, 5) == "Make T1 a wall marker? It will be at E 6.000, N 5.000, H 1.000"
   tab.click("Cancel")
-  make(tab, 11)
+  make_bolt(tab, 11)
   expect marker_list(tab) == "{old_markers}\nT1 6.000 5.000 1.000 from-shot:90/90/1/0"
 }
 
@@ -112,14 +88,14 @@ test "only a find that's within reach, off the markers and without brackets has 
   expect totals(tab)[2] == "6" and offered_lines(tab) == ["5", "8"]
   expect tab.texts(css(".held tbody tr"))[2]
     == "T3 A It's east of the grid, at E 23.001, N 2.000, H 1.000 9"
-  expect press(tab, 8) == "Make T2 a wall marker? It will be at E 23.000, N 2.000, H 1.250"
+  expect press_marker_button(tab, 8) == "Make T2 a wall marker? It will be at E 23.000, N 2.000, H 1.250"
 }
 
 test "a list that's north first gets its line north first" {
   set_time_limit(120s)
   list = "Point N E Z\nN 5 2 1\nE 2 5 1\nS -1 2 1\nW 2 -1 1"
   tab = open_register(both_setups, list: list)
-  expect press(tab, 5) == "Make T1 a wall marker? It will be at E 6.000, N 5.000, H 1.000"
+  expect press_marker_button(tab, 5) == "Make T1 a wall marker? It will be at E 6.000, N 5.000, H 1.000"
   tab.click("Add the marker")
   expect released(tab) == both_finds and marker_list(tab) == "{list}\nT1 5.000 6.000 1.000 {origin}"
 }
@@ -131,7 +107,7 @@ test "a name of two words is kept, as the pressed row spells it" {
       .replace("T1 323.1301 90 5", "Bolt 7,323.1301,90,5")
       .replace("T1 90 90 1", "bolt 7,90,90,1")
   )
-  make(tab, 5)
+  make_bolt(tab, 5)
   expect released(tab) == both_finds and tab.texts(css(".plan .marker"))[4] == "Bolt 7"
   expect marker_list(tab) == "{old_markers}\nBolt 7,6.000,5.000,1.000,{origin}"
 }
@@ -140,7 +116,7 @@ test "a bolt that's further out than the list can hold is refused" {
   set_time_limit(120s)
   list = "N 99999997 5 1\nE 1e8 2 1\nS 99999997 -1 1\nW 99999994 2 1"
   tab = open_register(main_chamber, list: list)
-  make(tab, 5)
+  make_bolt(tab, 5)
   expect tab.is_visible(
     "T1 wasn't added, because the marker list can't hold that name and position."
   )
@@ -152,8 +128,8 @@ test "two tabs that are asked about one bolt add it once" {
   tab = open_register(both_setups)
   other = open_tab("/")
   other.click("Register")
-  _ = press(tab, 5)
-  make(other, 5)
+  _ = press_marker_button(tab, 5)
+  make_bolt(other, 5)
   tab.click("Add the marker")
   expect tab.is_visible("T1 wasn't added, because the dig has changed since it was shown.")
   expect marker_list(tab) == "{old_markers}\nT1 6.000 5.000 1.000 {origin}"
@@ -162,7 +138,7 @@ test "two tabs that are asked about one bolt add it once" {
 test "a marker isn't added if another tab has moved its shot since it was shown" {
   set_time_limit(120s)
   tab = open_register(both_setups)
-  _ = press(tab, 5)
+  _ = press_marker_button(tab, 5)
   open_tab("/").type("Shot log", both_setups.replace("323.1301 90 5", "323.1301 90 6"))
   tab.click("Add the marker")
   expect tab.is_visible("T1 wasn't added, because the dig has changed since it was shown.")
@@ -172,7 +148,7 @@ test "a marker isn't added if another tab has moved its shot since it was shown"
 test "another tab's other edits are kept, and its titles are followed" {
   set_time_limit(120s)
   tab = open_register(both_setups)
-  _ = press(tab, 5)
+  _ = press_marker_button(tab, 5)
   other = open_tab("/")
   other.type("Wall markers", "{old_markers}\nP N E Z\nM9 9 8 7")
   other.type("Shot log", "# Friday\n{both_setups}")
@@ -180,77 +156,4 @@ test "another tab's other edits are kept, and its titles are followed" {
   expect released(tab) == both_finds
   expect marker_list(tab) == "{old_markers}\nP N E Z\nM9 9 8 7\nT1 5.000 6.000 1.000 {origin}"
   expect tab.value("Shot log") == "# Friday\n{both_setups}"
-}
-
-test "a bolt is added to a season of 4,800 finds that could all be markers" {
-  set_time_limit(240s)
-  finds = List.filled_by(4800, at => "G{at} {at % 360} 90 1.{at}")
-  log = "{both_setups}SETUP C\n{good_shots}{finds.join("\n")}"
-  tab = open_tab("/")
-  tab.store(:local, "project", json.encode(Project { markers: old_markers, log }))
-  tab.click("Register")
-  expect totals(tab) == ["2 of 3", "1", "4,803"]
-  make(tab, 5)
-  expect totals(tab) == ["3 of 3", "2", "4,800"]
-}
-
-test "a bolt doesn't make up the marker count of the setup that placed it" {
-  set_time_limit(120s)
-  log = "SETUP A\n{good_shots}T1 323.1301 90 5\nF1 30 120 2.5\n{passage}"
-  tab = open_register(log)
-  make(tab, 5)
-  expect totals(tab) == ["2 of 2", "2", "0"]
-  renamed = each(log, log.replace("SETUP A", "SETUP Day").replace("SETUP B", "SETUP Day"))
-  retype_log(tab, renamed)
-  tab.click("Setups")
-  tab.click(css(".setup:first-child > button"))
-  tab.click("Use W on line 4")
-  for change in ["none", "reload", "comment"] {
-    if change == "reload" { tab.reload() }
-    if change == "comment" { retype_log(tab, "# Friday\n{renamed}") }
-    tab.click("Setups")
-    expect verdicts(tab) == ["Too few markers", "Accepted"]
-    expect tab.has_text(css(".diagnosis"), "It uses 2 different markers, and needs 3.")
-    tab.click("Register")
-    expect released(tab) == both_finds[1..] and totals(tab) == ["1 of 2", "1", "1"]
-  }
-}
-
-test "a bolt doesn't close the finds of the setup that placed it" {
-  set_time_limit(120s)
-  tab = open_register("SETUP A\n{good_shots}F1 35 120 2.5\nT1 328.1301 90 5")
-  make(tab, 6)
-  expect released(tab) == ["F1 unclosed D1 3 3.773 0.758 -0.250"]
-}
-
-test "a bolt doesn't widen the reach of the setup that placed it" {
-  set_time_limit(120s)
-  tab = open_register("{close_shots}F9 90 90 4.9 1.25\nT1 135 90 0.7", list: close_markers)
-  make(tab, 6)
-  expect tab.texts(css(".held tbody tr"))
-    == ["F9 A It's 4.512 m from its setup's nearest marker, where 1.500 m is allowed 5"]
-}
-
-test "a second shot to a bolt can still hold the setup that placed it" {
-  set_time_limit(120s)
-  tab = open_register("SETUP A\n{good_shots}T1 323.1301 90 5\nF1 35 120 2.5\nT1 328.1301 90 5")
-  make(tab, 5)
-  expect tab.texts(css(".held tbody tr")) == ["F1 A Its setup has too much error 6"]
-}
-
-test "Setups marks a shot to a setup's own bolt, and no other" {
-  set_time_limit(120s)
-  tab = open_register(both_setups)
-  make(tab, 5)
-  tab.click("Setups")
-  expect tab.texts(css(".setup small")) == [
-    "1 find · 4 markers · worst miss 0.0 mm",
-    "1 find · 3 markers · worst miss 0.0 mm · 1 unclosed find",
-  ]
-  tab.click(css(".setup:first-child > button"))
-  expect tab.texts(css(".shots td:has(label)")) == ["E", "S", "W", "T1 own bolt", "N"]
-  expect tab.has_text(css(".setup.open"), "a bolt that this setup placed")
-  tab.click(css(".setup:last-child > button"))
-  expect tab.texts(css(".shots td:has(label)")) == ["N", "E", "T1"]
-  expect not tab.has_text(css(".setup.open"), "a bolt that this setup placed")
 }

@@ -1,9 +1,114 @@
-// Compares digs that have a new bolt with a plain model of who may rely on it.
+// A bolt never vouches for the setup that placed it.
 import json
-import ./chamber
+import test_tabs { css }
+import ./bolt_steps { both_finds, both_setups, make_bolt, open_register, released }
+import ./chamber { close_markers, close_shots, good_shots, main_chamber, passage, wall_markers }
 import ./checks { Verdict }
 import ./project { Project }
+import ./screen { retype_log, totals, verdicts }
 import ./tenths { shot_to, squared }
+
+test "a bolt doesn't make up the marker count of the setup that placed it" with test_tabs {
+  set_time_limit(120s)
+  log = "SETUP A\n{good_shots}T1 323.1301 90 5\nF1 30 120 2.5\n{passage}"
+  tab = open_register(log)
+  make_bolt(tab, 5)
+  expect totals(tab) == ["2 of 2", "2", "0"]
+  renamed = each(log, log.replace("SETUP A", "SETUP Day").replace("SETUP B", "SETUP Day"))
+  retype_log(tab, renamed)
+  tab.click("Setups")
+  tab.click(css(".setup:first-child > button"))
+  tab.click("Use W on line 4")
+  for change in ["none", "reload", "comment"] {
+    if change == "reload" { tab.reload() }
+    if change == "comment" { retype_log(tab, "# Friday\n{renamed}") }
+    tab.click("Setups")
+    expect verdicts(tab) == ["Too few markers", "Accepted"]
+    expect tab.has_text(css(".diagnosis"), "It uses 2 different markers, and needs 3.")
+    tab.click("Register")
+    expect released(tab) == both_finds[1..] and totals(tab) == ["1 of 2", "1", "1"]
+  }
+}
+
+test "a bolt doesn't close the finds of the setup that placed it" with test_tabs {
+  set_time_limit(120s)
+  tab = open_register("SETUP A\n{good_shots}F1 35 120 2.5\nT1 328.1301 90 5")
+  make_bolt(tab, 6)
+  expect released(tab) == ["F1 unclosed D1 3 3.773 0.758 -0.250"]
+}
+
+test "a bolt doesn't widen the reach of the setup that placed it" with test_tabs {
+  set_time_limit(120s)
+  tab = open_register("{close_shots}F9 90 90 4.9 1.25\nT1 135 90 0.7", list: close_markers)
+  make_bolt(tab, 6)
+  expect tab.texts(css(".held tbody tr"))
+    == ["F9 A It's 4.512 m from its setup's nearest marker, where 1.500 m is allowed 5"]
+}
+
+test "a second shot to a bolt can still hold the setup that placed it" with test_tabs {
+  set_time_limit(120s)
+  tab = open_register("SETUP A\n{good_shots}T1 323.1301 90 5\nF1 35 120 2.5\nT1 328.1301 90 5")
+  make_bolt(tab, 5)
+  expect tab.texts(css(".held tbody tr")) == ["F1 A Its setup has too much error 6"]
+}
+
+test "Setups marks a shot to a setup's own bolt, and no other" with test_tabs {
+  set_time_limit(120s)
+  tab = open_register(both_setups)
+  make_bolt(tab, 5)
+  tab.click("Setups")
+  expect tab.texts(css(".setup small")) == [
+    "1 find · 4 markers · worst miss 0.0 mm",
+    "1 find · 3 markers · worst miss 0.0 mm · 1 unclosed find",
+  ]
+  tab.click(css(".setup:first-child > button"))
+  expect tab.texts(css(".shots td:has(label)")) == ["E", "S", "W", "T1 own bolt", "N"]
+  expect tab.has_text(css(".setup.open"), "a bolt that this setup placed")
+  tab.click(css(".setup:last-child > button"))
+  expect tab.texts(css(".shots td:has(label)")) == ["N", "E", "T1"]
+  expect not tab.has_text(css(".setup.open"), "a bolt that this setup placed")
+}
+
+// Makes the first setup's first find a marker.
+fn bolted(log: Str) -> Project {
+  dig = Project { markers: wall_markers, log }
+  find = dig.outcomes()[0].finds[0]
+  dig.with_marker("T1", find.marker_at else panic("it's offered"), find.group.first.figures)
+}
+
+// For each shot to T1, whether it's known to be to its setup's own bolt.
+fn own_marks(dig: Project) -> List<Bool> {
+  dig.outcomes()
+    .flat_map(outcome => outcome.check.shots.filter(shot => shot.marker.name == "T1"))
+    .map(shot => shot.is_to_own_bolt)
+}
+
+const placing_line = "T1 323.1301 90 5"
+const shot_twice: Text = "{main_chamber}T1 323.13 90 5\n{passage}"
+
+test "a bolt's origin outlasts a new angle unit, and a placing shot that's only written anew" {
+  dig = bolted(shot_twice)
+  expect own_marks(Project { ..dig, angle_unit: :gon }) == [true, true, false]
+  log = shot_twice.replace(placing_line, `"t1"; 323,13010; 90; 5,0; 0; new bolt`)
+  expect own_marks(Project { ..dig, log }) == [true, true, false]
+}
+
+test "a bolt's origin is forgotten with its shot, or with the end of its line" {
+  dig = bolted(shot_twice)
+  log = shot_twice.replace(placing_line, each("", "# {placing_line}", "T2 323.1301 90 5"))
+  expect own_marks(Project { ..dig, log }) == [false, false]
+  remeasured = shot_twice.replace(placing_line, "T1 323.1301 90 5.001")
+  expect own_marks(Project { ..dig, log: remeasured }) == [false, false, false]
+  expect own_marks(Project { ..dig, markers: dig.markers.cut_text(" from-shot").0 })
+    == [false, false, false]
+}
+
+test "a bolt vouches for neither of two setups that have the very shot that placed it" {
+  copied = main_chamber.replace("SETUP A", "SETUP C")
+  expect own_marks(bolted(main_chamber + passage + copied)) == [true, false, true]
+}
+
+// What follows compares digs that have a new bolt with a plain model of who may rely on it.
 
 // Positions are in tenths of a meter. `twin` and `copied` are second names for `a` and `bolt`.
 table Pin | east: Int | north: Int | height: Int {
@@ -134,43 +239,4 @@ test "however the rest of the log is edited, only the other setups rely on a bol
       expect (outcome.check.verdict, finds) == modeled(days[index], index == placer)
     }
   }
-}
-
-// Makes the first setup's first find a marker.
-fn bolted(log: Str) -> Project {
-  dig = Project { markers: chamber.wall_markers, log }
-  find = dig.outcomes()[0].finds[0]
-  dig.with_marker("T1", find.marker_at else panic("it's offered"), find.group.first.figures)
-}
-
-// For each shot to T1, whether it's known to be to its setup's own bolt.
-fn own_marks(dig: Project) -> List<Bool> {
-  dig.outcomes()
-    .flat_map(outcome => outcome.check.shots.filter(shot => shot.marker.name == "T1"))
-    .map(shot => shot.is_to_own_bolt)
-}
-
-const placing_line = "T1 323.1301 90 5"
-const shot_twice: Text = "{chamber.main_chamber}T1 323.13 90 5\n{chamber.passage}"
-
-test "a bolt's origin outlasts a new angle unit, and a placing shot that's only written anew" {
-  dig = bolted(shot_twice)
-  expect own_marks(Project { ..dig, angle_unit: :gon }) == [true, true, false]
-  log = shot_twice.replace(placing_line, `"t1"; 323,13010; 90; 5,0; 0; new bolt`)
-  expect own_marks(Project { ..dig, log }) == [true, true, false]
-}
-
-test "a bolt's origin is forgotten with its shot, or with the end of its line" {
-  dig = bolted(shot_twice)
-  log = shot_twice.replace(placing_line, each("", "# {placing_line}", "T2 323.1301 90 5"))
-  expect own_marks(Project { ..dig, log }) == [false, false]
-  remeasured = shot_twice.replace(placing_line, "T1 323.1301 90 5.001")
-  expect own_marks(Project { ..dig, log: remeasured }) == [false, false, false]
-  expect own_marks(Project { ..dig, markers: dig.markers.cut_text(" from-shot").0 })
-    == [false, false, false]
-}
-
-test "a bolt vouches for neither of two setups that have the very shot that placed it" {
-  copied = chamber.main_chamber.replace("SETUP A", "SETUP C")
-  expect own_marks(bolted(chamber.main_chamber + chamber.passage + copied)) == [true, false, true]
 }

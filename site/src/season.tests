@@ -1,6 +1,7 @@
 // The page stays quick at the size of a whole season.
 import json
 import test_tabs { css, open_tab }
+import ./bolt_steps { both_setups, make_bolt, old_markers }
 import ./chamber { good_shots, one_station, season_log, wall_markers }
 import ./field_log
 import ./grid { Grid }
@@ -56,4 +57,16 @@ test "a season of 60 setups and 4,800 finds is converted and exported" with test
   tab.click("Register")
   tab.click(css("button.primary"))
   expect tab.downloads()[0].text().lines().size == 4801
+}
+
+test "a bolt is added to a season of 4,800 finds that could all be markers" with test_tabs {
+  set_time_limit(240s)
+  finds = List.filled_by(4800, at => "G{at} {at % 360} 90 1.{at}")
+  log = "{both_setups}SETUP C\n{good_shots}{finds.join("\n")}"
+  tab = open_tab("/")
+  tab.store(:local, "project", json.encode(Project { markers: old_markers, log }))
+  tab.click("Register")
+  expect totals(tab) == ["2 of 3", "1", "4,803"]
+  make_bolt(tab, 5)
+  expect totals(tab) == ["3 of 3", "2", "4,800"]
 }
