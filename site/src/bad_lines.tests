@@ -1,5 +1,5 @@
 import ./chamber { bad_shot, good_shots, wall_markers }
-import ./digs { fates_in, survey_of, verdicts_in }
+import ./digs { fates_in, places, problems, survey_of, verdicts_in }
 import ./slips { shifts, with_each_slip }
 
 // A bad line in the marker list holds the setups that shoot its marker.
@@ -48,6 +48,20 @@ test "any bad line with a marker's name makes that marker listed twice" {
   bad = each("N 2 5 oops", ",N,2,5,1", "\tN 2 5 1", "N ?, 5, 1")
   list = each("{bad}\n{wall_markers}", "{wall_markers}{bad}")
   expect verdicts_in("{good_shots}N 270 90 3", list: list) == [:unreadable_lines]
+}
+
+test "a bad line counts against its name and its first word, and not against names that are alike" {
+  list = "{wall_markers}BM 4,2,5,oops"
+  for name in ["BM", "bm 4"] {
+    survey = survey_of("SETUP A\n{good_shots}{name} 30 120 2.5", list: list)
+    expect survey.convert([]).map(outcome => outcome.check.verdict) == [:unreadable_lines]
+    expect problems(survey) == ["5: The marker list has a mistake in the line for {name}."]
+  }
+
+  for line in ["BM2 30 120 2.5", "BM 5,30,120,2.5"] {
+    expect places(survey_of("SETUP A\n{good_shots}{line}", list: list))
+      == ["D1/3 3.875 0.917 -0.250"]
+  }
 }
 
 // A bad line in the log holds the other finds that have its number.

@@ -5,7 +5,11 @@ import ./screen { open_chamber }
 
 pub const old_markers: Text = wall_markers.trim()
 pub const both_setups: Text = main_chamber + passage
-pub const both_finds: List<Text> = ["F1 D1 3 3.875 0.917 -0.250", "F2 unclosed D4 3 3.800 3.400 -0.250"]
+
+pub const both_finds: List<Text> = [
+  "F1 D1 3 3.875 0.917 -0.250",
+  "F2 unclosed D4 3 3.800 3.400 -0.250",
+]
 
 pub fn open_register(log: Str, list: Str = old_markers) -> BrowserTab {
   tab = open_chamber(log)

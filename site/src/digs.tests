@@ -47,3 +47,8 @@ pub fn checked(
   known = markers.read(list)
   checks.check_setups(field_log.read(log, :degrees, known), known, limits, excluded)[0]
 }
+
+// What's wrong with each line of the log that can't be read.
+pub fn problems(survey: Survey) -> List<Text> {
+  survey.setups.flat_map(setup => setup.problems).map(it => "{it.line}: {it.message}")
+}

@@ -1,8 +1,9 @@
 import ./angles { AngleUnit }
-import ./chamber { good_shots, one_station }
-import ./digs { fates_in, places, survey_of, verdicts_in }
+import ./chamber { good_shots, one_station, wall_markers }
+import ./digs { fates_in, places, problems, survey_of, verdicts_in }
 import ./field_log { Label }
 import ./markers
+import ./project { Project }
 import ./space { Vector }
 
 fn sight_of(line: Str, unit: AngleUnit = :degrees) -> Text {
@@ -21,6 +22,15 @@ test "angles and a distance become a displacement" {
 
 test "a shot on the instrument's second face gives the same point" {
   expect sight_of("F1 210 240 2") == "0.866 1.500 -1.000"
+}
+
+test "the same angles give another place in D.MMSS, which has no sixtieth minute" {
+  dig = Project { markers: wall_markers, log: "SETUP A\n{good_shots}F1 30.3000 120.1500 2.5" }
+  expect places(dig.survey()) == ["D1/3 3.866 0.909 -0.256"]
+  expect places(Project { ..dig, angle_unit: :dms }.survey()) == ["D1/3 3.861 0.904 -0.259"]
+  log = dig.log.replace("30.3000", "30.6000")
+  expect problems(Project { ..dig, log, angle_unit: :dms }.survey())
+    == ["5: The horizontal angle has to be from 0 to 360, with minutes and seconds under 60."]
 }
 
 test "a bad shot says what's wrong with it" {
@@ -146,4 +156,14 @@ test "a quote in a note doesn't hide a repeated number, or a bad marker shot" {
   expect fates_in("{good_shots}\"F2\", 30, 120, 2.5\n\"F2\", 30, 120, 2.4, 0, \"rib\"")
     == ["F2 repeated", "F2 repeated"]
   expect verdicts_in("{good_shots}F1,35,120,2.5\n\"N\",275,90,3,0,2\" bolt") == [:too_much_error]
+}
+
+// This is one of README.md's known limits.
+test "a note that begins with a number gives the rod height, unless that has an empty column" {
+  (line, place, note) = each(
+    ("F1,30,120,2.5,,0.5 cm flake", "D1/3 3.875 0.917 -0.250", "0.5 cm flake"),
+    ("F1 30 120 2.5 0.5 cm flake", "D1/8 3.875 0.917 -0.750", "cm flake"),
+  )
+  survey = survey_of("SETUP A\n{good_shots}{line}")
+  expect places(survey) == [place] and survey.convert([])[0].finds[0].group.note() == note
 }

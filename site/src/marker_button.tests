@@ -25,7 +25,8 @@ test "the button shows the name and position, and nothing changes without a yes"
   saved = tab.stored(:local, "project")
   expect totals(tab) == ["1 of 2", "1", "3"] and offered_lines(tab) == ["5"]
   expect tab.count(css("button", text: "Make it a marker")) == 1
-  expect press_marker_button(tab, 5) == "Make T1 a wall marker? It will be at E 6.000, N 5.000, H 1.000"
+  expect press_marker_button(tab, 5)
+    == "Make T1 a wall marker? It will be at E 6.000, N 5.000, H 1.000"
   expect saved is not none and tab.stored(:local, "project") == saved
   tab.click("Cancel")
   _ = press_marker_button(tab, 5)
@@ -65,7 +66,8 @@ test "the row that's pressed gives the position, and an earlier setup is judged 
   set_time_limit(120s)
   tab = open_register(both_setups.replace("T1 90 90 1", "T1 90 90 1.004") + "W 243.4349 90 6.7082")
   expect totals(tab)[0] == "2 of 2" and offered_lines(tab) == ["5", "11"]
-  expect press_marker_button(tab, 11) == "Make T1 a wall marker? It will be at E 6.004, N 5.000, H 1.000"
+  expect press_marker_button(tab, 11)
+    == "Make T1 a wall marker? It will be at E 6.004, N 5.000, H 1.000"
   tab.click("Add the marker")
   expect released(tab) == ["F1 D1 3 3.876 0.917 -0.250", "F2 D4 3 3.800 3.400 -0.250"]
   tab.click("Setups")
@@ -76,7 +78,8 @@ test "the row that's pressed gives the position, and an earlier setup is judged 
 test "the row that's pressed gives the origin, even if another has the same position" {
   set_time_limit(120s)
   tab = open_register("{both_setups}W 243.43495 90 6.7082")
-  expect press_marker_button(tab, 5) == "Make T1 a wall marker? It will be at E 6.000, N 5.000, H 1.000"
+  expect press_marker_button(tab, 5)
+    == "Make T1 a wall marker? It will be at E 6.000, N 5.000, H 1.000"
   tab.click("Cancel")
   make_bolt(tab, 11)
   expect marker_list(tab) == "{old_markers}\nT1 6.000 5.000 1.000 from-shot:90/90/1/0"
@@ -88,14 +91,16 @@ test "only a find that's within reach, off the markers and without brackets has 
   expect totals(tab)[2] == "6" and offered_lines(tab) == ["5", "8"]
   expect tab.texts(css(".held tbody tr"))[2]
     == "T3 A It's east of the grid, at E 23.001, N 2.000, H 1.000 9"
-  expect press_marker_button(tab, 8) == "Make T2 a wall marker? It will be at E 23.000, N 2.000, H 1.250"
+  expect press_marker_button(tab, 8)
+    == "Make T2 a wall marker? It will be at E 23.000, N 2.000, H 1.250"
 }
 
 test "a list that's north first gets its line north first" {
   set_time_limit(120s)
   list = "Point N E Z\nN 5 2 1\nE 2 5 1\nS -1 2 1\nW 2 -1 1"
   tab = open_register(both_setups, list: list)
-  expect press_marker_button(tab, 5) == "Make T1 a wall marker? It will be at E 6.000, N 5.000, H 1.000"
+  expect press_marker_button(tab, 5)
+    == "Make T1 a wall marker? It will be at E 6.000, N 5.000, H 1.000"
   tab.click("Add the marker")
   expect released(tab) == both_finds and marker_list(tab) == "{list}\nT1 5.000 6.000 1.000 {origin}"
 }

@@ -10,6 +10,13 @@ test "markers are read, and found whatever their case" {
   expect not markers.has("M3")
 }
 
+// This is one of README.md's known limits.
+test "a marker's name of two words needs quotes or a separator" {
+  expect read("BM 4 2 5 1").get("BM")?.at == Vector { east: 4.0, north: 2.0, height: 5.0 }
+  expect read(each(`"BM 4" 2 5 1`, "BM 4,2,5,1")).get("BM 4")?.at
+    == Vector { east: 2.0, north: 5.0, height: 1.0 }
+}
+
 test "a marker with a bad line is still a marker, but has no position" {
   markers = read("M1 1 2 3\nM2 1 x 3\nM3 1 2\nM4 1e9 0 0")
   expect markers.problems == [

@@ -52,6 +52,47 @@ test "a second shot to a bolt can still hold the setup that placed it" with test
   expect tab.texts(css(".held tbody tr")) == ["F1 A Its setup has too much error 6"]
 }
 
+test "a bolt that was placed from a bolt vouches in full for a third setup" with test_tabs {
+  set_time_limit(120s)
+  tab = open_register(
+    "SETUP A\n{good_shots}T1 323.1301 90 5\n"
+      + "SETUP B\nN 270 90 3\nE 180 90 3\nT1 90 90 1\nT2 0 90 2\n"
+      + "SETUP C\nT1 180 90 2\nT2 270 90 1\nN 243.4349 90 4.4721\nF3 216.8699 90 4 1.25"
+  )
+  make_bolt(tab, 5)
+  make_bolt(tab, 10)
+  f3: List<Text> = ["F3 unclosed D4 3 3.600 3.800 -0.250"]
+  expect released(tab) == f3
+  tab.click("Setups")
+  summaries = tab.texts(css(".setup small"))
+  expect summaries.map(summary => summary.contains(" · 3 markers · ")) == [true, true, true]
+  expect verdicts(tab) == ["Accepted", "Accepted", "Accepted"]
+
+  tab.click(css(".setup:nth-child(2) > button"))
+  tab.click("Use N on line 7")
+  expect verdicts(tab) == ["Accepted", "Too few markers", "Accepted"]
+  expect tab.has_text(css(".diagnosis"), "It uses 2 different markers, and needs 3.")
+  after = tab.texts(css(".setup small"))
+  expect after[0] == summaries[0] and after[2] == summaries[2]
+  tab.click("Register")
+  expect released(tab) == f3
+}
+
+test "the advice can blame a second shot to a setup's own bolt" with test_tabs {
+  set_time_limit(120s)
+  tab = open_register("SETUP A\n{good_shots}T1 323.1301 90 5\nT1 323.1301 90 5.08\nF1 30 120 2.5")
+  make_bolt(tab, 5)
+  tab.click("Setups")
+  expect verdicts(tab) == ["Too much error"]
+  expect tab.texts(css(".setup small")) == ["1 find · 3 markers · worst miss 63.7 mm"]
+  expect tab.is_visible("Without T1 on line 6, the other shots agree within 0.0 mm.")
+
+  tab.click("Exclude that shot")
+  expect verdicts(tab) == ["Accepted"] and tab.has_text(css(".setup small"), " · 3 markers · ")
+  tab.click("Register")
+  expect released(tab) == ["F1 unclosed D1 3 3.875 0.917 -0.250"]
+}
+
 test "Setups marks a shot to a setup's own bolt, and no other" with test_tabs {
   set_time_limit(120s)
   tab = open_register(both_setups)

@@ -1,5 +1,5 @@
 import ./chamber { bad_shot, good_shots, one_station, wall_markers }
-import ./digs { survey_of, verdicts_in }
+import ./digs { places, problems, survey_of, verdicts_in }
 import ./field_log
 import ./markers
 import ./slips { shifts, with_each_slip }
@@ -45,7 +45,8 @@ test "a row of titles in the marker list casts no doubt on a heading" {
 // A shot to a new station, which isn't a marker yet.
 
 const four_stations = "STN 1,2,5,1\nSTN 2,5,2,1\nSTN 3,2,-1,1\nSTN 4,-1,2,1"
-const station_shots = "SETUP A\nSTN 2,0,90,3\nSTN 3,90,90,3\nSTN 4,180,90,3\nF1,35,120,2.5\n"
+const opening_shots = "SETUP A\nSTN 2,0,90,3\nSTN 3,90,90,3\nSTN 4,180,90,3\n"
+const station_shots = "{opening_shots}F1,35,120,2.5\n"
 
 test "a shot to a new bolt named STN 5 is a find, and doesn't cut its setup in two" {
   log = "{station_shots}{each("STN 5,328.1301,90,5", "STN 5 328.1301 90 5")}\nSTN 1,275,90,3"
@@ -57,6 +58,29 @@ test "a shot to a new bolt named STN 5 is a find, and doesn't cut its setup in t
   steady = survey_of(log.replace("275", "270"), list: four_stations).convert([])
   expect steady.map(outcome => outcome.check.verdict) == [:accepted]
   expect steady[0].finds[1].marker_at == Position { east: 6.246, north: 4.64, height: 1 }
+}
+
+test "a new station's name may be in two columns, or have a colon or a point's brackets" {
+  (lines, name, points, place) = each(
+    ("STN,5,30,120,2.5", "STN 5", 1, "D1/3 3.875 0.917 -0.250"),
+    ("STN:5 30 120 2.5", "STN:5", 1, "D1/3 3.875 0.917 -0.250"),
+    (
+      "STN 5 (1) 36.8699 90 1 1.15\nSTN 5 (2) 36.8699 90 1.4 1.45",
+      "STN 5",
+      2,
+      "C2/4 2.960 1.280 -0.300",
+    ),
+  )
+  survey = survey_of(opening_shots + lines, list: four_stations)
+  [outcome] = survey.convert([]) else panic("there's one setup")
+  expect outcome.finds.map(find => (find.group.name(), find.group.points.size)) == [(name, points)]
+  expect places(survey) == [place]
+}
+
+test "a date after a new station's name makes an unreadable line, and not a heading" {
+  survey = survey_of("{opening_shots}STN 9 14 July", list: four_stations)
+  expect survey.setups.size == 1
+  expect problems(survey) == ["5: The zenith angle has to be a number, not “July”."]
 }
 
 test "STN still begins a setup if no figures follow, or no marker is named so" {

@@ -2,6 +2,7 @@ import ./digs { places, survey_of }
 import ./marker_lists { ListLine }
 import ./markers
 import ./space { Vector }
+import ./survey { Survey }
 
 test "every marker is where its titles say, whatever else is in the list" (
   lines: List<ListLine>,
@@ -106,4 +107,27 @@ test "a long first title doesn't mirror a find" {
   survey = survey_of(wall_log, list: "{titles}\n{along_wall}".replace(",", each(",", ";")))
   expect places(survey) == ["C2/1 2.919 1.470 -0.061"]
   expect survey.markers.problems.is_empty() and survey.markers.north_first_count == 3
+}
+
+fn under_titles(words: Str) -> Survey {
+  survey_of(wall_log, list: "Point,Northing,Easting,Height\n{words}\n{along_wall}")
+}
+
+test "a line of words under the titles is pointed out, and leaves their order in force" {
+  survey = under_titles("Entrance bolts")
+  expect survey.markers.problems.map(it => (it.line, it.message))
+    == [(2, "The easting is missing.")]
+  expect places(survey) == ["C2/1 2.919 1.470 -0.061"]
+}
+
+// The rest are among README.md's known limits.
+
+test "a line of words that begins as the names' title does is a new row of titles" {
+  survey = under_titles("Marker bolts of the entrance")
+  expect survey.markers.problems.is_empty() and places(survey) == ["E3/1 4.530 2.919 -0.061"]
+}
+
+test "a caption that names north and then east is taken for titles" {
+  listed = markers.read("Bolts on the north and east walls\n{along_wall}")
+  expect listed.problems.is_empty() and listed.north_first_count == 3
 }
