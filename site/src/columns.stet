@@ -15,8 +15,6 @@ const other_breaks: List<Text> = ["\r\n", "\r", "\u{b}", "\u{c}", "\u{85}", "\u{
 
 const separators = ascii_set("\t;,")
 
-const header_words: List<Text> = ["point", "point id", "pt", "id", "name", "marker", "target"]
-
 // Returns the line's columns, trimmed. An empty one keeps its place, so that the numbers after it
 // don't shift. A comment has no columns.
 pub fn split(line: Str) -> List<Text> {
@@ -32,18 +30,9 @@ pub fn split(line: Str) -> List<Text> {
   [name] + unicode.words(rest else "").map(word => Text(word))
 }
 
-// Returns each way that the line might be split if it's a row of titles. A title can be any length
-// and have punctuation, so the first separator may not be the one that counts.
-pub fn splits_as_titles(line: Str) -> List<List<Text>> {
-  var ways = [split_at(line, '\t'), split_at(line, ';'), split_at(line, ',')].list()
-  spaced = unicode.words(line).join(" ")
-  if separator_of(line) is none or spaced.contains(`" "`) { ways.push(split_at(spaced, ' ')) }
-  ways
-}
-
 // Each column is read before the next is looked at. A CSV reader would refuse the whole line for a
 // stray quote in its note, as in `2" flake`.
-fn split_at(line: Str, separator: Ascii) -> List<Text> {
+pub fn split_at(line: Str, separator: Ascii) -> List<Text> {
   if not line.has('"') {
     return line.split(separator).list().map(cell => Text(unicode.trim(cell)))
   }
@@ -128,11 +117,6 @@ pub fn may_follow_name(words: [Text]) -> Bool {
 
 pub fn begins_with_sign(text: Str) -> Bool {
   text.first_chars(1).char_list().any(unicode.is_punctuation_or_symbol)
-}
-
-// Whether the line is blank, a comment or a row of column titles.
-pub fn is_ignored(cells: [Text]) -> Bool {
-  are_blank(cells) or (header_words.has(cells[0].lower_ascii()) and not have_digits(cells))
 }
 
 pub fn are_blank(cells: [Text]) -> Bool { cells.all(cell => cell.is_empty()) }

@@ -21,12 +21,6 @@ test "a number can have a decimal comma" {
   expect number(["F1", each("", "2.5m", "nan", "1e999")], 1, "angle") fails Unreadable { .. }
 }
 
-test "only blanks, comments and titles are ignored" {
-  expect is_ignored(split(each("", " \t ", ",,,", "  # 1 2 3", "Point,Hz,V,SD")))
-  expect is_ignored(split(each("\u{feff}# 14 7 26", "\u{a0}# 30 120 2.5")))
-  expect not is_ignored(split(each("point 1 2 3", "STEUP morning", "#12 1 2 3")))
-}
-
 test "a piece of a text counts as its lines only if it's whole lines" {
   text = "a 1\nb 22\nc 3"
   start = each(0..text.size)

@@ -5,6 +5,7 @@ import ./columns { Problem, Unreadable }
 import ./figures { Figures }
 import ./markers { Markers }
 import ./space { Vector }
+import ./titles
 
 const station_words: List<Text> = ["station", "stn"]
 const heading_words: List<Text> = ["setup", "station", "stn"]
@@ -170,11 +171,11 @@ fn read_entry(text: Str, line: Size, unit: AngleUnit, markers: Markers) -> Entry
       and not is_aimed_at_station(text, markers)
   }
 
-  claim if result is :ignored { columns.is_ignored(cells_of(text, markers)) }
+  claim if result is :ignored { is_ignored(cells_of(text, markers)) }
 
   if read_heading(text, markers) is some(heading) { return :heading(heading) }
   cells = cells_of(text, markers)
-  if columns.is_ignored(cells) { return :ignored }
+  if is_ignored(cells) { return :ignored }
   shot = read_shot(cells, line, unit, markers) catch e {
     return :unreadable(Problem { line, message: e.message, points: numbers_in(text, markers) })
   }
@@ -187,6 +188,9 @@ fn read_entry(text: Str, line: Size, unit: AngleUnit, markers: Markers) -> Entry
 
   :shot(shot)
 }
+
+// Whether the line is blank, a comment or a row of titles.
+fn is_ignored(cells: [Text]) -> Bool { columns.are_blank(cells) or titles.is_usual_row(cells) }
 
 fn label_of(name: Str, markers: Markers) -> Label {
   whole = Label { number: name }
@@ -357,8 +361,7 @@ fn length(cells: [Text], index: Size, title: Str) -> F64 {
 // Returns the log with a file's lines after it. If those don't begin with a heading, they get one,
 // or they'd be taken for more of the last setup.
 pub fn with_file(log: Str, file_name: Str, contents: Str, markers: Markers) -> Text {
-  first_line =
-    contents.lines().first_where(line => not columns.is_ignored(columns.split(line))) else ""
+  first_line = contents.lines().first_where(line => not is_ignored(columns.split(line))) else ""
   if read_heading(first_line, markers) is not none { return columns.append(log, contents) }
   name = file_name.cut_last('.').0.words().list().join("-")
   columns.append(log, "SETUP {name}\n{contents}")

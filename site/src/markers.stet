@@ -3,15 +3,10 @@ import unicode
 import ./columns { Problem, Unreadable }
 import ./figures { Figures }
 import ./space { Position, Vector }
-
-// What people write for a coordinate that isn't known yet.
-const placeholders = ascii_set("?-")
+import ./titles { Order }
 
 // Only a bolt that was made from a shot has `placed_by`.
 pub data Marker { key name: Text, at: Vector, placed_by: Figures? = none }
-
-// Which coordinate follows a marker's name.
-type Order = east_first | north_first
 
 pub type Markers {
   // The key is a name's `name_key`. A marker whose line is wrong is kept as none, so that the shots
@@ -36,7 +31,7 @@ pub fn read(text: Str) -> Markers {
   for index, line in text.lines() {
     cells = columns.split(line)
     if columns.are_blank(cells) { continue }
-    if read_titles(line, cells) is some(titled) {
+    if titles.order_set_by(line, cells) is some(titled) {
       markers.order = titled
       continue
     }
@@ -53,50 +48,6 @@ pub fn read(text: Str) -> Markers {
   }
 
   markers
-}
-
-// Returns the order that a row of titles sets, or none if the line is a marker's.
-fn read_titles(line: Str, cells: [Text]) -> Order? {
-  if not is_laid_out_as_marker(line) and order_in(line) is some(order) { return order }
-  if columns.is_ignored(cells) { :east_first } else { none }
-}
-
-// It has a coordinate, or a gap for all three. So its note mustn't be searched for titles.
-fn is_laid_out_as_marker(line: Str) -> Bool {
-  cells = columns.split(columns.unshifted(line))
-  have_number(cells[..min(cells.size, 4)])
-    or (cells.size > 4 and cells[1..4].all(cell => cell.trim_chars(placeholders).is_empty()))
-}
-
-// Returns none unless the line can be split into titles that name both axes.
-fn order_in(line: Str) -> Order? {
-  // The names' column can have any title, as in P,N,E,Z. It may even begin like an axis, as "North
-  // wall bolt" does, so the two columns after it come first.
-  rows = columns.splits_as_titles(line)
-    .filter(row => not columns.have_digits(row[..1]) and not have_number(row))
-  beside_name = rows.filter(row => row.size >= 3).filter_map(row => first_axis(row[1..3]))
-  (beside_name + rows.filter_map(first_axis)).first()
-}
-
-fn have_number(cells: [Text]) -> Bool { cells.any(cell => columns.to_number(cell) is not none) }
-
-// Returns none unless the titles name both axes.
-fn first_axis(titles: [Text]) -> Order? {
-  (north, east) = (try find_title(titles, "north"), try find_title(titles, "east"))
-  if north < east { :north_first } else { :east_first }
-}
-
-// Finds the first title that's the axis's initial, with or without a unit, or begins with its name.
-fn find_title(cells: [Text], axis: Str) -> Size? {
-  cells.find_where(cell => {
-    title = cell.lower_ascii()
-    without_unit(title) == axis[..1] or title.starts_with(axis)
-  })
-}
-
-fn without_unit(title: Str) -> Str {
-  if title.ends_with(")") { return unicode.trim(title.cut('(').0) }
-  if title.ends_with("]") { unicode.trim(title.cut('[').0) } else { title }
 }
 
 fn Markers.add(edit self, cells: [Text]) {
