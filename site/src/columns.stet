@@ -1,10 +1,6 @@
 // Splits pasted lines into columns, whether they come from a spreadsheet, a CSV file or a notebook.
 import unicode
 
-// Something on a line that couldn't be read. Lines count from 1. In the log, `points` has the names
-// that the line may be a shot to, without any point's brackets.
-pub data Problem { key line: Size, message: Text, points: List<Text> = [] }
-
 // The failure of every function that reads a line.
 pub data Unreadable { message: Text }
 
@@ -103,27 +99,19 @@ pub fn unshifted(line: Str) -> Str {
   rest
 }
 
-// Returns the words that an unreadable line's name is at the start of. There's no telling how many
-// are the name's, since a stray comma, as in `M1 99,4 200`, makes the first column "M1 99".
+// Returns the words that a line's name is at the start of, even if the line can't be read. There's
+// no telling how many are the name's, since a stray comma, as in `M1 99,4 200`, makes the first
+// column "M1 99".
 pub fn opening_words(line: Str) -> List<Text> {
   start = unicode.trim(unshifted(line).cut_in(separators).0)
   unicode.words(start.trim_prefix("\"")).map(word => Text(word))
 }
 
-// Whether a name may have ended before these opening words, which are then figures or stray signs.
-pub fn may_follow_name(words: [Text]) -> Bool {
-  words.is_empty() or have_digits(words) or begins_with_sign(words[0])
-}
-
-pub fn begins_with_sign(text: Str) -> Bool {
-  text.first_chars(1).char_list().any(unicode.is_punctuation_or_symbol)
-}
-
 pub fn are_blank(cells: [Text]) -> Bool { cells.all(cell => cell.is_empty()) }
 
-pub fn have_digits(cells: [Text]) -> Bool {
-  cells.any(cell => cell.bytes.any(byte => byte.is_digit()))
-}
+pub fn have_digits(cells: [Text]) -> Bool { cells.any(cell => has_digit(cell)) }
+
+pub fn has_digit(text: Str) -> Bool { text.bytes.any(byte => byte.is_digit()) }
 
 // Reads a column as a number, with a decimal point or a decimal comma.
 pub fn number(cells: [Text], index: Size, title: Str) -> F64 {

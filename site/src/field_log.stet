@@ -1,7 +1,8 @@
 // The first stage, which divides the instrument's log into setups.
 import unicode
 import ./angles { AngleUnit }
-import ./columns { Problem, Unreadable }
+import ./bad_lines { Problem }
+import ./columns { Unreadable }
 import ./figures { Figures }
 import ./markers { Markers }
 import ./space { Vector }
@@ -161,7 +162,7 @@ fn read_entry(text: Str, line: Size, unit: AngleUnit, markers: Markers) -> Entry
   claim if result is :unreadable(problem) {
     problem.line == line
       and if cells_of(columns.unshifted(text), markers).first() is some(column) {
-        problem.points.has(label_of(column, markers).number)
+        problem.numbers.has(label_of(column, markers).number)
       }
   }
 
@@ -177,13 +178,13 @@ fn read_entry(text: Str, line: Size, unit: AngleUnit, markers: Markers) -> Entry
   cells = cells_of(text, markers)
   if is_ignored(cells) { return :ignored }
   shot = read_shot(cells, line, unit, markers) catch e {
-    return :unreadable(Problem { line, message: e.message, points: numbers_in(text, markers) })
+    return :unreadable(Problem { line, message: e.message, numbers: numbers_in(text, markers) })
   }
 
   // It can't be checked, and may be the very shot that would fail the setup.
   if markers.is_in_doubt(shot.point) {
     message = "The marker list has a mistake in the line for {shot.point}."
-    return :unreadable(Problem { line, message, points: numbers_in(text, markers) })
+    return :unreadable(Problem { line, message, numbers: numbers_in(text, markers) })
   }
 
   :shot(shot)
@@ -209,12 +210,7 @@ fn index_in(word: Str) -> Int? {
 // Returns the numbers that an unreadable line may be a shot to. They're its first column that isn't
 // empty, and its words before any figures or stray signs.
 fn numbers_in(text: Str, markers: Markers) -> List<Text> {
-  words = columns.opening_words(text)
-  var names = List<Text>()
-  for count in 1..=min(words.size, columns.most_words_in_name) {
-    if columns.may_follow_name(words[count..]) { names.push(words[..count].join(" ")) }
-  }
-
+  var names = bad_lines.names_in_log(text)
   if cells_of(columns.unshifted(text), markers).first() is some(column) { names.push(column) }
   names.map(name => label_of(name, markers).number)
 }

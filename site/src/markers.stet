@@ -1,6 +1,7 @@
 // Reads the list of permanent wall markers, and adds to it.
 import unicode
-import ./columns { Problem, Unreadable }
+import ./bad_lines { BadMarkers, Problem }
+import ./columns { Unreadable }
 import ./figures { Figures }
 import ./space { Position, Vector }
 import ./titles { Order }
@@ -9,11 +10,9 @@ import ./titles { Order }
 pub data Marker { key name: Text, at: Vector, placed_by: Figures? = none }
 
 pub type Markers {
-  // The key is a name's `name_key`. A marker whose line is wrong is kept as none, so that the shots
-  // to it can be pointed out.
-  by_name: Map<Text, Marker?> = Map(),
-  // The opening words of each line that's wrong, as a `name_key`.
-  bad_openings: List<Text> = [],
+  // The markers that can be used. The key is a name's `name_key`.
+  by_name: Map<Text, Marker> = Map(),
+  bad: BadMarkers = BadMarkers(),
   // The word that each marker's name begins with, in lower case, even if its line is wrong.
   pub readonly first_words: Set<Text> = Set(),
   pub readonly problems: List<Problem> = [],
@@ -22,9 +21,7 @@ pub type Markers {
   // How a line at the end of the list would be read.
   order: Order = :east_first,
 }
-  claim every name, listed in @by_name {
-    if listed is some(marker) { name == unicode.name_key(marker.name) }
-  }
+  claim every key, marker in @by_name { key == unicode.name_key(marker.name) }
 
 pub fn read(text: Str) -> Markers {
   var markers = Markers {}
@@ -43,19 +40,19 @@ pub fn read(text: Str) -> Markers {
 
     markers.add(cells) catch e {
       markers.problems.push(Problem { line: index + 1, message: e.message })
-      markers.distrust(line)
+      markers.bad.add(line, cells[0])
     }
   }
 
+  // A name that's listed twice is trusted neither time.
+  markers.by_name.retain((key, _) => not markers.bad.has(key))
   markers
 }
 
 fn Markers.add(edit self, cells: [Text]) {
   name = cells[0]
   if name.is_empty() { fail Unreadable { message: "The marker has no name." } }
-  is_repeated = @has(name)
-  @by_name[unicode.name_key(name)] = none
-  if is_repeated {
+  if @has(name) {
     fail Unreadable { message: "{name} is listed twice, so it isn't used." }
   }
 
@@ -72,27 +69,20 @@ fn Markers.add(edit self, cells: [Text]) {
   }
 }
 
-// A line that's wrong counts against the name that it begins with, even if separators come first or
-// stray signs follow.
-fn Markers.distrust(edit self, line: Str) {
-  @bad_openings.push(unicode.name_key(columns.opening_words(line).join(" ")))
-  column = columns.split(columns.unshifted(line)).first() else return
-  words = unicode.words(column)
-  last = words.find_last_where(word => not word.char_list().all(unicode.is_punctuation_or_symbol))
-    else return
-  @by_name[unicode.name_key(words[..last + 1].join(" "))] = none
-}
-
 fn coordinate(cells: [Text], index: Size, title: Str) -> F64 {
   meters = columns.number(cells, index, title)
   if meters.abs() > 100_000_000.0 { fail Unreadable { message: "The {title} is too large." } }
   meters
 }
 
+// Whether the name is listed, even if its line is bad.
 pub fn Markers.has(self, name: Str) -> Bool {
-  claim result == any listed, _ in @by_name { listed == unicode.name_key(name) }
+  claim result
+    == (@bad.has(unicode.name_key(name))
+      or any key, _ in @by_name { key == unicode.name_key(name) })
 
-  @by_name.has(unicode.name_key(name))
+  key = unicode.name_key(name)
+  @by_name.has(key) or @bad.has(key)
 }
 
 pub fn Markers.get(self, name: Str) -> Marker? {
@@ -105,29 +95,23 @@ pub fn Markers.get(self, name: Str) -> Marker? {
     if unicode.name_key(marker.name) == unicode.name_key(name) { identical(result, some(marker)) }
   }
 
-  try @by_name.get(unicode.name_key(name))
+  @by_name.get(unicode.name_key(name))
 }
 
-// Whether the name may be that of a marker whose line is wrong, even if figures or signs have run
-// on after it there.
+// Whether the name has no position, and may be that of a marker whose line is bad.
 pub fn Markers.is_in_doubt(self, name: Str) -> Bool {
   claim if @has(name) { result == (@get(name) is none) }
 
   key = unicode.name_key(name)
-  if @by_name.get(key) is some(listed) { return listed is none }
-  @bad_openings.any(opening => {
-    rest = opening.strip_prefix(key) else return false
-    if not rest.starts_with(" ") { return rest.is_empty() or columns.begins_with_sign(rest) }
-    columns.may_follow_name(rest.words().list().map(word => Text(word)))
-  })
+  not @by_name.has(key) and @bad.may_have(key)
 }
 
 pub fn Markers.usable(self) -> List<Marker> {
   claim every _, listed in @by_name {
-    listed is none or any marker in result { identical(listed, some(marker)) }
+    any marker in result { identical(listed, marker) }
   }
 
-  @by_name.values().filter_map(marker => marker)
+  @by_name.values()
 }
 
 // Returns the list with a line for one more marker, or none if that wouldn't be read as it's meant.
@@ -149,7 +133,7 @@ pub fn with_marker(list: Str, name: Text, at: Position, shot: Figures) -> Text? 
 
   var expected = copy was.by_name
   expected[unicode.name_key(name)] = marker
-  if was.has(name) or now.by_name != expected { return none }
+  if was.has(name) or now.by_name != expected or now.bad != was.bad { return none }
   prove now.get(name)?.placed_by == shot
   longer
 }

@@ -1,8 +1,8 @@
 // A box to paste lines into, which points out those that can't be read.
 import browser
 import extra/code_view { CodeField, Mark }
+import ./bad_lines { Problem }
 import ./caret
-import ./columns { Problem }
 
 // A paste in the wrong format has a problem on every line, and a few are enough to show why.
 const most_problems_listed = 5

@@ -260,7 +260,7 @@ pub spec fn Survey.times_logged(self, name_key: Text) -> Int {
 pub spec fn times_logged_in(setup: Setup, name_key: Text) -> Int {
   setup.shots.count(shot => unicode.name_key(shot.label.number) == name_key)
     + setup.problems
-      .flat_map(problem => problem.points)
+      .flat_map(problem => problem.numbers)
       .count(point => unicode.name_key(point) == name_key)
 }
 
@@ -442,7 +442,7 @@ fn point_names_in(setup: Setup) -> List<Text> {
     result.count(name => name == wanted) == times_logged_in(setup, wanted)
   }
 
-  unread = setup.problems.flat_map(problem => problem.points)
+  unread = setup.problems.flat_map(problem => problem.numbers)
   setup.shots.map(shot => unicode.name_key(shot.label.number))
     + unread.map(point => unicode.name_key(point))
 }
