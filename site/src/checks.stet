@@ -1,6 +1,7 @@
 // The second stage, which checks each setup against the wall markers.
-import ./field_log { Setup, Shot }
+import ./field_log { Setup }
 import ./fit { Pose, Tie }
+import ./log_line { Shot }
 import ./markers { Marker, Markers }
 import ./space { Millimeters, Position, Vector }
 

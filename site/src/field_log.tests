@@ -49,9 +49,3 @@ test "a file always starts a setup of its own" {
   expect with_file("SETUP A\n", "b.txt", "# wet\nSETUP B", one_station) == "SETUP A\n# wet\nSETUP B"
   expect with_file("", "c.csv", "STN 4,0,90,1", one_station) == "SETUP c\nSTN 4,0,90,1"
 }
-
-test "only blanks, comments and titles are ignored" {
-  expect is_ignored(columns.split(each("", " \t ", ",,,", "  # 1 2 3", "Point,Hz,V,SD")))
-  expect is_ignored(columns.split(each("\u{feff}# 14 7 26", "\u{a0}# 30 120 2.5")))
-  expect not is_ignored(columns.split(each("point 1 2 3", "STEUP morning", "#12 1 2 3")))
-}

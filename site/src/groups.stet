@@ -1,6 +1,6 @@
 // Gathers the shots that make up each find.
 import unicode
-import ./field_log { Shot }
+import ./log_line { Shot }
 
 // One find's shots. `first` is the earliest in the log, and `points` has them all, in point order.
 pub data Group { first: Shot, points: List<Shot> }

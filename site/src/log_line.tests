@@ -1,7 +1,7 @@
 import ./angles { AngleUnit }
 import ./chamber { good_shots, one_station, wall_markers }
 import ./digs { fates_in, places, problems, survey_of, verdicts_in }
-import ./field_log { Label }
+import ./field_log
 import ./markers
 import ./project { Project }
 import ./space { Vector }
@@ -166,4 +166,10 @@ test "a note that begins with a number gives the rod height, unless that has an 
   )
   survey = survey_of("SETUP A\n{good_shots}{line}")
   expect places(survey) == [place] and survey.convert([])[0].finds[0].group.note() == note
+}
+
+test "only blanks, comments and titles are ignored" {
+  expect is_ignored(columns.split(each("", " \t ", ",,,", "  # 1 2 3", "Point,Hz,V,SD")))
+  expect is_ignored(columns.split(each("\u{feff}# 14 7 26", "\u{a0}# 30 120 2.5")))
+  expect not is_ignored(columns.split(each("point 1 2 3", "STEUP morning", "#12 1 2 3")))
 }

@@ -3,9 +3,9 @@ import csv
 import fields
 import ./axis { Axis }
 import ./checks { Check }
-import ./field_log { Shot }
 import ./figures { Figures }
 import ./grid { Grid }
+import ./log_line { Shot }
 import ./space { Meters, Millimeters, Position }
 import ./survey { Find, Outcome }
 

@@ -1,10 +1,11 @@
 // The third stage, which decides for every find whether it's released, and where it belongs.
 import unicode
 import ./checks { Check, Limits, ShotId }
-import ./field_log { Setup, SetupId, Shot }
+import ./field_log { Setup, SetupId }
 import ./fit { Pose }
 import ./grid { Cell, Grid }
 import ./groups { Group }
+import ./log_line { Shot }
 import ./markers { Marker, Markers }
 import ./reach { Zone }
 import ./space { Millimeters, Position, Vector }
