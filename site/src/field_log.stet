@@ -2,7 +2,8 @@
 import ./angles { AngleUnit }
 import ./bad_lines { Problem }
 import ./columns
-import ./log_line { Entry, Heading, Shot }
+import ./headings { Heading }
+import ./log_line { Entry, Shot }
 import ./markers { Markers }
 
 // Crews reuse names, so `repeat` counts the earlier setups that had this one.
@@ -127,7 +128,7 @@ fn begin_setup(
 pub fn with_file(log: Str, file_name: Str, contents: Str, markers: Markers) -> Text {
   first_line =
     contents.lines().first_where(line => not log_line.is_ignored(columns.split(line))) else ""
-  if log_line.read_heading(first_line, markers) is not none { return columns.append(log, contents) }
+  if log_line.is_heading(first_line, markers) { return columns.append(log, contents) }
   name = file_name.cut_last('.').0.words().list().join("-")
   columns.append(log, "SETUP {name}\n{contents}")
 }

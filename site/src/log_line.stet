@@ -4,13 +4,11 @@ import ./angles { AngleUnit }
 import ./bad_lines { Problem }
 import ./columns { Unreadable }
 import ./figures { Figures }
+import ./headings { Heading }
 import ./markers { Markers }
 import ./space { Vector }
+import ./stations
 import ./titles
-
-const station_words: List<Text> = ["station", "stn"]
-const heading_words: List<Text> = ["setup", "station", "stn"]
-const word_breaks = ascii_set(" \t,;:\"")
 
 // No total station reaches this many meters.
 const longest_sight = 10_000.0
@@ -32,11 +30,15 @@ pub data Shot {
 // A find that has no brackets is its own point 1.
 pub fn Shot.point_number(self) -> Int { @label.index else 1 }
 
-pub data Heading { name: Text = "Unnamed", note: Text = "" }
-
 pub type Entry = ignored | heading(Heading) | shot(Shot) | unreadable(Problem)
 
+// A line that's been taken apart. `heading` is none unless it begins a setup. `name` is its first
+// column that isn't empty.
+data Parts { heading: Heading?, name: Text?, cells: List<Text> }
+
 pub fn read(text: Str, line: Size, unit: AngleUnit, markers: Markers) -> Entry {
+  spec is_to_station = is_station_shot(headings.read(text), markers)
+  spec unshifted = split(columns.unshifted(text), is_to_station, markers)
   claim if result is :shot(shot) { shot.line == line }
   claim if result is :shot(shot) {
     markers.has(shot.point) == (markers.get(shot.point) is not none)
@@ -44,37 +46,111 @@ pub fn read(text: Str, line: Size, unit: AngleUnit, markers: Markers) -> Entry {
 
   claim if result is :unreadable(problem) {
     problem.line == line
-      and if cells_of(columns.unshifted(text), markers).first() is some(column) {
+      and if unshifted.first() is some(column) {
         problem.numbers.has(label_of(column, markers).number)
       }
   }
 
   // A reading to a marker is never lost as a heading, and nor is one to a new station.
-  claim if result is :heading(_) {
-    not is_aimed_at_marker(cells_of(columns.unshifted(text), markers), markers)
-      and not is_aimed_at_station(text, markers)
-  }
+  claim if result is :heading(_) { not is_marker_shot(unshifted, markers) and not is_to_station }
+  claim if result is :ignored { is_ignored(split(text, is_to_station, markers)) }
 
-  claim if result is :ignored { is_ignored(cells_of(text, markers)) }
-
-  if read_heading(text, markers) is some(heading) { return :heading(heading) }
-  cells = cells_of(text, markers)
-  if is_ignored(cells) { return :ignored }
-  shot = read_shot(cells, line, unit, markers) catch e {
-    return :unreadable(Problem { line, message: e.message, numbers: numbers_in(text, markers) })
-  }
-
-  // It can't be checked, and may be the very shot that would fail the setup.
-  if markers.is_in_doubt(shot.point) {
-    message = "The marker list has a mistake in the line for {shot.point}."
-    return :unreadable(Problem { line, message, numbers: numbers_in(text, markers) })
+  parts = take_apart(text, markers)
+  if parts.heading is some(heading) { return :heading(heading) }
+  if is_ignored(parts.cells) { return :ignored }
+  shot = read_shot(parts.cells, line, unit, markers) catch e {
+    return :unreadable(Problem {
+      line,
+      message: e.message,
+      numbers: numbers_in(text, parts, markers),
+    })
   }
 
   :shot(shot)
 }
 
+pub fn is_heading(text: Str, markers: Markers) -> Bool {
+  take_apart(text, markers).heading is not none
+}
+
 // Whether the line is blank, a comment or a row of titles.
 pub fn is_ignored(cells: [Text]) -> Bool { columns.are_blank(cells) or titles.is_usual_row(cells) }
+
+fn take_apart(text: Str, markers: Markers) -> Parts {
+  heading = headings.read(text)
+  is_to_station = is_station_shot(heading, markers)
+  unshifted = columns.unshifted(text)
+  cells = split(unshifted, is_to_station, markers)
+  Parts {
+    // A shot to a station or a marker wins over a heading, even if it's shifted.
+    heading: if heading is none or is_to_station or is_marker_shot(cells, markers) {
+      none
+    } else {
+      heading
+    },
+    name: cells.first(),
+    // A shifted line keeps its empty columns, which make it unreadable.
+    cells: if unshifted == text { cells } else { split(text, is_to_station, markers) },
+  }
+}
+
+fn is_station_shot(heading: Heading?, markers: Markers) -> Bool {
+  heading is some(written) and stations.is_shot(written, markers.keywords)
+}
+
+// The first column names a marker, even one whose line is bad, and something follows it.
+fn is_marker_shot(cells: [Text], markers: Markers) -> Bool {
+  point = cells.first() else return false
+  (markers.has(point) or markers.is_in_doubt(point)) and not columns.are_blank(cells[1..])
+}
+
+// Returns a line's columns, with its whole name as the first. The name grows by these three rules
+// in turn, and stops as soon as it's a marker's.
+fn split(text: Str, is_to_station: Bool, markers: Markers) -> List<Text> {
+  var cells = columns.split(text)
+  if columns.separator_of(text) is none {
+    // 1. It takes in the other words of a marker's name, as in `BM 4 30 120 2.5`.
+    if with_marker_name(cells, markers) is some(named) { return named }
+
+    // 2. It takes in a point's brackets, as in `F12 (1) 30 120 2.5`.
+    if without_gap(text) is some(closed) and not is_marker_shot(cells, markers) {
+      cells = columns.split(closed)
+    }
+  }
+
+  // 3. It takes in a new station's second word, as in `STN 5 30 120 2.5`.
+  if is_to_station and not is_marker_shot(cells, markers) {
+    return stations.with_whole_name(cells) else cells
+  }
+
+  cells
+}
+
+// Joins the first words if they're a marker's name and figures follow. The longest name wins.
+fn with_marker_name(words: [Text], markers: Markers) -> List<Text>? {
+  for count in reverse 2..=min(columns.most_words_in_name, words.size) {
+    name = words[..count].join(" ")
+    if markers.has(name) and columns.have_digits(words[count..]) { return [name] + words[count..] }
+  }
+
+  none
+}
+
+// Turns `F12 (1) …` into `F12(1) …`. Returns none if the line has no such gap to close.
+fn without_gap(text: Str) -> Text? {
+  at = try text.bytes.find('(')
+  (number, rest) = (unicode.trim(text[..at]), text[at..])
+  if number.size == at or unicode.words(number).size > columns.most_words_in_name { return none }
+  (brackets, _) = headings.cut_word(rest)
+  if index_in(brackets) is none { none } else { "{number}{rest}" }
+}
+
+// Returns the numbers of the finds that an unreadable line may be a shot to.
+fn numbers_in(text: Str, parts: Parts, markers: Markers) -> List<Text> {
+  var names = bad_lines.names_in_log(text)
+  if parts.name is some(name) { names.push(name) }
+  names.map(name => label_of(name, markers).number)
+}
 
 fn label_of(name: Str, markers: Markers) -> Label {
   whole = Label { number: name }
@@ -90,114 +166,6 @@ fn index_in(word: Str) -> Int? {
   if digits.size > 2 { none } else { digits.parse_digits(10) }
 }
 
-// Returns the numbers that an unreadable line may be a shot to. They're its first column that isn't
-// empty, and its words before any figures or stray signs.
-fn numbers_in(text: Str, markers: Markers) -> List<Text> {
-  var names = bad_lines.names_in_log(text)
-  if cells_of(columns.unshifted(text), markers).first() is some(column) { names.push(column) }
-  names.map(name => label_of(name, markers).number)
-}
-
-pub fn read_heading(text: Str, markers: Markers) -> Heading? {
-  plain = with_plain_spaces(text)
-  (keyword, rest) = first_word(plain)
-  if not heading_words.has(keyword.lower_ascii()) or is_aimed_at_station(text, markers) {
-    return none
-  }
-
-  if is_aimed_at_marker(cells_of(columns.unshifted(text), markers), markers) { return none }
-  (name, note) = first_word(rest)
-  if name.is_empty() { Heading {} } else { Heading { name, note: without_breaks(note) } }
-}
-
-// A no-break space or a byte order mark can't be seen, so it mustn't hide a heading.
-fn with_plain_spaces(text: Str) -> Text {
-  if text.is_ascii() { text } else { unicode.words(text).join(" ") }
-}
-
-// Cave surveyors call their markers stations, so a shot to "STN 4" begins just as a heading does.
-fn is_aimed_at_marker(cells: [Text], markers: Markers) -> Bool {
-  point = cells.first() else return false
-  (markers.has(point) or markers.is_in_doubt(point)) and cells[1..].any(cell => not cell.is_empty())
-}
-
-// A crew that has the marker "STN 4" calls its next bolt "STN 5", and shoots it before it's listed.
-fn is_aimed_at_station(text: Str, markers: Markers) -> Bool {
-  if not station_words.any(word => markers.first_words.has(word)) { return false }
-  words = with_plain_spaces(text)
-    .lower_ascii()
-    .split_in(word_breaks)
-    .filter(word => not word.is_empty())
-    .map(word => Text(word))
-  keyword = words.first() else return false
-
-  // If the first angle is garbled, the two figures after it still show that it's a reading.
-  has_figures = List.filled_by(3, at => columns.have_digits([words.get(at + 2) else ""]))
-  station_words.has(keyword)
-    and markers.first_words.has(keyword)
-    and (has_figures[0] or (has_figures[1] and has_figures[2]))
-}
-
-// Returns a line's columns, with its name in one piece.
-fn cells_of(text: Str, markers: Markers) -> List<Text> {
-  cells = with_known_name(text, markers)
-  if is_aimed_at_station(text, markers) and not is_aimed_at_marker(cells, markers) {
-    return with_station_name(cells) else cells
-  }
-
-  cells
-}
-
-// Makes a station's two words the first column, if they're apart or an angle has run on after them.
-fn with_station_name(cells: [Text]) -> List<Text>? {
-  column = try cells.first()
-  match unicode.words(column) {
-    [word] if first_word(first_word(word).1).0.is_empty() => {
-      second = try cells.get(1)
-      if second.is_empty() { none } else { ["{word} {second}"] + cells[2..] }
-    }
-    [word, second] => ["{word} {second}"] + cells[1..]
-    [word, second, angle] if columns.to_number(angle) is not none =>
-      ["{word} {second}", Text(angle)] + cells[1..]
-    else => none
-  }
-}
-
-// Splits a line. If spaces separate its columns, and figures follow a marker's name that has spaces
-// too, the name is kept in one piece. So is a point's that has spaces before its bracket.
-fn with_known_name(text: Str, markers: Markers) -> List<Text> {
-  cells = columns.split(text)
-  if columns.separator_of(text) is not none { return cells }
-  for count in reverse 2..=min(columns.most_words_in_name, cells.size) {
-    name = cells[..count].join(" ")
-    if markers.has(name) and columns.have_digits(cells[count..]) { return [name] + cells[count..] }
-  }
-
-  closed = without_gap(text) else return cells
-  if is_aimed_at_marker(cells, markers) { cells } else { columns.split(closed) }
-}
-
-// Turns `F12 (1) …` into `F12(1) …`. Returns none if the line doesn't begin with a point's name.
-fn without_gap(text: Str) -> Text? {
-  at = try text.bytes.find('(')
-  (number, rest) = (unicode.trim(text[..at]), text[at..])
-  if unicode.words(number).size > columns.most_words_in_name { return none }
-  if index_in(first_word(rest).0) is none { none } else { "{number}{rest}" }
-}
-
-// Returns the word, and what follows it.
-fn first_word(text: Str) -> (Str, Str) {
-  rest = text[text.bytes.skip(0, word_breaks)..]
-  end = rest.bytes.find_in(word_breaks) else rest.size
-  (rest[..end], rest[end..])
-}
-
-// A spreadsheet pads a short row with separators.
-fn without_breaks(text: Str) -> Str {
-  last = text.bytes.find_last_where(byte => not word_breaks.has(byte)) else return ""
-  text[text.bytes.skip(0, word_breaks)..last + 1]
-}
-
 fn read_shot(cells: [Text], line: Size, unit: AngleUnit, markers: Markers) -> Shot {
   if cells[0].is_empty() { fail Unreadable { message: "The point has no name." } }
   (logged_horizontal, horizontal) = angle(cells, 1, "horizontal angle", unit)
@@ -208,6 +176,11 @@ fn read_shot(cells: [Text], line: Size, unit: AngleUnit, markers: Markers) -> Sh
   }
 
   rod = if (cells.get(4) else "").is_empty() { 0.0 } else { length(cells, 4, "rod height") }
+
+  // It can't be checked, and may be the very shot that would fail the setup.
+  if markers.is_in_doubt(cells[0]) {
+    fail Unreadable { message: "The marker list has a mistake in the line for {cells[0]}." }
+  }
 
   ahead = Vector { north: distance * zenith.sin(), height: distance * zenith.cos() - rod }
   Shot {

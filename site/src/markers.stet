@@ -3,7 +3,9 @@ import unicode
 import ./bad_lines { BadMarkers, Problem }
 import ./columns { Unreadable }
 import ./figures { Figures }
+import ./headings { Keyword }
 import ./space { Position, Vector }
+import ./stations
 import ./titles { Order }
 
 // Only a bolt that was made from a shot has `placed_by`.
@@ -13,8 +15,8 @@ pub type Markers {
   // The markers that can be used. The key is a name's `name_key`.
   by_name: Map<Text, Marker> = Map(),
   bad: BadMarkers = BadMarkers(),
-  // The word that each marker's name begins with, in lower case, even if its line is wrong.
-  pub readonly first_words: Set<Text> = Set(),
+  // The headings' keywords that markers' names begin with, as `STN 4` does.
+  pub readonly keywords: Set<Keyword> = Set(),
   pub readonly problems: List<Problem> = [],
   // How many of the lines were read north first.
   pub readonly north_first_count: Int = 0,
@@ -34,10 +36,7 @@ pub fn read(text: Str) -> Markers {
     }
 
     if markers.order == :north_first { markers.north_first_count += 1 }
-    if columns.have_digits(cells) and columns.opening_words(line).first() is some(word) {
-      _ = markers.first_words.add(word.cut(':').0.trim_suffix("\"").lower_ascii())
-    }
-
+    if stations.keyword_of_marker(line, cells) is some(keyword) { markers.keywords.add(keyword) }
     markers.add(cells) catch e {
       markers.problems.push(Problem { line: index + 1, message: e.message })
       markers.bad.add(line, cells[0])
