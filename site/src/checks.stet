@@ -105,7 +105,7 @@ pub spec fn markers_vouching_for(check: Check, markers: Markers) -> [Marker] {
 pub spec fn has_placed(setup: Setup, bolt: Marker, markers: Markers) -> Bool {
   any shot in setup.shots {
     markers.get(shot.point) is some(aimed)
-      and aimed.placed_by == shot.figures
+      and aimed.placed_by == shot.measured
       and aimed.at == bolt.at
   }
 }
@@ -282,7 +282,7 @@ fn bolts_placed_by(setup: Setup, markers: Markers) -> List<Vector> {
 
   setup.shots.filter_map(shot => {
     marker = try markers.get(shot.point)
-    if marker.placed_by == shot.figures { some(marker.at) } else { none }
+    if marker.placed_by == shot.measured { some(marker.at) } else { none }
   })
 }
 

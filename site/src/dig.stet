@@ -4,8 +4,8 @@ import ./angles { AngleUnit }
 import ./checks { MarkerCount, Reach, ShotId, Tolerance }
 import ./columns
 import ./example
-import ./figures { Figures }
 import ./grid { Grid }
+import ./measurement { Measurement }
 import ./project { Project }
 import ./register
 import ./space { Position }
@@ -64,7 +64,7 @@ pub fn use_shot(shot: ShotId, is_used: Bool) {
   })
 }
 
-pub fn add_marker(name: Text, at: Position, shot: Figures) {
+pub fn add_marker(name: Text, at: Position, shot: Measurement) {
   claim never uses Storage.set except [revise]
 
   revise(was => {

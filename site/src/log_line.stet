@@ -3,9 +3,9 @@ import unicode
 import ./angles { AngleUnit }
 import ./bad_lines { Problem }
 import ./columns { Unreadable }
-import ./figures { Figures }
 import ./headings { Heading }
 import ./markers { Markers }
+import ./measurement { Measurement }
 import ./space { Vector }
 import ./stations
 import ./titles
@@ -22,7 +22,7 @@ pub data Shot {
   key line: Size,
   point: Text,
   label: Label,
-  figures: Figures,
+  measured: Measurement,
   sight: Vector,
   note: Text = "",
 }
@@ -187,7 +187,7 @@ fn read_shot(cells: [Text], line: Size, unit: AngleUnit, markers: Markers) -> Sh
     line,
     point: cells[0],
     label: label_of(cells[0], markers),
-    figures: Figures { horizontal: logged_horizontal, zenith: logged_zenith, distance, rod },
+    measured: Measurement { horizontal: logged_horizontal, zenith: logged_zenith, distance, rod },
     sight: ahead.turned(horizontal),
     note: columns.note(cells, 5),
   }

@@ -2,16 +2,16 @@
 import widgets/dialog
 import widgets/toasts
 import ./dig
-import ./figures { Figures }
+import ./measurement { Measurement }
 import ./space { Position }
 
-pub view MarkerButton(name: Text, at: Position, shot: Figures) {
+pub view MarkerButton(name: Text, at: Position, shot: Measurement) {
   claim never uses Storage.set except [dig.add_marker]
 
   <button class="small" on.click={await make_marker(name, at, shot)}>"Make it a marker"</button>
 }
 
-fn make_marker(name: Text, at: Position, shot: Figures) {
+fn make_marker(name: Text, at: Position, shot: Measurement) {
   if not await dialog.confirm(question(name), detail: detail(at), accept: "Add the marker") {
     return
   }

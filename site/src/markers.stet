@@ -2,14 +2,14 @@
 import unicode
 import ./bad_lines { BadMarkers, Problem }
 import ./columns { Unreadable }
-import ./figures { Figures }
 import ./headings { Keyword }
+import ./measurement { Measurement }
 import ./space { Position, Vector }
 import ./stations
 import ./titles { Order }
 
 // Only a bolt that was made from a shot has `placed_by`.
-pub data Marker { key name: Text, at: Vector, placed_by: Figures? = none }
+pub data Marker { key name: Text, at: Vector, placed_by: Measurement? = none }
 
 pub type Markers {
   // The markers that can be used. The key is a name's `name_key`.
@@ -64,7 +64,7 @@ fn Markers.add(edit self, cells: [Text]) {
   @by_name[unicode.name_key(name)] = Marker {
     name,
     at,
-    placed_by: figures.from_note(columns.note(cells, 4)),
+    placed_by: measurement.from_note(columns.note(cells, 4)),
   }
 }
 
@@ -114,7 +114,7 @@ pub fn Markers.usable(self) -> List<Marker> {
 }
 
 // Returns the list with a line for one more marker, or none if that wouldn't be read as it's meant.
-pub fn with_marker(list: Str, name: Text, at: Position, shot: Figures) -> Text? {
+pub fn with_marker(list: Str, name: Text, at: Position, shot: Measurement) -> Text? {
   claim if result is some(longer) {
     longer.starts_with(list) and gains_only(read(list), read(longer), name, at, shot)
   }
@@ -144,7 +144,7 @@ pub spec fn gains_only(
   now: Markers,
   name: Text,
   at: Position,
-  shot: Figures,
+  shot: Measurement,
 ) -> Bool {
   marker = now.get(name) else return false
   not was.has(name)

@@ -34,7 +34,7 @@ test "a name that's listed twice is trusted neither time" {
 }
 
 const bolt = Position { east: 6, north: 5, height: -0.25 }
-const placing_shot = Figures { horizontal: 323.1301, zenith: 90.0, distance: 5.0, rod: -0.3 }
+const placing_shot = Measurement { horizontal: 323.1301, zenith: 90.0, distance: 5.0, rod: -0.3 }
 
 test "a new marker's line goes at the end, in the order that's in force there" {
   (list, added) = each(
@@ -121,7 +121,7 @@ test "a new marker is read as it was given, and the rest of the list as it was" 
   height: Coordinate,
   logged: (i32, i32, i32, i8),
 ) {
-  origin = Figures {
+  origin = Measurement {
     horizontal: F64(logged.0) / 7.0,
     zenith: F64(logged.1) / 1e4,
     distance: F64(logged.2) * 1e-12,

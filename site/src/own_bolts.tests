@@ -114,7 +114,7 @@ test "Setups marks a shot to a setup's own bolt, and no other" with test_tabs {
 fn bolted(log: Str) -> Project {
   dig = Project { markers: wall_markers, log }
   find = dig.outcomes()[0].finds[0]
-  dig.with_marker("T1", find.marker_at else panic("it's offered"), find.group.first.figures)
+  dig.with_marker("T1", find.marker_at else panic("it's offered"), find.group.first.measured)
 }
 
 // For each shot to T1, whether it's known to be to its setup's own bolt.
@@ -201,7 +201,7 @@ fn with_bolt() -> Project {
 
   find = dig.outcomes()[0].finds[0]
   var longer =
-    dig.with_marker("bolt", find.marker_at else panic("it's offered"), find.group.first.figures)
+    dig.with_marker("bolt", find.marker_at else panic("it's offered"), find.group.first.measured)
   longer.markers.add("\n{marker_line(:copied)}")
   longer
 }

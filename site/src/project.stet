@@ -4,9 +4,9 @@ import ./angles { AngleUnit }
 import ./checks { Limits, ShotId }
 import ./columns
 import ./field_log
-import ./figures { Figures }
 import ./grid { Grid }
 import ./markers { Markers }
+import ./measurement { Measurement }
 import ./old_exclusions { OldShotId }
 import ./space { Position }
 import ./survey { Outcome, Survey }
@@ -67,7 +67,7 @@ pub fn Project.outcomes(self) -> List<Outcome> {
 // Why a find wasn't made a marker.
 pub type Refusal = not_offered | cannot_be_listed
 
-pub fn Project.with_marker(self, name: Text, at: Position, shot: Figures) -> Project {
+pub fn Project.with_marker(self, name: Text, at: Position, shot: Measurement) -> Project {
   claim if succeeds { adds_marker(self, result, name, at, shot) }
 
   // Another tab may have changed the dig since the name and the position were shown.
@@ -75,7 +75,7 @@ pub fn Project.with_marker(self, name: Text, at: Position, shot: Figures) -> Pro
     outcome => outcome.finds.any(
       find => find.group.name() == name
         and find.marker_at == at
-        and find.group.first.figures == shot
+        and find.group.first.measured == shot
     )
   )
   if not is_offered { fail Refusal.not_offered }
@@ -89,7 +89,7 @@ pub spec fn adds_marker(
   now: Project,
   name: Text,
   at: Position,
-  shot: Figures,
+  shot: Measurement,
 ) -> Bool {
   identical(now, Project { ..was, markers: now.markers })
     and now.markers.starts_with(was.markers)
@@ -98,7 +98,7 @@ pub spec fn adds_marker(
       any find in outcome.finds {
         find.group.first.label.number == name
           and find.marker_at == at
-          and find.group.first.figures == shot
+          and find.group.first.measured == shot
       }
     }
 }

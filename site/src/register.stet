@@ -3,9 +3,9 @@ import csv
 import fields
 import ./axis { Axis }
 import ./checks { Check }
-import ./figures { Figures }
 import ./grid { Grid }
 import ./log_line { Shot }
+import ./measurement { Measurement }
 import ./space { Meters, Millimeters, Position }
 import ./survey { Find, Outcome }
 
@@ -38,7 +38,7 @@ pub data Held {
   setup: Text,
   reason: Text,
   marker_at: Position?,
-  first_shot: Figures,
+  first_shot: Measurement,
 }
 
 pub Held is fields.Fields
@@ -128,7 +128,7 @@ pub fn held(outcomes: [Outcome], grid: Grid) -> List<Held> {
             find.group.first.line,
             find.group.first.label.number,
             find.marker_at,
-            find.group.first.figures,
+            find.group.first.measured,
           )
         )
     ),
@@ -203,7 +203,7 @@ fn held_for(find: Find, check: Check, grid: Grid) -> Held? {
     setup: find.setup.label(),
     reason,
     marker_at: find.marker_at,
-    first_shot: find.group.first.figures,
+    first_shot: find.group.first.measured,
   }
 }
 
