@@ -31,10 +31,10 @@ claim before dig.use_shot(shot, is_used) {
 claim never uses checks.with_shot_used except [dig.use_shot]
 
 // A find is made a marker only after a yes to the question that showed that name and position.
-claim before dig.add_marker(name, at, _) {
+claim before dig.add_marker(offer) {
   dialog.confirm(
-    title: marker_button.question(name),
-    detail: marker_button.detail(at),
+    title: marker_button.question(offer.name),
+    detail: marker_button.detail(offer.at),
   ) returned true
 }
 

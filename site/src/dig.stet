@@ -5,10 +5,9 @@ import ./checks { MarkerCount, Reach, ShotId, Tolerance }
 import ./columns
 import ./example
 import ./grid { Grid }
-import ./measurement { Measurement }
+import ./markers { Offer }
 import ./project { Project }
 import ./register
-import ./space { Position }
 
 live saved = storage.slot("project", example.bear_cave, from_text: project.from_saved)
 
@@ -64,13 +63,13 @@ pub fn use_shot(shot: ShotId, is_used: Bool) {
   })
 }
 
-pub fn add_marker(name: Text, at: Position, shot: Measurement) {
+pub fn add_marker(offer: Offer) {
   claim never uses Storage.set except [revise]
 
   revise(was => {
-    claim if succeeds { project.adds_marker(was, result, name, at, shot) }
+    claim if succeeds { project.adds_marker(was, result, offer) }
 
-    was.with_marker(name, at, shot)
+    was.with_marker(offer)
   })
 }
 

@@ -2,21 +2,22 @@
 import widgets/dialog
 import widgets/toasts
 import ./dig
-import ./measurement { Measurement }
+import ./markers { Offer }
 import ./space { Position }
 
-pub view MarkerButton(name: Text, at: Position, shot: Measurement) {
+pub view MarkerButton(offer: Offer) {
   claim never uses Storage.set except [dig.add_marker]
 
-  <button class="small" on.click={await make_marker(name, at, shot)}>"Make it a marker"</button>
+  <button class="small" on.click={await make_marker(offer)}>"Make it a marker"</button>
 }
 
-fn make_marker(name: Text, at: Position, shot: Measurement) {
+fn make_marker(offer: Offer) {
+  Offer { name, at, .. } = offer
   if not await dialog.confirm(question(name), detail: detail(at), accept: "Add the marker") {
     return
   }
 
-  dig.add_marker(name, at, shot) catch refusal {
+  dig.add_marker(offer) catch refusal {
     why = match refusal {
       :not_offered => "the dig has changed since it was shown"
       :cannot_be_listed => "the marker list can't hold that name and position"

@@ -11,6 +11,9 @@ import ./titles { Order }
 // Only a bolt that was made from a shot has `placed_by`.
 pub data Marker { key name: Text, at: Vector, placed_by: Measurement? = none }
 
+// A held find's offer to be a marker, at the position that its one shot gives.
+pub data Offer { name: Text, at: Position, placed_by: Measurement }
+
 pub type Markers {
   // The markers that can be used. The key is a name's `name_key`.
   by_name: Map<Text, Marker> = Map(),
@@ -114,47 +117,42 @@ pub fn Markers.usable(self) -> List<Marker> {
 }
 
 // Returns the list with a line for one more marker, or none if that wouldn't be read as it's meant.
-pub fn with_marker(list: Str, name: Text, at: Position, shot: Measurement) -> Text? {
+pub fn with_marker(list: Str, offer: Offer) -> Text? {
   claim if result is some(longer) {
-    longer.starts_with(list) and gains_only(read(list), read(longer), name, at, shot)
+    longer.starts_with(list) and gains_only(read(list), read(longer), offer)
   }
 
+  Offer { name, at, placed_by } = offer
   was = read(list)
   (first, second) = if was.order == :east_first { (at.east, at.north) } else { (at.north, at.east) }
-  line = columns.join([name, "{first}", "{second}", "{at.height}", shot.to_note()])
+  line = columns.join([name, "{first}", "{second}", "{at.height}", placed_by.to_note()])
   longer = columns.append(list, line)
   now = read(longer)
   marker = Marker {
     name,
     at: Vector { east: F64(at.east), north: F64(at.north), height: F64(at.height) },
-    placed_by: shot,
+    placed_by,
   }
 
   var expected = copy was.by_name
   expected[unicode.name_key(name)] = marker
   if was.has(name) or now.by_name != expected or now.bad != was.bad { return none }
-  prove now.get(name)?.placed_by == shot
+  prove now.get(name)?.placed_by == placed_by
   longer
 }
 
-// The name is new, and leads to a marker that has just that spelling, position and origin. Any
-// other name leads where it did.
-pub spec fn gains_only(
-  was: Markers,
-  now: Markers,
-  name: Text,
-  at: Position,
-  shot: Measurement,
-) -> Bool {
-  marker = now.get(name) else return false
-  not was.has(name)
-    and marker.name == name
-    and marker.at.east == F64(at.east)
-    and marker.at.north == F64(at.north)
-    and marker.at.height == F64(at.height)
-    and marker.placed_by == shot
+// The offer's name is new, and leads to a marker that has just its spelling, position and origin.
+// Any other name leads where it did.
+pub spec fn gains_only(was: Markers, now: Markers, offer: Offer) -> Bool {
+  marker = now.get(offer.name) else return false
+  not was.has(offer.name)
+    and marker.name == offer.name
+    and marker.at.east == F64(offer.at.east)
+    and marker.at.north == F64(offer.at.north)
+    and marker.at.height == F64(offer.at.height)
+    and marker.placed_by == offer.placed_by
     and every other: Text {
-      unicode.name_key(other) == unicode.name_key(name)
+      unicode.name_key(other) == unicode.name_key(offer.name)
         or (now.has(other) == was.has(other) and now.get(other) == was.get(other))
     }
 }

@@ -36,6 +36,8 @@ test "a name that's listed twice is trusted neither time" {
 const bolt = Position { east: 6, north: 5, height: -0.25 }
 const placing_shot = Measurement { horizontal: 323.1301, zenith: 90.0, distance: 5.0, rod: -0.3 }
 
+fn offer_of(name: Str, at: Position = bolt) -> Offer { Offer { name, at, placed_by: placing_shot } }
+
 test "a new marker's line goes at the end, in the order that's in force there" {
   (list, added) = each(
     ("M1 1 2 3", "\nT1 6.000 5.000 -0.250"),
@@ -45,7 +47,7 @@ test "a new marker's line goes at the end, in the order that's in force there" {
     ("M1 1 2 3\nP N E Z", "\nT1 5.000 6.000 -0.250"),
     ("P N E Z\nM1 1 2 3\nPoint X Y Z\n", "T1 6.000 5.000 -0.250"),
   )
-  expect with_marker(list, "T1", bolt, placing_shot) == "{list}{added} from-shot:323.1301/90/5/-0.3"
+  expect with_marker(list, offer_of("T1")) == "{list}{added} from-shot:323.1301/90/5/-0.3"
 }
 
 test "a new marker's name is given separators or quotes only if it needs them" {
@@ -59,16 +61,16 @@ test "a new marker's name is given separators or quotes only if it needs them" {
     ("T1, left", `"T1, left",6.000,`),
     (`T1;"a",b`, `"T1;""a"",b";6.000;`),
   )
-  expect with_marker("", name, bolt, placing_shot)?.starts_with(start) == true
+  expect with_marker("", offer_of(name))?.starts_with(start) == true
 }
 
 test "a marker isn't added if its name is taken, even by a bad line" {
-  expect with_marker(each("t1 1 2 3", "T1 6 5 -0.25", "T1 1 2"), "T1", bolt, placing_shot) is none
+  expect with_marker(each("t1 1 2 3", "T1 6 5 -0.25", "T1 1 2"), offer_of("T1")) is none
 }
 
 test "a marker is added only as far out as the list can hold" {
-  expect with_marker("", "T1", Position { ..bolt, north: -100_000_000 }, placing_shot) is not none
-  expect with_marker("", "T1", Position { ..bolt, north: -100_000_000.001 }, placing_shot) is none
+  expect with_marker("", offer_of("T1", at: Position { ..bolt, north: -100_000_000 })) is not none
+  expect with_marker("", offer_of("T1", at: Position { ..bolt, north: -100_000_000.001 })) is none
 }
 
 const name_pieces: List<Text> = [
@@ -106,8 +108,7 @@ test "any three pieces that the log takes for a name can be a marker's" {
   for second in name_pieces {
     for third in name_pieces {
       for name in logged_names("{name_pieces[first]}{second}{third}") {
-        expect read(with_marker("", name, bolt, placing_shot) else "").usable().map(it => it.name)
-          == [name]
+        expect read(with_marker("", offer_of(name)) else "").usable().map(it => it.name) == [name]
       }
     }
   }
@@ -138,7 +139,8 @@ test "a new marker is read as it was given, and the rest of the list as it was" 
     .join("\n")
   (was, at) = (read(list), Position { east, north, height })
   for name in logged_names(pieces.map(piece => name_pieces[piece % 16]).join("")) {
-    longer = with_marker(list, name, at, origin) else panic("“{name}” was refused")
+    longer =
+      with_marker(list, Offer { name, at, placed_by: origin }) else panic("“{name}” was refused")
     (now, count) = (read(longer), was.usable().size)
     expect longer.lines()[..longer.lines().size - 1] == list.lines()
     expect now.problems == was.problems and now.usable()[..count] == was.usable()

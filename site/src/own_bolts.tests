@@ -113,8 +113,7 @@ test "Setups marks a shot to a setup's own bolt, and no other" with test_tabs {
 // Makes the first setup's first find a marker.
 fn bolted(log: Str) -> Project {
   dig = Project { markers: wall_markers, log }
-  find = dig.outcomes()[0].finds[0]
-  dig.with_marker("T1", find.marker_at else panic("it's offered"), find.group.first.measured)
+  dig.with_marker(dig.outcomes()[0].finds[0].offer else panic("it's offered"))
 }
 
 // For each shot to T1, whether it's known to be to its setup's own bolt.
@@ -199,9 +198,7 @@ fn with_bolt() -> Project {
     log: log_of([Day { is_named_alike: false, separator: 0, lines }], 0),
   }
 
-  find = dig.outcomes()[0].finds[0]
-  var longer =
-    dig.with_marker("bolt", find.marker_at else panic("it's offered"), find.group.first.measured)
+  var longer = dig.with_marker(dig.outcomes()[0].finds[0].offer else panic("it's offered"))
   longer.markers.add("\n{marker_line(:copied)}")
   longer
 }

@@ -5,10 +5,8 @@ import ./checks { Limits, ShotId }
 import ./columns
 import ./field_log
 import ./grid { Grid }
-import ./markers { Markers }
-import ./measurement { Measurement }
+import ./markers { Markers, Offer }
 import ./old_exclusions { OldShotId }
-import ./space { Position }
 import ./survey { Outcome, Survey }
 
 pub data Project {
@@ -67,39 +65,23 @@ pub fn Project.outcomes(self) -> List<Outcome> {
 // Why a find wasn't made a marker.
 pub type Refusal = not_offered | cannot_be_listed
 
-pub fn Project.with_marker(self, name: Text, at: Position, shot: Measurement) -> Project {
-  claim if succeeds { adds_marker(self, result, name, at, shot) }
+pub fn Project.with_marker(self, offer: Offer) -> Project {
+  claim if succeeds { adds_marker(self, result, offer) }
 
-  // Another tab may have changed the dig since the name and the position were shown.
-  is_offered = @outcomes().any(
-    outcome => outcome.finds.any(
-      find => find.group.name() == name
-        and find.marker_at == at
-        and find.group.first.measured == shot
-    )
-  )
+  // Another tab may have changed the dig since the offer was shown.
+  is_offered = @outcomes().any(outcome => outcome.finds.any(find => find.offer == offer))
   if not is_offered { fail Refusal.not_offered }
-  longer = markers.with_marker(@markers, name, at, shot) else fail Refusal.cannot_be_listed
+  longer = markers.with_marker(@markers, offer) else fail Refusal.cannot_be_listed
   Project { ..self, markers: longer }
 }
 
 // One of the dig's finds is now a marker too, and all else that was entered is as it was.
-pub spec fn adds_marker(
-  was: Project,
-  now: Project,
-  name: Text,
-  at: Position,
-  shot: Measurement,
-) -> Bool {
+pub spec fn adds_marker(was: Project, now: Project, offer: Offer) -> Bool {
   identical(now, Project { ..was, markers: now.markers })
     and now.markers.starts_with(was.markers)
-    and markers.gains_only(was.wall_markers(), now.wall_markers(), name, at, shot)
+    and markers.gains_only(was.wall_markers(), now.wall_markers(), offer)
     and any outcome in was.outcomes() {
-      any find in outcome.finds {
-        find.group.first.label.number == name
-          and find.marker_at == at
-          and find.group.first.measured == shot
-      }
+      any find in outcome.finds { find.offer == offer }
     }
 }
 

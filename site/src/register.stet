@@ -5,7 +5,7 @@ import ./axis { Axis }
 import ./checks { Check }
 import ./grid { Grid }
 import ./log_line { Shot }
-import ./measurement { Measurement }
+import ./markers { Offer }
 import ./space { Meters, Millimeters, Position }
 import ./survey { Find, Outcome }
 
@@ -32,14 +32,7 @@ pub data Entry {
 
 pub Entry is fields.Fields
 
-pub data Held {
-  key line: Size,
-  find: Text,
-  setup: Text,
-  reason: Text,
-  marker_at: Position?,
-  first_shot: Measurement,
-}
+pub data Held { key line: Size, find: Text, setup: Text, reason: Text, offer: Offer? }
 
 pub Held is fields.Fields
 
@@ -119,18 +112,11 @@ pub fn held(outcomes: [Outcome], grid: Grid) -> List<Held> {
   // Every other find is listed here, so none goes missing, and a row offers only its own shot as a
   // marker.
   claim identical(
-    result.map(row => (row.line, row.find, row.marker_at, row.first_shot)),
+    result.map(row => (row.line, row.find, row.offer)),
     outcomes.flat_map(
       outcome => outcome.finds
         .filter(find => find.fate is not :released(_, _, _))
-        .map(
-          find => (
-            find.group.first.line,
-            find.group.first.label.number,
-            find.marker_at,
-            find.group.first.measured,
-          )
-        )
+        .map(find => (find.group.first.line, find.group.first.label.number, find.offer))
     ),
   )
 
@@ -202,8 +188,7 @@ fn held_for(find: Find, check: Check, grid: Grid) -> Held? {
     find: find.group.name(),
     setup: find.setup.label(),
     reason,
-    marker_at: find.marker_at,
-    first_shot: find.group.first.measured,
+    offer: find.offer,
   }
 }
 

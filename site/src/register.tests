@@ -134,8 +134,8 @@ test "a released find's point is exported even if it's outside the grid, and a h
 
 fn offers(project: Project) -> List<Text> {
   held(project.outcomes(), project.grid).map(row => {
-    at = row.marker_at else return row.find
-    "{row.find} {at.east} {at.north} {at.height}"
+    Offer { name, at, .. } = row.offer else return row.find
+    "{name} {at.east} {at.north} {at.height}"
   })
 }
 

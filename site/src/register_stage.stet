@@ -110,9 +110,7 @@ view HeldTable() {
     view cell(held, field) {
       match field {
         "line" => <LineLink line={held.line}/>
-        "actions" => if held.marker_at is some(at) {
-          <MarkerButton name={held.find} at={at} shot={held.first_shot}/>
-        }
+        "actions" => if held.offer is some(offer) { <MarkerButton offer={offer}/> }
         else => "{@table.cell_text(held, field)}"
       }
     }

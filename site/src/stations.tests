@@ -57,7 +57,7 @@ test "a shot to a new bolt named STN 5 is a find, and doesn't cut its setup in t
 
   steady = survey_of(log.replace("275", "270"), list: four_stations).convert([])
   expect steady.map(outcome => outcome.check.verdict) == [:accepted]
-  expect steady[0].finds[1].marker_at == Position { east: 6.246, north: 4.64, height: 1 }
+  expect steady[0].finds[1].offer?.at == Position { east: 6.246, north: 4.64, height: 1 }
 }
 
 test "a new station's name may be in two columns, or have a colon or a point's brackets" {

@@ -6,7 +6,7 @@ import ./fit { Pose }
 import ./grid { Cell, Grid }
 import ./groups { Group }
 import ./log_line { Shot }
-import ./markers { Marker, Markers }
+import ./markers { Marker, Markers, Offer }
 import ./reach { Zone }
 import ./space { Millimeters, Position, Vector }
 
@@ -26,8 +26,8 @@ pub type Fate =
   | outside_grid(at: Position)
   | beyond_reach(distance: Millimeters, allowed: Millimeters, index: Int?)
 
-// `marker_at` is where it would be as a marker, and is none if it can't be made one.
-pub data Find { group: Group, setup: SetupId, fate: Fate, marker_at: Position? }
+// `offer` is none if it can't be made a marker.
+pub data Find { group: Group, setup: SetupId, fate: Fate, offer: Offer? }
 
 pub fn Find.is_released(self) -> Bool { @fate is :released(_, _, _) }
 
@@ -98,13 +98,13 @@ pub fn Survey.convert(self, excluded: [ShotId]) -> List<Outcome> {
 
   claim every outcome in result {
     every find in outcome.finds {
-      @is_offered_rightly(find.marker_at, find.group.first, find.fate, outcome.check)
+      @is_offered_rightly(find.offer, find.group.first, find.fate, outcome.check)
     }
   }
 
   // No marker is ever placed from a setup that has too few markers or too much error.
   claim every outcome in result {
-    every find in outcome.finds { find.marker_at is none or outcome.check.meets(@limits) }
+    every find in outcome.finds { find.offer is none or outcome.check.meets(@limits) }
   }
 
   uses = tally(@point_names())
@@ -118,7 +118,7 @@ pub fn Survey.convert(self, excluded: [ShotId]) -> List<Outcome> {
   prove every outcome in outcomes { identical(outcome.finds, @finds_of(outcome.check, uses)) }
   prove every outcome in outcomes {
     every find in outcome.finds {
-      @is_offered_rightly(find.marker_at, find.group.first, find.fate, outcome.check)
+      @is_offered_rightly(find.offer, find.group.first, find.fate, outcome.check)
     }
   } by {
     offers_are_right(self, outcome.finds, outcome.check, uses)
@@ -145,7 +145,7 @@ proof fn fates_are_deserved(survey: Survey, finds: List<Find>, check: Check, use
 proof fn offers_are_right(survey: Survey, finds: List<Find>, check: Check, uses: Map<Text, Int>) {
   require identical(finds, survey.finds_of(check, uses))
   claim every find in finds {
-    survey.is_offered_rightly(find.marker_at, find.group.first, find.fate, check)
+    survey.is_offered_rightly(find.offer, find.group.first, find.fate, check)
   }
 }
 
@@ -184,24 +184,29 @@ pub spec fn Survey.is_deserved(self, fate: Fate, group: Group, check: Check) -> 
 }
 
 // It can be made a marker exactly when it's held, has no brackets, is from an accepted setup,
-// misses the markers and is within reach. The marker would be where the fit puts its shot, rounded.
+// misses the markers and is within reach. The marker would have its shot's name and measurement,
+// and be where the fit puts that shot, rounded.
 pub spec fn Survey.is_offered_rightly(
   self,
-  at: Position?,
+  offer: Offer?,
   shot: Shot,
   fate: Fate,
   check: Check,
 ) -> Bool {
   opaque
-  (:accepted, some(pose)) = (check.verdict, check.pose) else return at is none
+  (:accepted, some(pose)) = (check.verdict, check.pose) else return offer is none
   point = pose.place(shot.sight)
   if fate is not :released(_, _, _)
       and shot.label.index is none
       and (every marker in @markers.usable() { not is_on(marker, point) })
       and reach.covers(checks.markers_vouching_for(check, @markers), @limits.reach, point) {
-    at == point.rounded()
+    identical(offer, some(Offer {
+      name: shot.label.number,
+      at: point.rounded(),
+      placed_by: shot.measured,
+    }))
   } else {
-    at is none
+    offer is none
   }
 }
 
@@ -296,7 +301,7 @@ fn Survey.finds_of(self, check: Check, uses: Map<Text, Int>) -> List<Find> {
   }
 
   claim every find in result {
-    @is_offered_rightly(find.marker_at, find.group.first, find.fate, check)
+    @is_offered_rightly(find.offer, find.group.first, find.fate, check)
   }
 
   claim every find in result {
@@ -320,12 +325,12 @@ fn Survey.finds_of(self, check: Check, uses: Map<Text, Int>) -> List<Find> {
     }
 
     invariant every find in finds {
-      @is_offered_rightly(find.marker_at, find.group.first, find.fate, check)
+      @is_offered_rightly(find.offer, find.group.first, find.fate, check)
     }
 
     fate = @fate_of(group, check, zone, uses)
-    marker_at = @as_marker(group.first, fate, check, zone)
-    finds.push(Find { group, setup: check.setup.id, fate, marker_at })
+    offer = @offer_for(group.first, fate, check, zone)
+    finds.push(Find { group, setup: check.setup.id, fate, offer })
   }
 
   finds
@@ -372,7 +377,7 @@ fn Survey.fate_of(self, group: Group, check: Check, zone: Zone, uses: Map<Text, 
 }
 
 // A find is held for just its first reason, so the reach may not have been looked at yet.
-fn Survey.as_marker(self, shot: Shot, fate: Fate, check: Check, zone: Zone) -> Position? {
+fn Survey.offer_for(self, shot: Shot, fate: Fate, check: Check, zone: Zone) -> Offer? {
   proved require @is_zone_of(zone, check)
   claim @is_offered_rightly(result, shot, fate, check)
 
@@ -380,7 +385,7 @@ fn Survey.as_marker(self, shot: Shot, fate: Fate, check: Check, zone: Zone) -> P
   (:accepted, some(pose), none) = (check.verdict, check.pose, shot.label.index) else return none
   point = pose.place(shot.sight)
   if @marker_near(point) is not none or zone.distance_to(point) > zone.allowed { return none }
-  point.rounded()
+  Offer { name: shot.label.number, at: point.rounded(), placed_by: shot.measured }
 }
 
 // Returns the marker's name, and the point's index.

@@ -102,7 +102,7 @@ fn exported(days: [Day]) -> (List<Text>, List<Text>, List<Text>) {
     csv.rows(register.to_csv(entries), ',')[1..].map(row => (row[..6] + row[9..]).join(",")),
     csv.rows(register.points_to_csv(entries), ',')[1..].map(row => row.join(",")),
     register.held(outcomes, grid).map(row => {
-      offer = row.marker_at.map(at => "{at.east},{at.north},{at.height}") else ""
+      offer = (row.offer?.at).map(at => "{at.east},{at.north},{at.height}") else ""
       "{row.find} {row.line} [{offer}] {row.reason}"
     }),
   )
