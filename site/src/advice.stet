@@ -1,7 +1,8 @@
 // Looks for the likeliest reason why a setup has too much error. It only advises, and changes
 // nothing.
-import ./checks { Check, Limits, MarkerShot }
+import ./checks { Check, Limits }
 import ./fit
+import ./marker_shots { MarkerShot }
 import ./markers { Markers }
 import ./space { Millimeters }
 

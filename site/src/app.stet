@@ -6,9 +6,9 @@ import widgets/toasts
 import widgets/tooltips
 import ./advice
 import ./attention { Stage }
-import ./checks
 import ./dig
 import ./example
+import ./exclusions
 import ./grid_stage { GridStage }
 import ./marker_button
 import ./markers
@@ -28,7 +28,7 @@ claim before dig.use_shot(shot, is_used) {
     }
 }
 
-claim never uses checks.with_shot_used except [dig.use_shot]
+claim never uses exclusions.with_shot_used except [dig.use_shot]
 
 // A find is made a marker only after a yes to the question that showed that name and position.
 claim before dig.add_marker(offer) {

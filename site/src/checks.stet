@@ -1,9 +1,11 @@
-// The second stage, which checks each setup against the wall markers.
+// The second stage, which judges each setup's fit to the wall markers.
+import ./exclusions { Reading, ShotId }
 import ./field_log { Setup }
 import ./fit { Pose, Tie }
-import ./log_line { Shot }
+import ./marker_shots { MarkerShot }
 import ./markers { Marker, Markers }
-import ./space { Millimeters, Position, Vector }
+import ./own_bolts
+import ./space { Millimeters, Vector }
 
 // Markers that are closer than this in plan can fit perfectly, and still leave the direction loose.
 pub const least_spread: Millimeters = 500
@@ -16,28 +18,6 @@ pub type Tolerance = Millimeters where it > 0
 pub type Reach = Int where 1 <= it <= 100
 
 pub data Limits { least_markers: MarkerCount = 3, tolerance: Tolerance = 10, reach: Reach = 3 }
-
-// What a shot measured, with the names of its setup and its marker.
-pub data Reading { setup: Text, marker: Text, sight: Position }
-
-// A shot is known by its reading and not by its line or its setup's place, so that an exclusion
-// stays with it as the log is edited. `repeat` counts the earlier shots that have the same reading.
-pub data ShotId { reading: Reading, repeat: Int }
-
-pub data MarkerShot {
-  id: ShotId,
-  key line: Size,
-  marker: Marker,
-  sight: Vector,
-  is_used: Bool = true,
-  is_to_own_bolt: Bool,
-}
-
-// A bolt fits the setup that placed it whatever went wrong. So a shot to it from there can hold
-// that setup, but shows nothing in its favor.
-pub fn MarkerShot.vouches(self) -> Bool { @is_used and not @is_to_own_bolt }
-
-pub fn MarkerShot.tie(self) -> Tie { Tie { sight: @sight, target: @marker.at } }
 
 pub table Verdict   | label: Str {
   accepted          | "Accepted"
@@ -101,38 +81,6 @@ pub spec fn markers_vouching_for(check: Check, markers: Markers) -> [Marker] {
   })
 }
 
-// The setup has the shot that placed this bolt, whichever of the bolt's names that shot has.
-pub spec fn has_placed(setup: Setup, bolt: Marker, markers: Markers) -> Bool {
-  any shot in setup.shots {
-    markers.get(shot.point) is some(aimed)
-      and aimed.placed_by == shot.measured
-      and aimed.at == bolt.at
-  }
-}
-
-// `found` is all of the logged shots to usable markers, in order, and nothing else.
-pub spec fn are_marker_shots_of(found: [MarkerShot], logged: [Shot], markers: Markers) -> Bool {
-  aimed = logged.filter(shot => markers.get(shot.point) is not none)
-  found.size == aimed.size and every index, shot in found {
-    shot.line == aimed[index].line
-      and identical(shot.sight, aimed[index].sight)
-      and identical(some(shot.marker), markers.get(aimed[index].point))
-  }
-}
-
-// No two shots in the log have one id, so excluding one never excludes another.
-pub spec fn have_distinct_ids(all: [List<MarkerShot>]) -> Bool {
-  every own, shots in all {
-    every at, shot in shots {
-      every other, other_shots in all {
-        every other_at, other_shot in other_shots {
-          shot.id != other_shot.id or (own == other and at == other_at)
-        }
-      }
-    }
-  }
-}
-
 pub spec fn Check.passes_no_bad_shot(
   self,
   markers: Markers,
@@ -162,7 +110,7 @@ pub fn check_setups(
   // Each is judged on all of its shots to usable markers, each with its own reading and marker.
   claim every check in result {
     identical(check, judge(check.setup, check.shots, limits))
-      and are_marker_shots_of(check.shots, check.setup.shots, markers)
+      and marker_shots.are_marker_shots_of(check.shots, check.setup.shots, markers)
   }
 
   claim every check in result {
@@ -171,26 +119,28 @@ pub fn check_setups(
     }
   }
 
-  claim have_distinct_ids(result.map(check => check.shots))
+  claim marker_shots.have_distinct_ids(result.map(check => check.shots))
 
   // Whichever shots are excluded, a bolt is a setup's own exactly when that setup placed it.
   claim every check in result {
     every shot in check.shots {
-      shot.is_to_own_bolt == has_placed(check.setup, shot.marker, markers)
+      shot.is_to_own_bolt == own_bolts.has_placed(check.setup, shot.marker, markers)
     }
   }
 
   // A setup never passes with a bad shot in its log, unless someone excluded that very reading.
   claim every check in result { check.passes_no_bad_shot(markers, limits, excluded) }
 
-  shots = all_marker_shots(setups, markers)
+  shots = marker_shots.of_setups(setups, markers)
   List.filled_by(setups.size, index => check_setup(setups[index], shots[index], limits, excluded))
 }
 
 fn check_setup(setup: Setup, shots: [MarkerShot], limits: Limits, excluded: [ShotId]) -> Check {
   claim identical(result, judge(setup, result.shots, limits)) and identical(result.setup, setup)
   claim every markers: Markers {
-    if are_found_in(shots, setup, markers) { result.passes_no_bad_shot(markers, limits, excluded) }
+    if marker_shots.are_found_in(shots, setup, markers) {
+      result.passes_no_bad_shot(markers, limits, excluded)
+    }
   }
 
   claim result.shots.size == shots.size and every at, shot in shots {
@@ -198,92 +148,6 @@ fn check_setup(setup: Setup, shots: [MarkerShot], limits: Limits, excluded: [Sho
   }
 
   judge(setup, shots.map(shot => MarkerShot { ..shot, is_used: not excluded.has(shot.id) }), limits)
-}
-
-pub spec fn MarkerShot.is_known_by_reading(self, setup: Setup) -> Bool {
-  @id.reading == Reading { setup: setup.id.name, marker: @marker.name, sight: @sight.rounded() }
-}
-
-spec fn are_found_in(shots: [MarkerShot], setup: Setup, markers: Markers) -> Bool {
-  are_marker_shots_of(shots, setup.shots, markers)
-    and (every shot in shots { shot.is_known_by_reading(setup) })
-    and (every shot in shots {
-      shot.is_to_own_bolt == has_placed(setup, shot.marker, markers)
-    })
-    and every logged in setup.shots {
-      if markers.get(logged.point) is some(marker) {
-        any shot in shots {
-          identical(shot.sight, logged.sight) and identical(shot.marker, marker)
-        }
-      }
-    }
-}
-
-spec fn ShotId.is_taken(self, times_read: Map<Reading, Int>) -> Bool {
-  @repeat < (times_read.get(@reading) else 0)
-}
-
-// Returns a list for each setup.
-fn all_marker_shots(setups: [Setup], markers: Markers) -> List<List<MarkerShot>> {
-  claim result.size == setups.size
-  claim every index, shots in result { are_found_in(shots, setups[index], markers) }
-  claim have_distinct_ids(result)
-
-  var all = List<List<MarkerShot>>(), times_read = Map<Reading, Int>()
-  for index, setup in setups {
-    invariant all.size == index and have_distinct_ids(all)
-    invariant every shots in all {
-      every shot in shots { shot.id.is_taken(times_read) }
-    }
-
-    all.push(marker_shots(setup, markers, edit times_read))
-  }
-
-  all
-}
-
-fn marker_shots(
-  setup: Setup,
-  markers: Markers,
-  edit times_read: Map<Reading, Int>,
-) -> List<MarkerShot> {
-  claim are_found_in(result, setup, markers)
-  claim every id: ShotId {
-    if id.is_taken(old times_read) { id.is_taken(times_read) }
-  }
-
-  claim every shot in result {
-    shot.id.is_taken(times_read) and not shot.id.is_taken(old times_read)
-  }
-
-  claim every later, shot in result {
-    every earlier in 0..later { result[earlier].id != shot.id }
-  }
-
-  own_bolts = bolts_placed_by(setup, markers)
-  var found = List<MarkerShot>()
-  for shot in setup.shots {
-    marker = markers.get(shot.point) else continue
-    reading = Reading { setup: setup.id.name, marker: marker.name, sight: shot.sight.rounded() }
-    id = ShotId { reading, repeat: times_read.get(reading) else 0 }
-    times_read[reading] = id.repeat + 1
-    is_to_own_bolt = own_bolts.any(at => at == marker.at)
-    found.push(MarkerShot { id, line: shot.line, marker, sight: shot.sight, is_to_own_bolt })
-  }
-
-  found
-}
-
-// Returns where they are, since a bolt may have a second name.
-fn bolts_placed_by(setup: Setup, markers: Markers) -> List<Vector> {
-  claim every bolt: Marker {
-    (any at in result { at == bolt.at }) == has_placed(setup, bolt, markers)
-  }
-
-  setup.shots.filter_map(shot => {
-    marker = try markers.get(shot.point)
-    if marker.placed_by == shot.measured { some(marker.at) } else { none }
-  })
 }
 
 // A setup's check depends on whether its own shots are excluded, and on no other exclusion.
@@ -426,15 +290,4 @@ fn count_places(shots: [MarkerShot]) -> Size {
   }
 
   places.size
-}
-
-// Returns the exclusions, with one shot taken out of use or put back.
-pub fn with_shot_used(excluded: [ShotId], shot: ShotId, is_used: Bool) -> List<ShotId> {
-  claim every id: ShotId {
-    result.has(id) == if id == shot { not is_used } else { excluded.has(id) }
-  }
-
-  var others = excluded.filter(other => other != shot)
-  if not is_used { others.push(shot) }
-  others
 }

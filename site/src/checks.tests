@@ -4,7 +4,7 @@ import ./digs { checked, places, survey_of, verdicts_in }
 test "three good markers place the instrument" {
   check = checked(good_shots)
   expect check.verdict == :accepted and check.worst_miss() == 0.0
-  expect check.pose?.station.rounded() == Position { east: 2, north: 2, height: 1 }
+  expect check.pose?.station.rounded() == space.Position { east: 2, north: 2, height: 1 }
 }
 
 test "a marker counts once, however often it's shot" {

@@ -1,9 +1,10 @@
 // The project that's open, what follows from it, and the ways to change it.
 import storage
 import ./angles { AngleUnit }
-import ./checks { MarkerCount, Reach, ShotId, Tolerance }
+import ./checks { MarkerCount, Reach, Tolerance }
 import ./columns
 import ./example
+import ./exclusions { ShotId }
 import ./grid { Grid }
 import ./markers { Offer }
 import ./project { Project }

@@ -1,6 +1,7 @@
 // Converts a log, and sums up what came of it.
 import ./chamber { wall_markers }
-import ./checks { Check, Limits, ShotId, Verdict }
+import ./checks { Check, Limits, Verdict }
+import ./exclusions { ShotId }
 import ./field_log
 import ./markers
 import ./project { Project }

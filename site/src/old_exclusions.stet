@@ -1,5 +1,6 @@
 // Converts the exclusions that an earlier version of the page saved.
-import ./checks { Check, Reading, ShotId }
+import ./checks { Check }
+import ./exclusions { Reading, ShotId }
 import ./field_log { SetupId }
 import ./space { Position }
 

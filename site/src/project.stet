@@ -1,8 +1,9 @@
 // Everything that the archaeologist has entered. All else is worked out from it.
 import json { Json }
 import ./angles { AngleUnit }
-import ./checks { Limits, ShotId }
+import ./checks { Limits }
 import ./columns
+import ./exclusions { ShotId }
 import ./field_log
 import ./grid { Grid }
 import ./markers { Markers, Offer }
@@ -89,7 +90,11 @@ pub fn Project.with_shot_used(self, shot: ShotId, is_used: Bool) -> Project {
   claim changes_one_shot(self, result, shot, is_used)
   claim spares_other_setups(self, result, shot)
 
-  now = Project { ..self, excluded_shots: checks.with_shot_used(@excluded_shots, shot, is_used) }
+  now = Project {
+    ..self,
+    excluded_shots: exclusions.with_shot_used(@excluded_shots, shot, is_used),
+  }
+
   proof one_shot_spares_other_setups(self, now, shot, is_used)
   now
 }

@@ -1,10 +1,12 @@
 // One setup's marker shots, with how far each misses, and a box to exclude it by.
 import fields
 import extra/data_table { column }
-import ./checks { Check, MarkerShot, ShotId }
+import ./checks { Check }
 import ./dig
+import ./exclusions { ShotId }
 import ./fit { Pose }
 import ./line_link { LineLink }
+import ./marker_shots { MarkerShot }
 import ./space { Millimeters }
 
 data ShotRow {

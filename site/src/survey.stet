@@ -1,6 +1,7 @@
 // The third stage, which decides for every find whether it's released, and where it belongs.
 import unicode
-import ./checks { Check, Limits, ShotId }
+import ./checks { Check, Limits }
+import ./exclusions { ShotId }
 import ./field_log { Setup, SetupId }
 import ./fit { Pose }
 import ./grid { Cell, Grid }

@@ -1,5 +1,5 @@
 // Generated logs whose setups and shots are often identical.
-import ./checks { MarkerShot }
+import ./marker_shots { MarkerShot }
 import ./project { Project }
 
 // With so few names and readings, most logs have twins.
