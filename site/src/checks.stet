@@ -40,6 +40,9 @@ pub fn Check.vouching_markers(self, markers: Markers) -> List<Marker> {
     .filter(marker => @shots.any(shot => shot.vouches() and shot.marker.name == marker.name))
 }
 
+// How many markers it has toward its minimum.
+pub fn Check.count_markers(self) -> Size { count_vouching(@shots) }
+
 pub fn Check.worst_miss(self) -> Millimeters? {
   claim if (@pose, result) is (some(pose), some(worst)) {
     (every shot in @shots { not shot.is_used or pose.miss(shot.tie()) <= worst })
@@ -59,7 +62,8 @@ pub fn Check.station(self) -> Vector? {
 pub spec fn Check.meets(self, limits: Limits) -> Bool {
   pose = @pose else return false
   @setup.problems.is_empty()
-    and different_places(@used().filter(shot => not shot.is_to_own_bolt)) >= limits.least_markers
+    and different_places(@shots.filter(shot => shot.is_used and not shot.is_to_own_bolt))
+      >= limits.least_markers
     and every shot in @shots {
       not shot.is_used or pose.miss(shot.tie()) <= limits.tolerance
     }
@@ -200,12 +204,11 @@ pub fn judge(setup: Setup, shots: [MarkerShot], limits: Limits) -> Check {
     }
   }
 
-  used = shots.filter(shot => shot.is_used)
-  pose = pose_from(used)
+  pose = pose_from(shots)
 
   // A line that can't be read may be a marker shot that would fail, or the next setup's heading.
   verdict = if setup.problems.is_empty() {
-    verdict_on(used, pose, limits)
+    verdict_on(shots, pose, limits)
   } else {
     Verdict.unreadable_lines
   }
@@ -252,26 +255,29 @@ proof fn the_same_shots_vouch(shots: [MarkerShot]) {
   if shots.size > 0 { the_same_shots_vouch(shots[..shots.size - 1]) }
 }
 
-fn pose_from(used: [MarkerShot]) -> Pose? {
-  vouching = used.filter(shot => not shot.is_to_own_bolt)
+// Only the shots that vouch can show that there's a fit, but all that are used go into it.
+fn pose_from(shots: [MarkerShot]) -> Pose? {
+  vouching = shots.filter(shot => shot.vouches())
   if not vouching.any(a => vouching.any(b => are_apart(a.marker, b.marker))) { return none }
-  fit.best_pose(used.map(shot => shot.tie()))
+  fit.best_pose(shots.filter(shot => shot.is_used).map(shot => shot.tie()))
 }
 
 fn are_apart(a: Marker, b: Marker) -> Bool {
   a.name != b.name and space.to_millimeters(a.at.minus(b.at).plan_length()) >= least_spread
 }
 
-fn verdict_on(used: [MarkerShot], fitted: Pose?, limits: Limits) -> Verdict {
-  if count_markers(used) < limits.least_markers { return :too_few_markers }
+fn verdict_on(shots: [MarkerShot], fitted: Pose?, limits: Limits) -> Verdict {
+  if count_vouching(shots) < limits.least_markers { return :too_few_markers }
   pose = fitted else return :markers_too_close
-  if used.any(shot => pose.miss(shot.tie()) > limits.tolerance) { return :too_much_error }
+  if shots.any(shot => shot.is_used and pose.miss(shot.tie()) > limits.tolerance) {
+    return :too_much_error
+  }
+
   :accepted
 }
 
-// How many markers a setup has toward its minimum, given the shots that it uses.
-pub fn count_markers(used: [MarkerShot]) -> Size {
-  count_places(used.filter(shot => not shot.is_to_own_bolt))
+fn count_vouching(shots: [MarkerShot]) -> Size {
+  count_places(shots.filter(shot => shot.vouches()))
 }
 
 // One bolt may be listed under two names, so markers that have the same coordinates count as one.

@@ -74,7 +74,7 @@ test "one bolt that's listed under two names counts as one marker" {
   list = "{wall_markers}E2 5 2 1"
   log = "SETUP A\nE 0 90 3\nE2 0 90 3\nS 90 90 3\nF1 30 120 2.5\n"
   check = survey_of(log, list: list).convert([])[0].check
-  expect check.verdict == :too_few_markers and count_markers(check.used()) == 2
+  expect check.verdict == :too_few_markers and check.count_markers() == 2
   expect places(survey_of("{log}W 180 90 3", list: list)) == ["D1/3 3.875 0.917 -0.250"]
   expect verdicts_in("{log}W 180 90 3\nE2 0 90 3.08", list: list) == [:too_much_error]
 }

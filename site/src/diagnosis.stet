@@ -16,7 +16,7 @@ pub view Diagnosis(check: Check) {
         </p>
       }
       :too_few_markers => {
-        count = checks.count_markers(check.used()).with_noun("marker", "different markers")
+        count = check.count_markers().with_noun("marker", "different markers")
         <p>
           "It uses {count}, and needs {dig.current.limits.least_markers}. A shot counts only if it has the name of a wall marker, and markers that have the same coordinates count as one."
         </p>

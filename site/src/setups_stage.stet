@@ -89,7 +89,7 @@ view SetupCard(outcome: Outcome) {
 }
 
 fn summary(outcome: Outcome) -> Text {
-  markers = checks.count_markers(outcome.check.used()).with_noun("marker", "markers")
+  markers = outcome.check.count_markers().with_noun("marker", "markers")
   miss = outcome.check.worst_miss().map(worst => " · worst miss {worst} mm") else ""
   count = outcome.count_unclosed()
   unclosed = if count == 0 { "" } else { " · {count.with_noun("unclosed find", "unclosed finds")}" }

@@ -154,13 +154,13 @@ proof fn offers_are_right(survey: Survey, finds: List<Find>, check: Check, uses:
 pub spec fn Survey.is_deserved(self, fate: Fate, group: Group, check: Check) -> Bool {
   if not check.meets(@limits) { return fate is :setup_held }
   pose = check.pose else return false
-  used = checks.markers_vouching_for(check, @markers)
+  vouching = checks.markers_vouching_for(check, @markers)
   match fate {
     :released(at, cell, points) => @is_well_logged(group, pose)
       and are_placed(points, group.points, pose)
       and at.is_mean_of(points)
       and @grid.holds(cell, at)
-      and @are_in_reach(group.points, pose, used)
+      and @are_in_reach(group.points, pose, vouching)
     :setup_held => false
     :on_marker(name, index) => @is_first_on_marker(index, name, group.points, pose)
     :repeated_name => @miss_markers(group.points, pose) and @is_repeated(group)
@@ -176,9 +176,9 @@ pub spec fn Survey.is_deserved(self, fate: Fate, group: Group, check: Check) -> 
           is_position_of(at, group.points, pose) and any cell: Cell { @grid.holds(cell, at) }
         })
         and 0 <= far < group.points.size
-        and @are_in_reach(group.points[..far], pose, used)
-        and reach.is_nearest(distance, used, pose.place(group.points[far].sight))
-        and reach.is_allowance(allowed, used, @limits.reach)
+        and @are_in_reach(group.points[..far], pose, vouching)
+        and reach.is_nearest(distance, vouching, pose.place(group.points[far].sight))
+        and reach.is_allowance(allowed, vouching, @limits.reach)
         and distance > allowed
     }
   }
@@ -256,8 +256,10 @@ spec fn is_position_of(at: Position, shots: [Shot], pose: Pose) -> Bool {
   any points: List<Position> { are_placed(points, shots, pose) and at.is_mean_of(points) }
 }
 
-spec fn Survey.are_in_reach(self, points: [Shot], pose: Pose, used: [Marker]) -> Bool {
-  every point in points { reach.covers(used, @limits.reach, pose.place(point.sight)) }
+spec fn Survey.are_in_reach(self, points: [Shot], pose: Pose, vouching: [Marker]) -> Bool {
+  every point in points {
+    reach.covers(vouching, @limits.reach, pose.place(point.sight))
+  }
 }
 
 pub spec fn Survey.times_logged(self, name_key: Text) -> Int {
@@ -371,9 +373,9 @@ fn Survey.fate_of(self, group: Group, check: Check, zone: Zone, uses: Map<Text, 
   prove @grid.holds(cell, at)
   (far, distance) = @first_beyond(zone, group.points, pose) else return :released(at, cell, points)
   index = group.points[far].label.index
-  spec used = checks.markers_vouching_for(check, @markers)
-  prove @are_in_reach(group.points[..far], pose, used)
-  prove reach.is_allowance(zone.allowed, used, @limits.reach)
+  spec vouching = checks.markers_vouching_for(check, @markers)
+  prove @are_in_reach(group.points[..far], pose, vouching)
+  prove reach.is_allowance(zone.allowed, vouching, @limits.reach)
   :beyond_reach(distance, zone.allowed, index)
 }
 
