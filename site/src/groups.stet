@@ -139,10 +139,6 @@ pub fn Group.note(self) -> Text {
   notes.join("; ")
 }
 
-pub fn Group.repeats_a_point(self) -> Bool {
-  @points.any(point => @points.count(other => other.label.index == point.label.index) > 1)
-}
-
 // Whether it has no brackets, or two or more points that are numbered 1, 2 and so on.
 pub fn Group.is_well_numbered(self) -> Bool {
   claim result == @has_no_gap()

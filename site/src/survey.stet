@@ -9,6 +9,7 @@ import ./groups { Group }
 import ./log_line { Shot }
 import ./markers { Marker, Markers, Offer }
 import ./reach { Zone }
+import ./repeats { Tally }
 import ./space { Millimeters, Position, Vector }
 
 // A find that's this near to a marker is taken for that marker under a mistyped name.
@@ -88,7 +89,8 @@ pub fn Survey.convert(self, excluded: [ShotId]) -> List<Outcome> {
   claim every outcome in result {
     every find in outcome.finds {
       not find.is_released()
-        or @times_logged(unicode.name_key(find.group.name())) <= find.group.points.size
+        or repeats.times_logged(@setups, unicode.name_key(find.group.name()))
+          <= find.group.points.size
     }
   }
 
@@ -108,43 +110,43 @@ pub fn Survey.convert(self, excluded: [ShotId]) -> List<Outcome> {
     every find in outcome.finds { find.offer is none or outcome.check.meets(@limits) }
   }
 
-  uses = tally(@point_names())
+  tally = repeats.tally(@setups)
   checked = checks.check_setups(@setups, @markers, @limits, excluded)
   prove every check in checked { (check.verdict == :accepted) == check.meets(@limits) }
-  outcomes = checked.map(check => Outcome { check, finds: @finds_of(check, uses) })
+  outcomes = checked.map(check => Outcome { check, finds: @finds_of(check, tally) })
   prove every outcome in outcomes {
     (outcome.check.verdict == :accepted) == outcome.check.meets(@limits)
   }
 
-  prove every outcome in outcomes { identical(outcome.finds, @finds_of(outcome.check, uses)) }
+  prove every outcome in outcomes { identical(outcome.finds, @finds_of(outcome.check, tally)) }
   prove every outcome in outcomes {
     every find in outcome.finds {
       @is_offered_rightly(find.offer, find.group.first, find.fate, outcome.check)
     }
   } by {
-    offers_are_right(self, outcome.finds, outcome.check, uses)
+    offers_are_right(self, outcome.finds, outcome.check, tally)
   }
 
   prove every outcome in outcomes {
     every find in outcome.finds { @is_deserved(find.fate, find.group, outcome.check) }
   } by {
-    fates_are_deserved(self, outcome.finds, outcome.check, uses)
+    fates_are_deserved(self, outcome.finds, outcome.check, tally)
   }
 
   outcomes
 }
 
 // The two rules are too large for the prover to carry through lists without these lemmas.
-proof fn fates_are_deserved(survey: Survey, finds: List<Find>, check: Check, uses: Map<Text, Int>) {
-  require identical(finds, survey.finds_of(check, uses))
-  claim if survey.is_counted_in(uses)
+proof fn fates_are_deserved(survey: Survey, finds: List<Find>, check: Check, tally: Tally) {
+  require identical(finds, survey.finds_of(check, tally))
+  claim if tally.is_of(survey.setups)
       and (check.verdict == :accepted) == check.meets(survey.limits) {
     every find in finds { survey.is_deserved(find.fate, find.group, check) }
   }
 }
 
-proof fn offers_are_right(survey: Survey, finds: List<Find>, check: Check, uses: Map<Text, Int>) {
-  require identical(finds, survey.finds_of(check, uses))
+proof fn offers_are_right(survey: Survey, finds: List<Find>, check: Check, tally: Tally) {
+  require identical(finds, survey.finds_of(check, tally))
   claim every find in finds {
     survey.is_offered_rightly(find.offer, find.group.first, find.fate, check)
   }
@@ -163,9 +165,10 @@ pub spec fn Survey.is_deserved(self, fate: Fate, group: Group, check: Check) -> 
       and @are_in_reach(group.points, pose, vouching)
     :setup_held => false
     :on_marker(name, index) => @is_first_on_marker(index, name, group.points, pose)
-    :repeated_name => @miss_markers(group.points, pose) and @is_repeated(group)
-    :misnumbered =>
-      @miss_markers(group.points, pose) and not @is_repeated(group) and not group.has_no_gap()
+    :repeated_name => @miss_markers(group.points, pose) and repeats.is_repeated(group, @setups)
+    :misnumbered => @miss_markers(group.points, pose)
+      and not repeats.is_repeated(group, @setups)
+      and not group.has_no_gap()
     :outside_grid(at) => @is_well_logged(group, pose)
       and is_position_of(at, group.points, pose)
       and every cell: Cell { not @grid.holds(cell, at) }
@@ -212,7 +215,9 @@ pub spec fn Survey.is_offered_rightly(
 }
 
 spec fn Survey.is_well_logged(self, group: Group, pose: Pose) -> Bool {
-  @miss_markers(group.points, pose) and not @is_repeated(group) and group.has_no_gap()
+  @miss_markers(group.points, pose)
+    and not repeats.is_repeated(group, @setups)
+    and group.has_no_gap()
 }
 
 // None of them is a marker under a mistyped name.
@@ -238,14 +243,6 @@ spec fn Survey.is_first_on_marker(
   }
 }
 
-// Another line has its number, or it has one point twice.
-spec fn Survey.is_repeated(self, group: Group) -> Bool {
-  @times_logged(unicode.name_key(group.first.label.number)) > group.points.size
-    or any point in group.points {
-      group.points.count(other => other.label.index == point.label.index) > 1
-    }
-}
-
 // Each is where the fit puts its shot, rounded.
 pub spec fn are_placed(points: [Position], shots: [Shot], pose: Pose) -> Bool {
   points.size == shots.size
@@ -262,21 +259,6 @@ spec fn Survey.are_in_reach(self, points: [Shot], pose: Pose, vouching: [Marker]
   }
 }
 
-pub spec fn Survey.times_logged(self, name_key: Text) -> Int {
-  @setups.sum(setup => times_logged_in(setup, name_key))
-}
-
-pub spec fn times_logged_in(setup: Setup, name_key: Text) -> Int {
-  setup.shots.count(shot => unicode.name_key(shot.label.number) == name_key)
-    + setup.problems
-      .flat_map(problem => problem.numbers)
-      .count(point => unicode.name_key(point) == name_key)
-}
-
-spec fn Survey.is_counted_in(self, uses: Map<Text, Int>) -> Bool {
-  every name: Text { (uses.get(name) else 0) == @times_logged(name) }
-}
-
 spec fn Survey.is_zone_of(self, zone: Zone, check: Check) -> Bool {
   identical(zone.markers, checks.markers_vouching_for(check, @markers))
     and (zone.markers.is_empty() or reach.is_allowance(zone.allowed, zone.markers, @limits.reach))
@@ -286,7 +268,7 @@ spec fn is_on(marker: Marker, point: Vector) -> Bool {
   space.to_millimeters(marker.at.minus(point).length()) <= 20
 }
 
-fn Survey.finds_of(self, check: Check, uses: Map<Text, Int>) -> List<Find> {
+fn Survey.finds_of(self, check: Check, tally: Tally) -> List<Find> {
   claim every find in result { find.setup == check.setup.id }
   claim identical(
     result.map(find => find.group),
@@ -299,7 +281,7 @@ fn Survey.finds_of(self, check: Check, uses: Map<Text, Int>) -> List<Find> {
     }
   }
 
-  claim if @is_counted_in(uses) and (check.verdict == :accepted) == check.meets(@limits) {
+  claim if tally.is_of(@setups) and (check.verdict == :accepted) == check.meets(@limits) {
     every find in result { @is_deserved(find.fate, find.group, check) }
   }
 
@@ -311,10 +293,11 @@ fn Survey.finds_of(self, check: Check, uses: Map<Text, Int>) -> List<Find> {
     (find.fate is :setup_held) == (check.verdict != :accepted or check.pose is none)
   }
 
-  claim if @is_counted_in(uses) {
+  claim if tally.is_of(@setups) {
     every find in result {
       not find.is_released()
-        or @times_logged(unicode.name_key(find.group.name())) <= find.group.points.size
+        or repeats.times_logged(@setups, unicode.name_key(find.group.name()))
+          <= find.group.points.size
     }
   }
 
@@ -322,16 +305,16 @@ fn Survey.finds_of(self, check: Check, uses: Map<Text, Int>) -> List<Find> {
   zone = reach.zone_of(check.vouching_markers(@markers), @limits.reach)
   var finds = List<Find>()
   for group in groups.gather(shots) {
-    invariant every find in finds { @fate_of(find.group, check, zone, uses) returns _ }
+    invariant every find in finds { @fate_of(find.group, check, zone, tally) returns _ }
     invariant every find in finds {
-      identical(find.fate, @fate_of(find.group, check, zone, uses))
+      identical(find.fate, @fate_of(find.group, check, zone, tally))
     }
 
     invariant every find in finds {
       @is_offered_rightly(find.offer, find.group.first, find.fate, check)
     }
 
-    fate = @fate_of(group, check, zone, uses)
+    fate = @fate_of(group, check, zone, tally)
     offer = @offer_for(group.first, fate, check, zone)
     finds.push(Find { group, setup: check.setup.id, fate, offer })
   }
@@ -339,9 +322,9 @@ fn Survey.finds_of(self, check: Check, uses: Map<Text, Int>) -> List<Find> {
   finds
 }
 
-fn Survey.fate_of(self, group: Group, check: Check, zone: Zone, uses: Map<Text, Int>) -> Fate {
+fn Survey.fate_of(self, group: Group, check: Check, zone: Zone, tally: Tally) -> Fate {
   proved require @is_zone_of(zone, check)
-  claim if @is_counted_in(uses) and (check.verdict == :accepted) == check.meets(@limits) {
+  claim if tally.is_of(@setups) and (check.verdict == :accepted) == check.meets(@limits) {
     @is_deserved(result, group, check)
   }
 
@@ -350,8 +333,8 @@ fn Survey.fate_of(self, group: Group, check: Check, zone: Zone, uses: Map<Text, 
   }
 
   claim (result is :setup_held) == (check.verdict != :accepted or check.pose is none)
-  claim if @is_counted_in(uses) and result is :released(_, _, _) {
-    @times_logged(unicode.name_key(group.name())) <= group.points.size
+  claim if tally.is_of(@setups) and result is :released(_, _, _) {
+    repeats.times_logged(@setups, unicode.name_key(group.name())) <= group.points.size
   }
 
   claim if result is :outside_grid(at) {
@@ -360,10 +343,9 @@ fn Survey.fate_of(self, group: Group, check: Check, zone: Zone, uses: Map<Text, 
 
   (:accepted, some(pose)) = (check.verdict, check.pose) else return :setup_held
   if @first_on_marker(group.points, pose) is some((name, index)) { return :on_marker(name, index) }
-  times_logged = uses.get(unicode.name_key(group.name())) else 0
-  if times_logged > group.points.size or group.repeats_a_point() { return :repeated_name }
+  if tally.repeats(group) { return :repeated_name }
   if not group.is_well_numbered() { return :misnumbered }
-  prove if @is_counted_in(uses) { @is_well_logged(group, pose) }
+  prove if tally.is_of(@setups) { @is_well_logged(group, pose) }
 
   // The cell comes from the rounded position, so that it agrees with the register's figures.
   points = group.points.map(point => pose.place(point.sight).rounded())
@@ -434,37 +416,6 @@ fn Survey.marker_near(self, point: Vector) -> Text? {
     .first_where(
       marker => space.to_millimeters(marker.at.minus(point).length()) <= on_marker_within
     )?.name
-}
-
-// One number in two places would put a find in two squares. Held setups are searched too, or
-// excluding a shot in one setup could hold back a find in another.
-fn Survey.point_names(self) -> List<Text> {
-  claim every wanted: Text {
-    result.count(name => name == wanted) == @times_logged(wanted)
-  }
-
-  @setups.flat_map(setup => point_names_in(setup))
-}
-
-fn point_names_in(setup: Setup) -> List<Text> {
-  claim every wanted: Text {
-    result.count(name => name == wanted) == times_logged_in(setup, wanted)
-  }
-
-  unread = setup.problems.flat_map(problem => problem.numbers)
-  setup.shots.map(shot => unicode.name_key(shot.label.number))
-    + unread.map(point => unicode.name_key(point))
-}
-
-fn tally(names: [Text]) -> Map<Text, Int> {
-  claim every wanted: Text {
-    (result.get(wanted) else 0) == names.count(name => name == wanted)
-  }
-
-  var counts = Map<Text, Int>()
-  for name in names { counts.get_or_insert(name, 0) += 1 }
-
-  counts
 }
 
 // Excluding a marker shot, or putting it back, changes nothing about any other setup in the log.
