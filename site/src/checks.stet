@@ -41,7 +41,7 @@ pub fn Check.vouching_markers(self, markers: Markers) -> List<Marker> {
 }
 
 // How many markers it has toward its minimum.
-pub fn Check.count_markers(self) -> Size { count_vouching(@shots) }
+pub fn Check.count_markers(self) -> Size { count_places(@shots.filter(shot => shot.vouches())) }
 
 pub fn Check.worst_miss(self) -> Millimeters? {
   claim if (@pose, result) is (some(pose), some(worst)) {
@@ -191,10 +191,10 @@ pub fn judge(setup: Setup, shots: [MarkerShot], limits: Limits) -> Check {
 
   // It's fitted to all the shots that are used, and to no other.
   claim if result.pose is some(pose) {
-    ties = shots
+    used_ties = shots
       .filter(shot => shot.is_used)
       .map(shot => Tie { sight: shot.sight, target: shot.marker.at })
-    identical(pose, fit.best_pose(ties))
+    identical(pose, fit.best_pose(used_ties))
   }
 
   // However the limits are set, no number of shots at a single marker can pass.
@@ -204,11 +204,15 @@ pub fn judge(setup: Setup, shots: [MarkerShot], limits: Limits) -> Check {
     }
   }
 
-  pose = pose_from(shots)
+  // Every shot that's used is fitted and can hold the setup, but only those that vouch can pass it.
+  ties = shots.filter(shot => shot.is_used).map(shot => shot.tie())
+  vouching = shots.filter(shot => shot.vouches())
+  fixes_direction = vouching.any(a => vouching.any(b => are_apart(a.marker, b.marker)))
+  pose = if fixes_direction { some(fit.best_pose(ties)) } else { none }
 
   // A line that can't be read may be a marker shot that would fail, or the next setup's heading.
   verdict = if setup.problems.is_empty() {
-    verdict_on(shots, pose, limits)
+    verdict_on(count_places(vouching), ties, pose, limits)
   } else {
     Verdict.unreadable_lines
   }
@@ -229,6 +233,9 @@ pub proof fn excluded_shots_have_no_part(
       identical(one.pose, other.pose) and one.verdict == other.verdict
     }
   }
+
+  the_same_shots_vouch(shots)
+  the_same_shots_vouch(others)
 }
 
 // A setup that passes would have enough markers, far enough apart, if it had never shot its own
@@ -243,41 +250,27 @@ pub proof fn own_bolts_make_up_nothing(setup: Setup, shots: List<MarkerShot>, li
   the_same_shots_vouch(shots)
 }
 
+// The same shots vouch once the excluded ones are left out, or those to own bolts.
 proof fn the_same_shots_vouch(shots: [MarkerShot]) {
+  spec vouching = shots.filter(shot => shot.vouches())
+  claim identical(shots.filter(shot => shot.is_used).filter(shot => shot.vouches()), vouching)
   claim identical(
-    shots
-      .filter(shot => not shot.is_to_own_bolt)
-      .filter(shot => shot.is_used)
-      .filter(shot => not shot.is_to_own_bolt),
-    shots.filter(shot => shot.is_used).filter(shot => not shot.is_to_own_bolt),
+    shots.filter(shot => not shot.is_to_own_bolt).filter(shot => shot.vouches()),
+    vouching,
   )
 
   if shots.size > 0 { the_same_shots_vouch(shots[..shots.size - 1]) }
-}
-
-// Only the shots that vouch can show that there's a fit, but all that are used go into it.
-fn pose_from(shots: [MarkerShot]) -> Pose? {
-  vouching = shots.filter(shot => shot.vouches())
-  if not vouching.any(a => vouching.any(b => are_apart(a.marker, b.marker))) { return none }
-  fit.best_pose(shots.filter(shot => shot.is_used).map(shot => shot.tie()))
 }
 
 fn are_apart(a: Marker, b: Marker) -> Bool {
   a.name != b.name and space.to_millimeters(a.at.minus(b.at).plan_length()) >= least_spread
 }
 
-fn verdict_on(shots: [MarkerShot], fitted: Pose?, limits: Limits) -> Verdict {
-  if count_vouching(shots) < limits.least_markers { return :too_few_markers }
+fn verdict_on(marker_count: Size, ties: [Tie], fitted: Pose?, limits: Limits) -> Verdict {
+  if marker_count < limits.least_markers { return :too_few_markers }
   pose = fitted else return :markers_too_close
-  if shots.any(shot => shot.is_used and pose.miss(shot.tie()) > limits.tolerance) {
-    return :too_much_error
-  }
-
+  if ties.any(tie => pose.miss(tie) > limits.tolerance) { return :too_much_error }
   :accepted
-}
-
-fn count_vouching(shots: [MarkerShot]) -> Size {
-  count_places(shots.filter(shot => shot.vouches()))
 }
 
 // One bolt may be listed under two names, so markers that have the same coordinates count as one.

@@ -16,7 +16,6 @@ pub type Fate =
 
 fn Survey.fate_of(self, group: Group, check: Check, zone: Zone, tally: Tally) -> Fate {
   proved require @is_zone_of(zone, check) and tally.is_of(@setups)
-  proved require (check.verdict == :accepted) == check.meets(@limits)
   claim @is_deserved(result, group, check)
 
   // 1. Its setup is held.
@@ -40,13 +39,14 @@ fn Survey.fate_of(self, group: Group, check: Check, zone: Zone, tally: Tally) ->
   prove @grid.holds(cell, at)
 
   // 6. A point is beyond reach.
+  spec vouching = checks.markers_vouching_for(check, @markers)
   if @first_beyond(zone, group.points, pose) is some((far, distance)) {
-    spec vouching = checks.markers_vouching_for(check, @markers)
     prove @are_in_reach(group.points[..far], pose, vouching)
     prove reach.is_allowance(zone.allowed, vouching, @limits.reach)
     return :beyond_reach(distance, zone.allowed, group.points[far].label.index)
   }
 
+  prove @are_in_reach(group.points, pose, vouching)
   :released(at, cell, points)
 }
 
@@ -97,11 +97,9 @@ fn Survey.first_beyond(self, zone: Zone, points: [Shot], pose: Pose) -> (Size, M
 
 // The rest states the same reasons for the prover, apart from the code above.
 
-// A reason is named only if none before it applies.
+// A reason is named only if none before it applies. `convert` claims which setups are held.
 pub spec fn Survey.is_deserved(self, fate: Fate, group: Group, check: Check) -> Bool {
-  opaque
-  if not check.meets(@limits) { return fate is :setup_held }
-  pose = check.pose else return false
+  (:accepted, some(pose)) = (check.verdict, check.pose) else return fate is :setup_held
   vouching = checks.markers_vouching_for(check, @markers)
   match fate {
     :released(at, cell, points) => @is_well_logged(group, pose)

@@ -51,7 +51,7 @@ pub fn read(text: Str, line: Size, unit: AngleUnit, markers: Markers) -> Entry {
       }
   }
 
-  // A reading to a marker is never lost as a heading, and nor is one to a new station.
+  // A shot to a marker is never lost as a heading, and nor is one to a new station.
   claim if result is :heading(_) { not is_marker_shot(unshifted, markers) and not is_to_station }
   claim if result is :ignored { is_ignored(split(text, is_to_station, markers)) }
 
@@ -81,13 +81,11 @@ fn take_apart(text: Str, markers: Markers) -> Parts {
   is_to_station = is_station_shot(heading, markers)
   unshifted = columns.unshifted(text)
   cells = split(unshifted, is_to_station, markers)
+
+  // A shot to a station or a marker wins over a heading, even if it's shifted.
+  begins_setup = heading is not none and not is_to_station and not is_marker_shot(cells, markers)
   Parts {
-    // A shot to a station or a marker wins over a heading, even if it's shifted.
-    heading: if heading is none or is_to_station or is_marker_shot(cells, markers) {
-      none
-    } else {
-      heading
-    },
+    heading: if begins_setup { heading } else { none },
     name: cells.first(),
     // A shifted line keeps its empty columns, which make it unreadable.
     cells: if unshifted == text { cells } else { split(text, is_to_station, markers) },

@@ -87,12 +87,33 @@ pub fn Survey.convert(self, excluded: [ShotId]) -> List<Outcome> {
     )
   }
 
+  // The exclusions reach a setup's finds only through its own check. `exclusion_stays_in_its_setup`
+  // needs this to prove the brief's third rule.
+  claim every outcome in result {
+    identical(outcome.finds, @finds_of(outcome.check, repeats.tally(@setups)))
+  }
+
   tally = repeats.tally(@setups)
   checked = checks.check_setups(@setups, @markers, @limits, excluded)
   prove every check in checked { (check.verdict == :accepted) == check.meets(@limits) }
   outcomes = checked.map(check => Outcome { check, finds: @finds_of(check, tally) })
   prove every outcome in outcomes {
+    (outcome.check.verdict == :accepted) == outcome.check.meets(@limits)
+  }
+
+  prove every outcome in outcomes { identical(outcome.finds, @finds_of(outcome.check, tally)) }
+  prove every outcome in outcomes {
+    every find in outcome.finds {
+      @is_offered_rightly(find.offer, find.group.first, find.fate, outcome.check)
+    }
+  } by {
+    offers_are_right(self, outcome.finds, outcome.check, tally)
+  }
+
+  prove every outcome in outcomes {
     every find in outcome.finds { @is_deserved(find.fate, find.group, outcome.check) }
+  } by {
+    fates_are_deserved(self, outcome.finds, outcome.check, tally)
   }
 
   outcomes
@@ -100,7 +121,6 @@ pub fn Survey.convert(self, excluded: [ShotId]) -> List<Outcome> {
 
 fn Survey.finds_of(self, check: Check, tally: Tally) -> List<Find> {
   proved require tally.is_of(@setups)
-  proved require (check.verdict == :accepted) == check.meets(@limits)
   claim identical(
     result.map(find => find.group),
     groups.gather(check.setup.shots.filter(shot => not @markers.has(shot.point))),
@@ -116,6 +136,17 @@ fn Survey.finds_of(self, check: Check, tally: Tally) -> List<Find> {
   zone = reach.zone_of(check.vouching_markers(@markers), @limits.reach)
   var finds = List<Find>()
   for group in groups.gather(shots) {
+    // `is_deserved` is too large to carry through the loop, so it's taken from `fate_of` at the
+    // end.
+    invariant every find in finds { @fate_of(find.group, check, zone, tally) returns _ }
+    invariant every find in finds {
+      identical(find.fate, @fate_of(find.group, check, zone, tally))
+    }
+
+    invariant every find in finds {
+      @is_offered_rightly(find.offer, find.group.first, find.fate, check)
+    }
+
     fate = @fate_of(group, check, zone, tally)
     offer = @offer_for(group.first, fate, check, zone)
     finds.push(Find { group, setup: check.setup.id, fate, offer })
@@ -181,4 +212,19 @@ pub proof fn exclusion_stays_in_its_setup(
   }
 
   checks.only_own_exclusions_count(survey.setups, survey.markers, survey.limits, excluded, changed)
+}
+
+// The two rules are too large for the prover to carry through lists without these lemmas.
+proof fn fates_are_deserved(survey: Survey, finds: List<Find>, check: Check, tally: Tally) {
+  require tally.is_of(survey.setups)
+  require identical(finds, survey.finds_of(check, tally))
+  claim every find in finds { survey.is_deserved(find.fate, find.group, check) }
+}
+
+proof fn offers_are_right(survey: Survey, finds: List<Find>, check: Check, tally: Tally) {
+  require tally.is_of(survey.setups)
+  require identical(finds, survey.finds_of(check, tally))
+  claim every find in finds {
+    survey.is_offered_rightly(find.offer, find.group.first, find.fate, check)
+  }
 }
