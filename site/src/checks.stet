@@ -136,7 +136,14 @@ pub fn check_setups(
   claim every check in result { check.passes_no_bad_shot(markers, limits, excluded) }
 
   shots = marker_shots.of_setups(setups, markers)
-  List.filled_by(setups.size, index => check_setup(setups[index], shots[index], limits, excluded))
+  checked =
+    List.filled_by(setups.size, index => check_setup(setups[index], shots[index], limits, excluded))
+  prove every index, check in checked {
+    check.shots.size == shots[index].size
+      and every at, shot in check.shots { shot.id == shots[index][at].id }
+  }
+
+  checked
 }
 
 fn check_setup(setup: Setup, shots: [MarkerShot], limits: Limits, excluded: [ShotId]) -> Check {
