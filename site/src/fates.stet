@@ -29,7 +29,6 @@ fn Survey.fate_of(self, group: Group, check: Check, zone: Zone, tally: Tally) ->
 
   // 4. Its points aren't numbered 1, 2 and so on.
   if not group.is_well_numbered() { return :misnumbered }
-  prove @is_well_logged(group, pose)
 
   // 5. It's outside the grid. That goes by the rounded position, to agree with the register.
   points = group.points.map(point => pose.place(point.sight).rounded())

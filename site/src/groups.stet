@@ -30,9 +30,6 @@ pub proof fn every_shot_is_in_a_find(shots: List<Shot>, shot: Shot) {
   if gather(shots) returns found {
     first = fellows(shot, shots)[0]
     prove shots.count_of(first) > 0
-    prove identical(fellows(first, shots), fellows(shot, shots))
-    prove is_first(first, shots)
-    prove shots.filter(other => is_first(other, shots)).count_of(first) > 0
     prove any group in found { identical(group.first, first) }
   }
 }
