@@ -58,6 +58,7 @@ fn cut_column(text: Str, separator: Ascii) -> (Text, Str?) {
 fn unquoted(column: Str) -> Text {
   written = unicode.trim(column)
   inner = written.strip_prefix("\"")?.strip_suffix("\"") else return written
+  if not inner.has('"') { return unicode.trim(inner) }
   if inner.replace(`""`, "").has('"') { written } else { unicode.trim(inner.replace(`""`, `"`)) }
 }
 
